@@ -1,0 +1,59 @@
+// Counts the months of notice periods and of terms. Python does the arithmetic. Nothing can be
+// proved about that, so each of its answers is checked against the month-end rule.
+import time { Date }
+import ./days { Day }
+import ./python_calendar { MonthEnd, PythonCalendar }
+
+// The calendar has 9,999 years, so no longer count could stay inside it.
+const max_months = 9999 * 12
+
+pub type Months = Int where 0 <= it <= max_months
+
+pub table Problem | message: Str {
+  off_calendar    | "a date would fall outside the years 1 to 9999"
+  wrong_answer    | "Python's calendar gave a date that breaks the month-end rule"
+}
+
+// Returns the day that's `months` months before `day`.
+pub fn before(day: Day, months: Months, rule: MonthEnd) -> Day {
+  days.from_date(add(days.to_date(day), -months, rule)) else fail Problem.off_calendar
+}
+
+// Returns the last day of a term. That's the day before the same day number, `months` months on. If
+// that month is too short to have the number, the term runs to the end of it.
+pub fn term_end(first: Day, months: Months) -> Day {
+  require months >= 1
+
+  start = days.to_date(first)
+  landing = add(start, months, :same_day)
+  day = days.from_date(landing) else fail Problem.off_calendar
+  if landing.day < start.day { day } else { day - 1 }
+}
+
+fn add(start: Date, months: Int, rule: MonthEnd) -> Date {
+  require -max_months <= months <= max_months
+
+  claim if succeeds {
+    result.year * 12 + result.month == start.year * 12 + start.month + months
+      and result.day
+        == if rule == :last_day and start.day == month_length(start) {
+          month_length(result)
+        } else {
+          min(start.day, month_length(result))
+        }
+  }
+
+  landing = PythonCalendar.add_months(start, months, rule) else fail Problem.off_calendar
+  if not follows_rule(start, months, rule, landing) { fail Problem.wrong_answer }
+  landing
+}
+
+fn follows_rule(start: Date, months: Int, rule: MonthEnd, landing: Date) -> Bool {
+  if start.year_month().months_until(landing.year_month()) != months { return false }
+  if rule == :last_day and is_month_end(start) { return is_month_end(landing) }
+  landing.day == start.day or (landing.day < start.day and is_month_end(landing))
+}
+
+fn is_month_end(date: Date) -> Bool { date.day == time.days_in_month(date.year, date.month) }
+
+spec fn month_length(date: Date) -> Int { time.days_in_month(date.year, date.month) }
