@@ -16,5 +16,10 @@ pub fn parse(text: Str) -> Day? { from_date(try time.Date.parse(text)) }
 
 pub fn show(day: Day) -> Text { "{to_date(day)}" }
 
+// A run of days, including both ends.
+pub data Span { first: Day, last: Day } where first <= last
+
+pub fn Span.has(self, day: Int) -> Bool { @first <= day <= @last }
+
 expect show(first_day) == "0001-01-01" and show(last_day) == "9999-12-31"
 expect parse("0000-12-31") is none and parse("2027-02-29") is none and parse("1/2/2027") is none

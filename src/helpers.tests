@@ -1,4 +1,27 @@
 // Helpers that the tests share.
-import ./days { Day }
+import ./days { Day, Span }
+import ./promises { Decision, Option, Promise, SuiteId, TenantId, Window }
 
 pub fn day(text: Str) -> Day { days.parse(text) else panic("a test's date is valid") }
+
+// A lease of suite 0 to tenant 0. The core's tests use small numbers for days.
+pub fn lease(first: Day, last: Day) -> Promise {
+  Promise {
+    id: "lease",
+    tenant: TenantId(0),
+    suites: [SuiteId(0)],
+    term: Span { first, last },
+    granted: 0,
+    option: none,
+  }
+}
+
+// An option on suite 0 for days 100 to 199, which tenant 0 holds.
+pub fn option(closes: Day, depends_on: [Size] = [], decision: Decision? = none) -> Promise {
+  window = Window { opens: none, closes }
+  Promise {
+    ..lease(100, 199),
+    id: "option",
+    option: Option { kind: :renewal, window, depends_on: copy depends_on, decision },
+  }
+}

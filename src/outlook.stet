@@ -1,0 +1,94 @@
+// Works out where each promise stands on a given day, following options that depend on others.
+import ./days { Day }
+import ./promises { Option, Promise, is_in_order }
+
+pub type Standing =
+  | firm                // A lease, or an option that's been exercised along with all it depends on.
+  | live(through: Day)  // An option that lapses after this day, unless more notice is given.
+  | lapsed(Cause)
+
+pub type Cause = waived(on: Day) | window_closed | followed(earlier: Size)
+
+// The promises as they stand on one day. A decision with a later date hasn't been made yet.
+pub type Outlook {
+  pub readonly today: Day,
+  pub readonly promises: List<Promise>,
+  pub readonly standings: List<Standing>,  // There's one for each promise.
+}
+  claim @standings.size == @promises.size and is_in_order(@promises)
+  claim every at, promise in @promises { is_right(@standings[at], promise, @standings, @today) }
+  claim every standing in @standings { is_current(standing, @today) }
+
+// **When an option lapses.** It does so once it's waived, once its window has passed with no
+// notice, or once something that it depends on has lapsed, and for no other reason. A lease never
+// does.
+spec fn is_right(standing: Standing, promise: Promise, all: [Standing], today: Day) -> Bool {
+  option = promise.option else return standing is :firm
+  has_notice = option.decision is some(:gave_notice(given)) and given <= today
+  is_waived = option.decision is some(:waived(waived)) and waived <= today
+  is_missed = today > option.window.closes and not has_notice
+  is_orphan = any earlier in option.depends_on { all.get(earlier) is some(:lapsed(_)) }
+  is_backed = every earlier in option.depends_on { all.get(earlier) is some(:firm) }
+
+  (standing is :lapsed(_)) == (is_waived or is_missed or is_orphan)
+    and (standing is :firm) == (has_notice and is_backed)
+}
+
+spec fn is_current(standing: Standing, today: Day) -> Bool {
+  if standing is :live(through) { today <= through } else { true }
+}
+
+pub fn Outlook.new(take promises: List<Promise>, today: Day) -> Outlook {
+  require is_in_order(promises)
+  claim result.promises == old promises and result.today == today
+
+  var standings = List<Standing>()
+  for at, promise in promises {
+    invariant standings.size == at and every standing in standings { is_current(standing, today) }
+    invariant every done in 0..at { is_right(standings[done], promises[done], standings, today) }
+
+    standings.push(standing_of(promise, standings, today))
+  }
+
+  Outlook { today, promises, standings }
+}
+
+fn standing_of(promise: Promise, earlier: [Standing], today: Day) -> Standing {
+  proved require every standing in earlier { is_current(standing, today) }
+  claim is_right(result, promise, earlier, today) and is_current(result, today)
+
+  option = promise.option else return :firm
+  if option.decision is some(:waived(day)) and day <= today { return :lapsed(:waived(day)) }
+
+  // The first deadline that has still to be met, whether it's this option's or an earlier one's.
+  has_notice = notice_given(option, today) is not none
+  var deadline: Day? = if has_notice { none } else { option.window.closes }
+  for index, at in option.depends_on {
+    invariant every seen in option.depends_on[..index] {
+      earlier.get(seen) is some(:firm | :live(_))
+    }
+
+    invariant (deadline is none)
+      == (has_notice
+        and every seen in option.depends_on[..index] { earlier.get(seen) is some(:firm) })
+    invariant (deadline is some(day) and day < today)
+      == (not has_notice and option.window.closes < today)
+
+    match earlier[at] {
+      :firm => {}
+      :live(through) => deadline = min(through, deadline else through)
+      :lapsed(_) => return :lapsed(:followed(at))
+    }
+  }
+
+  through = deadline else return :firm
+  if today <= through { :live(through) } else { :lapsed(:window_closed) }
+}
+
+// Returns the day on which the tenant gave notice, if it has by today.
+pub fn notice_given(option: Option, today: Day) -> Day? {
+  if option.decision is some(:gave_notice(day)) and day <= today { day } else { none }
+}
+
+// Says whether the promise at this position still binds the landlord.
+pub fn Outlook.is_binding(self, at: Size) -> Bool { @standings[at] is not :lapsed(_) }

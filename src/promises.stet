@@ -1,0 +1,44 @@
+// What the landlord has promised: each lease and each option, with its dates worked out.
+import ./days { Day, Span }
+
+// Suites and tenants are numbered as they're read, so that nothing else compares their spellings.
+pub type SuiteId = distinct Size
+pub type TenantId = distinct Size
+
+pub data Promise {
+  id: Text,
+  tenant: TenantId,
+  suites: List<SuiteId>,
+  term: Span,       // The days on which the tenant has the suites, or could have them.
+  granted: Day,     // This decides seniority.
+  option: Option?,  // This is none for a lease.
+}
+
+pub type Kind = renewal | expansion
+
+pub data Option {
+  kind: Kind,
+  window: Window,
+  depends_on: List<Size>,  // The positions of earlier promises, all of which have to be taken up.
+  decision: Decision?,
+}
+
+// The days on which notice can be given. With no opening day, it can't be given too early.
+pub data Window { opens: Day?, closes: Day }
+
+pub fn Window.has(self, day: Day) -> Bool {
+  day <= @closes and not (@opens is some(opens) and day < opens)
+}
+
+// What the tenant did, and when.
+pub type Decision = gave_notice(Day) | waived(Day)
+
+// Says whether each option comes after all that it depends on, which rules out a cycle.
+pub fn is_in_order(promises: [Promise]) -> Bool {
+  every at in 0..promises.size { promises[at].depends_only_before(at) }
+}
+
+fn Promise.depends_only_before(self, at: Int) -> Bool {
+  option = @option else return true
+  option.depends_on.all(earlier => earlier < at)
+}
