@@ -7,12 +7,11 @@ pub type Day = Int where first_day <= it <= last_day
 pub const first_day = -719_162
 pub const last_day = 2_932_896
 
-pub fn from_date(date: time.Date) -> Day? { Day.of(date.day_number()) }
+pub type Date = time.Date where it.year >= 1, "can't be in the year 0"
 
-pub fn to_date(day: Day) -> time.Date { time.Date.from_day_number(day) }
+pub fn from_date(date: Date) -> Day { date.day_number() }
 
-// Reads a date such as 2027-01-31.
-pub fn parse(text: Str) -> Day? { from_date(try time.Date.parse(text)) }
+pub fn to_date(day: Day) -> Date { time.Date.from_day_number(day) }
 
 pub fn show(day: Day) -> Text { "{to_date(day)}" }
 
@@ -22,4 +21,3 @@ pub data Span { first: Day, last: Day } where first <= last
 pub fn Span.has(self, day: Int) -> Bool { @first <= day <= @last }
 
 expect show(first_day) == "0001-01-01" and show(last_day) == "9999-12-31"
-expect parse("0000-12-31") is none and parse("2027-02-29") is none and parse("1/2/2027") is none

@@ -1,8 +1,11 @@
 // Helpers that the tests share.
+import time
 import ./days { Day, Span }
 import ./promises { Decision, Option, Promise, SuiteId, TenantId, Window }
 
-pub fn day(text: Str) -> Day { days.parse(text) else panic("a test's date is valid") }
+pub fn day(text: Str) -> Day {
+  days.from_date(time.Date.parse(text) else panic("a test's date is valid"))
+}
 
 // A lease of suite 0 to tenant 0. The core's tests use small numbers for days.
 pub fn lease(first: Day, last: Day) -> Promise {
@@ -25,3 +28,6 @@ pub fn option(closes: Day, depends_on: [Size] = [], decision: Decision? = none) 
     option: Option { kind: :renewal, window, depends_on: copy depends_on, decision },
   }
 }
+
+pub const terms_header = "id,tenant,suites,start,end,signed\n"
+pub const options_header = "id,kind,under,depends_on,suites,start,months,end,opens_months,closes_months,granted,exercised,waived\n"

@@ -1,7 +1,7 @@
 // Counts the months of notice periods and of terms. Python does the arithmetic. Nothing can be
 // proved about that, so each of its answers is checked against the month-end rule.
-import time { Date }
-import ./days { Day }
+import time
+import ./days { Date, Day }
 import ./python_calendar { MonthEnd, PythonCalendar }
 
 // The calendar has 9,999 years, so no longer count could stay inside it.
@@ -16,7 +16,7 @@ pub table Problem | message: Str {
 
 // Returns the day that's `months` months before `day`.
 pub fn before(day: Day, months: Months, rule: MonthEnd) -> Day {
-  days.from_date(add(days.to_date(day), -months, rule)) else fail Problem.off_calendar
+  days.from_date(add(days.to_date(day), -months, rule))
 }
 
 // Returns the last day of a term. That's the day before the same day number, `months` months on. If
@@ -26,7 +26,7 @@ pub fn term_end(first: Day, months: Months) -> Day {
 
   start = days.to_date(first)
   landing = add(start, months, :same_day)
-  day = days.from_date(landing) else fail Problem.off_calendar
+  day = days.from_date(landing)
   if landing.day < start.day { day } else { day - 1 }
 }
 

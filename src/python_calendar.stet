@@ -1,5 +1,5 @@
 // Month arithmetic by Python's calendar module. python_calendar.py answers the port.
-import time
+import ./days { Date }
 
 // Where a count of months lands when it starts from the last day of a month. Under both rules, any
 // other day keeps its number, or becomes the last day of a month that's too short for that.
@@ -9,5 +9,5 @@ pub type MonthEnd =
 
 pub port PythonCalendar {
   // Counts back if `months` is negative. Returns none outside the years 1 to 9999.
-  add_months(date: time.Date, months: Int, rule: MonthEnd) readonly -> time.Date?
+  add_months(date: Date, months: Int, rule: MonthEnd) readonly -> Date?
 }

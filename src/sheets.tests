@@ -1,0 +1,56 @@
+import ./helpers { day, options_header, terms_header }
+
+fn lease_mistake(text: Str) -> Text {
+  _ = read_leases(text) catch e { return "{e.place.line}: {e.message}" }
+  "none"
+}
+
+fn option_mistake(row: Str) -> Text {
+  _ = read_options(options_header + row) catch e { return "{e.place.line}: {e.message}" }
+  "none"
+}
+
+test "a spreadsheet's export is read, with its own columns and blank rows" {
+  rows = read_leases(
+    "\u{feff}Tenant,Rent, ID,Suites,Start,End,Signed\r\n,,,,,,\r\n"
+      + "\"Ash, Ltd\",9, L1 ,400,2023-07-01,2028-06-30,2023-03-01\r\n"
+  )
+  expect rows.size == 1 and rows[0].place == Place { sheet: :terms, line: 3 }
+  expect rows[0].cells.id == "L1" and rows[0].cells.tenant == "Ash, Ltd"
+  expect days.from_date(rows[0].cells.end) == day("2028-06-30")
+}
+
+test "a blank cell is none" {
+  rows = read_options(options_header + "R1,renewal,L1, ,,,60,,,9,,,\n")
+  expect rows[0].cells.depends_on is none and rows[0].cells.opens_months is none
+  expect rows[0].cells.months == 60 and rows[0].cells.closes_months == 9
+}
+
+test "every column has to be there, even with no rows" {
+  expect lease_mistake("") == "1: there's no column named id"
+  expect read_options(options_header.replace("exercised", "excercised")) fails Mistake {
+    message: "there's no column named exercised",
+    ..,
+  }
+}
+
+test "a bad cell is reported with its line and column" {
+  expect lease_mistake(terms_header + "L1,Ash,400,2023-02-29,2028-06-30,2023-01-01")
+    == "2: start: must be a date, such as 2026-01-02"
+  expect lease_mistake(terms_header + "L1,Ash,400,0000-01-01,2028-06-30,2023-01-01")
+    == "2: start: can't be in the year 0"
+  expect lease_mistake(terms_header + "L1,,400,2023-01-01,2028-06-30,2023-01-01")
+    == "2: tenant: can't be blank, or have a line break or a control character"
+  expect lease_mistake(terms_header + "L1,Ash,\"400\n410\",2023-01-01,2028-06-30,2023-01-01")
+    == "2: suites: can't be blank, or have a line break or a control character"
+  expect lease_mistake(terms_header + "L1,Ash,400")
+    == "2: a row has a different number of cells than the header"
+  expect option_mistake("R1,break,L1,,,,60,,,9,,,")
+    == "2: kind: must be one of the allowed values (renewal, expansion)"
+  expect option_mistake("R1,renewal,L1,,,,60,,,-9,,,") == "2: closes_months: must be 0 to 119988"
+  expect option_mistake("R1,renewal,L1,,,,60,,,,,,")
+    == "2: closes_months: is empty, but must be a whole number"
+}
+
+expect split_list("400; 410,Floor 5;") == ["400", "410", "Floor 5"]
+expect key(" Floor \u{a0}5A") == key("floor 5a") and key("5A") != key("5B")
