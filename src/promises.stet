@@ -2,8 +2,8 @@
 import ./days { Day, Span }
 
 // Suites and tenants are numbered as they're read, so that nothing else compares their spellings.
-pub type SuiteId = distinct Size
-pub type TenantId = distinct Size
+pub type SuiteId = distinct Int
+pub type TenantId = distinct Int
 
 pub data Promise {
   id: Text,
@@ -28,6 +28,11 @@ pub data Window { opens: Day?, closes: Day }
 
 pub fn Window.has(self, day: Day) -> Bool {
   day <= @closes and not (@opens is some(opens) and day < opens)
+}
+
+pub fn Window.text(self) -> Text {
+  opens = @opens else return "up to {days.show(@closes)}"
+  "{days.show(opens)} to {days.show(@closes)}"
 }
 
 // What the tenant did, and when.

@@ -1,0 +1,208 @@
+// Turns the rows of the two files into promises: follows each option back to its lease, and derives
+// its term and its notice window.
+import graph
+import ./days { Day, Span }
+import ./promises { Decision, Option, Promise, SuiteId, TenantId, Window }
+import ./python_calendar { MonthEnd }
+import ./sheets { LeaseRow, Mistake, Name, OptionRow, Place, Row }
+import ./months
+
+// The leases come first, and each option comes after all that it depends on.
+pub type Book {
+  pub readonly promises: List<Promise> = [],
+  suites: Names = Names {},
+  tenants: Names = Names {},
+  positions: Map<Text, Size> = Map(),  // Finds a promise by the key of its id.
+}
+
+// Numbers each distinct name, and keeps the way that it was first spelled.
+type Names { spellings: List<Text> = [], numbers: Map<Text, Size> = Map() }
+
+fn Names.number(edit self, name: Str) -> Size {
+  number = @numbers.get_or_insert(sheets.key(name), @spellings.size)
+  if number == @spellings.size { @spellings.push(name) }
+  number
+}
+
+pub fn Book.suite_name(self, suite: SuiteId) -> Str { @suites.spellings[Int(suite)] }
+
+pub fn Book.tenant_name(self, tenant: TenantId) -> Str { @tenants.spellings[Int(tenant)] }
+
+// What's wrong with the row that's being added.
+data Refusal { message: Text }
+
+fn refusal(take message: Text) -> Refusal { Refusal { message } }
+
+pub fn Book.read(terms: Str, options: Str, rule: MonthEnd) -> Book {
+  lease_rows = sheets.read_leases(terms)
+  option_rows = sheets.read_options(options)
+
+  var book = Book {}
+  for row in lease_rows {
+    book.add_lease(row.cells) catch e { fail Mistake { place: row.place, message: e.message } }
+  }
+
+  for at in dependency_order(option_rows) {
+    row = option_rows[at]
+    book.add_option(row.cells, rule) catch e {
+      message: Text = match e {
+        Refusal(refused) => refused.message
+        months.Problem(problem) => problem.message
+      }
+
+      fail Mistake { place: row.place, message }
+    }
+  }
+
+  book
+}
+
+// Returns the rows' positions, with each after those that it depends on.
+fn dependency_order(rows: [Row<OptionRow>]) -> List<Int> {
+  var positions = Map<Text, Int>()
+  for at, row in rows {
+    if positions.has(sheets.key(row.cells.id)) {
+      fail Mistake { place: row.place, message: repeated_id(row.cells.id) }
+    }
+
+    positions[sheets.key(row.cells.id)] = at
+  }
+
+  // An id that isn't an option's is a lease's, or else it's refused when its row is added.
+  var edges = List<(Int, Int)>()
+  for at, row in rows {
+    for id in dependency_ids(row.cells) {
+      if positions.get(sheets.key(id)) is some(earlier) { edges.push((at, earlier)) }
+    }
+  }
+
+  match graph.dependency_order(positions.values(), edges) {
+    :sorted(order) => order
+    :cycle(cycle) => {
+      ids = cycle.map(at => rows[at].cells.id).join(", ")
+      fail Mistake {
+        place: rows[cycle[0]].place,
+        message: "options depend on each other in a circle: {ids}",
+      }
+    }
+  }
+}
+
+fn dependency_ids(row: OptionRow) -> List<Text> {
+  var ids: List<Text> = [row.under]
+  if row.depends_on is some(cell) { ids += sheets.split_list(cell) }
+  ids
+}
+
+fn repeated_id(id: Str) -> Text { "another row has the id {id}" }
+
+fn Book.add(edit self, take promise: Promise) {
+  key = sheets.key(promise.id)
+  if @positions.has(key) { fail refusal(repeated_id(promise.id)) }
+  @positions[key] = @promises.size
+  @promises.push(promise)
+}
+
+fn Book.add_lease(edit self, row: LeaseRow) {
+  @add(Promise {
+    id: row.id,
+    tenant: TenantId(@tenants.number(row.tenant)),
+    suites: @number_suites(row.suites),
+    term: span(days.from_date(row.start), days.from_date(row.end)),
+    granted: days.from_date(row.signed),
+    option: none,
+  })
+}
+
+fn Book.add_option(edit self, row: OptionRow, rule: MonthEnd) {
+  under = copy @promises[@position_of(row.under)]
+  depends_on = dependency_ids(row).map(id => @position_of(id))
+  for at in depends_on {
+    if @promises[at].tenant != under.tenant {
+      fail refusal("{@promises[at].id} belongs to another tenant")
+    }
+  }
+
+  // Notice is counted back from the end of the term that's renewed, or from the new space's start.
+  (suites, first, notice_anchor) = match row.kind {
+    :renewal => {
+      if row.suites is not none or row.start is not none {
+        fail refusal("a renewal follows on from {under.id}, so leave suites and start blank")
+      }
+
+      next_day = Day.of(under.term.last + 1) else fail months.Problem.off_calendar
+      (under.suites, next_day, under.term.last)
+    }
+    :expansion => {
+      (some(cell), some(start)) =
+        (row.suites, row.start) else fail refusal("an expansion needs suites and start")
+      (@number_suites(cell), days.from_date(start), days.from_date(start))
+    }
+  }
+
+  term = option_term(row, first)
+  granted = if row.granted is some(date) { days.from_date(date) } else { under.granted }
+  window = notice_window(row, notice_anchor, rule)
+  if window.closes < granted {
+    fail refusal("the window closes on {days.show(window.closes)}, before the option was granted")
+  }
+
+  option = Option { kind: row.kind, window, depends_on, decision: decision(row, window) }
+  @add(Promise { id: row.id, tenant: under.tenant, suites, term, granted, option })
+}
+
+fn Book.position_of(self, id: Str) -> Size {
+  @positions.get(sheets.key(id)) else fail refusal("no lease or option has the id {id}")
+}
+
+fn Book.number_suites(edit self, cell: Name) -> List<SuiteId> {
+  var suites = List<SuiteId>()
+  for name in sheets.split_list(cell) { suites.push_unique(SuiteId(@suites.number(name))) }
+  if suites.is_empty() { fail refusal("no suite is named") }
+  suites
+}
+
+fn span(first: Day, last: Day) -> Span {
+  if last < first {
+    fail refusal("the term ends before it starts, on {days.show(first)}")
+  }
+
+  Span { first, last }
+}
+
+fn option_term(row: OptionRow, first: Day) -> Span {
+  match (row.months, row.end) {
+    (some(0), none) => fail refusal("months can't be 0")
+    (some(length), none) => span(first, months.term_end(first, length))
+    (none, some(end)) => span(first, days.from_date(end))
+    else => fail refusal("give the term by either months or end")
+  }
+}
+
+fn notice_window(row: OptionRow, anchor: Day, rule: MonthEnd) -> Window {
+  closes = months.before(anchor, row.closes_months, rule)
+  opens_months = row.opens_months else return Window { opens: none, closes }
+  if opens_months < row.closes_months {
+    fail refusal("opens_months is less than closes_months, so the window would never open")
+  }
+
+  Window { opens: months.before(anchor, opens_months, rule), closes }
+}
+
+fn decision(row: OptionRow, window: Window) -> Decision? {
+  match (row.exercised, row.waived) {
+    (none, none) => none
+    (none, some(date)) => :waived(days.from_date(date))
+    (some(_), some(_)) => fail refusal("an option can't be both exercised and waived")
+    (some(date), none) => {
+      day = days.from_date(date)
+      if not window.has(day) {
+        fail refusal(
+          "notice on {date} is outside the window, {window.text()}. If it was accepted, record a lease"
+        )
+      }
+
+      :gave_notice(day)
+    }
+  }
+}

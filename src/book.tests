@@ -1,0 +1,101 @@
+import ./helpers { day, options_header, terms_header }
+
+const leases = terms_header
+  + "L1,Ash,400;410,2023-07-01,2028-06-30,2023-03-01\n"
+  + "L2,Birch,500,2024-01-01,9999-12-31,2023-10-01\n"
+
+fn book_of(rows: [Str], rule: MonthEnd = :last_day) -> Book {
+  Book.read(leases, options_header + rows.join("\n"), rule)
+}
+
+// Describes the option in a line: its tenant, suites, term, window and date of grant.
+fn derived(book: Book, id: Str) -> Text {
+  promise = book.promises[book.position_of(id)]
+  option = promise.option else panic("it's an option")
+  suites = promise.suites.map(suite => copy book.suite_name(suite)).join("+")
+  "{book.tenant_name(promise.tenant)} {suites} {days.show(promise.term.first)}..{days.show(promise.term.last)}"
+    + ", notice {option.window.text()}, granted {days.show(promise.granted)}"
+}
+
+fn mistake(rows: [Str]) -> Text {
+  _ = book_of(rows) catch e { return "{e.place.line}: {e.message}" }
+  "none"
+}
+
+test "a renewal's notice is counted back from the end of the lease" {
+  rows = ["R1,renewal,L1,,,,60,,12,6,,,"]
+  expect derived(book_of(rows), "R1")
+    == "Ash 400+410 2028-07-01..2033-06-30, notice 2027-06-30 to 2027-12-31, granted 2023-03-01"
+  expect derived(book_of(rows, :same_day), "R1")
+    == "Ash 400+410 2028-07-01..2033-06-30, notice 2027-06-30 to 2027-12-30, granted 2023-03-01"
+}
+
+test "an expansion's notice is counted back from its own start" {
+  expect derived(book_of(["E1,expansion,L1,,420,2027-10-01,,2028-06-30,,6,2025-05-05,,"]), "E1")
+    == "Ash 420 2027-10-01..2028-06-30, notice up to 2027-04-01, granted 2025-05-05"
+}
+
+test "a chain of options is followed, whatever the order of its rows" {
+  book = book_of([
+    "R3,renewal,r2,,,,12,,,3,,,",
+    "R2,renewal,E1,R1,,,8,,,3,,,",
+    "R1,renewal,L1,,,,60,,12,6,,,",
+    "E1,expansion,L1,,420,2027-10-01,21,,,6,2025-05-05,,",
+  ])
+  expect promises.is_in_order(book.promises)
+  expect derived(book, "R3")
+    == "Ash 420 2030-03-01..2031-02-28, notice up to 2029-11-30, granted 2025-05-05"
+  expect book.promises[book.position_of("R2")].option?.depends_on
+    == [book.position_of("E1"), book.position_of("R1")]
+}
+
+test "notice can be given on the first and last days of the window, and not outside them" {
+  expect mistake(["R1,renewal,L1,,,,60,,12,6,,{each("2027-06-30", "2027-12-31")},"]) == "none"
+  given = each("2027-06-29", "2028-01-01")
+  expect mistake(["R1,renewal,L1,,,,60,,12,6,,{given},"])
+    == "2: notice on {given} is outside the window, 2027-06-30 to 2027-12-31. If it was accepted, record a lease"
+}
+
+test "rows that don't fit together are refused" {
+  renewal = "R1,renewal,L1,,,,60,,,6,,,"
+  expect mistake([renewal, renewal]) == "3: another row has the id R1"
+  expect mistake(["l2,renewal,L1,,,,60,,,6,,,"]) == "2: another row has the id l2"
+  expect mistake(["R1,renewal,L9,,,,60,,,6,,,"]) == "2: no lease or option has the id L9"
+  expect mistake(["R1,renewal,L1,X,,,60,,,6,,,"]) == "2: no lease or option has the id X"
+  expect mistake(["R1,renewal,L1,L2,,,60,,,6,,,"]) == "2: L2 belongs to another tenant"
+  expect mistake(["R1,renewal,R1,,,,60,,,6,,,"])
+    == "2: options depend on each other in a circle: R1"
+  expect mistake(["R1,renewal,L1,R2,,,60,,,6,,,", "R2,renewal,R1,,,,60,,,6,,,"])
+    == "2: options depend on each other in a circle: R1, R2"
+}
+
+test "an option that makes no sense is refused" {
+  expect mistake(["R1,renewal,L1,,400,,60,,,6,,,"])
+    == "2: a renewal follows on from L1, so leave suites and start blank"
+  expect mistake(["E1,expansion,L1,,420,,60,,,6,,,"]) == "2: an expansion needs suites and start"
+  expect mistake(["E1,expansion,L1,,;,2028-01-01,60,,,6,,,"]) == "2: no suite is named"
+  expect mistake(["R1,renewal,L1,,,,{each(",", "60,2033-06-30")},,6,,,"])
+    == "2: give the term by either months or end"
+  expect mistake(["R1,renewal,L1,,,,0,,,6,,,"]) == "2: months can't be 0"
+  expect mistake(["R1,renewal,L1,,,,,2028-06-30,,6,,,"])
+    == "2: the term ends before it starts, on 2028-07-01"
+  expect mistake(["R1,renewal,L1,,,,60,,6,12,,,"])
+    == "2: opens_months is less than closes_months, so the window would never open"
+  expect mistake(["R1,renewal,L1,,,,60,,,270,,,"])
+    == "2: the window closes on 2005-12-31, before the option was granted"
+  expect mistake(["R1,renewal,L1,,,,60,,,6,,2027-01-01,2027-01-02"])
+    == "2: an option can't be both exercised and waived"
+  expect mistake([each("R1,renewal,L2,,,,60,,,6,,,", "R1,renewal,L1,,,,99999,,,6,,,")])
+    == "2: a date would fall outside the years 1 to 9999"
+}
+
+test "a lease's mistake is placed in the terms file" {
+  row = each(
+    "L1,Cedar,600,2024-01-01,2024-12-31,2023-01-01",
+    "L3,Cedar,600,2024-01-01,2023-12-31,2023-01-01",
+  )
+  expect Book.read(leases + row, options_header, :last_day) fails Mistake {
+    place: Place { sheet: :terms, line: 4 },
+    ..,
+  }
+}
