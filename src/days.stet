@@ -20,4 +20,8 @@ pub data Span { first: Day, last: Day } where first <= last
 
 pub fn Span.has(self, day: Int) -> Bool { @first <= day <= @last }
 
+pub fn Span.text(self) -> Text {
+  if @last == last_day { "{show(@first)} onward" } else { "{show(@first)} to {show(@last)}" }
+}
+
 expect show(first_day) == "0001-01-01" and show(last_day) == "9999-12-31"

@@ -1,0 +1,109 @@
+// Words the answers for the leasing team.
+import unicode
+import ./book { Book }
+import ./days { Day }
+import ./outlook { Outlook }
+import ./promises { Option, Promise }
+import ./python_calendar { MonthEnd }
+
+// The promises' standings, with the names to show for them.
+pub type Report { book: read Book, outlook: read Outlook }
+
+pub fn Report.new(book: Book, outlook: Outlook) -> Report { Report { book, outlook } }
+
+// Says what the answers rest on, and warns of anything that could make a suite only look free.
+pub fn Report.heading(self, rule: MonthEnd, real_today: Day) -> Text {
+  var text =
+    "As of {days.show(@outlook.today)}, by the {rule.name.replace("_", "-")} month-end rule.\n"
+  if @outlook.today > real_today {
+    text.add("Warning: this is a forecast. It supposes that no more notice is given before then.\n")
+  }
+
+  leased = Set.of(
+    @outlook.promises.filter(promise => promise.option is none).flat_map(lease => lease.suites)
+  )
+  for at, promise in @outlook.promises {
+    option = promise.option else continue
+    if @outlook.standings[at] is :lapsed(:followed(earlier))
+        and outlook.notice_given(option, @outlook.today) is not none {
+      text.add(
+        "Warning: {promise.id} had notice, but lapsed with {@id(earlier)}. Is a notice missing?\n"
+      )
+    }
+
+    for suite in promise.suites {
+      if option.kind == :expansion and not leased.has(suite) {
+        text.add(
+          "Warning: {promise.id} is for suite {@book.suite_name(suite)}, which no lease names. Is it spelled right?\n"
+        )
+      }
+    }
+  }
+
+  text + "\n"
+}
+
+// Lists the options, in order of their deadlines.
+pub fn Report.windows(self) -> Text {
+  var rows = List<(Day, List<Text>)>()
+  for at, promise in @outlook.promises {
+    option = promise.option else continue
+    suites = promise.suites.map(suite => copy @book.suite_name(suite)).join(", ")
+    rows.push(
+      (
+        option.window.closes,
+        [
+          promise.id,
+          @tenant(promise),
+          option.kind.name,
+          suites,
+          promise.term.text(),
+          option.window.text(),
+          @status(at, option),
+        ],
+      )
+    )
+  }
+
+  if rows.is_empty() { return "There are no options.\n" }
+  rows.sort()
+  format_table(
+    ["Option", "Tenant", "Kind", "Suites", "Term", "Notice window", "Status"],
+    rows.map(row => row.1),
+  )
+}
+
+fn Report.status(self, at: Size, option: Option) -> Text {
+  notice = outlook.notice_given(option, @outlook.today)
+  match @outlook.standings[at] {
+    :firm => "exercised on {days.show(notice else panic("a firm option has had notice"))}"
+    :lapsed(:waived(day)) => "waived on {days.show(day)}"
+    :lapsed(:window_closed) => "lapsed with no notice"
+    :lapsed(:followed(earlier)) => "lapsed with {@id(earlier)}"
+    :live(_) => {
+      var text: Text = if notice is some(day) {
+        "live, notice given on {days.show(day)}"
+      } else if option.window.has(@outlook.today) {
+        "live, open now"
+      } else {
+        "live, not open yet"
+      }
+
+      awaited = option.depends_on.filter(earlier => @outlook.standings[earlier] is :live(_))
+      if not awaited.is_empty() {
+        text.add(", needs {awaited.map(earlier => copy @id(earlier)).join(" and ")}")
+      }
+
+      text
+    }
+  }
+}
+
+fn Report.id(self, at: Size) -> Str { @outlook.promises[at].id }
+
+fn Report.tenant(self, promise: Promise) -> Str { @book.tenant_name(promise.tenant) }
+
+fn format_table(take headings: List<Text>, take rows: List<List<Text>>) -> Text {
+  rows.insert(0, headings)
+  unicode.format_table(rows, [])
+}
