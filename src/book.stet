@@ -24,6 +24,11 @@ fn Names.number(edit self, name: Str) -> Size {
   number
 }
 
+// Returns every suite that either file names, in the order that they first appear.
+pub fn Book.all_suites(self) -> List<SuiteId> {
+  List.filled_by(@suites.spellings.size, number => SuiteId(number))
+}
+
 pub fn Book.suite_name(self, suite: SuiteId) -> Str { @suites.spellings[Int(suite)] }
 
 pub fn Book.tenant_name(self, tenant: TenantId) -> Str { @tenants.spellings[Int(tenant)] }

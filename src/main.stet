@@ -6,6 +6,7 @@ import io
 import system
 import zone
 import ./book { Book }
+import ./clashes
 import ./days { Date, Day }
 import ./outlook { Outlook }
 import ./python_calendar { MonthEnd }
@@ -22,10 +23,13 @@ data Arguments {
 
 type Command =
   | windows  // list each option's notice window and status
+  | clashes  // find suites that are promised to two tenants, and exit with 1 if there are any
 
 Arguments is cli.Cli {
   as_of as "--as-of DATE", month_end as "--month-end", command as "COMMAND"
 }
+
+data Answer { text: Text, has_conflict: Bool }
 
 // Why there's no answer, in words for the user.
 data Failure { message: Text }
@@ -53,7 +57,7 @@ fn local_today() -> Day {
   days.from_date(here.to_local(Clock.now()).date)
 }
 
-fn run(arguments: Arguments) -> Text {
+fn run(arguments: Arguments) -> Answer {
   book = read_book(arguments)
   today = local_today()
   outlook = Outlook.new(
@@ -61,17 +65,23 @@ fn run(arguments: Arguments) -> Text {
     if arguments.as_of is some(date) { days.from_date(date) } else { today },
   )
   report = Report.new(book, outlook)
-  report.heading(arguments.month_end, today) + match arguments.command {
-    :windows => report.windows()
+  (body, has_conflict) = match arguments.command {
+    :windows => (report.windows(), false)
+    :clashes => {
+      found = book.all_suites().flat_map(suite => clashes.in_suite(outlook, suite))
+      (report.clashes(found), not found.is_empty())
+    }
   }
+
+  Answer { text: report.heading(arguments.month_end, today) + body, has_conflict }
 }
 
 fn main() -> u8 {
   arguments = cli.read<Arguments>("clashfinder") catch e { return cli.report(e) }
-  text = run(arguments) catch failure {
+  answer = run(arguments) catch failure {
     return io.report(2, "clashfinder: {system.unquoted_line(failure.message)}")
   }
 
-  io.write_stdout(text) catch e { return io.report(3, "clashfinder: output was lost: {e}") }
-  0
+  io.write_stdout(answer.text) catch e { return io.report(3, "clashfinder: output was lost: {e}") }
+  if answer.has_conflict { 1 } else { 0 }
 }

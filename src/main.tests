@@ -105,3 +105,48 @@ test "input that can't be used gives no report" with scenarios {
     expect clashfinder("windows --as-of {each("2027-02-30", "0000-01-01")}").exit_code == 2
   })
 }
+
+test "clashes names the senior claim and the waiver" with scenarios {
+  with_files(sample_options, () => {
+    expect clashfinder("clashes --as-of 2027-03-31") == CommandResult {
+      exit_code: 1,
+      stdout: """
+        As of 2027-03-31, by the last-day month-end rule.
+
+        Suite 410 is promised twice, 2028-07-01 to 2030-09-30.
+          Senior: Birch Design (renewal option B1), granted 2022-06-15
+          Junior: Ash Legal (expansion option A2), granted 2023-03-01
+          Needs a waiver from Birch Design (renewal option B1), live through 2027-03-31.
+
+        """,
+    }
+
+    expect clashfinder("clashes") == CommandResult {
+      stdout: "As of 2027-04-01, by the last-day month-end rule.\n\nNo suite is promised to two tenants.\n",
+    }
+  })
+}
+
+test "clashes reports a tie, and a suite that's let twice" with scenarios {
+  rows = [
+    "A2,expansion,L1,,410,2028-07-01,12,,,6,2022-06-15,,",
+    "A3,expansion,L1,,420,2027-03-01,12,,,6,,2026-01-01,",
+    "B1,renewal,L2,,,,36,,,6,,,",
+  ]
+  with_files(options_header + rows.join("\n"), () => {
+    expect clashfinder("clashes --as-of 2027-01-06").stdout == """
+      As of 2027-01-06, by the last-day month-end rule.
+
+      Suite 410 is promised twice, 2028-07-01 to 2029-06-30.
+        Tied:   Ash Legal (expansion option A2), granted 2022-06-15
+        Tied:   Birch Design (renewal option B1), granted 2022-06-15
+        Needs a waiver from Ash Legal (expansion option A2), live through 2028-01-01, or a waiver from Birch Design (renewal option B1), live through 2027-03-31.
+
+      Suite 420 is promised twice, 2027-03-01 to 2027-03-31.
+        Senior: Cedar Health (lease L3), granted 2021-12-10
+        Junior: Ash Legal (exercised expansion A3), granted 2023-03-01
+        Both are firm, so no waiver will do. One tenant has to give up the suite.
+
+      """
+  })
+}

@@ -1,6 +1,6 @@
 // Works out where each promise stands on a given day, following options that depend on others.
 import ./days { Day }
-import ./promises { Option, Promise, is_in_order }
+import ./promises { Option, Promise, SuiteId, is_in_order }
 
 pub type Standing =
   | firm                // A lease, or an option that's been exercised along with all it depends on.
@@ -90,5 +90,26 @@ pub fn notice_given(option: Option, today: Day) -> Day? {
   if option.decision is some(:gave_notice(day)) and day <= today { day } else { none }
 }
 
-// Says whether the promise at this position still binds the landlord.
-pub fn Outlook.is_binding(self, at: Size) -> Bool { @standings[at] is not :lapsed(_) }
+// Says whether the promise at this position lets its tenant have the suite on that day, whether
+// for certain or by an option that's still live.
+pub spec fn Outlook.could_claim(self, at: Int, suite: SuiteId, day: Int) -> Bool {
+  0 <= at < @promises.size
+    and @standings[at] is not :lapsed(_)
+    and @promises[at].suites.has(suite)
+    and @promises[at].term.first <= day <= @promises[at].term.last
+}
+
+// Returns the positions of the promises of this suite that haven't lapsed.
+pub fn Outlook.claims_on(self, suite: SuiteId) -> List<Size> {
+  claim every at in result { at < @promises.size }
+  claim every at in 0..@promises.size {
+    result.has(at) == (@standings[at] is not :lapsed(_) and @promises[at].suites.has(suite))
+  }
+
+  var found = List<Size>()
+  for at, promise in @promises {
+    if promise.suites.has(suite) and @standings[at] is not :lapsed(_) { found.push(at) }
+  }
+
+  found
+}

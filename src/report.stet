@@ -1,6 +1,7 @@
 // Words the answers for the leasing team.
 import unicode
 import ./book { Book }
+import ./clashes { Clash }
 import ./days { Day }
 import ./outlook { Outlook }
 import ./promises { Option, Promise }
@@ -97,6 +98,55 @@ fn Report.status(self, at: Size, option: Option) -> Text {
       text
     }
   }
+}
+
+pub fn Report.clashes(self, found: [Clash]) -> Text {
+  if found.is_empty() { return "No suite is promised to two tenants.\n" }
+  found.map(clash => @clash(clash)).join("\n")
+}
+
+fn Report.clash(self, clash: Clash) -> Text {
+  (senior_rank, junior_rank) = if clashes.is_tie(@outlook, clash) {
+    ("Tied:  ", "Tied:  ")
+  } else {
+    ("Senior:", "Junior:")
+  }
+
+  remedy = match clashes.remedy(@outlook, clash) {
+    :waiver(at) => "Needs {@waiver(at)}."
+    :either_waiver => "Needs {@waiver(clash.senior)}, or {@waiver(clash.junior)}."
+    :surrender => "Both are firm, so no waiver will do. One tenant has to give up the suite."
+  }
+
+  """
+    Suite {@book.suite_name(clash.suite)} is promised twice, {clash.days.text()}.
+      {senior_rank} {@grant(clash.senior)}
+      {junior_rank} {@grant(clash.junior)}
+      {remedy}
+
+    """
+}
+
+fn Report.grant(self, at: Size) -> Text {
+  "{@holder(at)}, granted {days.show(@outlook.promises[at].granted)}"
+}
+
+// Names a tenant and its claim, as in "Ash Legal (renewal option A1)".
+fn Report.holder(self, at: Size) -> Text {
+  promise = @outlook.promises[at]
+  option = promise.option else return "{@tenant(promise)} (lease {promise.id})"
+  right = if @outlook.standings[at] is :firm {
+    "exercised {option.kind.name}"
+  } else {
+    "{option.kind.name} option"
+  }
+
+  "{@tenant(promise)} ({right} {promise.id})"
+}
+
+fn Report.waiver(self, at: Size) -> Text {
+  :live(through) = @outlook.standings[at] else panic("only a live option can be waived")
+  "a waiver from {@holder(at)}, live through {days.show(through)}"
 }
 
 fn Report.id(self, at: Size) -> Str { @outlook.promises[at].id }

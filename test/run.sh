@@ -34,6 +34,10 @@ expect_text out '2026-09-30 to 2027-03-31  live, open now'
 expect_exit 0 windows --as-of 2027-03-31 --month-end same-day
 expect_text out '2026-09-30 to 2027-03-30  lapsed with no notice'
 
+expect_exit 1 clashes --as-of 2027-03-31
+expect_text out 'Needs a waiver from Birch (renewal option B1)'
+expect_exit 0 clashes --as-of 2027-04-01
+
 rm options.csv
 expect_exit 2 windows
 expect_text err 'no such file or folder'
