@@ -20,6 +20,8 @@ pub data Span { first: Day, last: Day } where first <= last
 
 pub fn Span.has(self, day: Int) -> Bool { @first <= day <= @last }
 
+pub fn Span.overlaps(self, other: Span) -> Bool { @first <= other.last and other.first <= @last }
+
 pub fn Span.text(self) -> Text {
   if @last == last_day { "{show(@first)} onward" } else { "{show(@first)} to {show(@last)}" }
 }

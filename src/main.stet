@@ -24,6 +24,7 @@ data Arguments {
 type Command =
   | windows  // list each option's notice window and status
   | clashes  // find suites that are promised to two tenants, and exit with 1 if there are any
+  | suites   // list when each suite can safely be offered, and whose waiver is needed
 
 Arguments is cli.Cli {
   as_of as "--as-of DATE", month_end as "--month-end", command as "COMMAND"
@@ -67,6 +68,7 @@ fn run(arguments: Arguments) -> Answer {
   report = Report.new(book, outlook)
   (body, has_conflict) = match arguments.command {
     :windows => (report.windows(), false)
+    :suites => (report.suites(), false)
     :clashes => {
       found = book.all_suites().flat_map(suite => clashes.in_suite(outlook, suite))
       (report.clashes(found), not found.is_empty())

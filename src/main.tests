@@ -150,3 +150,26 @@ test "clashes reports a tie, and a suite that's let twice" with scenarios {
       """
   })
 }
+
+test "suites says when each can be offered" with scenarios {
+  with_files(sample_options, () => {
+    expect clashfinder("suites --as-of 2027-01-06") == CommandResult {
+      stdout: """
+        As of 2027-01-06, by the last-day month-end rule.
+
+        Suite  Days                      Safe to offer                                         Claimed by
+        400    2027-01-06 to 2028-06-30  no                                                    Ash Legal (lease L1)
+        400    2028-07-01 to 2033-06-30  with waivers, or after 2027-12-31 if no notice comes  Ash Legal (renewal option A1)
+        400    2033-07-01 onward         now                                                   nobody
+        410    2027-01-06 to 2027-09-30  no                                                    Birch Design (lease L2)
+        410    2027-10-01 to 2028-06-30  with waivers, or after 2027-03-31 if no notice comes  Birch Design (renewal option B1)
+        410    2028-07-01 to 2030-09-30  with waivers, or after 2027-12-31 if no notice comes  Ash Legal (expansion option A2), Birch Design (renewal option B1)
+        410    2030-10-01 to 2033-06-30  with waivers, or after 2027-12-31 if no notice comes  Ash Legal (expansion option A2)
+        410    2033-07-01 onward         now                                                   nobody
+        420    2027-01-06 to 2027-03-31  no                                                    Cedar Health (lease L3)
+        420    2027-04-01 onward         now                                                   nobody
+
+        """,
+    }
+  })
+}

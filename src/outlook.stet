@@ -113,3 +113,9 @@ pub fn Outlook.claims_on(self, suite: SuiteId) -> List<Size> {
 
   found
 }
+
+// Returns the last day on which a live option is sure to be live, unless it's waived.
+pub fn Outlook.live_through(self, at: Size) -> Day {
+  :live(through) = @standings[at] else panic("only a live option has a deadline")
+  through
+}

@@ -1,5 +1,6 @@
 // Words the answers for the leasing team.
 import unicode
+import ./availability
 import ./book { Book }
 import ./clashes { Clash }
 import ./days { Day }
@@ -127,6 +128,31 @@ fn Report.clash(self, clash: Clash) -> Text {
     """
 }
 
+// Lists, for each suite, the days for which it can be offered and who is in the way.
+pub fn Report.suites(self) -> Text {
+  var rows = List<List<Text>>()
+  for suite in @book.all_suites() {
+    for period in availability.timeline(@outlook, suite) {
+      when: Text = match period.verdict {
+        :free => "now"
+        :needs_waivers(day) => "with waivers, or after {days.show(day)} if no notice comes"
+        :taken => "no"
+      }
+
+      holders = (period.firm + period.live).map(at => @holder(at)).join(", ")
+      rows.push([
+        @book.suite_name(suite),
+        period.days.text(),
+        when,
+        if holders.is_empty() { "nobody" } else { holders },
+      ])
+    }
+  }
+
+  if rows.is_empty() { return "There are no suites.\n" }
+  format_table(["Suite", "Days", "Safe to offer", "Claimed by"], rows)
+}
+
 fn Report.grant(self, at: Size) -> Text {
   "{@holder(at)}, granted {days.show(@outlook.promises[at].granted)}"
 }
@@ -145,8 +171,7 @@ fn Report.holder(self, at: Size) -> Text {
 }
 
 fn Report.waiver(self, at: Size) -> Text {
-  :live(through) = @outlook.standings[at] else panic("only a live option can be waived")
-  "a waiver from {@holder(at)}, live through {days.show(through)}"
+  "a waiver from {@holder(at)}, live through {days.show(@outlook.live_through(at))}"
 }
 
 fn Report.id(self, at: Size) -> Str { @outlook.promises[at].id }

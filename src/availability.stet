@@ -1,0 +1,96 @@
+// Says who stands in the way of offering a suite, and for which days.
+import ./days { Day, Span }
+import ./outlook { Outlook }
+import ./promises { SuiteId }
+
+// A run of days, and the positions of the promises that could claim a suite on any of them.
+pub data Period {
+  days: Span,
+  firm: List<Size>,  // These tenants have the suite for certain.
+  live: List<Size>,  // These options have to be waived, or to lapse.
+  verdict: Verdict,
+}
+
+pub type Verdict =
+  | free
+  | needs_waivers(or_after: Day)  // With no more notice, every option has lapsed after this day.
+  | taken
+
+// **The harm that must never happen** is a suite called free for a day that someone could claim.
+spec fn is_safe(period: Period, outlook: Outlook, suite: SuiteId) -> Bool {
+  every at: Size, day: Int {
+    if period.days.first <= day <= period.days.last and outlook.could_claim(at, suite, day) {
+      period.verdict is not :free
+    }
+  }
+}
+
+spec fn has_right_verdict(period: Period) -> Bool {
+  (period.verdict is :free) == (period.firm.size + period.live.size == 0)
+    and (period.verdict is :taken) == (period.firm.size > 0)
+}
+
+// Whoever could claim the suite on one of the period's days is listed.
+spec fn lists_everyone(period: Period, outlook: Outlook, suite: SuiteId) -> Bool {
+  every at: Size, day: Int {
+    if period.days.first <= day <= period.days.last and outlook.could_claim(at, suite, day) {
+      if outlook.standings[at] is :firm { period.firm.has(at) } else { period.live.has(at) }
+    }
+  }
+}
+
+// Nobody else is listed, so a suite that's free is said to be.
+spec fn lists_nobody_else(period: Period, outlook: Outlook, suite: SuiteId) -> Bool {
+  (every at in period.firm {
+    has_claim(period.days, outlook, suite, at) and outlook.standings[at] is :firm
+  })
+    and (every at in period.live {
+      has_claim(period.days, outlook, suite, at) and outlook.standings[at] is :live(_)
+    })
+}
+
+spec fn has_claim(span: Span, outlook: Outlook, suite: SuiteId, at: Int) -> Bool {
+  promise = outlook.promises.get(at) else return false
+  day = max(span.first, promise.term.first)
+  day <= span.last and outlook.could_claim(at, suite, day)
+}
+
+// Divides the days from today on into periods, so that the same promises apply throughout each.
+pub fn timeline(outlook: Outlook, suite: SuiteId) -> List<Period> {
+  claim every period in result {
+    is_safe(period, outlook, suite) and has_right_verdict(period)
+  }
+
+  claim every period in result {
+    lists_everyone(period, outlook, suite) and lists_nobody_else(period, outlook, suite)
+  }
+
+  claims = outlook.claims_on(suite)
+  spans_between_changes(outlook, claims).map(span => period_of(outlook, claims, span))
+}
+
+fn period_of(outlook: Outlook, claims: [Size], span: Span) -> Period {
+  during = claims.filter(at => outlook.promises[at].term.overlaps(span))
+  firm = during.filter(at => outlook.standings[at] is :firm)
+  live = during.filter(at => outlook.standings[at] is :live(_))
+  Period { days: span, verdict: verdict_on(outlook, firm, live), firm, live }
+}
+
+fn verdict_on(outlook: Outlook, firm: [Size], live: [Size]) -> Verdict {
+  if not firm.is_empty() { return :taken }
+  last_live_day = live.map(at => outlook.live_through(at)).max() else return :free
+  :needs_waivers(last_live_day)
+}
+
+fn spans_between_changes(outlook: Outlook, claims: [Size]) -> List<Span> {
+  var changes: List<Int> = [outlook.today, days.last_day + 1]
+  for at in claims {
+    term = outlook.promises[at].term
+    changes.extend([term.first, term.last + 1])
+  }
+
+  changes.retain(day => day >= outlook.today)
+  changes.sort()
+  changes.dedup()
+  List.filled_by(changes.size - 1, at => Span { first: changes[at], last: changes[at + 1] - 1 })
+}
