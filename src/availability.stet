@@ -69,6 +69,14 @@ pub fn timeline(outlook: Outlook, suite: SuiteId) -> List<Period> {
   spans_between_changes(outlook, claims).map(span => period_of(outlook, claims, span))
 }
 
+// Says whether the suite can be offered for all of these days.
+pub fn check_offer(outlook: Outlook, suite: SuiteId, span: Span) -> Period {
+  claim result.days == span and is_safe(result, outlook, suite) and has_right_verdict(result)
+  claim lists_everyone(result, outlook, suite) and lists_nobody_else(result, outlook, suite)
+
+  period_of(outlook, outlook.claims_on(suite), span)
+}
+
 fn period_of(outlook: Outlook, claims: [Size], span: Span) -> Period {
   during = claims.filter(at => outlook.promises[at].term.overlaps(span))
   firm = during.filter(at => outlook.standings[at] is :firm)

@@ -29,6 +29,10 @@ pub fn Book.all_suites(self) -> List<SuiteId> {
   List.filled_by(@suites.spellings.size, number => SuiteId(number))
 }
 
+pub fn Book.find_suite(self, name: Str) -> SuiteId? {
+  SuiteId(try @suites.numbers.get(sheets.key(name)))
+}
+
 pub fn Book.suite_name(self, suite: SuiteId) -> Str { @suites.spellings[Int(suite)] }
 
 pub fn Book.tenant_name(self, tenant: TenantId) -> Str { @tenants.spellings[Int(tenant)] }

@@ -5,9 +5,10 @@ import cli
 import io
 import system
 import zone
+import ./availability
 import ./book { Book }
 import ./clashes
-import ./days { Date, Day }
+import ./days { Date, Day, Span }
 import ./outlook { Outlook }
 import ./python_calendar { MonthEnd }
 import ./report { Report }
@@ -24,7 +25,15 @@ data Arguments {
 type Command =
   | windows  // list each option's notice window and status
   | clashes  // find suites that are promised to two tenants, and exit with 1 if there are any
-  | suites   // list when each suite can safely be offered, and whose waiver is needed
+  | suites  // list when each suite can safely be offered, and whose waiver is needed
+  | offer(suite: Text, Offer)  // check one offer, and exit with 1 unless it's safe
+
+data Offer {
+  from: Date,   // the first day of the term that's offered
+  until: Date,  // its last day
+} where from <= until, "--until is before --from"
+
+Offer is cli.Cli { from as "--from DATE", until as "--until DATE" }
 
 Arguments is cli.Cli {
   as_of as "--as-of DATE", month_end as "--month-end", command as "COMMAND"
@@ -72,6 +81,14 @@ fn run(arguments: Arguments) -> Answer {
     :clashes => {
       found = book.all_suites().flat_map(suite => clashes.in_suite(outlook, suite))
       (report.clashes(found), not found.is_empty())
+    }
+    :offer(name, offer) => {
+      // A suite that neither file names is more likely misspelled than free.
+      suite = book.find_suite(name)
+        else fail Failure { message: "no lease or option names suite {name}" }
+      span = Span { first: days.from_date(offer.from), last: days.from_date(offer.until) }
+      period = availability.check_offer(outlook, suite, span)
+      (report.offer(suite, period), period.verdict is not :free)
     }
   }
 

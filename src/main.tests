@@ -173,3 +173,46 @@ test "suites says when each can be offered" with scenarios {
     }
   })
 }
+
+test "offer lists the waivers, the most senior first" with scenarios {
+  with_files(sample_options, () => {
+    expect clashfinder("offer 410 --from 2028-01-01 --until 2028-12-31 --as-of 2027-03-31")
+      == CommandResult {
+        exit_code: 1,
+        stdout: """
+          As of 2027-03-31, by the last-day month-end rule.
+
+          Suite 410, 2028-01-01 to 2028-12-31: safe only with these waivers, or after 2027-12-31 if no notice comes.
+            Needs a waiver from Birch Design (renewal option B1), live through 2027-03-31.
+            Needs a waiver from Ash Legal (expansion option A2), live through 2027-12-31.
+
+          """,
+      }
+  })
+}
+
+test "an offer has to fit its gap to the day" with scenarios {
+  with_files(sample_options, () => {
+    fits = clashfinder("offer 410 --from 2027-10-01 --until 2028-06-30")
+    expect fits.exit_code == 0
+      and fits.stdout.ends_with("Suite 410, 2027-10-01 to 2028-06-30: safe to offer.\n")
+
+    early = clashfinder("offer 410 --from 2027-09-30 --until 2028-06-30")
+    expect early.exit_code == 1
+    expect early.stdout.ends_with(
+      "can't be offered.\n  Held by Birch Design (lease L2), 2022-10-01 to 2027-09-30.\n"
+    )
+
+    late = clashfinder("offer 410 --from 2027-10-01 --until 2028-07-01")
+    expect late.exit_code == 1 and late.stdout.contains("Needs a waiver from Ash Legal")
+  })
+}
+
+test "an unknown suite or a backward term is never called safe" with scenarios {
+  with_files(sample_options, () => {
+    expect clashfinder("offer 41O --from 2040-01-01 --until 2040-12-31")
+      == CommandResult { exit_code: 2, stderr: "clashfinder: no lease or option names suite 41O\n" }
+    backward = clashfinder("offer 410 --from 2040-01-02 --until 2040-01-01")
+    expect backward.exit_code == 2 and backward.stderr.contains("--until is before --from")
+  })
+}

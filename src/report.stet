@@ -1,11 +1,11 @@
 // Words the answers for the leasing team.
 import unicode
-import ./availability
+import ./availability { Period }
 import ./book { Book }
 import ./clashes { Clash }
 import ./days { Day }
 import ./outlook { Outlook }
-import ./promises { Option, Promise }
+import ./promises { Option, Promise, SuiteId }
 import ./python_calendar { MonthEnd }
 
 // The promises' standings, with the names to show for them.
@@ -151,6 +151,28 @@ pub fn Report.suites(self) -> Text {
 
   if rows.is_empty() { return "There are no suites.\n" }
   format_table(["Suite", "Days", "Safe to offer", "Claimed by"], rows)
+}
+
+// Answers whether one offer is safe, and lists whoever is in its way, the most senior first.
+pub fn Report.offer(self, suite: SuiteId, period: Period) -> Text {
+  answer: Text = match period.verdict {
+    :free => "safe to offer."
+    :needs_waivers(day) =>
+      "safe only with these waivers, or after {days.show(day)} if no notice comes."
+    :taken => "can't be offered."
+  }
+
+  var text = "Suite {@book.suite_name(suite)}, {period.days.text()}: {answer}\n"
+  for at in @by_seniority(period.firm) {
+    text.add("  Held by {@holder(at)}, {@outlook.promises[at].term.text()}.\n")
+  }
+
+  for at in @by_seniority(period.live) { text.add("  Needs {@waiver(at)}.\n") }
+  text
+}
+
+fn Report.by_seniority(self, claims: [Size]) -> List<Size> {
+  claims.sorted_by(at => @outlook.promises[at].granted)
 }
 
 fn Report.grant(self, at: Size) -> Text {

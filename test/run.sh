@@ -38,6 +38,13 @@ expect_exit 1 clashes --as-of 2027-03-31
 expect_text out 'Needs a waiver from Birch (renewal option B1)'
 expect_exit 0 clashes --as-of 2027-04-01
 
+expect_exit 0 suites --as-of 2027-03-31
+expect_text out '2033-07-01 onward'
+
+expect_exit 1 offer 410 --from 2027-10-01 --until 2028-06-30 --as-of 2027-03-31
+expect_exit 0 offer 410 --from 2027-10-01 --until 2028-06-30 --as-of 2027-04-01
+expect_text out 'safe to offer'
+
 rm options.csv
 expect_exit 2 windows
 expect_text err 'no such file or folder'
