@@ -1,0 +1,222 @@
+#!/usr/bin/env python3
+"""Compares what the built program prints with a slow model, on random buildings.
+
+The model follows the words of SPEC.md and README.md a day at a time, and doesn't use `calendar`.
+"""
+import csv
+import itertools
+import os
+import random
+import re
+import subprocess
+from dataclasses import dataclass, field
+from datetime import date, timedelta
+
+DAY = timedelta(days=1)
+SUITES = ["100", "200", "300", "400"]
+TERMS = "id tenant suites start end signed".split()
+OPTIONS = "id kind under depends_on suites start months end opens_months closes_months granted exercised waived".split()
+
+
+def days(first, last):
+    return [first + DAY * n for n in range((last - first).days + 1)]
+
+
+def month_of(day):
+    """Lists the days of this day's month."""
+    return [each for each in days(day - 31 * DAY, day + 31 * DAY) if each.month == day.month]
+
+
+def month_after(day, count):
+    month = month_of(day)
+    for _ in range(abs(count)):
+        month = month_of(month[-1] + DAY if count > 0 else month[0] - DAY)
+    return month
+
+
+def months_before(day, count, rule):
+    month = month_after(day, -count)
+    return month[-1] if rule == "last-day" and (day + DAY).day == 1 else month[: day.day][-1]
+
+
+def term_end(first, count):
+    month = month_after(first, count)
+    return month[first.day - 1] - DAY if first.day <= len(month) else month[-1]
+
+
+@dataclass
+class Promise:
+    id: str
+    tenant: str
+    suites: list
+    first: date
+    last: date
+    granted: date
+    opens: date = None
+    closes: date = None  # A lease has no window.
+    needs: list = field(default_factory=list)
+    exercised: date = None
+    waived: date = None
+
+    def standing(self, today, known_until=None):
+        """Only the decisions up to `known_until` count, so that it can look ahead with no more."""
+        known_until = known_until or today
+        if self.closes is None:
+            return "firm"
+        earlier = [each.standing(today, known_until) for each in self.needs]
+        has_notice = self.exercised and self.exercised <= known_until
+        is_waived = self.waived and self.waived <= known_until
+        if is_waived or "lapsed" in earlier or (today > self.closes and not has_notice):
+            return "lapsed"
+        return "firm" if has_notice and "live" not in earlier else "live"
+
+    def live_through(self, today):
+        day = today
+        while self.standing(day + DAY, today) == "live":
+            day += DAY
+        return day
+
+    def could_claim(self, suite, day, today):
+        return suite in self.suites and self.first <= day <= self.last and self.standing(today) != "lapsed"
+
+
+def random_day(rng, year):
+    """Leans toward the ends of months."""
+    return date(year, rng.randint(1, 12), 1) + DAY * rng.choice([-3, -2, -1, -1, 0, 0, 0, 14])
+
+
+def random_option(rng, name, under, promises, rule):
+    row = {"id": name, "under": under.id, "kind": rng.choice(["renewal", "expansion"]), "months": rng.randint(1, 14)}
+    if row["kind"] == "renewal":
+        suites, first, anchor = under.suites, under.last + DAY, under.last
+    else:
+        suites, first = rng.sample(SUITES, rng.randint(1, 2)), random_day(rng, 2028)
+        anchor = first
+        row.update(suites=";".join(suites), start=first)
+
+    row.update(opens_months=rng.randint(6, 9), closes_months=rng.randint(0, 6))
+    row["granted"] = rng.choice([None, date(2020, 1, rng.randint(1, 4))])
+    option = Promise(name, under.tenant, suites, first, term_end(first, row["months"]), row["granted"] or under.granted)
+    option.opens = months_before(anchor, row["opens_months"], rule)
+    option.closes = months_before(anchor, row["closes_months"], rule)
+
+    others = rng.sample([each for each in promises if each.tenant == under.tenant], rng.randint(0, 1))
+    option.needs = [under, *others]
+    decision = rng.choice([None, None, "exercised", "exercised", "waived"])
+    if decision:
+        row[decision] = rng.choice([option.opens, option.closes])
+        setattr(option, decision, row[decision])
+    return option, {**row, "depends_on": ";".join(each.id for each in others)}
+
+
+def write_building(rng, rule):
+    promises, leases, options = [], [], []
+    for suite in SUITES:
+        tenant, signed = rng.choice(["Ash", "Birch", "Cedar"]), date(2020, 1, rng.randint(1, 4))
+        lease = Promise(f"L{suite}", tenant, [suite], random_day(rng, 2026), random_day(rng, 2028), signed)
+        promises.append(lease)
+        leases.append(dict(zip(TERMS, [lease.id, tenant, suite, lease.first, lease.last, signed])))
+    for number in range(rng.randint(4, 10)):
+        option, row = random_option(rng, f"P{number}", rng.choice(promises), promises, rule)
+        promises.append(option)
+        options.append(row)
+
+    for name, columns, rows in [("terms.csv", TERMS, leases), ("options.csv", OPTIONS, options)]:
+        rng.shuffle(rows)
+        with open(name, "w", newline="") as file:
+            writer = csv.DictWriter(file, columns)
+            writer.writeheader()
+            writer.writerows(rows)
+    return promises
+
+
+def ids(text):
+    return re.findall(r" ([LP]\d+)\)", text)
+
+
+def table_rows(text):
+    return [re.split(r"  +", line) for line in text.splitlines()[1:]]
+
+
+def check_windows(run, promises, today):
+    words = {"firm": "exercised", "live": "live", "lapsed": "lapsed"}
+    printed = [(row[0], row[4], row[5], re.match(r"\w+", row[6])[0].replace("waived", "lapsed")) for row in table_rows(run("windows")[1])]
+    options = [each for each in promises if each.closes]
+    expected = [(p.id, f"{p.first} to {p.last}", f"{p.opens} to {p.closes}", words[p.standing(today)]) for p in options]
+    assert sorted(printed) == sorted(expected), (printed, expected)
+
+
+def check_suites(run, promises, today):
+    horizon = max(today, *(each.last for each in promises)) + DAY
+    through = {each.id: each.live_through(today) for each in promises if each.standing(today) == "live"}
+    printed, expected = [], []
+    for suite, span, answer, holders in table_rows(run("suites")[1]):
+        last = horizon if span.endswith("onward") else date.fromisoformat(span[-10:])
+        printed += [(suite, day, answer, sorted(ids(holders))) for day in days(date.fromisoformat(span[:10]), last)]
+    for suite, day in itertools.product(SUITES, days(today, horizon)):
+        claims = sorted(each.id for each in promises if each.could_claim(suite, day, today))
+        if not claims:
+            answer = "now"
+        elif all(claim in through for claim in claims):
+            answer = f"with waivers, or after {max(through[claim] for claim in claims)} if no notice comes"
+        else:
+            answer = "no"
+        expected.append((suite, day, answer, claims))
+    for got, wanted in zip(sorted(printed), expected, strict=True):
+        assert got == wanted, (got, wanted)
+
+
+def check_clashes(run, promises, today):
+    expected = []
+    for suite, pair in itertools.product(SUITES, itertools.combinations(promises, 2)):
+        senior, junior = sorted(pair, key=lambda each: each.granted)
+        shared = [day for day in days(today, senior.last) if all(each.could_claim(suite, day, today) for each in pair)]
+        if shared and senior.tenant != junior.tenant:
+            waivers = [each.id for each in (senior, junior) if each.standing(today) == "live"]
+            if senior.granted == junior.granted:
+                parties, waivers = ["tie", *sorted([senior.id, junior.id])], sorted(waivers)
+            else:
+                parties, waivers = [senior.id, junior.id], waivers[:1]
+            expected.append((f"Suite {suite} is promised twice, {shared[0]} to {shared[-1]}.", parties, waivers))
+
+    code, text = run("clashes")
+    printed = []
+    for title, first, second, remedy in re.findall(r"(Suite .*)\n(.*)\n(.*)\n(.*)", text):
+        parties = ids(first + second)
+        printed.append((title, ["tie", *sorted(parties)] if "Tied" in first else parties, sorted(ids(remedy))))
+    assert sorted(printed) == sorted(expected) and code == bool(expected), (printed, expected, code)
+
+
+def check_offer(run, promises, today, rng):
+    suite, first = rng.choice(SUITES), rng.choice(promises).last + DAY * rng.randint(0, 1)
+    span = days(first, first + DAY * rng.choice([0, 30, 200]))
+    claims = [each.id for each in promises if any(each.could_claim(suite, day, today) for day in span)]
+    code, text = run("offer", suite, "--from", str(span[0]), "--until", str(span[-1]))
+    assert sorted(ids(text)) == sorted(claims), (text, claims)
+    assert code == bool(claims) and ("safe to offer" in text) == (not claims), (text, code)
+
+
+def check_building(seed):
+    rng = random.Random(seed)
+    rule = rng.choice(["last-day", "same-day"])
+    promises = write_building(rng, rule)
+    option = rng.choice([each for each in promises if each.closes])
+    today = rng.choice([option.opens, option.closes]) + DAY * rng.randint(-1, 1)
+
+    def run(*command):
+        """Returns the exit code, and the report without its heading."""
+        files = ["--terms", "terms.csv", "--options", "options.csv"]
+        arguments = [os.environ["PROGRAM"], *command, *files, "--as-of", str(today), "--month-end", rule]
+        done = subprocess.run(arguments, capture_output=True, text=True)
+        assert done.stderr == "", done.stderr
+        return done.returncode, done.stdout.split("\n\n", 1)[1]
+
+    check_windows(run, promises, today)
+    check_suites(run, promises, today)
+    check_clashes(run, promises, today)
+    check_offer(run, promises, today, rng)
+
+
+for seed in range(int(os.environ.get("BUILDINGS", 50))):
+    print(f"building {seed}")
+    check_building(seed)
