@@ -1,0 +1,47 @@
+#!/usr/bin/env python3
+"""Runs each command on 5,000 suites with 20,000 options, and on one chain of 20,000 renewals."""
+import os
+import subprocess
+import time
+
+SUITES = 5_000
+CHAIN = 20_000
+
+
+def write(leases, options):
+    with open("terms.csv", "w") as file:
+        print("id,tenant,suites,start,end,signed", *leases, sep="\n", file=file)
+    with open("options.csv", "w") as file:
+        columns = "id,kind,under,depends_on,suites,start,months,end,opens_months,closes_months,granted,exercised,waived"
+        print(columns, *options, sep="\n", file=file)
+
+
+def run(command, as_of, exit_code):
+    start = time.monotonic()
+    arguments = [*command.split(), "--terms", "terms.csv", "--options", "options.csv", "--as-of", as_of]
+    done = subprocess.run([os.environ["PROGRAM"], *arguments], capture_output=True, text=True, timeout=120)
+    print(f"{command}: {time.monotonic() - start:.1f} s")
+    assert done.returncode == exit_code, done.stderr
+    return done.stdout
+
+
+# Each tenant has three renewals, and an expansion that overlaps its neighbor's first one.
+leases, options = [], []
+for n in range(SUITES):
+    leases.append(f"L{n},Tenant {n},S{n},2023-07-01,2028-06-30,2023-03-01")
+    for name, under in [("A", "L"), ("B", "A"), ("C", "B")]:
+        options.append(f"{name}{n},renewal,{under}{n},,,,60,,12,6,,,")
+    options.append(f"E{n},expansion,L{n},,S{(n + 1) % SUITES},2029-01-01,12,,12,6,2024-01-01,,")
+write(leases, options)
+assert run("windows", "2027-01-06", 0).count("live, not open yet") == 4 * SUITES
+assert run("clashes", "2027-01-06", 1).count("promised twice") == SUITES
+assert run("suites", "2027-01-06", 0).count("2043-07-01 onward") == SUITES
+assert run("offer S7 --from 2028-07-01 --until 2050-01-01", "2027-01-06", 1).count("Needs a waiver") == 4
+
+# The chain is listed backward, and all of it lapses with its first link.
+links = [f"R{n},renewal,R{n - 1},,,,1,,,1,,," for n in range(CHAIN, 0, -1)]
+write(["R0,Ash,400,2023-07-01,2028-06-30,2023-03-01"], links)
+assert run("suites", "2028-05-31", 0).count("after 2028-05-31") == CHAIN
+assert "No suite is promised" in run("clashes", "2028-05-31", 0)
+assert run("windows", "2028-06-01", 0).count("lapsed") == CHAIN
+assert "safe to offer" in run("offer 400 --from 2028-07-01 --until 9999-12-31", "2028-06-01", 0)
