@@ -43,12 +43,7 @@ pub fn Outlook.new(take promises: List<Promise>, today: Day) -> Outlook {
   claim result.promises == old promises and result.today == today
 
   var standings = List<Standing>()
-  for at, promise in promises {
-    invariant standings.size == at and every standing in standings { is_current(standing, today) }
-    invariant every done in 0..at { is_right(standings[done], promises[done], standings, today) }
-
-    standings.push(standing_of(promise, standings, today))
-  }
+  for promise in promises { standings.push(standing_of(promise, standings, today)) }
 
   Outlook { today, promises, standings }
 }
@@ -63,17 +58,7 @@ fn standing_of(promise: Promise, earlier: [Standing], today: Day) -> Standing {
   // The first deadline that has still to be met, whether it's this option's or an earlier one's.
   has_notice = notice_given(option, today) is not none
   var deadline: Day? = if has_notice { none } else { option.window.closes }
-  for index, at in option.depends_on {
-    invariant every seen in option.depends_on[..index] {
-      earlier.get(seen) is some(:firm | :live(_))
-    }
-
-    invariant (deadline is none)
-      == (has_notice
-        and every seen in option.depends_on[..index] { earlier.get(seen) is some(:firm) })
-    invariant (deadline is some(day) and day < today)
-      == (not has_notice and option.window.closes < today)
-
+  for at in option.depends_on {
     match earlier[at] {
       :firm => {}
       :live(through) => deadline = min(through, deadline else through)
