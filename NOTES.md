@@ -20,3 +20,26 @@
 5. The claim that was granted first is the senior one, whatever the order of the rows.
 6. Every date that's counted in months follows the stated month-end rule, whatever Python answers.
 7. A row that can't be understood stops the run. It's never skipped or guessed at.
+
+## Other rules that a user would notice
+- A notice or a waiver counts from its own date, so a report for an earlier day ignores it. Leases
+  and options count whenever they were signed or granted.
+- A waiver ends the option that day, along with those that depend on it.
+- An option that's had notice stays live, and isn't firm, until all that it depends on is exercised.
+- Between two live options, a clash needs the senior's waiver, or in a tie either's. Against a lease
+  or an exercised option it needs the live option's, whichever is senior. No waiver settles two firm
+  claims.
+- A tenant never clashes with itself, and an overlap that's already past isn't reported.
+- An offer is taken to be to a newcomer, so it needs a waiver of every live option in its way.
+- `offer` refuses a suite that neither file names, since it may be misspelled.
+- Names and ids match whatever their case and spacing, but "400" and "Suite 400" are different suites.
+  A comma separates a list as `;` does, so a suite's name can't have either.
+- Each report warns of an expansion into a suite that no lease names. For a suite that's really
+  vacant, listing its last lease ends the warning.
+- A report for a future day warns that it's a forecast, since options that are live today may have
+  lapsed in it.
+- A window that closes before its option was granted is refused, as is an option that's both exercised
+  and waived, or options that depend on each other in a circle.
+- Only the first mistake in the files is reported, with its file and line.
+- Dates run from the year 1 to 9999. A term that ends on 9999-12-31 is shown as "onward".
+- Suites are listed in the order that the terms file first names them, and then any others.
