@@ -9,13 +9,23 @@ import os
 import random
 import re
 import subprocess
+from collections import Counter
 from dataclasses import dataclass, field
 from datetime import date, timedelta
 
 DAY = timedelta(days=1)
-SUITES = ["100", "200", "300", "400"]
+SUITES = ["100", "200", "Floor 3", "Floor 3a"]
+TENANTS = ["Ash Legal", "Birch", "Cedar Health"]
+SPACES = [" ", "  ", "\u00a0"]
 TERMS = "id tenant suites start end signed".split()
 OPTIONS = "id kind under depends_on suites start months end opens_months closes_months granted exercised waived".split()
+
+# A run fails unless its buildings had each of these, so that none can drop out unnoticed.
+CASES = [
+    "a term given by end", "a term given by months", "a blank opens_months", "a lease of several suites",
+    "two leases of one suite", "a suite spelled two ways", "a tenant spelled two ways", "two more dependencies",
+]
+seen = Counter()
 
 
 def days(first, last):
@@ -52,6 +62,7 @@ class Promise:
     first: date
     last: date
     granted: date
+    kind: str = "lease"
     opens: date = None
     closes: date = None  # A lease has no window.
     needs: list = field(default_factory=list)
@@ -85,37 +96,76 @@ def random_day(rng, year):
     return date(year, rng.randint(1, 12), 1) + DAY * rng.choice([-3, -2, -1, -1, 0, 0, 0, 14])
 
 
+def spellings(name):
+    return sorted({case(name).replace(" ", space) for case in (str, str.upper, str.lower) for space in SPACES})
+
+
+def spell(rng, *names):
+    """Writes a cell that lists these names, each in any of the ways that it could be typed."""
+    return rng.choice([";", "; ", ","]).join(rng.choice(spellings(name)) for name in names)
+
+
+def respell(text):
+    """Gives each name in a report the model's own spelling."""
+    for name in SUITES + TENANTS:
+        text = re.sub(rf"\b({'|'.join(spellings(name))})\b", name, text)
+    return text
+
+
+def random_lease(rng, name, suite):
+    suites = [suite, *rng.sample([each for each in SUITES if each != suite], rng.choice([0, 0, 0, 1]))]
+    first, last = sorted([random_day(rng, rng.choice([2026, 2026, 2028])), random_day(rng, 2028)])
+    lease = Promise(name, rng.choice(TENANTS), suites, first, last, date(2020, 1, rng.randint(1, 4)))
+    seen["a lease of several suites"] += len(suites) > 1
+    return lease, dict(zip(TERMS, [name, spell(rng, lease.tenant), spell(rng, *suites), first, last, lease.granted]))
+
+
 def random_option(rng, name, under, promises, rule):
-    row = {"id": name, "under": under.id, "kind": rng.choice(["renewal", "expansion"]), "months": rng.randint(1, 14)}
+    row = {"id": name, "under": spell(rng, under.id), "kind": rng.choice(["renewal", "expansion"])}
     if row["kind"] == "renewal":
         suites, first, anchor = under.suites, under.last + DAY, under.last
     else:
         suites, first = rng.sample(SUITES, rng.randint(1, 2)), random_day(rng, 2028)
         anchor = first
-        row.update(suites=";".join(suites), start=first)
+        row.update(suites=spell(rng, *suites), start=first)
 
-    row.update(opens_months=rng.randint(6, 9), closes_months=rng.randint(0, 6))
+    if rng.randint(0, 2):
+        row["months"] = rng.randint(1, 14)
+    else:
+        row["end"] = first + DAY * rng.choice([0, 1, 45, 365])
+    last = row.get("end") or term_end(first, row["months"])
+    seen[f"a term given by {'end' if 'end' in row else 'months'}"] += 1
+
+    row.update(opens_months=rng.choice([None, 6, 7, 8, 9]), closes_months=rng.randint(0, 6))
     row["granted"] = rng.choice([None, date(2020, 1, rng.randint(1, 4))])
-    option = Promise(name, under.tenant, suites, first, term_end(first, row["months"]), row["granted"] or under.granted)
-    option.opens = months_before(anchor, row["opens_months"], rule)
+    option = Promise(name, under.tenant, suites, first, last, row["granted"] or under.granted, row["kind"])
+    option.opens = row["opens_months"] and months_before(anchor, row["opens_months"], rule)
     option.closes = months_before(anchor, row["closes_months"], rule)
+    seen["a blank opens_months"] += option.opens is None
 
-    others = rng.sample([each for each in promises if each.tenant == under.tenant], rng.randint(0, 1))
+    same_tenant = [each for each in promises if each.tenant == under.tenant]
+    others = rng.sample(same_tenant, min(rng.choice([0, 0, 1, 2]), len(same_tenant)))
     option.needs = [under, *others]
+    seen["two more dependencies"] += len(others) == 2 and under not in others
     decision = rng.choice([None, None, "exercised", "exercised", "waived"])
     if decision:
-        row[decision] = rng.choice([option.opens, option.closes])
+        row[decision] = rng.choice([option.opens or option.granted, option.closes])
         setattr(option, decision, row[decision])
-    return option, {**row, "depends_on": ";".join(each.id for each in others)}
+    return option, {**row, "depends_on": spell(rng, *(each.id for each in others))}
 
 
 def write_building(rng, rule):
     promises, leases, options = [], [], []
-    for suite in SUITES:
-        tenant, signed = rng.choice(["Ash", "Birch", "Cedar"]), date(2020, 1, rng.randint(1, 4))
-        lease = Promise(f"L{suite}", tenant, [suite], random_day(rng, 2026), random_day(rng, 2028), signed)
+    for number, suite in enumerate(SUITES + rng.sample(SUITES, rng.randint(0, 2))):
+        lease, row = random_lease(rng, f"L{number}", suite)
         promises.append(lease)
-        leases.append(dict(zip(TERMS, [lease.id, tenant, suite, lease.first, lease.last, signed])))
+        leases.append(row)
+    for one, other in itertools.combinations(zip(promises, leases), 2):
+        (lease, row), (other_lease, other_row) = one, other
+        seen["two leases of one suite"] += bool(set(lease.suites) & set(other_lease.suites))
+        seen["a tenant spelled two ways"] += lease.tenant == other_lease.tenant and row["tenant"] != other_row["tenant"]
+        is_same_suite = len(lease.suites) == 1 and lease.suites == other_lease.suites
+        seen["a suite spelled two ways"] += is_same_suite and row["suites"] != other_row["suites"]
     for number in range(rng.randint(4, 10)):
         option, row = random_option(rng, f"P{number}", rng.choice(promises), promises, rule)
         promises.append(option)
@@ -123,7 +173,7 @@ def write_building(rng, rule):
 
     for name, columns, rows in [("terms.csv", TERMS, leases), ("options.csv", OPTIONS, options)]:
         rng.shuffle(rows)
-        with open(name, "w", newline="") as file:
+        with open(name, "w", newline="", encoding="utf-8") as file:
             writer = csv.DictWriter(file, columns)
             writer.writeheader()
             writer.writerows(rows)
@@ -140,9 +190,12 @@ def table_rows(text):
 
 def check_windows(run, promises, today):
     words = {"firm": "exercised", "live": "live", "lapsed": "lapsed"}
-    printed = [(row[0], row[4], row[5], re.match(r"\w+", row[6])[0].replace("waived", "lapsed")) for row in table_rows(run("windows")[1])]
-    options = [each for each in promises if each.closes]
-    expected = [(p.id, f"{p.first} to {p.last}", f"{p.opens} to {p.closes}", words[p.standing(today)]) for p in options]
+    printed = [(*row[:6], re.match(r"\w+", row[6])[0].replace("waived", "lapsed")) for row in table_rows(run("windows")[1])]
+    expected = []
+    for p in promises:
+        if p.closes:
+            window = f"{p.opens or 'up'} to {p.closes}"
+            expected.append((p.id, p.tenant, p.kind, ", ".join(p.suites), f"{p.first} to {p.last}", window, words[p.standing(today)]))
     assert sorted(printed) == sorted(expected), (printed, expected)
 
 
@@ -191,7 +244,7 @@ def check_offer(run, promises, today, rng):
     suite, first = rng.choice(SUITES), rng.choice(promises).last + DAY * rng.randint(0, 1)
     span = days(first, first + DAY * rng.choice([0, 30, 200]))
     claims = [each.id for each in promises if any(each.could_claim(suite, day, today) for day in span)]
-    code, text = run("offer", suite, "--from", str(span[0]), "--until", str(span[-1]))
+    code, text = run("offer", spell(rng, suite), "--from", str(span[0]), "--until", str(span[-1]))
     assert sorted(ids(text)) == sorted(claims), (text, claims)
     assert code == bool(claims) and ("safe to offer" in text) == (not claims), (text, code)
 
@@ -201,15 +254,15 @@ def check_building(seed):
     rule = rng.choice(["last-day", "same-day"])
     promises = write_building(rng, rule)
     option = rng.choice([each for each in promises if each.closes])
-    today = rng.choice([option.opens, option.closes]) + DAY * rng.randint(-1, 1)
+    today = rng.choice([option.opens or date(2027, 1, 6), option.closes]) + DAY * rng.randint(-1, 1)
 
     def run(*command):
         """Returns the exit code, and the report without its heading."""
         files = ["--terms", "terms.csv", "--options", "options.csv"]
         arguments = [os.environ["PROGRAM"], *command, *files, "--as-of", str(today), "--month-end", rule]
-        done = subprocess.run(arguments, capture_output=True, text=True)
+        done = subprocess.run(arguments, capture_output=True, encoding="utf-8")
         assert done.stderr == "", done.stderr
-        return done.returncode, done.stdout.split("\n\n", 1)[1]
+        return done.returncode, respell(done.stdout.split("\n\n", 1)[1])
 
     check_windows(run, promises, today)
     check_suites(run, promises, today)
@@ -220,3 +273,4 @@ def check_building(seed):
 for seed in range(int(os.environ.get("BUILDINGS", 50))):
     print(f"building {seed}")
     check_building(seed)
+assert all(seen[case] for case in CASES), [case for case in CASES if not seen[case]]
