@@ -24,6 +24,8 @@ OPTIONS = "id kind under depends_on suites start months end opens_months closes_
 CASES = [
     "a term given by end", "a term given by months", "a blank opens_months", "a lease of several suites",
     "two leases of one suite", "a suite spelled two ways", "a tenant spelled two ways", "two more dependencies",
+    "a tie of two live options", "a senior option's waiver", "a junior option's waiver", "a clash of two firm claims",
+    "a safe offer", "a refused offer", "an offer with several deadlines", "an offer against several dates of grant",
 ]
 seen = Counter()
 
@@ -89,6 +91,15 @@ class Promise:
 
     def could_claim(self, suite, day, today):
         return suite in self.suites and self.first <= day <= self.last and self.standing(today) != "lapsed"
+
+    def holder(self, today):
+        if self.kind == "lease":
+            return f"{self.tenant} (lease {self.id})"
+        right = f"exercised {self.kind}" if self.standing(today) == "firm" else f"{self.kind} option"
+        return f"{self.tenant} ({right} {self.id})"
+
+    def waiver(self, today):
+        return f"a waiver from {self.holder(today)}, live through {self.live_through(today)}"
 
 
 def random_day(rng, year):
@@ -219,34 +230,69 @@ def check_suites(run, promises, today):
         assert got == wanted, (got, wanted)
 
 
-def check_clashes(run, promises, today):
-    expected = []
-    for suite, pair in itertools.product(SUITES, itertools.combinations(promises, 2)):
-        senior, junior = sorted(pair, key=lambda each: each.granted)
-        shared = [day for day in days(today, senior.last) if all(each.could_claim(suite, day, today) for each in pair)]
-        if shared and senior.tenant != junior.tenant:
-            waivers = [each.id for each in (senior, junior) if each.standing(today) == "live"]
-            if senior.granted == junior.granted:
-                parties, waivers = ["tie", *sorted([senior.id, junior.id])], sorted(waivers)
-            else:
-                parties, waivers = [senior.id, junior.id], waivers[:1]
-            expected.append((f"Suite {suite} is promised twice, {shared[0]} to {shared[-1]}.", parties, waivers))
+def remedy(senior, junior, today):
+    live = [each for each in (senior, junior) if each.standing(today) == "live"]
+    if not live:
+        seen["a clash of two firm claims"] += 1
+        return "Both are firm, so no waiver will do. One tenant has to give up the suite."
+    if len(live) == 2 and senior.granted == junior.granted:
+        seen["a tie of two live options"] += 1
+        return f"Needs {senior.waiver(today)}, or {junior.waiver(today)}."
+    seen[f"a {'senior' if live[0] is senior else 'junior'} option's waiver"] += 1
+    return f"Needs {live[0].waiver(today)}."
 
+
+def check_clashes(run, promises, today):
     code, text = run("clashes")
-    printed = []
-    for title, first, second, remedy in re.findall(r"(Suite .*)\n(.*)\n(.*)\n(.*)", text):
-        parties = ids(first + second)
-        printed.append((title, ["tie", *sorted(parties)] if "Tied" in first else parties, sorted(ids(remedy))))
-    assert sorted(printed) == sorted(expected) and code == bool(expected), (printed, expected, code)
+    printed = re.findall(r"Suite .*\n.*\n.*\n.*", text)
+    expected = []  # Each clash has one wording, or two for a tie, which may be listed either way round.
+    for suite, pair in itertools.product(SUITES, itertools.combinations(promises, 2)):
+        shared = [day for day in days(today, pair[0].last) if all(each.could_claim(suite, day, today) for each in pair)]
+        if shared and pair[0].tenant != pair[1].tenant:
+            ranks = ["Tied:  ", "Tied:  "] if pair[0].granted == pair[1].granted else ["Senior:", "Junior:"]
+            expected.append([
+                f"Suite {suite} is promised twice, {shared[0]} to {shared[-1]}.\n"
+                f"  {ranks[0]} {senior.holder(today)}, granted {senior.granted}\n"
+                f"  {ranks[1]} {junior.holder(today)}, granted {junior.granted}\n"
+                f"  {remedy(senior, junior, today)}"
+                for senior, junior in itertools.permutations(pair)
+                if senior.granted <= junior.granted
+            ])
+
+    for wordings in expected:
+        assert sum(clash in wordings for clash in printed) == 1, (printed, wordings)
+    assert len(printed) == len(expected) and code == bool(expected), (printed, expected, code)
 
 
 def check_offer(run, promises, today, rng):
-    suite, first = rng.choice(SUITES), rng.choice(promises).last + DAY * rng.randint(0, 1)
-    span = days(first, first + DAY * rng.choice([0, 30, 200]))
-    claims = [each.id for each in promises if any(each.could_claim(suite, day, today) for day in span)]
+    suite, near = rng.choice(SUITES), rng.choice(promises)
+    edge = rng.choice([near.first - DAY, near.first, near.last, near.last + DAY])
+    span = days(*sorted([edge, edge + DAY * rng.choice([-30, 0, 30, 200, 800])]))
+    claims = [each for each in promises if any(each.could_claim(suite, day, today) for day in span)]
     code, text = run("offer", spell(rng, suite), "--from", str(span[0]), "--until", str(span[-1]))
-    assert sorted(ids(text)) == sorted(claims), (text, claims)
-    assert code == bool(claims) and ("safe to offer" in text) == (not claims), (text, code)
+    listed = ids(text)
+    assert sorted(listed) == sorted(each.id for each in claims) and code == bool(claims), (text, claims, code)
+
+    # The most senior comes first. Claims that tie may come in any order.
+    claims.sort(key=lambda each: (each.granted, listed.index(each.id)))
+    firm, live = ([each for each in claims if each.standing(today) == standing] for standing in ("firm", "live"))
+    deadlines = {each.live_through(today) for each in live}
+    if firm:
+        answer = "can't be offered."
+    elif live:
+        answer = f"safe only with these waivers, or after {max(deadlines)} if no notice comes."
+    else:
+        answer = "safe to offer."
+    assert text.splitlines() == [
+        f"Suite {suite}, {span[0]} to {span[-1]}: {answer}",
+        *(f"  Held by {each.holder(today)}, {each.first} to {each.last}." for each in firm),
+        *(f"  Needs {each.waiver(today)}." for each in live),
+    ], (text, claims)
+
+    seen["a safe offer"] += not claims
+    seen["a refused offer"] += bool(firm)
+    seen["an offer with several deadlines"] += not firm and len(deadlines) > 1
+    seen["an offer against several dates of grant"] += len({each.granted for each in live}) > 1
 
 
 def check_building(seed):
@@ -267,7 +313,8 @@ def check_building(seed):
     check_windows(run, promises, today)
     check_suites(run, promises, today)
     check_clashes(run, promises, today)
-    check_offer(run, promises, today, rng)
+    for _ in range(3):
+        check_offer(run, promises, today, rng)
 
 
 for seed in range(int(os.environ.get("BUILDINGS", 50))):
