@@ -32,8 +32,9 @@
 - A tenant never clashes with itself, and an overlap that's already past isn't reported.
 - An offer is taken to be to a newcomer, so it needs a waiver of every live option in its way.
 - `offer` refuses a suite that neither file names, since it may be misspelled.
-- Names and ids match whatever their case and spacing, but "400" and "Suite 400" are different suites.
-  A comma separates a list as `;` does, so a suite's name can't have either.
+- Names and ids match whatever their case, and however many spaces of whatever kind come between their
+  words. Characters that can't be seen are ignored. But "400" and "Suite 400" are different suites, as
+  are "5A" and "5 A". A comma separates a list as `;` does, so a suite's name can't have either.
 - Each report warns of an expansion into a suite that no lease names. For a suite that's really
   vacant, listing its last lease ends the warning.
 - A report for a future day warns that it's a forecast, since options that are live today may have

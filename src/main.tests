@@ -216,3 +216,10 @@ test "an unknown suite or a backward term is never called safe" with scenarios {
     expect backward.exit_code == 2 and backward.stderr.contains("--until is before --from")
   })
 }
+
+test "a character that can't be seen doesn't hide an option from an offer" with scenarios {
+  with_files(options_header + "A2,expansion,L1,,420\u{200b},2028-07-01,60,,,6,,,", () => {
+    answer = clashfinder("offer 420 --from 2028-07-01 --until 2028-12-31")
+    expect answer.exit_code == 1 and answer.stdout.contains("Needs a waiver from Ash Legal")
+  })
+}

@@ -10,7 +10,11 @@ pub type Name = Text
   where is_name(it), "can't be blank, or have a line break or a control character"
 
 fn is_name(text: Str) -> Bool {
-  not unicode.trim(text).is_empty() and not text.chars.any(c => c.is_unsafe_to_print())
+  not looks_blank(text) and not text.chars.any(c => c.is_unsafe_to_print())
+}
+
+fn looks_blank(text: Str) -> Bool {
+  text.chars.all(c => c.is_space() or unicode.is_default_ignorable(c))
 }
 
 pub data LeaseRow { id: Name, tenant: Name, suites: Name, start: Date, end: Date, signed: Date }
@@ -92,10 +96,14 @@ const separators = ascii_set(";,")
 
 // Splits a cell that lists several suites or ids.
 pub fn split_list(cell: Str) -> List<Text> {
-  cell.split_in(separators).map(part => copy unicode.trim(part)).filter(part => not part.is_empty())
+  cell.split_in(separators)
+    .map(part => copy unicode.trim(part))
+    .filter(part => not looks_blank(part))
 }
 
-// Two spellings name the same thing if they differ only in case or spacing.
+// Two spellings name the same thing if they differ only in case, in spacing, or in characters that
+// can't be seen, which come along with text that's pasted.
 pub fn key(name: Str) -> Text {
-  unicode.name_key(name).replace("\u{a0}", " ").words().list().join(" ")
+  visible = Text.from_chars(name.chars.filter(c => not unicode.is_default_ignorable(c)))
+  unicode.words(unicode.name_key(visible)).join(" ")
 }

@@ -54,3 +54,14 @@ test "a bad cell is reported with its line and column" {
 
 expect split_list("400; 410,Floor 5;") == ["400", "410", "Floor 5"]
 expect key(" Floor \u{a0}5A") == key("floor 5a") and key("5A") != key("5B")
+
+test "any kind of space is a space, and a character that can't be seen is ignored" {
+  expect key("Floor{each("\u{2009}", "\u{202f}", "\u{3000}", " \u{200b} ")}5") == key("Floor 5")
+  hidden = each("\u{200b}", "\u{ad}", "\u{2060}", "\u{feff}")
+  expect key("{hidden} 4{hidden}00{hidden}") == key("400")
+
+  // So a name that has nothing else is blank.
+  expect split_list("400; {hidden}") == ["400"]
+  expect lease_mistake(terms_header + "L1,{hidden},400,2023-01-01,2028-06-30,2023-01-01")
+    == "2: tenant: can't be blank, or have a line break or a control character"
+}

@@ -16,7 +16,7 @@ from datetime import date, timedelta
 DAY = timedelta(days=1)
 SUITES = ["100", "200", "Floor 3", "Floor 3a"]
 TENANTS = ["Ash Legal", "Birch", "Cedar Health"]
-SPACES = [" ", "  ", "\u00a0"]
+SPACES = [" ", "  ", "\u00a0", "\u202f", "\u200b "]
 TERMS = "id tenant suites start end signed".split()
 OPTIONS = "id kind under depends_on suites start months end opens_months closes_months granted exercised waived".split()
 
