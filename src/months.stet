@@ -25,6 +25,14 @@ pub fn term_end(first: Day, months: Months) -> Day {
   require months >= 1
 
   start = days.to_date(first)
+  if start.day == 1 {
+    // The day after the term isn't asked for, since it may be past the end of the calendar.
+    last_month = add(start, months - 1, :same_day)
+    return days.from_date(
+      last_month.with_day(time.days_in_month(last_month.year, last_month.month))
+    )
+  }
+
   landing = add(start, months, :same_day)
   day = days.from_date(landing)
   if landing.day < start.day { day } else { day - 1 }

@@ -25,6 +25,12 @@ test "a term runs for whole months" {
   expect term_end(day("2028-02-29"), 12) == day("2029-02-28")
 }
 
+test "a term can end on the calendar's last day" {
+  expect term_end(day("9999-01-01"), 12) == days.last_day
+  expect term_end(day("9999-12-01"), 1) == days.last_day
+  expect term_end(day("9999-12-02"), 1) fails :off_calendar
+}
+
 test "a count that leaves the calendar fails" {
   expect before(day("0001-02-01"), 1, :last_day) == days.first_day
   expect before(day("0001-02-01"), 2, :last_day) fails :off_calendar
