@@ -17,6 +17,9 @@ pub type Outlook {
 }
   claim @standings.size == @promises.size and is_in_order(@promises)
   claim every at, promise in @promises { is_right(@standings[at], promise, @standings, @today) }
+  claim every at, promise in @promises {
+    has_right_deadline(@standings[at], promise, @standings, @today)
+  }
   claim every standing in @standings { is_current(standing, @today) }
 
 // **When an option lapses.** It does so once it's waived, once its window has passed with no
@@ -32,6 +35,27 @@ spec fn is_right(standing: Standing, promise: Promise, all: [Standing], today: D
 
   (standing is :lapsed(_)) == (is_waived or is_missed or is_orphan)
     and (standing is :firm) == (has_notice and is_backed)
+}
+
+// **The "live through" date** is the first deadline that has still to be met: the close of the
+// option's own window, unless it's had notice, or the date of a live option that it depends on.
+spec fn has_right_deadline(
+  standing: Standing,
+  promise: Promise,
+  all: [Standing],
+  today: Day,
+) -> Bool {
+  :live(through) = standing else return true
+  option = promise.option else return false
+  needs_notice = not (option.decision is some(:gave_notice(given)) and given <= today)
+  is_one = (needs_notice and through == option.window.closes)
+    or any earlier in option.depends_on { all.get(earlier) is some(:live(day)) and day == through }
+  is_first = (not needs_notice or through <= option.window.closes)
+    and every earlier in option.depends_on {
+      if all.get(earlier) is some(:live(day)) { through <= day } else { true }
+    }
+
+  is_one and is_first
 }
 
 spec fn is_current(standing: Standing, today: Day) -> Bool {
@@ -51,6 +75,7 @@ pub fn Outlook.new(take promises: List<Promise>, today: Day) -> Outlook {
 fn standing_of(promise: Promise, earlier: [Standing], today: Day) -> Standing {
   proved require every standing in earlier { is_current(standing, today) }
   claim is_right(result, promise, earlier, today) and is_current(result, today)
+  claim has_right_deadline(result, promise, earlier, today)
 
   option = promise.option else return :firm
   if option.decision is some(:waived(day)) and day <= today { return :lapsed(:waived(day)) }
@@ -101,6 +126,8 @@ pub fn Outlook.claims_on(self, suite: SuiteId) -> List<Size> {
 
 // Returns the last day on which a live option is sure to be live, unless it's waived.
 pub fn Outlook.live_through(self, at: Size) -> Day {
+  claim @standings[at] == :live(result)
+
   :live(through) = @standings[at] else panic("only a live option has a deadline")
   through
 }

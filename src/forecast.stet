@@ -1,0 +1,80 @@
+// What the dates in a report promise about later reports. The leasing team acts on these dates, so
+// each is proved against what happens when the day comes, and not just against its own rule.
+import ./days { Day }
+import ./outlook { Outlook }
+import ./promises { Decision, Promise }
+
+// Says whether `later` is a report on the same promises, for the same day or a later one. Its files
+// may have any decisions that were made in between.
+pub spec fn leads_to(now: Outlook, later: Outlook) -> Bool {
+  now.today <= later.today
+    and now.promises.size == later.promises.size
+    and every at, promise in now.promises { is_same_as_of(promise, later.promises[at], now.today) }
+}
+
+spec fn is_same_as_of(one: Promise, other: Promise, today: Day) -> Bool {
+  if one.suites != other.suites or one.term != other.term { return false }
+  option = one.option else return other.option is none
+  updated = other.option else return false
+  option.window == updated.window
+    and option.depends_on == updated.depends_on
+    and (option.decision == updated.decision
+      or (is_undecided(option.decision, today) and is_undecided(updated.decision, today)))
+}
+
+spec fn is_undecided(decision: Decision?, today: Day) -> Bool {
+  match decision {
+    none => true
+    some(:gave_notice(day)) | some(:waived(day)) => today < day
+  }
+}
+
+pub spec fn no_notice_comes(now: Outlook, later: Outlook) -> Bool {
+  every promise in later.promises {
+    not (promise.option?.decision is some(:gave_notice(day)) and now.today < day <= later.today)
+  }
+}
+
+pub spec fn no_waiver_comes(now: Outlook, later: Outlook) -> Bool {
+  every promise in later.promises {
+    not (promise.option?.decision is some(:waived(day)) and now.today < day <= later.today)
+  }
+}
+
+// **A "live through" date is never too early.** With no more notice, the option has lapsed on every
+// day after it. Nor does a lapsed option come back.
+pub proof fn lapses_after_its_date(now: Outlook, later: Outlook, at: Int) {
+  require leads_to(now, later), no_notice_comes(now, later), 0 <= at < now.promises.size
+  claim if is_over_by(now, at, later.today) { later.standings[at] is :lapsed(_) }
+  decreases at
+
+  if now.promises[at].option is some(option) {
+    prove every earlier in option.depends_on {
+      (not is_over_by(now, earlier, later.today) or later.standings[earlier] is :lapsed(_))
+    } by {
+      lapses_after_its_date(now, later, earlier)
+    }
+  }
+}
+
+// **Nor is it too late.** With no waiver, the option hasn't lapsed on any day up to it. Nor does a
+// firm promise ever lapse.
+pub proof fn lasts_through_its_date(now: Outlook, later: Outlook, at: Int) {
+  require leads_to(now, later), no_waiver_comes(now, later), 0 <= at < now.promises.size
+  claim if not is_over_by(now, at, later.today) { later.standings[at] is not :lapsed(_) }
+  decreases at
+
+  if now.promises[at].option is some(option) {
+    prove every earlier in option.depends_on {
+      is_over_by(now, earlier, later.today) or later.standings[earlier] is not :lapsed(_)
+    } by {
+      lasts_through_its_date(now, later, earlier)
+    }
+  }
+}
+
+// Says whether the report shows the promise as lapsed, or as live only until before that day.
+pub spec fn is_over_by(now: Outlook, at: Int, day: Int) -> Bool {
+  now.standings.get(at) is some(:lapsed(_))
+    or (now.standings.get(at) is some(:live(through)) and through < day)
+}
