@@ -49,7 +49,28 @@ spec fn lists_nobody_else(period: Period, outlook: Outlook, suite: SuiteId) -> B
     })
 }
 
-spec fn has_claim(span: Span, outlook: Outlook, suite: SuiteId, at: Int) -> Bool {
+// **The "after" date** is the latest "live through" date of the options that are in the way.
+spec fn has_right_date(period: Period, outlook: Outlook) -> Bool {
+  :needs_waivers(day) = period.verdict else return true
+  (every at in period.live {
+    outlook.standings.get(at) is some(:live(through)) and through <= day
+  })
+    and any at in period.live {
+      outlook.standings.get(at) is some(:live(through)) and through == day
+    }
+}
+
+// All that's claimed of a period, whether it's an offer's or part of a timeline.
+pub spec fn is_right(period: Period, outlook: Outlook, suite: SuiteId) -> Bool {
+  is_safe(period, outlook, suite)
+    and has_right_verdict(period)
+    and lists_everyone(period, outlook, suite)
+    and lists_nobody_else(period, outlook, suite)
+    and has_right_date(period, outlook)
+}
+
+// Says whether the promise could claim the suite on one of these days.
+pub spec fn has_claim(span: Span, outlook: Outlook, suite: SuiteId, at: Int) -> Bool {
   promise = outlook.promises.get(at) else return false
   day = max(span.first, promise.term.first)
   day <= span.last and outlook.could_claim(at, suite, day)
@@ -57,13 +78,7 @@ spec fn has_claim(span: Span, outlook: Outlook, suite: SuiteId, at: Int) -> Bool
 
 // Divides the days from today on into periods, so that the same promises apply throughout each.
 pub fn timeline(outlook: Outlook, suite: SuiteId) -> List<Period> {
-  claim every period in result {
-    is_safe(period, outlook, suite) and has_right_verdict(period)
-  }
-
-  claim every period in result {
-    lists_everyone(period, outlook, suite) and lists_nobody_else(period, outlook, suite)
-  }
+  claim every period in result { is_right(period, outlook, suite) }
 
   claims = outlook.claims_on(suite)
   spans_between_changes(outlook, claims).map(span => period_of(outlook, claims, span))
@@ -71,8 +86,7 @@ pub fn timeline(outlook: Outlook, suite: SuiteId) -> List<Period> {
 
 // Says whether the suite can be offered for all of these days.
 pub fn check_offer(outlook: Outlook, suite: SuiteId, span: Span) -> Period {
-  claim result.days == span and is_safe(result, outlook, suite) and has_right_verdict(result)
-  claim lists_everyone(result, outlook, suite) and lists_nobody_else(result, outlook, suite)
+  claim result.days == span and is_right(result, outlook, suite)
 
   period_of(outlook, outlook.claims_on(suite), span)
 }

@@ -1,8 +1,9 @@
 // What the dates in a report promise about later reports. The leasing team acts on these dates, so
 // each is proved against what happens when the day comes, and not just against its own rule.
+import ./availability { Period }
 import ./days { Day }
 import ./outlook { Outlook }
-import ./promises { Decision, Promise }
+import ./promises { Decision, Promise, SuiteId }
 
 // Says whether `later` is a report on the same promises, for the same day or a later one. Its files
 // may have any decisions that were made in between.
@@ -74,7 +75,51 @@ pub proof fn lasts_through_its_date(now: Outlook, later: Outlook, at: Int) {
 }
 
 // Says whether the report shows the promise as lapsed, or as live only until before that day.
-pub spec fn is_over_by(now: Outlook, at: Int, day: Int) -> Bool {
+spec fn is_over_by(now: Outlook, at: Int, day: Int) -> Bool {
   now.standings.get(at) is some(:lapsed(_))
     or (now.standings.get(at) is some(:live(through)) and through < day)
+}
+
+// **An "after" date is never too early.** With no more notice, nobody could claim the suite for any
+// of the period's days, in any report for a day after it. One that's called free stays so too.
+pub proof fn is_free_after_its_date(now: Outlook, later: Outlook, suite: SuiteId, period: Period) {
+  require availability.is_right(period, now, suite),
+    leads_to(now, later),
+    no_notice_comes(now, later)
+  require period.verdict is :free or (period.verdict is :needs_waivers(date) and date < later.today)
+  claim every at in 0..later.promises.size {
+    every day in period.days.first..=period.days.last { not later.could_claim(at, suite, day) }
+  }
+
+  prove every at in 0..later.promises.size {
+    not is_over_by(now, at, later.today) or later.standings[at] is :lapsed(_)
+  } by {
+    lapses_after_its_date(now, later, at)
+  }
+
+  prove every at in 0..later.promises.size {
+    every day in period.days.first..=period.days.last {
+      if later.could_claim(at, suite, day) { now.could_claim(at, suite, day) }
+    }
+  }
+}
+
+// **Nor is it too late.** With no waiver, one of the options is in the way on every day up to it.
+pub proof fn is_held_through_its_date(
+  now: Outlook,
+  later: Outlook,
+  suite: SuiteId,
+  period: Period,
+) {
+  require availability.is_right(period, now, suite),
+    leads_to(now, later),
+    no_waiver_comes(now, later)
+  require period.verdict is :needs_waivers(date) and later.today <= date
+  claim any at in period.live { availability.has_claim(period.days, later, suite, at) }
+
+  prove every at in period.live {
+    is_over_by(now, at, later.today) or later.standings[at] is not :lapsed(_)
+  } by {
+    lasts_through_its_date(now, later, at)
+  }
 }
