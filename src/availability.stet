@@ -49,6 +49,10 @@ spec fn lists_nobody_else(period: Period, outlook: Outlook, suite: SuiteId) -> B
     })
 }
 
+spec fn lists_each_once(period: Period) -> Bool {
+  period.firm.all_distinct(at => at) and period.live.all_distinct(at => at)
+}
+
 // **The "after" date** is the latest "live through" date of the options that are in the way.
 spec fn has_right_date(period: Period, outlook: Outlook) -> Bool {
   :needs_waivers(day) = period.verdict else return true
@@ -66,6 +70,7 @@ pub spec fn is_right(period: Period, outlook: Outlook, suite: SuiteId) -> Bool {
     and has_right_verdict(period)
     and lists_everyone(period, outlook, suite)
     and lists_nobody_else(period, outlook, suite)
+    and lists_each_once(period)
     and has_right_date(period, outlook)
 }
 
@@ -76,9 +81,35 @@ pub spec fn has_claim(span: Span, outlook: Outlook, suite: SuiteId, at: Int) -> 
   day <= span.last and outlook.could_claim(at, suite, day)
 }
 
+// The spans run from today to the end of the calendar, and each starts the day after the last ends.
+spec fn divides_calendar(spans: [Span], today: Day) -> Bool {
+  spans.size > 0
+    and spans[0].first == today
+    and spans[spans.size - 1].last == days.last_day
+    and every at in 1..spans.size { spans[at].first == spans[at - 1].last + 1 }
+}
+
+// No term starts or ends partway through the span.
+spec fn is_unbroken(span: Span, term: Span) -> Bool {
+  not (span.first < term.first <= span.last) and not (span.first <= term.last < span.last)
+}
+
 // Divides the days from today on into periods, so that the same promises apply throughout each.
 pub fn timeline(outlook: Outlook, suite: SuiteId) -> List<Period> {
   claim every period in result { is_right(period, outlook, suite) }
+
+  // Every day from today on is in a period, and the periods are in order and don't overlap.
+  claim divides_calendar(result.map(period => period.days), outlook.today)
+
+  // Whoever is listed could claim every day of the period, so no free day is shown as held.
+  claim every period in result {
+    every at: Size {
+      if period.firm.has(at) or period.live.has(at) {
+        outlook.could_claim(at, suite, period.days.first)
+          and outlook.could_claim(at, suite, period.days.last)
+      }
+    }
+  }
 
   claims = outlook.claims_on(suite)
   spans_between_changes(outlook, claims).map(span => period_of(outlook, claims, span))
@@ -92,6 +123,11 @@ pub fn check_offer(outlook: Outlook, suite: SuiteId, span: Span) -> Period {
 }
 
 fn period_of(outlook: Outlook, claims: [Size], span: Span) -> Period {
+  claim result.days == span
+  claim every suite: SuiteId {
+    if outlook.are_claims_on(claims, suite) { is_right(result, outlook, suite) }
+  }
+
   during = claims.filter(at => outlook.promises[at].term.overlaps(span))
   firm = during.filter(at => outlook.standings[at] is :firm)
   live = during.filter(at => outlook.standings[at] is :live(_))
@@ -105,8 +141,21 @@ fn verdict_on(outlook: Outlook, firm: [Size], live: [Size]) -> Verdict {
 }
 
 fn spans_between_changes(outlook: Outlook, claims: [Size]) -> List<Span> {
+  proved require every at in claims { at < outlook.promises.size }
+  claim divides_calendar(result, outlook.today)
+  claim every span in result {
+    every at in claims { is_unbroken(span, outlook.promises[at].term) }
+  }
+
   var changes: List<Int> = [outlook.today, days.last_day + 1]
-  for at in claims {
+  for done, at in claims {
+    invariant changes.has(outlook.today) and changes.has(days.last_day + 1)
+    invariant every day in changes { day <= days.last_day + 1 }
+    invariant every each in claims[..done] {
+      changes.has(outlook.promises[each].term.first)
+        and changes.has(outlook.promises[each].term.last + 1)
+    }
+
     term = outlook.promises[at].term
     changes.extend([term.first, term.last + 1])
   }
@@ -114,5 +163,18 @@ fn spans_between_changes(outlook: Outlook, claims: [Size]) -> List<Span> {
   changes.retain(day => day >= outlook.today)
   changes.sort()
   changes.dedup()
+  prove every at in claims {
+    outlook.promises[at].term.first < outlook.today or changes.has(outlook.promises[at].term.first)
+  }
+
+  prove every at in claims {
+    outlook.promises[at].term.last + 1 < outlook.today
+      or changes.has(outlook.promises[at].term.last + 1)
+  }
+
+  prove every at in 1..changes.size {
+    every day in changes { day <= changes[at - 1] or changes[at] <= day }
+  }
+
   List.filled_by(changes.size - 1, at => Span { first: changes[at], last: changes[at + 1] - 1 })
 }

@@ -109,12 +109,17 @@ pub spec fn Outlook.could_claim(self, at: Int, suite: SuiteId, day: Int) -> Bool
     and @promises[at].term.first <= day <= @promises[at].term.last
 }
 
-// Returns the positions of the promises of this suite that haven't lapsed.
+// Says whether these are the positions of the suite's promises that haven't lapsed, each once.
+pub spec fn Outlook.are_claims_on(self, claims: [Size], suite: SuiteId) -> Bool {
+  (every at in claims { at < @promises.size })
+    and claims.all_distinct(at => at)
+    and every at in 0..@promises.size {
+      claims.has(at) == (@standings[at] is not :lapsed(_) and @promises[at].suites.has(suite))
+    }
+}
+
 pub fn Outlook.claims_on(self, suite: SuiteId) -> List<Size> {
-  claim every at in result { at < @promises.size }
-  claim every at in 0..@promises.size {
-    result.has(at) == (@standings[at] is not :lapsed(_) and @promises[at].suites.has(suite))
-  }
+  claim @are_claims_on(result, suite)
 
   var found = List<Size>()
   for at, promise in @promises {
