@@ -25,6 +25,9 @@ spec fn Clash.covers(self, a: Int, b: Int, day: Int) -> Bool {
     and @days.first <= day <= @days.last
 }
 
+// The two promises in a clash, whichever of them is senior.
+spec fn Clash.pair(self) -> (Int, Int) { (min(@senior, @junior), max(@senior, @junior)) }
+
 // Returns the suite's clashes, earliest first.
 pub fn in_suite(outlook: Outlook, suite: SuiteId) -> List<Clash> {
   // Every clash is real, and names as its senior a claim that was granted no later than the other.
@@ -37,14 +40,54 @@ pub fn in_suite(outlook: Outlook, suite: SuiteId) -> List<Clash> {
     }
   }
 
-  claims = outlook.claims_on(suite)
-  found = claims.flat_map(a => claims.filter_map(b => if a < b {
-    between(outlook, suite, a, b)
-  } else {
-    none
-  }))
+  // None is reported twice, either whole or in pieces.
+  claim result.all_distinct(clash => clash.pair())
+  claim every at in 1..result.size { result[at - 1].days.first <= result[at].days.first }
 
+  claims = outlook.claims_on(suite)
+  var found = List<Clash>()
+  for done, a in claims {
+    invariant every clash in found {
+      clash.suite == suite
+        and is_real(outlook, clash)
+        and claims[..done].has(min(clash.senior, clash.junior))
+    }
+
+    invariant found.all_distinct(clash => clash.pair())
+    invariant every one in claims[..done] {
+      every other: Size, day: Int {
+        if one < other and compete(outlook, one, other, suite, day) {
+          any clash in found { clash.covers(one, other, day) }
+        }
+      }
+    }
+
+    found += with_later_claims(outlook, suite, a, claims)
+  }
+
+  proof permutation_distinct(
+    found.sorted_by(clash => clash.days.first),
+    found,
+    clash => clash.pair(),
+  )
   found.sorted_by(clash => clash.days.first)
+}
+
+// Returns the clashes between one claim and those that come after it.
+fn with_later_claims(outlook: Outlook, suite: SuiteId, a: Size, claims: [Size]) -> List<Clash> {
+  proved require outlook.are_claims_on(claims, suite) and claims.has(a)
+  claim every clash in result {
+    clash.suite == suite and is_real(outlook, clash) and clash.pair().0 == a
+  }
+
+  claim result.all_distinct(clash => clash.pair())
+  claim every b: Size, day: Int {
+    if a < b and compete(outlook, a, b, suite, day) {
+      any clash in result { clash.covers(a, b, day) }
+    }
+  }
+
+  claims.filter_map(b => if a < b { between(outlook, suite, a, b) } else { none })
 }
 
 fn between(outlook: Outlook, suite: SuiteId, a: Size, b: Size) -> Clash? {
@@ -58,16 +101,61 @@ fn between(outlook: Outlook, suite: SuiteId, a: Size, b: Size) -> Clash? {
   Clash { suite, senior, junior, days: Span { first, last } }
 }
 
+spec fn is_senior_to(outlook: Outlook, a: Int, b: Int) -> Bool {
+  outlook.promises.get(a) is some(one)
+    and outlook.promises.get(b) is some(other)
+    and one.granted < other.granted
+}
+
 pub fn is_tie(outlook: Outlook, clash: Clash) -> Bool {
+  claim result
+    == not (is_senior_to(outlook, clash.senior, clash.junior)
+      or is_senior_to(outlook, clash.junior, clash.senior))
+
   outlook.promises[clash.senior].granted == outlook.promises[clash.junior].granted
 }
 
 // What the landlord needs in order to settle a clash.
 pub type Remedy = waiver(Size) | either_waiver | surrender
 
+// Says whether the remedy is, or may be, a waiver of the promise at this position.
+spec fn Remedy.asks(self, clash: Clash, at: Int) -> Bool {
+  match self {
+    :waiver(named) => at == named
+    :either_waiver => at == clash.senior or at == clash.junior
+    :surrender => false
+  }
+}
+
+spec fn is_live(outlook: Outlook, at: Int) -> Bool { outlook.standings.get(at) is some(:live(_)) }
+
+// **Whose waiver will do.** It's that of a live option, unless its rival is a senior live option.
+spec fn can_settle(outlook: Outlook, at: Int, rival: Int) -> Bool {
+  is_live(outlook, at) and not (is_live(outlook, rival) and is_senior_to(outlook, rival, at))
+}
+
 // The junior promise can be kept only if the senior option is waived. But only a live option can be
 // waived, so against a firm claim it's the option that has to give way, whichever is senior.
 pub fn remedy(outlook: Outlook, clash: Clash) -> Remedy {
+  claim if is_real(outlook, clash) {
+    result.asks(clash, clash.senior) == can_settle(outlook, clash.senior, clash.junior)
+      and result.asks(clash, clash.junior) == can_settle(outlook, clash.junior, clash.senior)
+  }
+
+  // The team is never sent for a waiver from a third tenant, or from one that has no option to
+  // waive.
+  claim every at: Size {
+    if result.asks(clash, at) {
+      (at == clash.senior or at == clash.junior) and is_live(outlook, at)
+    }
+  }
+
+  // No tenant is told to give up a suite unless both have it for certain.
+  claim if is_real(outlook, clash) {
+    (result is :surrender)
+      == (outlook.standings[clash.senior] is :firm and outlook.standings[clash.junior] is :firm)
+  }
+
   match (outlook.standings[clash.senior], outlook.standings[clash.junior]) {
     (:live(_), :live(_)) if is_tie(outlook, clash) => :either_waiver
     (:live(_), _) => :waiver(clash.senior)
