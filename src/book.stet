@@ -1,5 +1,7 @@
 // Turns the rows of the two files into promises: follows each option back to its lease, and derives
 // its term and its notice window.
+part book_rules
+
 import graph
 import ./days { Day, Span }
 import ./promises { Decision, Option, Promise, SuiteId, TenantId, Window }
@@ -17,8 +19,14 @@ pub type Book {
 
 // Numbers each distinct name, and keeps the way that it was first spelled.
 type Names { spellings: List<Text> = [], numbers: Map<Text, Size> = Map() }
+  // A number is shown by a spelling of its own name, so two names never share one.
+  claim every key, number in @numbers {
+    number < @spellings.size and sheets.key(@spellings[number]) == key
+  }
 
 fn Names.number(edit self, name: Str) -> Size {
+  claim @lookup(name) == result and @extends(old self)
+
   number = @numbers.get_or_insert(sheets.key(name), @spellings.size)
   if number == @spellings.size { @spellings.push(name) }
   number
@@ -106,6 +114,12 @@ fn dependency_ids(row: OptionRow) -> List<Text> {
 fn repeated_id(id: Str) -> Text { "another row has the id {id}" }
 
 fn Book.add(edit self, take promise: Promise) {
+  claim if succeeds {
+    @promises == old @promises + [old promise] and @position((old promise).id) == old @promises.size
+  }
+
+  claim @extends(old self)
+
   key = sheets.key(promise.id)
   if @positions.has(key) { fail refusal(repeated_id(promise.id)) }
   @positions[key] = @promises.size
@@ -113,6 +127,10 @@ fn Book.add(edit self, take promise: Promise) {
 }
 
 fn Book.add_lease(edit self, row: LeaseRow) {
+  claim if succeeds {
+    @has_lease(row) and @extends(old self) and @promises.size == old @promises.size + 1
+  }
+
   @add(Promise {
     id: row.id,
     tenant: TenantId(@tenants.number(row.tenant)),
@@ -165,6 +183,9 @@ fn Book.position_of(self, id: Str) -> Size {
 }
 
 fn Book.number_suites(edit self, cell: Name) -> List<SuiteId> {
+  claim if succeeds { @suites.are_listed(result, cell) }
+  claim @extends(old self)
+
   var suites = List<SuiteId>()
   for name in sheets.split_list(cell) { suites.push_unique(SuiteId(@suites.number(name))) }
   if suites.is_empty() { fail refusal("no suite is named") }
