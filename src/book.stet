@@ -143,7 +143,7 @@ fn Book.add_lease(edit self, row: LeaseRow) {
 
 fn Book.add_option(edit self, row: OptionRow, rule: MonthEnd) {
   under = copy @promises[@position_of(row.under)]
-  depends_on = dependency_ids(row).map(id => @position_of(id))
+  depends_on = @dependencies(row)
   for at in depends_on {
     if @promises[at].tenant != under.tenant {
       fail refusal("{@promises[at].id} belongs to another tenant")
@@ -176,6 +176,12 @@ fn Book.add_option(edit self, row: OptionRow, rule: MonthEnd) {
 
   option = Option { kind: row.kind, window, depends_on, decision: decision(row, window) }
   @add(Promise { id: row.id, tenant: under.tenant, suites, term, granted, option })
+}
+
+fn Book.dependencies(self, row: OptionRow) -> List<Size> {
+  var found = List<Size>()
+  for id in dependency_ids(row) { found.push_unique(@position_of(id)) }
+  found
 }
 
 fn Book.position_of(self, id: Str) -> Size {

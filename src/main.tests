@@ -74,6 +74,12 @@ test "notices and waivers are shown" with scenarios {
   })
 }
 
+test "an option that's named twice in a row is needed once" with scenarios {
+  with_files(options_header + "A1,renewal,L1,,,,60,,,6,,,\nA2,renewal,A1,a1,,,60,,,6,,,", () => {
+    expect clashfinder("windows").stdout.ends_with("live, open now, needs A1\n")
+  })
+}
+
 test "a report warns of what could make a suite only look free" with scenarios {
   rows = [
     "C1,renewal,L3,,,,36,,,6,,,",
