@@ -16,6 +16,7 @@ pub type Book {
   tenants: Names = Names {},
   positions: Map<Text, Size> = Map(),  // Finds a promise by the key of its id.
 }
+  claim every _, at in @positions { at < @promises.size }
 
 // Numbers each distinct name, and keeps the way that it was first spelled.
 type Names { spellings: List<Text> = [], numbers: Map<Text, Size> = Map() }
@@ -142,6 +143,10 @@ fn Book.add_lease(edit self, row: LeaseRow) {
 }
 
 fn Book.add_option(edit self, row: OptionRow, rule: MonthEnd) {
+  claim if succeeds {
+    @has_option(row, rule) and @extends(old self) and @promises.size == old @promises.size + 1
+  }
+
   under = copy @promises[@position_of(row.under)]
   depends_on = @dependencies(row)
   for at in depends_on {
@@ -179,6 +184,8 @@ fn Book.add_option(edit self, row: OptionRow, rule: MonthEnd) {
 }
 
 fn Book.dependencies(self, row: OptionRow) -> List<Size> {
+  claim if succeeds { @are_dependencies(result, row) }
+
   var found = List<Size>()
   for id in dependency_ids(row) { found.push_unique(@position_of(id)) }
   found
@@ -207,6 +214,8 @@ fn span(first: Day, last: Day) -> Span {
 }
 
 fn option_term(row: OptionRow, first: Day) -> Span {
+  claim if succeeds { result.first == first and has_right_end(result, row) }
+
   match (row.months, row.end) {
     (some(0), none) => fail refusal("months can't be 0")
     (some(length), none) => span(first, months.term_end(first, length))
@@ -216,6 +225,8 @@ fn option_term(row: OptionRow, first: Day) -> Span {
 }
 
 fn notice_window(row: OptionRow, anchor: Day, rule: MonthEnd) -> Window {
+  claim if succeeds { is_right_window(result, row, anchor, rule) }
+
   closes = months.before(anchor, row.closes_months, rule)
   opens_months = row.opens_months else return Window { opens: none, closes }
   if opens_months < row.closes_months {
@@ -226,6 +237,8 @@ fn notice_window(row: OptionRow, anchor: Day, rule: MonthEnd) -> Window {
 }
 
 fn decision(row: OptionRow, window: Window) -> Decision? {
+  claim if succeeds { is_right_decision(result, row, window) }
+
   match (row.exercised, row.waived) {
     (none, none) => none
     (none, some(date)) => :waived(days.from_date(date))

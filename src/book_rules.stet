@@ -29,6 +29,79 @@ pub spec fn Book.has_lease(self, row: LeaseRow) -> Bool {
     and lease.option is none
 }
 
+// **An option follows from its row,** and from the promise that it's held under.
+pub spec fn Book.has_option(self, row: OptionRow, rule: MonthEnd) -> Bool {
+  at = @position(row.id) else return false
+  promise = @promises.get(at) else return false
+  option = promise.option else return false
+  under_at = @position(row.under) else return false
+  under = @promises.get(under_at) else return false
+  promise.id == row.id
+    and @are_dependencies(option.depends_on, row)
+    and (row.kind == :renewal
+      or (row.suites is some(cell) and @suites.are_listed(promise.suites, cell)))
+    and follows_from(promise, row, under, rule)
+}
+
+// An option depends on the one that it's under and all that its row lists, and on nothing else.
+spec fn Book.are_dependencies(self, depends_on: [Size], row: OptionRow) -> Bool {
+  listed = if row.depends_on is some(cell) { sheets.split_list(cell) } else { [] }
+  (any at in depends_on { @position(row.under) == at })
+    and (every id in listed {
+      any at in depends_on { @position(id) == at }
+    })
+    and every at in depends_on {
+      @position(row.under) == at or any id in listed { @position(id) == at }
+    }
+}
+
+// All of an option that doesn't turn on looking up a name.
+spec fn follows_from(promise: Promise, row: OptionRow, under: Promise, rule: MonthEnd) -> Bool {
+  option = promise.option else return false
+  has_right_start = match row.kind {
+    :renewal => promise.suites == under.suites and promise.term.first == under.term.last + 1
+    :expansion => row.start == days.to_date(promise.term.first)
+  }
+
+  anchor = if row.kind == :renewal { under.term.last } else { promise.term.first }
+  has_right_grant = if row.granted is some(date) {
+    days.to_date(promise.granted) == date
+  } else {
+    promise.granted == under.granted
+  }
+
+  promise.tenant == under.tenant
+    and option.kind == row.kind
+    and has_right_start
+    and has_right_end(promise.term, row)
+    and is_right_window(option.window, row, anchor, rule)
+    and has_right_grant
+    and promise.granted <= option.window.closes
+    and is_right_decision(option.decision, row, option.window)
+}
+
+spec fn has_right_end(term: Span, row: OptionRow) -> Bool {
+  length = row.months else return row.end == days.to_date(term.last)
+  row.end is none and months.is_term(term.first, term.last, length)
+}
+
+spec fn is_right_window(window: Window, row: OptionRow, anchor: Day, rule: MonthEnd) -> Bool {
+  if not months.is_before(window.closes, anchor, row.closes_months, rule) { return false }
+  count = row.opens_months else return window.opens is none
+  window.opens is some(opens) and months.is_before(opens, anchor, count, rule)
+}
+
+// No notice or waiver is lost or made up, and a notice is never outside its window.
+spec fn is_right_decision(made: Decision?, row: OptionRow, window: Window) -> Bool {
+  match made {
+    none => row.exercised is none and row.waived is none
+    some(:waived(day)) => row.exercised is none and row.waived == days.to_date(day)
+    some(:gave_notice(day)) => row.exercised == days.to_date(day)
+      and row.waived is none
+      and (window.opens else day) <= day <= window.closes
+  }
+}
+
 // Reading more rows changes nothing that has been read.
 spec fn Book.extends(self, earlier: Book) -> Bool {
   earlier.promises.is_prefix_of(@promises)
