@@ -16,7 +16,11 @@ pub type Book {
   tenants: Names = Names {},
   positions: Map<Text, Size> = Map(),  // Finds a promise by the key of its id.
 }
+  claim promises.is_in_order(@promises)
   claim every _, at in @positions { at < @promises.size }
+
+  // An id finds its own promise, so no two promises have the same one.
+  claim every at, promise in @promises { @position(promise.id) == at }
 
 // Numbers each distinct name, and keeps the way that it was first spelled.
 type Names { spellings: List<Text> = [], numbers: Map<Text, Size> = Map() }
@@ -52,16 +56,54 @@ data Refusal { message: Text }
 fn refusal(take message: Text) -> Refusal { Refusal { message } }
 
 pub fn Book.read(terms: Str, options: Str, rule: MonthEnd) -> Book {
-  lease_rows = sheets.read_leases(terms)
-  option_rows = sheets.read_options(options)
+  Book.of_rows(sheets.read_leases(terms), sheets.read_options(options), rule)
+}
 
-  var book = Book {}
-  for row in lease_rows {
-    book.add_lease(row.cells) catch e { fail Mistake { place: row.place, message: e.message } }
+fn Book.of_rows(leases: [Row<LeaseRow>], options: [Row<OptionRow>], rule: MonthEnd) -> Book {
+  // Every row becomes a promise of its own.
+  claim if succeeds {
+    (every row in leases { result.has_lease(row.cells) })
+      and (every row in options { result.has_option(row.cells, rule) })
+      and result.promises.size == leases.size + options.size
   }
 
-  for at in dependency_order(option_rows) {
-    row = option_rows[at]
+  // There are no others.
+  claim if succeeds {
+    every promise in result.promises {
+      (any row in leases { row.cells.id == promise.id })
+        or any row in options { row.cells.id == promise.id }
+    }
+  }
+
+  var book = Book {}
+  for done, row in leases {
+    invariant book.promises.size == done
+    invariant every promise in book.promises {
+      any added in leases { added.cells.id == promise.id }
+    }
+
+    invariant every added in leases[..done] { book.has_lease(added.cells) }
+
+    spec earlier = book
+    book.add_lease(row.cells) catch e { fail Mistake { place: row.place, message: e.message } }
+    prove every added in leases[..done] { book.has_lease(added.cells) } by {
+      lease_is_kept(earlier, book, added.cells)
+    }
+  }
+
+  order = dependency_order(options)
+  for done, at in order {
+    invariant book.promises.size == leases.size + done
+    invariant every promise in book.promises {
+      (any added in leases { added.cells.id == promise.id })
+        or any added in options { added.cells.id == promise.id }
+    }
+
+    invariant every added in leases { book.has_lease(added.cells) }
+    invariant every added in order[..done] { book.has_option(options[added].cells, rule) }
+
+    spec earlier = book
+    row = options[at]
     book.add_option(row.cells, rule) catch e {
       message: Text = match e {
         Refusal(refused) => refused.message
@@ -70,6 +112,14 @@ pub fn Book.read(terms: Str, options: Str, rule: MonthEnd) -> Book {
 
       fail Mistake { place: row.place, message }
     }
+
+    prove every added in leases { book.has_lease(added.cells) } by {
+      lease_is_kept(earlier, book, added.cells)
+    }
+
+    prove every added in order[..done] { book.has_option(options[added].cells, rule) } by {
+      option_is_kept(earlier, book, options[added].cells, rule)
+    }
   }
 
   book
@@ -77,6 +127,12 @@ pub fn Book.read(terms: Str, options: Str, rule: MonthEnd) -> Book {
 
 // Returns the rows' positions, with each after those that it depends on.
 fn dependency_order(rows: [Row<OptionRow>]) -> List<Int> {
+  claim if succeeds {
+    result.size == rows.size
+      and (every at in result { 0 <= at < rows.size })
+      and every at in 0..rows.size { result.has(at) }
+  }
+
   var positions = Map<Text, Int>()
   for at, row in rows {
     if positions.has(sheets.key(row.cells.id)) {
@@ -87,23 +143,21 @@ fn dependency_order(rows: [Row<OptionRow>]) -> List<Int> {
   }
 
   // An id that isn't an option's is a lease's, or else it's refused when its row is added.
-  var edges = List<(Int, Int)>()
-  for at, row in rows {
-    for id in dependency_ids(row.cells) {
-      if positions.get(sheets.key(id)) is some(earlier) { edges.push((at, earlier)) }
+  needs = graph.Graph.of(
+    rows,
+    (edges, row) => edges.add_all(
+      dependency_ids(row.cells).filter_map(id => positions.get(sheets.key(id)))
+    ),
+  )
+  order = needs.reverse_toposort() catch cycle {
+    ids = cycle.nodes.map(at => rows[at].cells.id).join(", ")
+    fail Mistake {
+      place: rows[cycle.nodes[0]].place,
+      message: "options depend on each other in a circle: {ids}",
     }
   }
 
-  match graph.dependency_order(positions.values(), edges) {
-    :sorted(order) => order
-    :cycle(cycle) => {
-      ids = cycle.map(at => rows[at].cells.id).join(", ")
-      fail Mistake {
-        place: rows[cycle[0]].place,
-        message: "options depend on each other in a circle: {ids}",
-      }
-    }
-  }
+  order.map(at => Int(at))
 }
 
 fn dependency_ids(row: OptionRow) -> List<Text> {
@@ -115,6 +169,10 @@ fn dependency_ids(row: OptionRow) -> List<Text> {
 fn repeated_id(id: Str) -> Text { "another row has the id {id}" }
 
 fn Book.add(edit self, take promise: Promise) {
+  proved require if promise.option is some(option) {
+    every at in option.depends_on { at < @promises.size }
+  }
+
   claim if succeeds {
     @promises == old @promises + [old promise] and @position((old promise).id) == old @promises.size
   }
@@ -128,9 +186,7 @@ fn Book.add(edit self, take promise: Promise) {
 }
 
 fn Book.add_lease(edit self, row: LeaseRow) {
-  claim if succeeds {
-    @has_lease(row) and @extends(old self) and @promises.size == old @promises.size + 1
-  }
+  claim if succeeds { @has_lease(row) and @adds_one(old self, row.id) }
 
   @add(Promise {
     id: row.id,
@@ -143,9 +199,7 @@ fn Book.add_lease(edit self, row: LeaseRow) {
 }
 
 fn Book.add_option(edit self, row: OptionRow, rule: MonthEnd) {
-  claim if succeeds {
-    @has_option(row, rule) and @extends(old self) and @promises.size == old @promises.size + 1
-  }
+  claim if succeeds { @has_option(row, rule) and @adds_one(old self, row.id) }
 
   under = copy @promises[@position_of(row.under)]
   depends_on = @dependencies(row)

@@ -110,7 +110,23 @@ spec fn Book.extends(self, earlier: Book) -> Bool {
     and every key, at in earlier.positions { @positions.get(key) == at }
 }
 
+spec fn Book.adds_one(self, earlier: Book, id: Str) -> Bool {
+  @extends(earlier)
+    and @promises.size == earlier.promises.size + 1
+    and @promises[earlier.promises.size].id == id
+}
+
 spec fn Names.extends(self, earlier: Names) -> Bool {
   earlier.spellings.size <= @spellings.size
     and every key, number in earlier.numbers { @numbers.get(key) == number }
+}
+
+proof fn lease_is_kept(earlier: Book, book: Book, row: LeaseRow) {
+  require earlier.has_lease(row), book.extends(earlier)
+  claim book.has_lease(row)
+}
+
+proof fn option_is_kept(earlier: Book, book: Book, row: OptionRow, rule: MonthEnd) {
+  require earlier.has_option(row, rule), book.extends(earlier)
+  claim book.has_option(row, rule)
 }
