@@ -21,6 +21,7 @@ pub type Book {
 
   // An id finds its own promise, so no two promises have the same one.
   claim every at, promise in @promises { @position(promise.id) == at }
+  claim every promise in @promises { @suites.are_numbered(promise.suites) }
 
 // Numbers each distinct name, and keeps the way that it was first spelled.
 type Names { spellings: List<Text> = [], numbers: Map<Text, Size> = Map() }
@@ -39,10 +40,28 @@ fn Names.number(edit self, name: Str) -> Size {
 
 // Returns every suite that either file names, in the order that they first appear.
 pub fn Book.all_suites(self) -> List<SuiteId> {
-  List.filled_by(@suites.spellings.size, number => SuiteId(number))
+  claim every promise in @promises {
+    every suite in promise.suites { result.has(suite) }
+  }
+
+  claim result.all_distinct(suite => suite)
+
+  all = List.filled_by(@suites.spellings.size, number => SuiteId(number))
+  prove every promise in @promises {
+    every suite in promise.suites { all[Int(suite)] == suite }
+  }
+
+  all
 }
 
 pub fn Book.find_suite(self, name: Str) -> SuiteId? {
+  // An offer's suite is found just as a row's is.
+  claim if result is some(suite) {
+    @suites.lookup(name) == Int(suite)
+  } else {
+    @suites.lookup(name) is none
+  }
+
   SuiteId(try @suites.numbers.get(sheets.key(name)))
 }
 
@@ -169,6 +188,7 @@ fn dependency_ids(row: OptionRow) -> List<Text> {
 fn repeated_id(id: Str) -> Text { "another row has the id {id}" }
 
 fn Book.add(edit self, take promise: Promise) {
+  proved require @suites.are_numbered(promise.suites)
   proved require if promise.option is some(option) {
     every at in option.depends_on { at < @promises.size }
   }

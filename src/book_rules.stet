@@ -5,6 +5,10 @@ spec fn Names.lookup(self, name: Str) -> Size? { @numbers.get(sheets.key(name)) 
 
 spec fn Book.position(self, id: Str) -> Size? { @positions.get(sheets.key(id)) }
 
+spec fn Names.are_numbered(self, suites: [SuiteId]) -> Bool {
+  every suite in suites { 0 <= Int(suite) < @spellings.size }
+}
+
 // The list has every suite that the cell names, and no other.
 spec fn Names.are_listed(self, suites: [SuiteId], cell: Str) -> Bool {
   names = sheets.split_list(cell)

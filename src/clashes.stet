@@ -1,4 +1,5 @@
 // Finds the days on which a suite is promised to two tenants, and compares their claims.
+import ./book { Book }
 import ./days { Span }
 import ./outlook { Outlook }
 import ./promises { SuiteId }
@@ -25,20 +26,46 @@ spec fn Clash.covers(self, a: Int, b: Int, day: Int) -> Bool {
     and @days.first <= day <= @days.last
 }
 
+spec fn has_every_clash(found: [Clash], outlook: Outlook, suite: SuiteId) -> Bool {
+  every a: Size, b: Size, day: Int {
+    if a < b and compete(outlook, a, b, suite, day) {
+      any clash in found { clash.suite == suite and clash.covers(a, b, day) }
+    }
+  }
+}
+
 // The two promises in a clash, whichever of them is senior.
 spec fn Clash.pair(self) -> (Int, Int) { (min(@senior, @junior), max(@senior, @junior)) }
 
+// Returns the clashes in all of the book's suites, a suite at a time.
+pub fn in_book(book: Book, outlook: Outlook) -> List<Clash> {
+  proved require outlook.promises == book.promises
+  claim every clash in result { is_real(outlook, clash) }
+  claim result.all_distinct(clash => (clash.suite, clash.pair()))
+
+  // No suite is passed over.
+  claim every suite: SuiteId { has_every_clash(result, outlook, suite) }
+
+  suites = book.all_suites()
+  var found = List<Clash>()
+  for done, suite in suites {
+    invariant every clash in found { is_real(outlook, clash) and suites[..done].has(clash.suite) }
+    invariant found.all_distinct(clash => (clash.suite, clash.pair()))
+    invariant every searched in suites[..done] { has_every_clash(found, outlook, searched) }
+
+    found += in_suite(outlook, suite)
+  }
+
+  found
+}
+
 // Returns the suite's clashes, earliest first.
-pub fn in_suite(outlook: Outlook, suite: SuiteId) -> List<Clash> {
+fn in_suite(outlook: Outlook, suite: SuiteId) -> List<Clash> {
   // Every clash is real, and names as its senior a claim that was granted no later than the other.
   claim every clash in result { clash.suite == suite and is_real(outlook, clash) }
 
   // None is missed.
-  claim every a: Size, b: Size, day: Int {
-    if a < b and compete(outlook, a, b, suite, day) {
-      any clash in result { clash.covers(a, b, day) }
-    }
-  }
+  claim has_every_clash(result, outlook, suite)
 
   // None is reported twice, either whole or in pieces.
   claim result.all_distinct(clash => clash.pair())

@@ -79,7 +79,7 @@ fn run(arguments: Arguments) -> Answer {
     :windows => (report.windows(), false)
     :suites => (report.suites(), false)
     :clashes => {
-      found = book.all_suites().flat_map(suite => clashes.in_suite(outlook, suite))
+      found = clashes.in_book(book, outlook)
       (report.clashes(found), not found.is_empty())
     }
     :offer(name, offer) => {

@@ -155,6 +155,8 @@ pub fn Report.suites(self) -> Text {
 
 // Answers whether one offer is safe, and lists whoever is in its way, the most senior first.
 pub fn Report.offer(self, suite: SuiteId, period: Period) -> Text {
+  proved require availability.is_right(period, @outlook, suite)
+
   answer: Text = match period.verdict {
     :free => "safe to offer."
     :needs_waivers(day) =>
@@ -172,6 +174,12 @@ pub fn Report.offer(self, suite: SuiteId, period: Period) -> Text {
 }
 
 fn Report.by_seniority(self, claims: [Size]) -> List<Size> {
+  proved require every at in claims { at < @outlook.promises.size }
+  claim is_permutation(result, claims)
+  claim every at in 1..result.size {
+    @outlook.promises[result[at - 1]].granted <= @outlook.promises[result[at]].granted
+  }
+
   claims.sorted_by(at => @outlook.promises[at].granted)
 }
 
