@@ -3,7 +3,9 @@
 part book_rules
 
 import graph
+import ./availability { Period }
 import ./days { Day, Span }
+import ./outlook { Outlook }
 import ./promises { Decision, Option, Promise, SuiteId, TenantId, Window }
 import ./python_calendar { MonthEnd }
 import ./sheets { LeaseRow, Mistake, Name, OptionRow, Place, Row }

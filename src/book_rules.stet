@@ -106,6 +106,44 @@ spec fn is_right_decision(made: Decision?, row: OptionRow, window: Window) -> Bo
   }
 }
 
+// **A suite that a lease's row names is never offered** for a day from its start to its end. This
+// and the next follow a rule all the way from a row's cells to the answer.
+pub proof fn let_suite_is_taken(
+  book: Book,
+  row: LeaseRow,
+  outlook: Outlook,
+  name: Text,
+  offer: Period,
+) {
+  require book.has_lease(row),
+    outlook.promises == book.promises,
+    sheets.split_list(row.suites).has(name)
+  require book.find_suite(name) is some(suite) and availability.is_right(offer, outlook, suite)
+  require row.start <= days.to_date(offer.days.last), days.to_date(offer.days.first) <= row.end
+  claim offer.verdict is :taken
+
+  at = book.position(row.id) else return
+  suite = book.find_suite(name) else return
+  term = book.promises[at].term
+  days.numbers_are_in_order(offer.days.last, term.first)
+  days.numbers_are_in_order(term.last, offer.days.first)
+  prove outlook.could_claim(at, suite, max(term.first, offer.days.first))
+}
+
+// **An option never outlives one that its row names,** whether in `under` or in `depends_on`.
+pub proof fn lapse_reaches_the_row(
+  book: Book,
+  row: OptionRow,
+  rule: MonthEnd,
+  outlook: Outlook,
+  id: Text,
+) {
+  require book.has_option(row, rule), outlook.promises == book.promises
+  require id == row.under or (row.depends_on is some(cell) and sheets.split_list(cell).has(id))
+  require book.position(id) is some(earlier) and outlook.standings[earlier] is :lapsed(_)
+  claim book.position(row.id) is some(at) and outlook.standings[at] is :lapsed(_)
+}
+
 // Reading more rows changes nothing that has been read.
 spec fn Book.extends(self, earlier: Book) -> Bool {
   earlier.promises.is_prefix_of(@promises)
