@@ -56,6 +56,13 @@ test "notice can be given on the first and last days of the window, and not outs
     == "2: notice on {given} is outside the window, 2027-06-30 to 2027-12-31. If it was accepted, record a lease"
 }
 
+test "a term or a window can be one day long, and a window can close on the day of grant" {
+  expect derived(book_of(["R1,renewal,L1,,,,,2028-07-01,6,6,2027-12-31,,"]), "R1")
+    == "Ash 400+410 2028-07-01..2028-07-01, notice 2027-12-31 to 2027-12-31, granted 2027-12-31"
+  expect mistake(["R1,renewal,L1,,,,60,,,6,2028-01-01,,"])
+    == "2: the window closes on 2027-12-31, before the option was granted"
+}
+
 test "rows that don't fit together are refused" {
   renewal = "R1,renewal,L1,,,,60,,,6,,,"
   expect mistake([renewal, renewal]) == "3: another row has the id R1"
@@ -70,7 +77,7 @@ test "rows that don't fit together are refused" {
 }
 
 test "an option that makes no sense is refused" {
-  expect mistake(["R1,renewal,L1,,400,,60,,,6,,,"])
+  expect mistake(["R1,renewal,L1,,{each("400,", ",2028-07-01")},60,,,6,,,"])
     == "2: a renewal follows on from L1, so leave suites and start blank"
   expect mistake(["E1,expansion,L1,,420,,60,,,6,,,"]) == "2: an expansion needs suites and start"
   expect mistake(["E1,expansion,L1,,;,2028-01-01,60,,,6,,,"]) == "2: no suite is named"

@@ -2,7 +2,7 @@
 import tasks
 import time
 import server/scenarios { CommandResult, run_command }
-import ./helpers { options_header }
+import ./helpers { options_header, terms_header }
 
 const sample_terms: [u8] = embed "../sample/terms.csv"
 const sample_options: [u8] = embed "../sample/options.csv"
@@ -96,6 +96,44 @@ test "a report warns of what could make a suite only look free" with scenarios {
         "Warning: A2 is for suite 41O, which no lease names. Is it spelled right?",
       ]
     expect not clashfinder("windows --as-of 2027-04-01").stdout.contains("forecast")
+  })
+}
+
+test "there's no warning for a lease that has ended, or for a notice that's still to come"
+    with scenarios {
+  rows = [
+    "C1,renewal,L3,,,,36,,,6,,,",
+    "C2,renewal,C1,,,,36,,,6,,2027-04-02,",
+    "A2,expansion,L1,,420,2028-07-01,60,,,6,,,",
+  ]
+  with_files(options_header + rows.join("\n"), () => {
+    text = clashfinder("windows").stdout
+    expect text.contains("lapsed with C1") and not text.contains("Warning")
+  })
+}
+
+test "files with no rows give empty reports" with scenarios {
+  with_files(options_header, () => {
+    scenarios.write_file("terms.csv", terms_header)
+    expect clashfinder("windows").stdout.ends_with("\n\nThere are no options.\n")
+    expect clashfinder("suites").stdout.ends_with("\n\nThere are no suites.\n")
+  })
+}
+
+test "a mistake in the terms file is reported with that file's name" with scenarios {
+  with_files(sample_options, () => {
+    scenarios.write_file("terms.csv", terms_header + "L1,Ash,400,2023-07-01,2023-06-30,2023-03-01")
+    expect clashfinder("suites") == CommandResult {
+      exit_code: 2,
+      stderr: "clashfinder: terms.csv:2: the term ends before it starts, on 2023-07-01\n",
+    }
+  })
+}
+
+test "today isn't guessed if the time zone is unknown" with scenarios {
+  with_files(sample_options, () => {
+    answer = clashfinder("suites", zone_rule: "Nowhere/Town")
+    expect answer.exit_code == 2 and answer.stdout == ""
   })
 }
 

@@ -26,6 +26,17 @@ test "a blank cell is none" {
   expect rows[0].cells.months == 60 and rows[0].cells.closes_months == 9
 }
 
+test "a row with just one cell filled in is refused, and not skipped as blank" {
+  filled = each(0..13)
+  row = List.filled_by(13, at => if at == filled { "1" } else { "" }).join(",")
+  expect option_mistake(row).starts_with("2: ")
+}
+
+test "a heading can't be given twice, however it's spelled" {
+  expect lease_mistake("id,tenant,suites,start,end,signed,{each("end", " End")}\n")
+    == "1: two columns have the same name"
+}
+
 test "every column has to be there, even with no rows" {
   expect lease_mistake("") == "1: there's no column named id"
   expect read_options(options_header.replace("exercised", "excercised")) fails Mistake {

@@ -26,6 +26,7 @@ CASES = [
     "two leases of one suite", "a suite spelled two ways", "a tenant spelled two ways", "two more dependencies",
     "a tie of two live options", "a senior option's waiver", "a junior option's waiver", "a clash of two firm claims",
     "a safe offer", "a refused offer", "an offer with several deadlines", "an offer against several dates of grant",
+    "an option that needs two live ones",
 ]
 seen = Counter()
 
@@ -199,15 +200,36 @@ def table_rows(text):
     return [re.split(r"  +", line) for line in text.splitlines()[1:]]
 
 
+def statuses(option, today):
+    """Lists what `windows` may say of an option. One that has lapsed may have several causes."""
+    has_notice = option.exercised and option.exercised <= today
+    if option.standing(today) == "firm":
+        return [f"exercised on {option.exercised}"]
+    if option.standing(today) == "lapsed":
+        causes = [f"lapsed with {each.id}" for each in option.needs if each.standing(today) == "lapsed"]
+        if option.waived and option.waived <= today:
+            return [f"waived on {option.waived}"]
+        return causes + ["lapsed with no notice"] * (today > option.closes and not has_notice)
+
+    if has_notice:
+        status = f"live, notice given on {option.exercised}"
+    else:
+        status = "live, not open yet" if option.opens and today < option.opens else "live, open now"
+    awaited = dict.fromkeys(each.id for each in option.needs if each.standing(today) == "live")
+    seen["an option that needs two live ones"] += len(awaited) > 1
+    return [f"{status}, needs {' and '.join(awaited)}" if awaited else status]
+
+
 def check_windows(run, promises, today):
-    words = {"firm": "exercised", "live": "live", "lapsed": "lapsed"}
-    printed = [(*row[:6], re.match(r"\w+", row[6])[0].replace("waived", "lapsed")) for row in table_rows(run("windows")[1])]
-    expected = []
-    for p in promises:
-        if p.closes:
-            window = f"{p.opens or 'up'} to {p.closes}"
-            expected.append((p.id, p.tenant, p.kind, ", ".join(p.suites), f"{p.first} to {p.last}", window, words[p.standing(today)]))
-    assert sorted(printed) == sorted(expected), (printed, expected)
+    options = {each.id: each for each in promises if each.closes}
+    rows = table_rows(run("windows")[1])
+    assert sorted(row[0] for row in rows) == sorted(options), (rows, options)
+    for name, *cells, status in rows:
+        p = options[name]
+        assert cells == [p.tenant, p.kind, ", ".join(p.suites), f"{p.first} to {p.last}", f"{p.opens or 'up'} to {p.closes}"], (cells, p)
+        assert status in statuses(p, today), (status, p)
+    deadlines = [options[row[0]].closes for row in rows]
+    assert deadlines == sorted(deadlines), rows
 
 
 def check_suites(run, promises, today):

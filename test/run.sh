@@ -45,6 +45,14 @@ expect_exit 1 offer 410 --from 2027-10-01 --until 2028-06-30 --as-of 2027-03-31
 expect_exit 0 offer 410 --from 2027-10-01 --until 2028-06-30 --as-of 2027-04-01
 expect_text out 'safe to offer'
 
+# A report that couldn't be written mustn't look like one that found no clash.
+if [ -w /dev/full ]; then
+  code=0
+  "$PROGRAM" clashes --terms terms.csv --options options.csv --as-of 2027-04-01 > /dev/full 2> err || code=$?
+  [ "$code" = 3 ] || { echo "expected exit code 3 for lost output, but got $code"; exit 1; }
+  expect_text err 'output was lost'
+fi
+
 rm options.csv
 expect_exit 2 windows
 expect_text err 'no such file or folder'
