@@ -99,10 +99,6 @@ fn Book.of_rows(leases: [Row<LeaseRow>], options: [Row<OptionRow>], rule: MonthE
   var book = Book {}
   for done, row in leases {
     invariant book.promises.size == done
-    invariant every promise in book.promises {
-      any added in leases { added.cells.id == promise.id }
-    }
-
     invariant every added in leases[..done] { book.has_lease(added.cells) }
 
     spec earlier = book
@@ -115,11 +111,6 @@ fn Book.of_rows(leases: [Row<LeaseRow>], options: [Row<OptionRow>], rule: MonthE
   order = dependency_order(options)
   for done, at in order {
     invariant book.promises.size == leases.size + done
-    invariant every promise in book.promises {
-      (any added in leases { added.cells.id == promise.id })
-        or any added in options { added.cells.id == promise.id }
-    }
-
     invariant every added in leases { book.has_lease(added.cells) }
     invariant every added in order[..done] { book.has_option(options[added].cells, rule) }
 
@@ -276,7 +267,20 @@ fn Book.number_suites(edit self, cell: Name) -> List<SuiteId> {
   claim @extends(old self)
 
   var suites = List<SuiteId>()
-  for name in sheets.split_list(cell) { suites.push_unique(SuiteId(@suites.number(name))) }
+  names = sheets.split_list(cell)
+  for done, name in names {
+    // Without these, the proof needs the prover's long search.
+    invariant every added in names[..done] {
+      any suite in suites { @suites.lookup(added) == Int(suite) }
+    }
+
+    invariant every suite in suites {
+      any added in names { @suites.lookup(added) == Int(suite) }
+    }
+
+    suites.push_unique(SuiteId(@suites.number(name)))
+  }
+
   if suites.is_empty() { fail refusal("no suite is named") }
   suites
 }

@@ -125,8 +125,6 @@ pub proof fn let_suite_is_taken(
   at = book.position(row.id) else return
   suite = book.find_suite(name) else return
   term = book.promises[at].term
-  days.numbers_are_in_order(offer.days.last, term.first)
-  days.numbers_are_in_order(term.last, offer.days.first)
   prove outlook.could_claim(at, suite, max(term.first, offer.days.first))
 }
 

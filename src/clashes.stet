@@ -50,7 +50,6 @@ pub fn in_book(book: Book, outlook: Outlook) -> List<Clash> {
   var found = List<Clash>()
   for done, suite in suites {
     invariant every clash in found { is_real(outlook, clash) and suites[..done].has(clash.suite) }
-    invariant found.all_distinct(clash => (clash.suite, clash.pair()))
     invariant every searched in suites[..done] { has_every_clash(found, outlook, searched) }
 
     found += in_suite(outlook, suite)
@@ -80,7 +79,6 @@ fn in_suite(outlook: Outlook, suite: SuiteId) -> List<Clash> {
         and claims[..done].has(min(clash.senior, clash.junior))
     }
 
-    invariant found.all_distinct(clash => clash.pair())
     invariant every one in claims[..done] {
       every other: Size, day: Int {
         if one < other and compete(outlook, one, other, suite, day) {
@@ -92,11 +90,6 @@ fn in_suite(outlook: Outlook, suite: SuiteId) -> List<Clash> {
     found += with_later_claims(outlook, suite, a, claims)
   }
 
-  proof permutation_distinct(
-    found.sorted_by(clash => clash.days.first),
-    found,
-    clash => clash.pair(),
-  )
   found.sorted_by(clash => clash.days.first)
 }
 

@@ -96,12 +96,6 @@ pub proof fn is_free_after_its_date(now: Outlook, later: Outlook, suite: SuiteId
   } by {
     lapses_after_its_date(now, later, at)
   }
-
-  prove every at in 0..later.promises.size {
-    every day in period.days.first..=period.days.last {
-      if later.could_claim(at, suite, day) { now.could_claim(at, suite, day) }
-    }
-  }
 }
 
 // **Nor is it too late.** With no waiver, one of the options is in the way on every day up to it.

@@ -49,9 +49,7 @@ pub fn before(day: Day, months: Months, rule: MonthEnd) -> Day {
   // Notice is never due after the day that it's counted back from.
   claim if succeeds { result <= day }
 
-  earlier = days.from_date(add(days.to_date(day), -months, rule))
-  proof days.numbers_are_in_order(day, earlier)
-  earlier
+  days.from_date(add(days.to_date(day), -months, rule))
 }
 
 // Returns the last day of a term. That's the day before the same day number, `months` months on. If
