@@ -11,6 +11,12 @@
   report warns of it.
 - **Can a landlord accept a notice outside its window?** Not here: the file is refused. Record the
   deal as a lease.
+- **How is a waiver recorded for an option that's had notice?** Such an option stays live while one
+  that it depends on is, so a report can ask for its waiver. But a row can't have both dates, so for
+  now the notice has to be erased when the waiver is entered.
+- **Should a line break be refused in a column that's ignored?** It's allowed, since spreadsheets
+  export notes that way. But in a file that's edited by hand, two stray quotes in such a column make
+  the rows between them part of one note, and their suites can then be called free.
 
 ## Rules that must always hold
 1. A suite is never called free for a day that a live option could claim, or that's already let.
@@ -20,6 +26,8 @@
 5. The claim that was granted first is the senior one, whatever the order of the rows.
 6. Every date that's counted in months follows the stated month-end rule, whatever Python answers.
 7. A row that can't be understood stops the run. It's never skipped or guessed at.
+8. With no more notice or waiver, an option is live through the date shown, and no longer. A suite is
+   free for a period's days after its "after" date, and no sooner.
 
 ## Other rules that a user would notice
 - A notice or a waiver counts from its own date, so a report for an earlier day ignores it. Leases

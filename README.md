@@ -57,19 +57,43 @@ that lacks that number. One month from January 15 ends on February 14, and from 
 of February.
 
 ## How sure it is
-**Proved,** for any leases and options once their dates are worked out:
-- A suite is never called free for a day that a lease, an exercised option or a live option could
-  claim. It is called free for a period in which none could. Everyone who could claim it is listed,
-  and nobody else.
+**Proved,** from the rows' cells on, for any files that are accepted:
+- Every row becomes one lease or option, and there are no others. Its tenant, suites, term, window,
+  date of grant, and notice or waiver follow from its row as described above. An option depends on all
+  that its row names, and on nothing else. (src/book_rules.stet, src/months.stet)
 - An option lapses if it's waived, if the last day of its window has passed with no notice, or if one
-  that it depends on has lapsed. It lapses for no other reason.
-- For each suite, every day from the report's date on which two tenants could both claim it is in a
-  clash, and every clash is real. The senior claim was granted no later than the other.
+  that it depends on has lapsed. It lapses for no other reason. (src/outlook.stet)
+- A suite is never called free for a day that a lease, an exercised option or a live option could
+  claim. It is called free for a period in which none could. Everyone who could claim it is listed
+  once, and nobody else. (src/availability.stet)
+- A suite's timeline has every day from the report's date on exactly once, in order. Whoever is listed
+  for one of its periods could claim every day of that period.
+- The "live through" and "after" dates are neither early nor late. With no more notice, the option has
+  lapsed, or the suite is free for those days, in every report for a day after that date. With no
+  waiver, that isn't so in any report up to it. This supposes that no lease or option is added or
+  changed, and that no notice or waiver turns up that's dated on or before the first report's day.
+  (src/forecast.stet)
+- In every suite, each day from the report's date on which two tenants could both claim it is in a
+  clash. Every clash is real, and no two claims are reported twice for one suite. The senior claim was
+  granted no later than the other, and it's a tie just when they were granted on the same day.
+  (src/clashes.stet)
+- The waiver that a clash needs is that of its live option, or of the senior if both are live, or of
+  either if those tie. A tenant is told to give up the suite just when both claims are firm.
+- The sort that puts an offer's claims in order of seniority loses none of them.
+
+The proofs cover runs that finish, and don't rule out a crash or running out of memory.
 
 **Checked on every call:** a date that Python gives has to follow the month-end rule, or the run stops.
+Nothing is proved of the Python, so what's proved of terms and windows rests on that check.
 
-**Only tested:** reading the files, matching names, deriving terms and windows from Python's dates,
-the "live through" and "after" dates, ties and whose waiver settles a clash, that the reports cover
-every suite and day, and their wording. test/model.py compares all four reports with a day-by-day
-model on random buildings. test/large.py runs 5,000 suites with 20,000 options, which takes a second
-or two for each command.
+**Only tested:**
+- Turning CSV into rows, splitting a cell's list, and which spellings count as one name. The proofs
+  take these as given.
+- That good files are accepted, and the message and line for bad ones.
+- Reading the command line and the clock, passing each step's answer to the next, and the exit codes.
+- Printing the answers: their wording, the names and dates in it, the order of the rows, the warnings,
+  and the status that `windows` shows, such as why an option lapsed.
+
+test/model.py compares all four reports with a day-by-day model on 50 random buildings, or as many as
+`BUILDINGS` says. It fails if one of the kinds of row, clash or offer that it lists never came up.
+test/large.py runs 5,000 suites with 20,000 options, which takes a second or two for each command.
