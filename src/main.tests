@@ -267,3 +267,19 @@ test "a character that can't be seen doesn't hide an option from an offer" with 
     expect answer.exit_code == 1 and answer.stdout.contains("Needs a waiver from Ash Legal")
   })
 }
+
+test "ditto marks in a column of notes don't hide a lease from an offer" with scenarios {
+  terms = """
+    id,tenant,suites,start,end,signed,notes
+    L1,Ash,400,2023-07-01,2028-06-30,2023-03-01,paid up
+    L2,Birch,410,2022-10-01,2027-09-30,2022-06-15,"
+    L3,Cedar,400,2028-07-01,2033-06-30,2026-12-10,"
+    """
+  with_files(options_header, () => {
+    scenarios.write_file("terms.csv", terms)
+    expect clashfinder("offer 400 --from 2029-01-01 --until 2029-12-31") == CommandResult {
+      exit_code: 2,
+      stderr: "clashfinder: terms.csv:3: a quoted cell has another row inside it. Look for a stray quote\n",
+    }
+  })
+}
