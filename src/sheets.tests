@@ -76,3 +76,59 @@ test "any kind of space is a space, and a character that can't be seen is ignore
   expect lease_mistake(terms_header + "L1,{hidden},400,2023-01-01,2028-06-30,2023-01-01")
     == "2: tenant: can't be blank, or have a line break or a control character"
 }
+
+// The cells of a good file of three rows, with a column of notes at this position.
+fn cells_with_notes(sheet: Sheet, column: Int, note: Str) -> List<List<Text>> {
+  text = match sheet {
+    :terms => terms_header + "L1,Ash,400,2023-07-01,2028-06-30,2023-03-01\n".repeat(3)
+    :options => options_header + "R1,renewal,L1,,,,60,,,6,,,\n".repeat(3)
+  }
+
+  var rows = text.lines().map(line => line.split(',').map(cell => copy cell))
+  for at, edit row in rows {
+    row.insert(min(column, row.size), if at == 0 { "notes" } else { note })
+  }
+
+  rows
+}
+
+// Returns none if the file is refused.
+fn count_rows(sheet: Sheet, rows: [List<Text>], line_ending: Str) -> Int? {
+  text = rows.map(row => row.join(",") + line_ending).join("")
+  count = match sheet {
+    :terms => read_leases(text).size
+    :options => read_options(text).size
+  } catch _ {
+    return none
+  }
+
+  count
+}
+
+test "wherever two stray quotes fall, the file is refused or every row is read" {
+  sheet = each(Sheet.all)
+  line_ending = each("\n", "\r\n")
+  good = cells_with_notes(sheet, each(0, 1, 2, 4, 13), each("", "door 36"))
+  expect count_rows(sheet, good, line_ending) == 3
+
+  width = good[0].size
+  for opening in 0..good.size * width {
+    for closing in opening..good.size * width {
+      var rows = copy good
+      rows[opening / width][opening % width].insert(0, "\"")
+      rows[closing / width][closing % width].add("\"")
+      expect count_rows(sheet, rows, line_ending) is none | some(3)
+    }
+  }
+}
+
+test "a real note of several lines is ignored, whatever its commas and dates" {
+  sheet = each(Sheet.all)
+  note = each(
+    "Parking:\nbays 1, 2, 3, 4, 5, 6, 7, 8, 9, 10, 11, 12, 13, 14, 15",
+    "2026-01-05, called, no answer, left word\n2026-02-01, called, no answer, wrote\n",
+    "Rights: renewal, expansion, first offer\n\nSee the rider, page 4, and \"\"Exhibit B\"\"",
+  )
+  rows = cells_with_notes(sheet, each(0..=13), "\"{note}\"")
+  expect count_rows(sheet, rows, each("\n", "\r\n")) == 3
+}
