@@ -14,9 +14,6 @@
 - **How is a waiver recorded for an option that's had notice?** Such an option stays live while one
   that it depends on is, so a report can ask for its waiver. But a row can't have both dates, so for
   now the notice has to be erased when the waiver is entered.
-- **Should a line break be refused in a column that's ignored?** It's allowed, since spreadsheets
-  export notes that way. But in a file that's edited by hand, two stray quotes in such a column make
-  the rows between them part of one note, and their suites can then be called free.
 
 ## Rules that must always hold
 1. A suite is never called free for a day that a live option could claim, or that's already let.
@@ -49,6 +46,9 @@
   lapsed in it.
 - A window that closes before its option was granted is refused, as is an option that's both exercised
   and waived, or options that depend on each other in a circle.
+- A cell in an ignored column may have several lines, unless they read as a row: as many cells, with a
+  date under `start`, `end` or `signed`, or a kind under `kind`. That's taken for two stray quotes, and
+  the file is refused. A row between stray quotes that has none of those written correctly isn't noticed.
 - Only the first mistake in the files is reported, with its file and line.
 - Dates run from the year 1 to 9999. A term that ends on 9999-12-31 is shown as "onward".
 - Suites are listed in the order that the terms file first names them, and then any others.

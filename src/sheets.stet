@@ -1,6 +1,7 @@
 // Reads the rows of the two CSV files. Each cell is checked here, and how the rows fit together is
 // checked in book.stet.
 import csv
+import time
 import unicode
 import ./days { Date }
 import ./months { Months }
@@ -65,10 +66,19 @@ fn read_rows<T: csv.Csv + Owned>(sheet: Sheet, text: Str) -> List<Row<T>> {
       }
     }
 
+    for at, heading in reader.names {
+      if holds_a_row(heading, reader.names[..at], []) { fail stray_quote(Place { sheet, line: 1 }) }
+    }
+
     while reader.next() {
+      place = Place { sheet, line: reader.line }
+      for at, cell in reader.row {
+        if holds_a_row(cell, reader.names[..at], reader.names[at + 1..]) { fail stray_quote(place) }
+      }
+
       if reader.row.all(cell => cell.is_blank()) { continue }
       cells = reader.decode<T>(csv.RecordOptions { trim_cells: true })
-      rows.push(Row { place: Place { sheet, line: reader.line }, cells })
+      rows.push(Row { place, cells })
     }
   } catch e {
     fail match e {
@@ -85,6 +95,46 @@ fn read_rows<T: csv.Csv + Owned>(sheet: Sheet, text: Str) -> List<Row<T>> {
   }
 
   rows
+}
+
+// Two stray quotes, such as ditto marks, make one cell of all that's between them. That's valid
+// CSV, so only what the cell holds tells it from a note of several lines. `before` and `after` name
+// the columns on either side of it.
+fn holds_a_row(cell: Str, before: [Text], after: [Text]) -> Bool {
+  lines = cell.split('\n').list()
+  if lines.size < 2 { return false }
+
+  // The last line would be the start of one row, and the first the end of another.
+  reads_as_row(lines[lines.size - 1] + lines[0], before, after)
+    or lines[1..lines.size - 1].any(line => reads_as_row(line, before, after))
+}
+
+// Cells are counted from both ends of the line, since the note between them may have commas.
+fn reads_as_row(line: Str, before: [Text], after: [Text]) -> Bool {
+  cells = line.split(',').map(cell => cell.trim())
+  if cells.size <= before.size + after.size { return false }
+  has_a_mark(cells.first_items(before.size), before)
+    or has_a_mark(cells.last_items(after.size), after)
+}
+
+// Every lease has these dates and every option a kind, and a note is unlikely to have one just
+// there.
+fn has_a_mark(cells: [Str], columns: [Text]) -> Bool {
+  for at, column in columns {
+    is_mark = match column {
+      "start" | "end" | "signed" => time.Date.parse(cells[at]) is not none
+      "kind" => Kind.from_name(cells[at]) is not none
+      else => false
+    }
+
+    if is_mark { return true }
+  }
+
+  false
+}
+
+fn stray_quote(place: Place) -> Mistake {
+  Mistake { place, message: "a quoted cell has another row inside it. Look for a stray quote" }
 }
 
 fn describe(error: csv.RecordError) -> Text {
