@@ -283,3 +283,11 @@ test "ditto marks in a column of notes don't hide a lease from an offer" with sc
     }
   })
 }
+
+test "a second file for the same option is refused, and doesn't replace the first" with scenarios {
+  with_files(options_header, () => {
+    scenarios.write_file("more.csv", sample_options)
+    answer = clashfinder("offer 400 --from 2029-01-01 --until 2029-12-31 --options more.csv")
+    expect answer.exit_code == 2 and answer.stderr.contains("--options was given twice")
+  })
+}
