@@ -36,6 +36,7 @@
   claims.
 - A tenant never clashes with itself, and an overlap that's already past isn't reported.
 - An offer is taken to be to a newcomer, so it needs a waiver of every live option in its way.
+- A run reads one terms file and one options file. Giving any `--` option twice is refused.
 - `offer` refuses a suite that neither file names, since it may be misspelled.
 - Names and ids match whatever their case, and however many spaces of whatever kind come between their
   words. Characters that can't be seen are ignored. But "400" and "Suite 400" are different suites, as

@@ -96,7 +96,11 @@ fn run(arguments: Arguments) -> Answer {
 }
 
 fn main() -> u8 {
-  arguments = cli.read<Arguments>("clashfinder") catch e { return cli.report(e) }
+  // If a second file replaced the first, the first one's suites would look free.
+  arguments = cli.read<Arguments>("clashfinder", reject_repeats: true) catch e {
+    return cli.report(e)
+  }
+
   answer = run(arguments) catch failure {
     return io.report(2, "clashfinder: {system.unquoted_line(failure.message)}")
   }
