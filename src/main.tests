@@ -291,3 +291,15 @@ test "a second file for the same option is refused, and doesn't replace the firs
     expect answer.exit_code == 2 and answer.stderr.contains("--options was given twice")
   })
 }
+
+test "a word processor's hyphen doesn't hide a lease from an offer" with scenarios {
+  rows = [
+    "L1,Ash,4-100,2023-07-01,2028-06-30,2023-03-01",
+    "L2,Birch,4\u{2011}100,2028-07-01,2033-06-30,2026-12-10",
+  ]
+  with_files(options_header, () => {
+    scenarios.write_file("terms.csv", terms_header + rows.join("\n"))
+    answer = clashfinder("offer 4-100 --from 2029-01-01 --until 2029-12-31")
+    expect answer.exit_code == 1 and answer.stdout.contains("Held by Birch (lease L2)")
+  })
+}
