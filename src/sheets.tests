@@ -132,3 +132,43 @@ test "a real note of several lines is ignored, whatever its commas and dates" {
   rows = cells_with_notes(sheet, each(0..=13), "\"{note}\"")
   expect count_rows(sheet, rows, each("\n", "\r\n")) == 3
 }
+
+fn chars_with(property: Str) -> List<Char> {
+  ranges = unicode.property_ranges(property) else panic("Unicode has that property")
+  var chars = List<Char>()
+  for pair in ranges.chunks(2) {
+    for code in pair[0]..=pair[1] {
+      if Char.of(u32(code)) is some(c) { chars.push(c) }
+    }
+  }
+
+  chars
+}
+
+// What a cell names, in the form in which names are compared.
+fn named_by(cell: Str) -> List<Text> { split_list(cell).map(name => key(name)) }
+
+test "every dash in Unicode is a hyphen, and curly quotes are straight ones" {
+  for dash in chars_with("Dash") { expect named_by("4{dash}100") == named_by("4-100") }
+  expect key("O{each("‘", "’", "ʼ", "′")}Neil") == key("O'Neil")
+  expect key("The “Loft”") == key("The \"Loft\"")
+}
+
+test "every other form that Unicode has of a keyboard's character means the same in a cell" {
+  var tried = 0
+  for c in chars_with(each("Common", "Latin")) {
+    plain = unicode.nfkc("{c}")
+    if plain.size == 1 and plain != "{c}" {
+      expect named_by("4{c}1") == named_by("4{plain}1")
+      tried += 1
+    }
+  }
+
+  expect tried > 50
+}
+
+test "names that differ by a keyboard's character stay apart, unless only its case differs" {
+  visible = chars_with("ASCII").filter(c => c is '!'..='~')
+  keys = Set.of(visible.map(c => key("4{c}1")) + [key("4 1"), key("41")])
+  expect keys.size == visible.size - 26 + 2
+}
