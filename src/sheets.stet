@@ -142,18 +142,27 @@ fn describe(error: csv.RecordError) -> Text {
   "{error.column}: {error.message}{hint}"
 }
 
-const separators = ascii_set(";,")
-
 // Splits a cell that lists several suites or ids.
 pub fn split_list(cell: Str) -> List<Text> {
-  cell.split_in(separators)
+  unicode
+    .split_where(cell, c => as_typed("{c}") is ";" | ",")
     .map(part => copy unicode.trim(part))
     .filter(part => not looks_blank(part))
 }
 
-// Two spellings name the same thing if they differ only in case, in spacing, or in characters that
-// can't be seen, which come along with text that's pasted.
+// Two spellings name the same thing if they differ only in case, in spacing, or in typography and
+// characters that can't be seen, which come along with text that's pasted.
 pub fn key(name: Str) -> Text {
   visible = Text.from_chars(name.chars.filter(c => not unicode.is_default_ignorable(c)))
-  unicode.words(unicode.name_key(visible)).join(" ")
+  unicode.words(unicode.name_key(as_typed(visible))).join(" ")
+}
+
+// Turns dashes, curly quotes and forms such as full-width digits into the keyboard's own.
+fn as_typed(text: Str) -> Text {
+  Text.from_chars(unicode.nfkc(text).chars.map(c => match c {
+    '‘' | '’' | 'ʼ' | '′' => '\''
+    '“' | '”' => '"'
+    '−' | '⁓' => '-'  // Unicode files these two dashes under other categories.
+    else => if unicode.category(c) == :dash_punctuation { '-' } else { c }
+  }))
 }
