@@ -172,3 +172,9 @@ test "names that differ by a keyboard's character stay apart, unless only its ca
   keys = Set.of(visible.map(c => key("4{c}1")) + [key("4 1"), key("41")])
   expect keys.size == visible.size - 26 + 2
 }
+
+test "two columns that are ignored can have the same heading" {
+  expect lease_mistake(
+    "id,tenant,suites,start,end,signed,Notes,Notes\nL1,Ash,400,2023-07-01,2028-06-30,2023-03-01,a,b"
+  ) == "none"
+}
