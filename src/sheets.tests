@@ -178,3 +178,24 @@ test "two columns that are ignored can have the same heading" {
     "id,tenant,suites,start,end,signed,Notes,Notes\nL1,Ash,400,2023-07-01,2028-06-30,2023-03-01,a,b"
   ) == "none"
 }
+
+// A column that the program doesn't use, with where it goes and which heading it has.
+type OtherColumn { at: Int where 0 <= it <= 9, heading: Int where 0 <= it < other_headings.size }
+
+const other_headings: List<Text> = ["Notes", " notes", "", "1 Notes", "Rent,\nyearly", "end date"]
+
+test "other columns never change what's read, or a row's line" (others: List<OtherColumn>) {
+  plain = terms_header + "L1,Ash,400,2023-07-01,2028-06-30,2023-03-01\n"
+  var rows = csv.rows(plain, ',')
+  for other in others {
+    at = min(other.at, rows[0].size)
+    rows[0].insert(at, other_headings[other.heading])
+    rows[1].insert(at, "2001-01-01")
+  }
+
+  var writer = csv.Writer.for_programs(',')
+  for row in rows { writer.write_row(row) }
+  text = writer.take_text()
+  expect read_leases(text).map(row => row.cells) == read_leases(plain).map(row => row.cells)
+  expect read_leases(text)[0].place.line == text.lines().size
+}
