@@ -52,12 +52,14 @@ pub fn read_options(text: Str) -> List<Row<OptionRow>> { read_rows<OptionRow>(:o
 fn read_rows<T: csv.Csv + Owned>(sheet: Sheet, text: Str) -> List<Row<T>> {
   var rows = List<Row<T>>()
   {
-    var reader = csv.named_reader(text, ',')
-    reader.rename_columns(name => name.trim().lower_ascii())
+    columns = csv.column_names<T>()
+    numbered = number_other_headings(text, columns)
+    var reader = csv.named_reader(numbered, ',')
+    reader.rename_columns(column_name)
 
     // Even a column that may be left blank has to be there. Otherwise a misspelled heading would
     // lose every notice, and an empty file would free every suite.
-    for column in csv.column_names<T>() {
+    for column in columns {
       if not reader.names.has(column) {
         fail Mistake {
           place: Place { sheet, line: 1 },
@@ -95,6 +97,24 @@ fn read_rows<T: csv.Csv + Owned>(sheet: Sheet, text: Str) -> List<Row<T>> {
   }
 
   rows
+}
+
+fn column_name(heading: Str) -> Text { heading.trim().lower_ascii() }
+
+// The reader refuses any heading that's repeated, so those that are ignored each get a number. They
+// keep their text, since its line breaks count toward the rows' lines.
+fn number_other_headings(text: Str, columns: [Text]) -> Text {
+  var header = csv.reader(text, ','), changes = List<csv.Change>()
+  if not header.next() { return text }
+  for at, heading in header.row {
+    if not columns.has(column_name(heading)) {
+      changes.push(:set(header.row_number, at, "{at} {heading}"))
+    }
+  }
+
+  csv.with_changes(text, csv.Writer.for_programs(','), changes) catch csv.MissingRow(_) {
+    panic("the header was just read")
+  }
 }
 
 // Two stray quotes, such as ditto marks, make one cell of all that's between them. That's valid
