@@ -53,7 +53,7 @@ test "notice can be given on the first and last days of the window, and not outs
   expect mistake(["R1,renewal,L1,,,,60,,12,6,,{each("2027-06-30", "2027-12-31")},"]) == "none"
   given = each("2027-06-29", "2028-01-01")
   expect mistake(["R1,renewal,L1,,,,60,,12,6,,{given},"])
-    == "2: notice on {given} is outside the window, 2027-06-30 to 2027-12-31. If it was accepted, record a lease"
+    == "2: notice on {given} is outside the window, 2027-06-30 to 2027-12-31. If it was accepted, replace this row with a lease of the same id"
 }
 
 test "a term or a window can be one day long, and a window can close on the day of grant" {

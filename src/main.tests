@@ -303,3 +303,18 @@ test "a word processor's hyphen doesn't hide a lease from an offer" with scenari
     expect answer.exit_code == 1 and answer.stdout.contains("Held by Birch (lease L2)")
   })
 }
+
+test "following the advice for a late notice keeps the next renewal live" with scenarios {
+  next_renewal = "C2,renewal,C1,,,,36,,,6,,,\n"
+  with_files(options_header + "C1,renewal,L3,,,,36,,,6,,2026-10-05,\n" + next_renewal, () => {
+    expect clashfinder("suites").stderr.ends_with("replace this row with a lease of the same id\n")
+
+    scenarios.write_file("options.csv", options_header + next_renewal)
+    scenarios.write_file("terms.csv", concat([
+      sample_terms,
+      "C1,Cedar Health,420,2027-04-01,2030-03-31,2021-12-10\n",
+    ]))
+    answer = clashfinder("offer 420 --from 2031-01-01 --until 2031-12-31")
+    expect answer.exit_code == 1 and answer.stdout.contains("Cedar Health (renewal option C2)")
+  })
+}
