@@ -9,8 +9,9 @@
 - **Does an option lapse with the one it depends on, even if its own notice was given?** The spec
   says every one does, so it does. But a notice that nobody recorded is the likelier cause, so each
   report warns of it.
-- **Can a landlord accept a notice outside its window?** Not here: the file is refused. Record the
-  deal as a lease.
+- **Can a landlord accept a notice outside its window?** Not here: the file is refused. Replace the
+  option's row with a lease of the same id, so that the options that depend on it stay live. Those with
+  a blank `granted` then take their seniority from that lease's `signed`.
 - **How is a waiver recorded for an option that's had notice?** Such an option stays live while one
   that it depends on is, so a report can ask for its waiver. But a row can't have both dates, so for
   now the notice has to be erased when the waiver is entered.

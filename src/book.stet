@@ -327,7 +327,7 @@ fn decision(row: OptionRow, window: Window) -> Decision? {
       day = days.from_date(date)
       if not window.has(day) {
         fail refusal(
-          "notice on {date} is outside the window, {window.text()}. If it was accepted, record a lease"
+          "notice on {date} is outside the window, {window.text()}. If it was accepted, replace this row with a lease of the same id"
         )
       }
 
