@@ -14,7 +14,16 @@
   a blank `granted` then take their seniority from that lease's `signed`.
 - **How is a waiver recorded for an option that's had notice?** Such an option stays live while one
   that it depends on is, so a report can ask for its waiver. But a row can't have both dates, so for
-  now the notice has to be erased when the waiver is entered.
+  now the notice has to be erased when the waiver is entered. A report for an earlier day can then
+  show the option as lapsed when it wasn't.
+- **Should there be a list of the building's suites?** Without one, a lease that writes its suite as
+  "Suite 400", "0400" or "400 & 410" is for another suite than "400". Nothing warns of it, and if
+  another row names 400, it can be called free. With a list, any other name could be refused.
+- **Does a renewal cover space that the tenant has expanded into?** Not here: it keeps only the suites
+  of the row that it's under. If a lease folds the new space in, that space is called free for the
+  renewal's days unless the expansion has a renewal row of its own.
+- **Should `offer` say "safe" in a forecast?** With a future `--as-of` it can, and exits with 0, though
+  an option is live today. It warns, but a script that reads only the exit code won't see that.
 
 ## Rules that must always hold
 1. A suite is never called free for a day that a live option could claim, or that's already let.
@@ -31,6 +40,7 @@
 - A notice or a waiver counts from its own date, so a report for an earlier day ignores it. Leases
   and options count whenever they were signed or granted.
 - A waiver ends the option that day, along with those that depend on it.
+- A notice or a waiver that's dated before its option was granted isn't refused for that.
 - An option that's had notice stays live, and isn't firm, until all that it depends on is exercised.
 - Between two live options, a clash needs the senior's waiver, or in a tie either's. Against a lease
   or an exercised option it needs the live option's, whichever is senior. No waiver settles two firm

@@ -29,7 +29,8 @@ one or an `offer` isn't safe, 2 for a mistake in the command or the files, and 3
 ## The files
 Both are CSV in UTF-8, with rows in any order. Every column below has to be there, and others are
 ignored. Dates look like 2027-01-31, and a term includes its first and last days. Separate several
-suites or ids in one cell with `;`. Each `id` has to be unique across both files.
+suites or ids in one cell with `;`. Each `id` has to be unique across both files. Write a suite
+the same way in every row, since "400" and "Suite 400" are different suites.
 
 The **terms** file has a row for each lease: `id`, `tenant`, `suites`, `start`, `end` and `signed`.
 The **options** file has a row for each option:
@@ -87,8 +88,8 @@ The proofs cover runs that finish, and don't rule out a crash or running out of 
 Nothing is proved of the Python, so what's proved of terms and windows rests on that check.
 
 **Only tested:**
-- Turning CSV into rows, splitting a cell's list, and which spellings count as one name. The proofs
-  take these as given.
+- Turning CSV into rows, noticing stray quotes, splitting a cell's list, and which spellings count as
+  one name. The proofs take these as given.
 - That good files are accepted, and the message and line for bad ones.
 - Reading the command line and the clock, passing each step's answer to the next, and the exit codes.
 - Printing the answers: their wording, the names and dates in it, the order of the rows, the warnings,
@@ -97,3 +98,4 @@ Nothing is proved of the Python, so what's proved of terms and windows rests on 
 test/model.py compares all four reports with a day-by-day model on 50 random buildings, or as many as
 `BUILDINGS` says. It fails if one of the kinds of row, clash or offer that it lists never came up.
 test/large.py runs 5,000 suites with 20,000 options, which takes a second or two for each command.
+The time for `clashes` and `suites` grows with suites times rows, to about 25 seconds for 20,000 suites.
