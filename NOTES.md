@@ -50,10 +50,11 @@
 - A run reads one terms file and one options file. Giving any `--` option twice is refused.
 - `offer` refuses a suite that neither file names, since it may be misspelled.
 - Names and ids match whatever their case, and however many spaces of whatever kind come between their
-  words. Any dash is a hyphen, a curly quote is a straight one, and a full-width or raised letter or digit
-  is the plain one. Characters that can't be seen are ignored, except that a tab, another control
-  character or a mark of text direction inside a name is refused. But "400" and "Suite 400" are different
-  suites, as are "5A" and "5 A". A comma separates a list as `;` does, so a suite's name can't have either.
+  words. Any dash is a hyphen, a curly quote is a straight one, and a full-width or raised letter or
+  digit is the plain one. Characters that can't be seen are ignored, except that a tab, another control
+  character or a mark of text direction inside a name is refused. But "400" and "Suite 400" are
+  different suites, as are "5A" and "5 A". A comma separates a list as `;` does, so a suite's name can't
+  have either.
 - Each report warns of an expansion into a suite that no lease names. For a suite that's really
   vacant, listing its last lease ends the warning.
 - A report for a future day warns that it's a forecast, since options that are live today may have
@@ -62,7 +63,8 @@
   and waived, or options that depend on each other in a circle.
 - A cell in an ignored column may have several lines, unless they read as a row: as many cells, with a
   date under `start`, `end` or `signed`, or a kind under `kind`. That's taken for two stray quotes, and
-  the file is refused. A row between stray quotes that has none of those written correctly isn't noticed.
+  the file is refused. A row between stray quotes that has none of those written correctly isn't
+  noticed.
 - A heading that the program needs can't be repeated. Any other can.
 - Only one mistake in the files is reported at a time, with its file and line.
 - Dates run from the year 1 to 9999. A term that ends on 9999-12-31 is shown as "onward".
