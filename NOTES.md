@@ -1,17 +1,6 @@
 # Notes
 
 ## Open questions about the spec
-- **Which month-end rule?** Six months before June 30 can be December 30 or December 31. Both rules
-  are there. The default gives the later day, so that no option is written off too soon. One rule
-  applies to a whole run, not lease by lease.
-- **What makes a claim senior?** It's taken to be the earlier date of grant. Claims granted on the
-  same day are reported as a tie. A lease that ranks options some other way can't be described.
-- **Does an option lapse with the one it depends on, even if its own notice was given?** The spec
-  says every one does, so it does. But a notice that nobody recorded is the likelier cause, so each
-  report warns of it.
-- **Can a landlord accept a notice outside its window?** Not here: the file is refused. Replace the
-  option's row with a lease of the same id, so that the options that depend on it stay live. Those with
-  a blank `granted` then take their seniority from that lease's `signed`.
 - **How is a waiver recorded for an option that's had notice?** Such an option stays live while one
   that it depends on is, so a report can ask for its waiver. But a row can't have both dates, so for
   now the notice has to be erased when the waiver is entered. A report for an earlier day can then
@@ -19,9 +8,6 @@
 - **Should there be a list of the building's suites?** Without one, a lease that writes its suite as
   "Suite 400", "0400" or "400 & 410" is for another suite than "400". Nothing warns of it, and if
   another row names 400, it can be called free. With a list, any other name could be refused.
-- **Does a renewal cover space that the tenant has expanded into?** Not here: it keeps only the suites
-  of the row that it's under. If a lease folds the new space in, that space is called free for the
-  renewal's days unless the expansion has a renewal row of its own.
 - **Should `offer` say "safe" in a forecast?** With a future `--as-of` it can, and exits with 0, though
   an option is live today. It warns, but a script that reads only the exit code won't see that.
 
@@ -37,6 +23,14 @@
    free for a period's days after its "after" date, and no sooner.
 
 ## Other rules that a user would notice
+- `last-day` is the default month-end rule. One rule applies to a whole run, not lease by lease.
+- Seniority goes by date of grant alone. Claims granted on the same day are reported as a tie.
+- An option that's had notice still lapses with one that it depends on. A notice that nobody recorded
+  is the likelier cause, so each report warns of it.
+- A notice outside its window is refused. If the landlord accepted it, replace the option's row with a
+  lease of the same id, so that the options that depend on it stay live. Those with a blank `granted`
+  then take their seniority from that lease's `signed`.
+- A renewal keeps only the suites of the row that it's under, and not space taken by expansion.
 - A notice or a waiver counts from its own date, so a report for an earlier day ignores it. Leases
   and options count whenever they were signed or granted.
 - A waiver ends the option that day, along with those that depend on it.

@@ -46,6 +46,16 @@ The **options** file has a row for each option:
 | `granted` | The date that sets its seniority. If it's blank, it's that of `under`. A lease's is `signed`. |
 | `exercised`, `waived` | The day that the tenant gave notice or gave up the option, if it has done either. |
 
+**Space taken by expansion is called free once the expansion's term ends, unless it has its own renewal
+row.** A renewal keeps only the suites of the row that it's under. Below, A1 renews just L1's suites,
+and it's the last row that holds 430 for the same five years. When the tenant renews, enter the notice
+in both A1 and E2.
+
+    id,kind,under,depends_on,suites,start,months,end,opens_months,closes_months,granted,exercised,waived
+    A1,renewal,L1,,,,60,,12,6,,,
+    E1,expansion,L1,,430,2026-01-01,,2028-06-30,12,6,,2025-05-01,
+    E2,renewal,E1,A1,,,60,,12,6,,,
+
 ## The month-end rule
 Counting back for notice keeps the day's number, or lands on the last day of a month that's too short
 for it. From the last day of a month, `--month-end` decides, and every report says which it used:

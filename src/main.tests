@@ -318,3 +318,16 @@ test "following the advice for a late notice keeps the next renewal live" with s
     expect answer.exit_code == 1 and answer.stdout.contains("Cedar Health (renewal option C2)")
   })
 }
+
+test "space taken by expansion is renewed only by its own row, as README.md shows" with scenarios {
+  options = options_header
+    + "A1,renewal,L1,,,,60,,12,6,,,\n"
+    + "E1,expansion,L1,,430,2026-01-01,,2028-06-30,12,6,,2025-05-01,\n"
+  offer = "offer 430 --from 2028-07-01 --until 2033-06-30"
+  with_files(options, () => {
+    expect clashfinder(offer).stdout.ends_with("safe to offer.\n")
+
+    scenarios.write_file("options.csv", options + "E2,renewal,E1,A1,,,60,,12,6,,,\n")
+    expect clashfinder(offer).stdout.ends_with("(renewal option E2), live through 2027-12-31.\n")
+  })
+}
