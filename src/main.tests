@@ -331,3 +331,21 @@ test "space taken by expansion is renewed only by its own row, as README.md show
     expect clashfinder(offer).stdout.ends_with("(renewal option E2), live through 2027-12-31.\n")
   })
 }
+
+test "with a suite list, a misspelled lease doesn't let its suite be offered" with scenarios {
+  rows = [
+    "L1,Ash Legal,400,2020-01-01,2024-12-31,2019-10-01",
+    "L2,Birch Design,Suite 400,2025-01-01,2029-12-31,2024-09-01",
+  ]
+  with_files(options_header, () => {
+    scenarios.write_file("terms.csv", terms_header + rows.join("\n"))
+    scenarios.write_file("suites.csv", "suite\n400\n410\n")
+    expect clashfinder(
+      "offer 400 --from 2027-02-01 --until 2028-01-31 --as-of 2027-01-04 --suite-list suites.csv"
+    )
+      == CommandResult {
+        exit_code: 2,
+        stderr: "clashfinder: terms.csv:3: the suite list doesn't have Suite 400\n",
+      }
+  })
+}
