@@ -349,3 +349,38 @@ test "with a suite list, a misspelled lease doesn't let its suite be offered" wi
       }
   })
 }
+
+// Each suite is named in just one place: alone or among others, by a lease that has ended, is
+// running or is still to start, or by an option that has lapsed, is live, is exercised or is
+// waived.
+const one_of_each_lease = terms_header + """
+  L1,Ash,S1,2010-01-01,2014-12-31,2009-01-01
+  L2,Birch,S2;S3;S4,2025-01-01,2029-12-31,2024-01-01
+  L3,Cedar,S5,2040-01-01,2044-12-31,2026-01-01
+  """
+const one_of_each_option = options_header + """
+  E1,expansion,L1,,S6,2012-01-01,12,,,6,,,
+  E2,expansion,E3,,S7;S8,2029-01-01,12,,,6,,,
+  E3,expansion,L2,,S9,2028-01-01,12,,,6,,2026-01-01,
+  E4,expansion,L2,,S10,2028-01-01,12,,,6,,,2026-01-01
+  """
+
+test "whichever suite the list lacks, no command prints a report" with scenarios {
+  command = each("windows", "clashes", "suites", "offer S1 --from 2050-01-01 --until 2050-12-31")
+  places = [2, 3, 3, 3, 4].map(line => "terms.csv:{line}")
+    + [2, 3, 3, 4, 5].map(line => "options.csv:{line}")
+  full_list = "suite\n" + List.filled_by(places.size, at => "S{at + 1}\n").join("")
+  with_files(one_of_each_option, () => {
+    scenarios.write_file("terms.csv", one_of_each_lease)
+    scenarios.write_file("suites.csv", full_list)
+    expect clashfinder("{command} --suite-list suites.csv").exit_code == 0
+
+    for at, place in places {
+      scenarios.write_file("suites.csv", full_list.replace("S{at + 1}\n", ""))
+      expect clashfinder("{command} --suite-list suites.csv") == CommandResult {
+        exit_code: 2,
+        stderr: "clashfinder: {place}: the suite list doesn't have S{at + 1}\n",
+      }
+    }
+  })
+}
