@@ -5,9 +5,6 @@
   that it depends on is, so a report can ask for its waiver. But a row can't have both dates, so for
   now the notice has to be erased when the waiver is entered. A report for an earlier day can then
   show the option as lapsed when it wasn't.
-- **Should there be a list of the building's suites?** Without one, a lease that writes its suite as
-  "Suite 400", "0400" or "400 & 410" is for another suite than "400". Nothing warns of it, and if
-  another row names 400, it can be called free. With a list, any other name could be refused.
 - **Should `offer` say "safe" in a forecast?** With a future `--as-of` it can, and exits with 0, though
   an option is live today. It warns, but a script that reads only the exit code won't see that.
 
@@ -21,6 +18,7 @@
 7. A row that can't be understood stops the run. It's never skipped or guessed at.
 8. With no more notice or waiver, an option is live through the date shown, and no longer. A suite is
    free for a period's days after its "after" date, and no sooner.
+9. With a suite list, no report is printed unless every suite of every lease and option is on it.
 
 ## Other rules that a user would notice
 - `last-day` is the default month-end rule. One rule applies to a whole run, not lease by lease.
@@ -41,16 +39,17 @@
   claims.
 - A tenant never clashes with itself, and an overlap that's already past isn't reported.
 - An offer is taken to be to a newcomer, so it needs a waiver of every live option in its way.
-- A run reads one terms file and one options file. Giving any `--` option twice is refused.
-- `offer` refuses a suite that neither file names, since it may be misspelled.
+- A run reads one file of each kind. Giving any `--` option twice is refused.
+- `offer` refuses a suite that no file names, since it may be misspelled.
 - Names and ids match whatever their case, and however many spaces of whatever kind come between their
   words. Any dash is a hyphen, a curly quote is a straight one, and a full-width or raised letter or
   digit is the plain one. Characters that can't be seen are ignored, except that a tab, another control
   character or a mark of text direction inside a name is refused. But "400" and "Suite 400" are
   different suites, as are "5A" and "5 A". A comma separates a list as `;` does, so a suite's name can't
   have either.
-- Each report warns of an expansion into a suite that no lease names. For a suite that's really
-  vacant, listing its last lease ends the warning.
+- Without a suite list, each report warns of an expansion into a suite that no lease names. With one,
+  none does.
+- A suite list with no rows is still a list, so every lease is refused.
 - A report for a future day warns that it's a forecast, since options that are live today may have
   lapsed in it.
 - A window that closes before its option was granted is refused, as is an option that's both exercised
@@ -62,4 +61,5 @@
 - A heading that the program needs can't be repeated. Any other can.
 - Only one mistake in the files is reported at a time, with its file and line.
 - Dates run from the year 1 to 9999. A term that ends on 9999-12-31 is shown as "onward".
-- Suites are listed in the order that the terms file first names them, and then any others.
+- Suites are listed in the order that the terms file first names them, then those that only options
+  name, and then the rest of the suite list in its own order. Only those last take the list's spelling.

@@ -8,7 +8,8 @@ is needed. Months are counted by Python's `calendar`.
 `stet build` writes tmp/main, and tmp/main.foreign, which has to stay beside it. Building needs
 Python 3.11 or later and a C compiler.
 
-    files="--terms sample/terms.csv --options sample/options.csv --as-of 2027-01-06"
+    files="--terms sample/terms.csv --options sample/options.csv --suite-list sample/suites.csv"
+    files="$files --as-of 2027-01-06"
     tmp/main windows $files    # each option's notice window and status
     tmp/main clashes $files    # suites that are promised twice
     tmp/main suites $files     # when each suite can be offered
@@ -27,10 +28,14 @@ Without `--as-of`, a report is for today in your time zone. The exit code is 1 i
 one or an `offer` isn't safe, 2 for a mistake in the command or the files, and 3 if output was lost.
 
 ## The files
-Both are CSV in UTF-8, with rows in any order. Every column below has to be there, and others are
+All are CSV in UTF-8, with rows in any order. Every column below has to be there, and others are
 ignored. Dates look like 2027-01-31, and a term includes its first and last days. Separate several
-suites or ids in one cell with `;`. Each `id` has to be unique across both files. Write a suite
-the same way in every row, since "400" and "Suite 400" are different suites.
+suites or ids in one cell with `;`. Each `id` has to be unique among leases and options.
+
+The **suite list** is optional, and names each of the building's suites once, one in each row's `suite`
+column. A lease or option that names any other is refused, even if it has expired. A listed suite that
+none of them names is vacant. **Without a list, a suite that's let can be called safe to offer,** with
+no warning, since a lease of "Suite 400", "0400" or "400 & 410" isn't a lease of "400".
 
 The **terms** file has a row for each lease: `id`, `tenant`, `suites`, `start`, `end` and `signed`.
 The **options** file has a row for each option:
@@ -72,6 +77,8 @@ of February.
 - Every row becomes one lease or option, and there are no others. Its tenant, suites, term, window,
   date of grant, and notice or waiver follow from its row as described above. An option depends on all
   that its row names, and on nothing else. (src/book_rules.stet, src/months.stet)
+- With a suite list, every suite of every lease and option is on it. The list has just the suites that
+  its rows name, one for each row. (src/book.stet, src/suite_list.stet)
 - An option lapses if it's waived, if the last day of its window has passed with no notice, or if one
   that it depends on has lapsed. It lapses for no other reason. (src/outlook.stet)
 - A suite is never called free for a day that a lease, an exercised option or a live option could
@@ -101,6 +108,7 @@ Nothing is proved of the Python, so what's proved of terms and windows rests on 
 - Turning CSV into rows, noticing stray quotes, splitting a cell's list, and which spellings count as
   one name. The proofs take these as given.
 - That good files are accepted, and the message and line for bad ones.
+- That a listed suite that's vacant is shown, and can be offered.
 - Reading the command line and the clock, passing each step's answer to the next, and the exit codes.
 - Printing the answers: their wording, the names and dates in it, the order of the rows, the warnings,
   and the status that `windows` shows, such as why an option lapsed.

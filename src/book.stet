@@ -9,11 +9,13 @@ import ./outlook { Outlook }
 import ./promises { Decision, Option, Promise, SuiteId, TenantId, Window }
 import ./python_calendar { MonthEnd }
 import ./sheets { LeaseRow, Mistake, Name, OptionRow, Place, Row }
+import ./suite_list { SuiteList }
 import ./months
 
 // The leases come first, and each option comes after all that it depends on.
 pub type Book {
   pub readonly promises: List<Promise> = [],
+  pub readonly suite_list: SuiteList?,
   suites: Names = Names {},
   tenants: Names = Names {},
   positions: Map<Text, Size> = Map(),  // Finds a promise by the key of its id.
@@ -24,6 +26,11 @@ pub type Book {
   // An id finds its own promise, so no two promises have the same one.
   claim every at, promise in @promises { @position(promise.id) == at }
   claim every promise in @promises { @suites.are_numbered(promise.suites) }
+
+  // With a suite list, no other suite has a number, so no promise can be for one.
+  claim if @suite_list is some(list) {
+    every name in @suites.spellings { list.has(name) }
+  }
 
 // Numbers each distinct name, and keeps the way that it was first spelled.
 type Names { spellings: List<Text> = [], numbers: Map<Text, Size> = Map() }
@@ -40,7 +47,7 @@ fn Names.number(edit self, name: Str) -> Size {
   number
 }
 
-// Returns every suite that either file names, in the order that they first appear.
+// Returns the suites in the order that the promises first name them, and then the rest of the list.
 pub fn Book.all_suites(self) -> List<SuiteId> {
   claim every promise in @promises {
     every suite in promise.suites { result.has(suite) }
@@ -76,11 +83,16 @@ data Refusal { message: Text }
 
 fn refusal(take message: Text) -> Refusal { Refusal { message } }
 
-pub fn Book.read(terms: Str, options: Str, rule: MonthEnd) -> Book {
-  Book.of_rows(sheets.read_leases(terms), sheets.read_options(options), rule)
+pub fn Book.read(terms: Str, options: Str, rule: MonthEnd, list: SuiteList? = none) -> Book {
+  Book.of_rows(sheets.read_leases(terms), sheets.read_options(options), rule, list)
 }
 
-fn Book.of_rows(leases: [Row<LeaseRow>], options: [Row<OptionRow>], rule: MonthEnd) -> Book {
+fn Book.of_rows(
+  leases: [Row<LeaseRow>],
+  options: [Row<OptionRow>],
+  rule: MonthEnd,
+  list: SuiteList?,
+) -> Book {
   // Every row becomes a promise of its own.
   claim if succeeds {
     (every row in leases { result.has_lease(row.cells) })
@@ -96,7 +108,14 @@ fn Book.of_rows(leases: [Row<LeaseRow>], options: [Row<OptionRow>], rule: MonthE
     }
   }
 
-  var book = Book {}
+  // With a suite list, every suite of every promise is on it.
+  claim if succeeds and list is some(listed) {
+    every promise in result.promises {
+      every suite in promise.suites { listed.has(result.suite_name(suite)) }
+    }
+  }
+
+  var book = Book { suite_list: list }
   for done, row in leases {
     invariant book.promises.size == done
     invariant every added in leases[..done] { book.has_lease(added.cells) }
@@ -134,7 +153,21 @@ fn Book.of_rows(leases: [Row<LeaseRow>], options: [Row<OptionRow>], rule: MonthE
     }
   }
 
+  spec without_vacant = book
+  book.add_vacant_suites()
+  prove every added in order { book.has_option(options[added].cells, rule) } by {
+    option_is_kept(without_vacant, book, options[added].cells, rule)
+  }
+
   book
+}
+
+// This comes last, so that the suites that promises name keep their own order and spelling.
+fn Book.add_vacant_suites(edit self) {
+  claim @extends(old self) and @promises == old @promises
+
+  list = @suite_list else return
+  for name in list.names() { _ = @suites.number(name) }
 }
 
 // Returns the rows' positions, with each after those that it depends on.
@@ -276,6 +309,10 @@ fn Book.number_suites(edit self, cell: Name) -> List<SuiteId> {
 
     invariant every suite in suites {
       any added in names { @suites.lookup(added) == Int(suite) }
+    }
+
+    if @suite_list is some(list) and not list.has(name) {
+      fail refusal("the suite list doesn't have {name}")
     }
 
     suites.push_unique(SuiteId(@suites.number(name)))

@@ -1,4 +1,4 @@
-// clashfinder COMMAND --terms FILE --options FILE
+// clashfinder COMMAND --terms FILE --options FILE [--suite-list FILE]
 //
 // Reads the files and the clock, and prints one report. Every other module only computes.
 import cli
@@ -12,12 +12,15 @@ import ./days { Date, Day, Span }
 import ./outlook { Outlook }
 import ./python_calendar { MonthEnd }
 import ./report { Report }
+import ./sheets { Mistake }
+import ./suite_list { SuiteList }
 
 // Works out office tenants' notice windows, and finds suites that are promised twice.
 data Arguments {
-  terms: cli.File,                  // the CSV file of leases
-  options: cli.File,                // the CSV file of options
-  as_of: Date?,                     // the day to report on, if not today
+  terms: cli.File,  // the CSV file of leases
+  options: cli.File,  // the CSV file of options
+  suite_list: cli.File?,  // the CSV file of the building's suites, so that any other is refused
+  as_of: Date?,  // the day to report on, if not today
   month_end: MonthEnd = :last_day,  // where a count of months from a month's last day lands
   command: Command,
 }
@@ -51,10 +54,19 @@ fn read_sheet(file: cli.File) -> Text {
 fn read_book(arguments: Arguments) -> Book {
   terms = read_sheet(arguments.terms)
   options = read_sheet(arguments.options)
-  Book.read(terms, options, arguments.month_end) catch mistake {
+  {
+    list: SuiteList? = if arguments.suite_list is some(file) {
+      SuiteList.read(read_sheet(file))
+    } else {
+      none
+    }
+
+    Book.read(terms, options, arguments.month_end, list)
+  } catch Mistake(mistake) {
     file = match mistake.place.sheet {
       :terms => arguments.terms.text()
       :options => arguments.options.text()
+      :suite_list => arguments.suite_list?.text() else panic("a list that was read has a file")
     }
 
     fail Failure { message: "{file}:{mistake.place.line}: {mistake.message}" }
@@ -83,9 +95,12 @@ fn run(arguments: Arguments) -> Answer {
       (report.clashes(found), not found.is_empty())
     }
     :offer(name, offer) => {
-      // A suite that neither file names is more likely misspelled than free.
-      suite = book.find_suite(name)
-        else fail Failure { message: "no lease or option names suite {name}" }
+      // A suite that no file names is more likely misspelled than free.
+      suite = book.find_suite(name) else {
+        nor_list = if book.suite_list is none { "" } else { ", and nor does the suite list" }
+        fail Failure { message: "no lease or option names suite {name}{nor_list}" }
+      }
+
       span = Span { first: days.from_date(offer.from), last: days.from_date(offer.until) }
       period = availability.check_offer(outlook, suite, span)
       (report.offer(suite, period), period.verdict is not :free)

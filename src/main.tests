@@ -6,6 +6,7 @@ import ./helpers { options_header, terms_header }
 
 const sample_terms: [u8] = embed "../sample/terms.csv"
 const sample_options: [u8] = embed "../sample/options.csv"
+const sample_suites: [u8] = embed "../sample/suites.csv"
 
 // Runs a test's commands on a machine whose clock says 2027-04-01, at two in the morning UTC.
 fn with_files(options: [u8], scene: fn()) {
@@ -382,5 +383,59 @@ test "whichever suite the list lacks, no command prints a report" with scenarios
         stderr: "clashfinder: {place}: the suite list doesn't have S{at + 1}\n",
       }
     }
+  })
+}
+
+test "listed suites that are vacant come last, and the others keep their order and spelling"
+    with scenarios {
+  with_files(options_header + "A1,expansion,L1,,410,2028-01-01,6,,12,6,,,\n", () => {
+    scenarios.write_file(
+      "terms.csv",
+      terms_header + "L1,Ash Legal,4A,2023-07-01,2028-06-30,2023-03-01\n",
+    )
+    scenarios.write_file("suites.csv", "Suite,Area\n500,900\n410,1200\n4a,3000\n300,750\n")
+    expect clashfinder("suites --as-of 2027-01-04 --suite-list suites.csv") == CommandResult {
+      stdout: """
+        As of 2027-01-04, by the last-day month-end rule.
+
+        Suite  Days                      Safe to offer                                         Claimed by
+        4A     2027-01-04 to 2028-06-30  no                                                    Ash Legal (lease L1)
+        4A     2028-07-01 onward         now                                                   nobody
+        410    2027-01-04 to 2027-12-31  now                                                   nobody
+        410    2028-01-01 to 2028-06-30  with waivers, or after 2027-07-01 if no notice comes  Ash Legal (expansion option A1)
+        410    2028-07-01 onward         now                                                   nobody
+        500    2027-01-04 onward         now                                                   nobody
+        300    2027-01-04 onward         now                                                   nobody
+
+        """,
+    }
+  })
+}
+
+test "offer accepts a listed suite that's vacant, and no unlisted one" with scenarios {
+  rest = "--from 2028-01-01 --until 2028-12-31 --suite-list suites.csv"
+  with_files(sample_options, () => {
+    scenarios.write_file("suites.csv", sample_suites)
+    vacant = clashfinder("offer 430 {rest}")
+    expect vacant.exit_code == 0
+      and vacant.stdout.ends_with("Suite 430, 2028-01-01 to 2028-12-31: safe to offer.\n")
+    expect clashfinder("offer 440 {rest}") == CommandResult {
+      exit_code: 2,
+      stderr: "clashfinder: no lease or option names suite 440, and nor does the suite list\n",
+    }
+  })
+}
+
+test "a suite list that's missing, wrong or empty isn't taken for no list" with scenarios {
+  (file, message) = each(
+    ("missing.csv", "missing.csv: no such file or folder"),
+    ("repeats.csv", "repeats.csv:6: another row has the suite 400"),
+    ("empty.csv", "terms.csv:2: the suite list doesn't have 400"),
+  )
+  with_files(sample_options, () => {
+    scenarios.write_file("repeats.csv", concat([sample_suites, "400\n"]))
+    scenarios.write_file("empty.csv", "suite\n")
+    expect clashfinder("suites --suite-list {file}")
+      == CommandResult { exit_code: 2, stderr: "clashfinder: {message}\n" }
   })
 }

@@ -34,7 +34,7 @@ pub fn Report.heading(self, rule: MonthEnd, real_today: Day) -> Text {
     }
 
     for suite in promise.suites {
-      if option.kind == :expansion and not leased.has(suite) {
+      if option.kind == :expansion and @book.suite_list is none and not leased.has(suite) {
         text.add(
           "Warning: {promise.id} is for suite {@book.suite_name(suite)}, which no lease names. Is it spelled right?\n"
         )

@@ -1,4 +1,4 @@
-// Reads the rows of the two CSV files. Each cell is checked here, and how the rows fit together is
+// Reads the rows of the CSV files. Each cell is checked here, and how the rows fit together is
 // checked in book.stet.
 import csv
 import time
@@ -39,7 +39,10 @@ pub data OptionRow {
 
 OptionRow is csv.Csv
 
-pub type Sheet = terms | options
+pub data SuiteRow { suite: Name }
+SuiteRow is csv.Csv
+
+pub type Sheet = terms | options | suite_list
 pub data Place { sheet: Sheet, line: Int }
 pub data Mistake { place: Place, message: Text }
 
@@ -48,6 +51,8 @@ pub data Row<T> { place: Place, cells: T }
 pub fn read_leases(text: Str) -> List<Row<LeaseRow>> { read_rows<LeaseRow>(:terms, text) }
 
 pub fn read_options(text: Str) -> List<Row<OptionRow>> { read_rows<OptionRow>(:options, text) }
+
+pub fn read_suites(text: Str) -> List<Row<SuiteRow>> { read_rows<SuiteRow>(:suite_list, text) }
 
 fn read_rows<T: csv.Csv + Owned>(sheet: Sheet, text: Str) -> List<Row<T>> {
   var rows = List<Row<T>>()

@@ -1,0 +1,5 @@
+suite
+400
+410
+420
+430

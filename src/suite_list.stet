@@ -1,0 +1,48 @@
+// The building's own list of its suites, which tells a misspelled suite from a real one.
+import ./sheets { Mistake, Row, SuiteRow }
+
+// Holds each suite's name as the list spells it, under that name's key.
+pub type SuiteList { spellings: Map<Text, Text> }
+  claim every key, name in @spellings { sheets.key(name) == key }
+
+pub fn SuiteList.read(text: Str) -> SuiteList { SuiteList.of_rows(sheets.read_suites(text)) }
+
+fn SuiteList.of_rows(rows: [Row<SuiteRow>]) -> SuiteList {
+  // Each row names one suite, which is on the list. No row repeats another's, and there are no
+  // others.
+  claim if succeeds {
+    (every row in rows {
+      sheets.split_list(row.cells.suite) is [name] and result.has(name)
+    })
+      and result.spellings.size == rows.size
+      and every _, name in result.spellings {
+        any row in rows { sheets.split_list(row.cells.suite) == [name] }
+      }
+  }
+
+  var spellings = Map<Text, Text>()
+  for row in rows {
+    [name] = sheets.split_list(row.cells.suite) else fail Mistake {
+      place: row.place,
+      message: "name one suite in each row, not {row.cells.suite}",
+    }
+
+    key = sheets.key(name)
+    if spellings.has(key) {
+      fail Mistake { place: row.place, message: "another row has the suite {name}" }
+    }
+
+    spellings[key] = name
+  }
+
+  SuiteList { spellings }
+}
+
+pub fn SuiteList.has(self, name: Str) -> Bool { @spellings.has(sheets.key(name)) }
+
+// Returns the suites' names, in the list's order.
+pub fn SuiteList.names(self) -> List<Text> {
+  claim every name in result { @has(name) }
+
+  @spellings.values()
+}
