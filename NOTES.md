@@ -57,7 +57,8 @@
 - A cell in an ignored column may have several lines, unless they read as a row: as many cells, with a
   date under `start`, `end` or `signed`, or a kind under `kind`. That's taken for two stray quotes, and
   the file is refused. A row between stray quotes that has none of those written correctly isn't
-  noticed.
+  noticed. In the suite list, which has none, only ditto marks are. A suite that's lost there is
+  refused wherever it's named.
 - A heading that the program needs can't be repeated. Any other can.
 - Only one mistake in the files is reported at a time, with its file and line.
 - Dates run from the year 1 to 9999. A term that ends on 9999-12-31 is shown as "onward".

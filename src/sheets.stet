@@ -138,6 +138,12 @@ fn holds_a_row(cell: Str, before: [Text], after: [Text]) -> Bool {
 fn reads_as_row(line: Str, before: [Text], after: [Text]) -> Bool {
   cells = line.split(',').map(cell => cell.trim())
   if cells.size <= before.size + after.size { return false }
+
+  // The suite list's rows have no mark, so one is known only by the blank where a ditto mark stood.
+  if before.has("suite") or after.has("suite") {
+    return cells.size == before.size + 1 + after.size and cells[before.size].is_empty()
+  }
+
   has_a_mark(cells.first_items(before.size), before)
     or has_a_mark(cells.last_items(after.size), after)
 }

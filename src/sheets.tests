@@ -124,6 +124,18 @@ test "wherever two stray quotes fall, the file is refused or every row is read" 
   }
 }
 
+test "ditto marks don't hide a row of the suite list" {
+  column = each(0..=2)
+  (opening, closing) = each((1, 2), (1, 3), (2, 3))
+  line_ending = each("\n", "\r\n")
+  var rows = cells_with_notes(:suite_list, column, "corner")
+  expect count_rows(:suite_list, rows, line_ending) == 3
+
+  rows[opening][column] = "\""
+  rows[closing][column] = "\""
+  expect count_rows(:suite_list, rows, line_ending) is none
+}
+
 test "a real note of several lines is ignored, whatever its commas and dates" {
   sheet = each(Sheet.all)
   note = each(
