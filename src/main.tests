@@ -439,3 +439,46 @@ test "a suite list that's missing, wrong or empty isn't taken for no list" with 
       == CommandResult { exit_code: 2, stderr: "clashfinder: {message}\n" }
   })
 }
+
+// The lease of 400 ends on 2060-12-31, and its renewal is live through 2060-06-30.
+fn with_distant_renewal(scene: fn()) {
+  with_files(options_header + "A1,renewal,L1,,,,60,,12,6,,,\n", () => {
+    scenarios.write_file(
+      "terms.csv",
+      terms_header + "L1,Ash Legal,400,2021-01-01,2060-12-31,2020-09-01\n",
+    )
+    scene()
+  })
+}
+
+const forecast_heading = """
+  As of 2060-07-01, by the last-day month-end rule.
+  Warning: this is a forecast. It supposes that no more notice is given before then.
+
+
+  """
+
+test "a forecast doesn't call an offer safe while an option is live today" with scenarios {
+  with_distant_renewal(() => {
+    expect clashfinder("offer 400 --from 2061-01-01 --until 2063-12-31 --as-of 2060-07-01")
+      == CommandResult {
+        exit_code: 1,
+        stdout: forecast_heading
+          + "Suite 400, 2061-01-01 to 2063-12-31: not safe today, but would be on 2060-07-01 if no notice comes.\n",
+      }
+  })
+}
+
+test "a forecast of an offer that's safe today too, or isn't safe even then, is a usual report"
+    with scenarios {
+  with_distant_renewal(() => {
+    expect clashfinder("offer 400 --from 2066-01-01 --until 2068-12-31 --as-of 2060-07-01")
+      == CommandResult {
+        stdout: forecast_heading + "Suite 400, 2066-01-01 to 2068-12-31: safe to offer.\n",
+      }
+
+    held = clashfinder("offer 400 --from 2061-01-01 --until 2063-12-31 --as-of 2060-06-30")
+    expect held.exit_code == 1
+      and held.stdout.ends_with("(renewal option A1), live through 2060-06-30.\n")
+  })
+}
