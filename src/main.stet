@@ -10,6 +10,7 @@ import ./book { Book }
 import ./clashes
 import ./days { Date, Day, Span }
 import ./outlook { Outlook }
+import ./promises { SuiteId }
 import ./python_calendar { MonthEnd }
 import ./report { Report }
 import ./sheets { Mistake }
@@ -80,8 +81,26 @@ fn local_today() -> Day {
 }
 
 fn run(arguments: Arguments) -> Answer {
-  book = read_book(arguments)
-  today = local_today()
+  answer_for(arguments, read_book(arguments), local_today())
+}
+
+// Says whether anyone could claim the suite, as things stand, on one of the offered days.
+spec fn is_claimed(now: Outlook, suite: SuiteId, offer: Offer) -> Bool {
+  any at: Size, day: Int {
+    offer.from.day_number() <= day <= offer.until.day_number() and now.could_claim(at, suite, day)
+  }
+}
+
+fn answer_for(arguments: Arguments, book: Book, today: Day) -> Answer {
+  // **For today or a later day, an offer never passes while it could be claimed today.**
+  claim if succeeds
+      and arguments.command is :offer(name, offer)
+      and book.find_suite(name) is some(suite)
+      and not (arguments.as_of is some(date) and date.day_number() < today)
+      and is_claimed(Outlook.new(book.promises, today), suite, offer) {
+    result.has_conflict
+  }
+
   outlook = Outlook.new(
     book.promises,
     if arguments.as_of is some(date) { days.from_date(date) } else { today },
