@@ -5,8 +5,6 @@
   that it depends on is, so a report can ask for its waiver. But a row can't have both dates, so for
   now the notice has to be erased when the waiver is entered. A report for an earlier day can then
   show the option as lapsed when it wasn't.
-- **Should `offer` say "safe" in a forecast?** With a future `--as-of` it can, and exits with 0, though
-  an option is live today. It warns, but a script that reads only the exit code won't see that.
 
 ## Rules that must always hold
 1. A suite is never called free for a day that a live option could claim, or that's already let.
@@ -19,6 +17,8 @@
 8. With no more notice or waiver, an option is live through the date shown, and no longer. A suite is
    free for a period's days after its "after" date, and no sooner.
 9. With a suite list, no report is printed unless every suite of every lease and option is on it.
+10. For today or a later day, `offer` never exits with 0 while an option that's live today could claim
+    one of the offered days.
 
 ## Other rules that a user would notice
 - `last-day` is the default month-end rule. One rule applies to a whole run, not lease by lease.
@@ -51,7 +51,9 @@
   none does.
 - A suite list with no rows is still a list, so every lease is refused.
 - A report for a future day warns that it's a forecast, since options that are live today may have
-  lapsed in it.
+  lapsed in it. Only `offer` also looks at the real day, so `clashes` can exit with 0 in a forecast
+  while there's a clash today.
+- A waiver that's dated after the real day doesn't make an offer safe today.
 - A window that closes before its option was granted is refused, as is an option that's both exercised
   and waived, or options that depend on each other in a circle.
 - A cell in an ignored column may have several lines, unless they read as a row: as many cells, with a

@@ -26,6 +26,8 @@ Python 3.11 or later and a C compiler.
 
 Without `--as-of`, a report is for today in your time zone. The exit code is 1 if `clashes` finds
 one or an `offer` isn't safe, 2 for a mistake in the command or the files, and 3 if output was lost.
+A future `--as-of` gives a forecast. An offer that would be safe by then, but isn't on the real day, is
+called "not safe today", and exits with 1.
 
 ## The files
 All are CSV in UTF-8, with rows in any order. Every column below has to be there, and others are
@@ -84,6 +86,8 @@ of February.
 - A suite is never called free for a day that a lease, an exercised option or a live option could
   claim. It is called free for a period in which none could. Everyone who could claim it is listed
   once, and nobody else. (src/availability.stet)
+- For today or a later day, an offer never passes while a lease, an exercised option or an option that's
+  live today could claim one of its days. (src/main.stet)
 - A suite's timeline has every day from the report's date on exactly once, in order. Whoever is listed
   for one of its periods could claim every day of that period.
 - The "live through" and "after" dates are neither early nor late. With no more notice, the option has
@@ -109,7 +113,8 @@ Nothing is proved of the Python, so what's proved of terms and windows rests on 
   one name. The proofs take these as given.
 - That good files are accepted, and the message and line for bad ones.
 - That a listed suite that's vacant is shown, and can be offered.
-- Reading the command line and the clock, passing each step's answer to the next, and the exit codes.
+- Reading the command line and the clock, passing each step's answer to the next, and turning the last
+  into an exit code. That a safe offer passes is only tested too.
 - Printing the answers: their wording, the names and dates in it, the order of the rows, the warnings,
   and the status that `windows` shows, such as why an option lapsed.
 

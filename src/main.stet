@@ -122,7 +122,14 @@ fn answer_for(arguments: Arguments, book: Book, today: Day) -> Answer {
 
       span = Span { first: days.from_date(offer.from), last: days.from_date(offer.until) }
       period = availability.check_offer(outlook, suite, span)
-      (report.offer(suite, period), period.verdict is not :free)
+      if period.verdict is :free
+          and outlook.today > today
+          and availability.check_offer(Outlook.new(book.promises, today), suite, span).verdict
+            is not :free {
+        (report.offer_not_safe_yet(suite, span), true)
+      } else {
+        (report.offer(suite, period), period.verdict is not :free)
+      }
     }
   }
 

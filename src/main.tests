@@ -482,3 +482,12 @@ test "a forecast of an offer that's safe today too, or isn't safe even then, is 
       and held.stdout.ends_with("(renewal option A1), live through 2060-06-30.\n")
   })
 }
+
+test "an offer for tomorrow isn't safe until the user's own midnight" with scenarios {
+  offer = "offer 410 --from 2027-10-01 --until 2028-06-30 --as-of 2027-04-01"
+  with_files(sample_options, () => {
+    expect clashfinder(offer).exit_code == 0
+    early = clashfinder(offer, zone_rule: "EST5")
+    expect early.exit_code == 1 and early.stdout.contains("not safe today")
+  })
+}

@@ -3,7 +3,7 @@ import unicode
 import ./availability { Period }
 import ./book { Book }
 import ./clashes { Clash }
-import ./days { Day }
+import ./days { Day, Span }
 import ./outlook { Outlook }
 import ./promises { Option, Promise, SuiteId }
 import ./python_calendar { MonthEnd }
@@ -164,13 +164,23 @@ pub fn Report.offer(self, suite: SuiteId, period: Period) -> Text {
     :taken => "can't be offered."
   }
 
-  var text = "Suite {@book.suite_name(suite)}, {period.days.text()}: {answer}\n"
+  var text = @offer_line(suite, period.days, answer)
   for at in @by_seniority(period.firm) {
     text.add("  Held by {@holder(at)}, {@outlook.promises[at].term.text()}.\n")
   }
 
   for at in @by_seniority(period.live) { text.add("  Needs {@waiver(at)}.\n") }
   text
+}
+
+// Answers for an offer that's safe in this forecast, but not on the real day.
+pub fn Report.offer_not_safe_yet(self, suite: SuiteId, span: Span) -> Text {
+  answer = "not safe today, but would be on {days.show(@outlook.today)} if no notice comes."
+  @offer_line(suite, span, answer)
+}
+
+fn Report.offer_line(self, suite: SuiteId, span: Span, answer: Str) -> Text {
+  "Suite {@book.suite_name(suite)}, {span.text()}: {answer}\n"
 }
 
 fn Report.by_seniority(self, claims: [Size]) -> List<Size> {

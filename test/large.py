@@ -40,8 +40,9 @@ assert run("offer S7 --from 2028-07-01 --until 2050-01-01", "2027-01-06", 1).cou
 
 # The chain is listed backward, and all of it lapses with its first link.
 links = [f"R{n},renewal,R{n - 1},,,,1,,,1,,," for n in range(CHAIN, 0, -1)]
-write(["R0,Ash,400,2023-07-01,2028-06-30,2023-03-01"], links)
-assert run("suites", "2028-05-31", 0).count("after 2028-05-31") == CHAIN
-assert "No suite is promised" in run("clashes", "2028-05-31", 0)
-assert run("windows", "2028-06-01", 0).count("lapsed") == CHAIN
-assert "safe to offer" in run("offer 400 --from 2028-07-01 --until 9999-12-31", "2028-06-01", 0)
+for year, exit_code, answer in [(2024, 0, "safe to offer"), (2424, 1, "not safe today")]:
+    write([f"R0,Ash,400,2023-07-01,{year}-06-30,2023-03-01"], links)
+    assert run("suites", f"{year}-05-31", 0).count(f"after {year}-05-31") == CHAIN
+    assert "No suite is promised" in run("clashes", f"{year}-05-31", 0)
+    assert run("windows", f"{year}-06-01", 0).count("lapsed") == CHAIN
+    assert answer in run(f"offer 400 --from {year}-07-01 --until 9999-12-31", f"{year}-06-01", exit_code)

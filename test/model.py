@@ -14,6 +14,9 @@ from dataclasses import dataclass, field
 from datetime import date, timedelta
 
 DAY = timedelta(days=1)
+# A building's leases end in the past or far in the future, so that no case turns on the real date.
+END_YEARS = [2016, 2016, 2416]
+GRANT_YEAR = 2008
 SUITES = ["100", "200", "Floor 3", "Floor 3a"]
 TENANTS = ["Ash Legal", "Birch", "Cedar Health"]
 SPACES = [" ", "  ", "\u00a0", "\u202f", "\u200b "]
@@ -26,7 +29,7 @@ CASES = [
     "two leases of one suite", "a suite spelled two ways", "a tenant spelled two ways", "two more dependencies",
     "a tie of two live options", "a senior option's waiver", "a junior option's waiver", "a clash of two firm claims",
     "a safe offer", "a refused offer", "an offer with several deadlines", "an offer against several dates of grant",
-    "an option that needs two live ones",
+    "an option that needs two live ones", "a safe forecast", "a forecast that isn't safe today",
 ]
 seen = Counter()
 
@@ -124,20 +127,20 @@ def respell(text):
     return text
 
 
-def random_lease(rng, name, suite):
+def random_lease(rng, name, suite, year):
     suites = [suite, *rng.sample([each for each in SUITES if each != suite], rng.choice([0, 0, 0, 1]))]
-    first, last = sorted([random_day(rng, rng.choice([2026, 2026, 2028])), random_day(rng, 2028)])
-    lease = Promise(name, rng.choice(TENANTS), suites, first, last, date(2020, 1, rng.randint(1, 4)))
+    first, last = sorted([random_day(rng, year - rng.choice([2, 2, 0])), random_day(rng, year)])
+    lease = Promise(name, rng.choice(TENANTS), suites, first, last, date(GRANT_YEAR, 1, rng.randint(1, 4)))
     seen["a lease of several suites"] += len(suites) > 1
     return lease, dict(zip(TERMS, [name, spell(rng, lease.tenant), spell(rng, *suites), first, last, lease.granted]))
 
 
-def random_option(rng, name, under, promises, rule):
+def random_option(rng, name, under, promises, rule, year):
     row = {"id": name, "under": spell(rng, under.id), "kind": rng.choice(["renewal", "expansion"])}
     if row["kind"] == "renewal":
         suites, first, anchor = under.suites, under.last + DAY, under.last
     else:
-        suites, first = rng.sample(SUITES, rng.randint(1, 2)), random_day(rng, 2028)
+        suites, first = rng.sample(SUITES, rng.randint(1, 2)), random_day(rng, year)
         anchor = first
         row.update(suites=spell(rng, *suites), start=first)
 
@@ -149,7 +152,7 @@ def random_option(rng, name, under, promises, rule):
     seen[f"a term given by {'end' if 'end' in row else 'months'}"] += 1
 
     row.update(opens_months=rng.choice([None, 6, 7, 8, 9]), closes_months=rng.randint(0, 6))
-    row["granted"] = rng.choice([None, date(2020, 1, rng.randint(1, 4))])
+    row["granted"] = rng.choice([None, date(GRANT_YEAR, 1, rng.randint(1, 4))])
     option = Promise(name, under.tenant, suites, first, last, row["granted"] or under.granted, row["kind"])
     option.opens = row["opens_months"] and months_before(anchor, row["opens_months"], rule)
     option.closes = months_before(anchor, row["closes_months"], rule)
@@ -166,10 +169,10 @@ def random_option(rng, name, under, promises, rule):
     return option, {**row, "depends_on": spell(rng, *(each.id for each in others))}
 
 
-def write_building(rng, rule):
+def write_building(rng, rule, year):
     promises, leases, options = [], [], []
     for number, suite in enumerate(SUITES + rng.sample(SUITES, rng.randint(0, 2))):
-        lease, row = random_lease(rng, f"L{number}", suite)
+        lease, row = random_lease(rng, f"L{number}", suite, year)
         promises.append(lease)
         leases.append(row)
     for one, other in itertools.combinations(zip(promises, leases), 2):
@@ -179,7 +182,7 @@ def write_building(rng, rule):
         is_same_suite = len(lease.suites) == 1 and lease.suites == other_lease.suites
         seen["a suite spelled two ways"] += is_same_suite and row["suites"] != other_row["suites"]
     for number in range(rng.randint(4, 10)):
-        option, row = random_option(rng, f"P{number}", rng.choice(promises), promises, rule)
+        option, row = random_option(rng, f"P{number}", rng.choice(promises), promises, rule, year)
         promises.append(option)
         options.append(row)
 
@@ -292,6 +295,13 @@ def check_offer(run, promises, today, rng):
     span = days(*sorted([edge, edge + DAY * rng.choice([-30, 0, 30, 200, 800])]))
     claims = [each for each in promises if any(each.could_claim(suite, day, today) for day in span)]
     code, text = run("offer", spell(rng, suite), "--from", str(span[0]), "--until", str(span[-1]))
+    real_day = date.today()
+    if today > real_day and not claims and any(each.could_claim(suite, day, real_day) for each in promises for day in span):
+        answer = f"not safe today, but would be on {today} if no notice comes."
+        assert (code, text) == (1, f"Suite {suite}, {span[0]} to {span[-1]}: {answer}\n"), (code, text)
+        seen["a forecast that isn't safe today"] += 1
+        return
+
     listed = ids(text)
     assert sorted(listed) == sorted(each.id for each in claims) and code == bool(claims), (text, claims, code)
 
@@ -312,6 +322,7 @@ def check_offer(run, promises, today, rng):
     ], (text, claims)
 
     seen["a safe offer"] += not claims
+    seen["a safe forecast"] += not claims and today > real_day
     seen["a refused offer"] += bool(firm)
     seen["an offer with several deadlines"] += not firm and len(deadlines) > 1
     seen["an offer against several dates of grant"] += len({each.granted for each in live}) > 1
@@ -320,9 +331,10 @@ def check_offer(run, promises, today, rng):
 def check_building(seed):
     rng = random.Random(seed)
     rule = rng.choice(["last-day", "same-day"])
-    promises = write_building(rng, rule)
+    year = END_YEARS[seed % len(END_YEARS)]
+    promises = write_building(rng, rule, year)
     option = rng.choice([each for each in promises if each.closes])
-    today = rng.choice([option.opens or date(2027, 1, 6), option.closes]) + DAY * rng.randint(-1, 1)
+    today = rng.choice([option.opens or date(year - 1, 1, 6), option.closes]) + DAY * rng.randint(-1, 1)
 
     def run(*command):
         """Returns the exit code, and the report without its heading."""
