@@ -491,3 +491,78 @@ test "an offer for tomorrow isn't safe until the user's own midnight" with scena
     expect early.exit_code == 1 and early.stdout.contains("not safe today")
   })
 }
+
+// A2 had notice on 2026-10-15, while it still needed A1, and was waived on 2026-11-02.
+fn with_waiver_after_notice(notice_of_a1: Str, scene: fn()) {
+  leases = [
+    "L1,Ash Legal,400,2022-10-01,2027-09-30,2022-06-15",
+    "L2,Birch Design,410,2022-10-01,2027-09-30,2022-08-01",
+  ]
+  options = [
+    "A1,renewal,L1,,,,60,,12,6,,{notice_of_a1},",
+    "A2,expansion,L1,A1,410,2027-10-01,60,,12,6,,2026-10-15,2026-11-02",
+    "A3,renewal,A2,,,,36,,12,6,,,",
+  ]
+  with_files(options_header + options.join("\n"), () => {
+    scenarios.write_file("terms.csv", terms_header + leases.join("\n"))
+    scene()
+  })
+}
+
+test "the waiver that an offer asks for can be entered after a notice" with scenarios {
+  offer = "offer 410 --from 2027-10-01 --until 2035-09-30"
+  with_waiver_after_notice("", () => {
+    expect clashfinder("{offer} --as-of 2026-11-02") == CommandResult {
+      stdout: """
+        As of 2026-11-02, by the last-day month-end rule.
+
+        Suite 410, 2027-10-01 to 2035-09-30: safe to offer.
+
+        """,
+    }
+
+    expect clashfinder("{offer} --as-of 2026-11-01").stdout
+      .contains("Needs a waiver from Ash Legal (expansion option A2)")
+  })
+}
+
+test "a report for a day before the waiver still shows the notice" with scenarios {
+  with_waiver_after_notice("", () => {
+    expect clashfinder("windows --as-of 2026-11-01") == CommandResult {
+      stdout: """
+        As of 2026-11-01, by the last-day month-end rule.
+
+        Option  Tenant     Kind       Suites  Term                      Notice window             Status
+        A1      Ash Legal  renewal    400     2027-10-01 to 2032-09-30  2026-09-30 to 2027-03-31  live, open now
+        A2      Ash Legal  expansion  410     2027-10-01 to 2032-09-30  2026-10-01 to 2027-04-01  live, notice given on 2026-10-15, needs A1
+        A3      Ash Legal  renewal    410     2032-10-01 to 2035-09-30  2031-09-30 to 2032-03-31  live, not open yet, needs A2
+
+        """,
+    }
+  })
+}
+
+test "a later notice doesn't bring back an option that was waived" with scenarios {
+  with_waiver_after_notice("2026-11-03", () => {
+    expect clashfinder("windows --as-of 2027-01-04") == CommandResult {
+      stdout: """
+        As of 2027-01-04, by the last-day month-end rule.
+
+        Option  Tenant     Kind       Suites  Term                      Notice window             Status
+        A1      Ash Legal  renewal    400     2027-10-01 to 2032-09-30  2026-09-30 to 2027-03-31  exercised on 2026-11-03
+        A2      Ash Legal  expansion  410     2027-10-01 to 2032-09-30  2026-10-01 to 2027-04-01  waived on 2026-11-02
+        A3      Ash Legal  renewal    410     2032-10-01 to 2035-09-30  2031-09-30 to 2032-03-31  lapsed with A2
+
+        """,
+    }
+  })
+}
+
+test "a waiver of a firm option is refused, even in a report for an earlier day" with scenarios {
+  with_waiver_after_notice("2026-11-02", () => {
+    expect clashfinder("windows --as-of 2026-10-01") == CommandResult {
+      exit_code: 2,
+      stderr: "clashfinder: options.csv:3: the option is already firm on 2026-11-02, so no waiver can undo it\n",
+    }
+  })
+}
