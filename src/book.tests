@@ -106,3 +106,43 @@ test "a lease's mistake is placed in the terms file" {
     ..,
   }
 }
+
+// Four options, where P1 needs P0, and P3 needs both P1 and P2. Each has these cells' dates.
+fn family(notices: [Str], waivers: [Str]) -> Book {
+  var options: Text = options_header
+  for at, needs in ["", "P0", "", "P1;P2"] {
+    options.add("P{at},renewal,L1,{needs},,,,2030-06-30,,6,,{notices[at]},{waivers[at]}\n")
+  }
+
+  Book.read(leases, options, :last_day)
+}
+
+// When an option's notice comes, beside a waiver on 2027-01-02.
+table Timing | date: Str {
+  not_at_all | ""
+  day_before | "2027-01-01"
+  same_day   | "2027-01-02"
+  day_after  | "2027-01-03"
+}
+
+test "every live option can be waived for good, and no firm one can" (timings: [Timing; 4]) {
+  notices = timings.map(timing => timing.date)
+  today = day(Timing.same_day.date)
+  unwaived = family(notices, ["", "", "", ""])
+  for number, timing in timings {
+    var waivers: List<Str> = ["", "", "", ""]
+    waivers[number] = Timing.same_day.date
+    at = unwaived.position_of("P{number}")
+    if timing == :day_after or Outlook.new(unwaived.promises, today).standings[at] is :firm {
+      expect family(notices, waivers) fails Mistake { .. }
+      continue
+    }
+
+    waived = family(notices, waivers)
+    expect Outlook.new(waived.promises, today - 1).standings
+      == Outlook.new(unwaived.promises, today - 1).standings
+    for later in [today, today + 1, days.last_day] {
+      expect Outlook.new(waived.promises, later).standings[at] == :lapsed(:waived(today))
+    }
+  }
+}
