@@ -1,10 +1,10 @@
 # Notes
 
 ## Open questions about the spec
-- **How is a waiver recorded for an option that's had notice?** Such an option stays live while one
-  that it depends on is, so a report can ask for its waiver. But a row can't have both dates, so for
-  now the notice has to be erased when the waiver is entered. A report for an earlier day can then
-  show the option as lapsed when it wasn't.
+- **Should a late notice that's accepted count only from its own day?** It's entered as a lease, and a
+  lease is firm on every day. So if an option that depends on it had notice, and was waived before that
+  late notice came, its row is then refused as already firm. Erasing that row's notice gets a report,
+  but one for an earlier day won't show that notice.
 
 ## Rules that must always hold
 1. A suite is never called free for a day that a live option could claim, or that's already let.
@@ -19,6 +19,7 @@
 9. With a suite list, no report is printed unless every suite of every lease and option is on it.
 10. For today or a later day, `offer` never exits with 0 while an option that's live today could claim
     one of the offered days.
+11. An option that's firm on one day is firm on every later day. No waiver undoes it.
 
 ## Other rules that a user would notice
 - `last-day` is the default month-end rule. One rule applies to a whole run, not lease by lease.
@@ -31,7 +32,8 @@
 - A renewal keeps only the suites of the row that it's under, and not space taken by expansion.
 - A notice or a waiver counts from its own date, so a report for an earlier day ignores it. Leases
   and options count whenever they were signed or granted.
-- A waiver ends the option that day, along with those that depend on it.
+- A waiver ends the option that day, along with those that depend on it, whatever notice comes later.
+  From then it gets no "Is a notice missing?" warning, though those that depend on it still can.
 - A notice or a waiver that's dated before its option was granted isn't refused for that.
 - An option that's had notice stays live, and isn't firm, until all that it depends on is exercised.
 - Between two live options, a clash needs the senior's waiver, or in a tie either's. Against a lease
@@ -54,8 +56,8 @@
   lapsed in it. Only `offer` also looks at the real day, so `clashes` can exit with 0 in a forecast
   while there's a clash today.
 - A waiver that's dated after the real day doesn't make an offer safe today.
-- A window that closes before its option was granted is refused, as is an option that's both exercised
-  and waived, or options that depend on each other in a circle.
+- A window that closes before its option was granted is refused, as are options that depend on each
+  other in a circle.
 - A cell in an ignored column may have several lines, unless they read as a row: as many cells, with a
   date under `start`, `end` or `signed`, or a kind under `kind`. That's taken for two stray quotes, and
   the file is refused. A row between stray quotes that has none of those written correctly isn't

@@ -51,7 +51,11 @@ The **options** file has a row for each option:
 | `months`, `end` | The term's length or its last day. Give just one. |
 | `opens_months`, `closes_months` | The notice window, in months before the last day of the term that's renewed, or before an expansion's start. Leave `opens_months` blank if notice can't be too early. |
 | `granted` | The date that sets its seniority. If it's blank, it's that of `under`. A lease's is `signed`. |
-| `exercised`, `waived` | The day that the tenant gave notice or gave up the option, if it has done either. |
+| `exercised`, `waived` | The days that the tenant gave notice and gave up the option, if it has. Each counts from its own day. |
+
+An option is *firm* once it and all that it depends on have had notice. Until then it can be waived,
+even after its own notice. A waiver that's dated before the notice, or on a day when the option would
+be firm, is refused whatever `--as-of` is.
 
 **Space taken by expansion is called free once the expansion's term ends, unless it has its own renewal
 row.** A renewal keeps only the suites of the row that it's under. Below, A1 renews just L1's suites,
@@ -77,12 +81,14 @@ of February.
 ## How sure it is
 **Proved,** from the rows' cells on, for any files that are accepted:
 - Every row becomes one lease or option, and there are no others. Its tenant, suites, term, window,
-  date of grant, and notice or waiver follow from its row as described above. An option depends on all
+  date of grant, notice and waiver follow from its row as described above. An option depends on all
   that its row names, and on nothing else. (src/book_rules.stet, src/months.stet)
 - With a suite list, every suite of every lease and option is on it. The list has just the suites that
   its rows name, one for each row. (src/book.stet, src/suite_list.stet)
 - An option lapses if it's waived, if the last day of its window has passed with no notice, or if one
   that it depends on has lapsed. It lapses for no other reason. (src/outlook.stet)
+- An option that's firm on one day is firm on every later day, whatever notices and waivers are entered
+  for later days. (src/forecast.stet, src/firmness.stet)
 - A suite is never called free for a day that a lease, an exercised option or a live option could
   claim. It is called free for a period in which none could. Everyone who could claim it is listed
   once, and nobody else. (src/availability.stet)

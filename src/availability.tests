@@ -14,8 +14,7 @@ test "an option's term is held through the last day of its window, and free the 
 }
 
 test "an exercised option's term is taken" {
-  expect verdicts([option(50, decision: :gave_notice(50))], 51)
-    == [(51, :free), (100, :taken), (200, :free)]
+  expect verdicts([option(50, notice: 50)], 51) == [(51, :free), (100, :taken), (200, :free)]
 }
 
 test "a suite has to wait for the last of its options" {

@@ -5,8 +5,9 @@ part book_rules
 import graph
 import ./availability { Period }
 import ./days { Day, Span }
+import ./firmness
 import ./outlook { Outlook }
-import ./promises { Decision, Option, Promise, SuiteId, TenantId, Window }
+import ./promises { Option, Promise, SuiteId, TenantId, Window }
 import ./python_calendar { MonthEnd }
 import ./sheets { LeaseRow, Mistake, Name, OptionRow, Place, Row }
 import ./suite_list { SuiteList }
@@ -15,12 +16,15 @@ import ./months
 // The leases come first, and each option comes after all that it depends on.
 pub type Book {
   pub readonly promises: List<Promise> = [],
+  // For each promise, the first day that it's firm, if any.
+  pub readonly firm_from: List<Day?> = [],
   pub readonly suite_list: SuiteList?,
   suites: Names = Names {},
   tenants: Names = Names {},
   positions: Map<Text, Size> = Map(),  // Finds a promise by the key of its id.
 }
   claim promises.is_in_order(@promises)
+  claim firmness.are_right(@firm_from, @promises)
   claim every _, at in @positions { at < @promises.size }
 
   // An id finds its own promise, so no two promises have the same one.
@@ -227,7 +231,12 @@ fn Book.add(edit self, take promise: Promise) {
 
   key = sheets.key(promise.id)
   if @positions.has(key) { fail refusal(repeated_id(promise.id)) }
+  firm_from = firmness.first_firm_day(promise, @firm_from) catch late {
+    fail refusal("the option is already firm on {days.show(late.day)}, so no waiver can undo it")
+  }
+
   @positions[key] = @promises.size
+  @firm_from.push(firm_from)
   @promises.push(promise)
 }
 
@@ -279,7 +288,14 @@ fn Book.add_option(edit self, row: OptionRow, rule: MonthEnd) {
     fail refusal("the window closes on {days.show(window.closes)}, before the option was granted")
   }
 
-  option = Option { kind: row.kind, window, depends_on, decision: decision(row, window) }
+  option = Option {
+    kind: row.kind,
+    window,
+    depends_on,
+    notice: notice_day(row, window),
+    waiver: waiver_day(row),
+  }
+
   @add(Promise { id: row.id, tenant: under.tenant, suites, term, granted, option })
 }
 
@@ -353,22 +369,27 @@ fn notice_window(row: OptionRow, anchor: Day, rule: MonthEnd) -> Window {
   Window { opens: months.before(anchor, opens_months, rule), closes }
 }
 
-fn decision(row: OptionRow, window: Window) -> Decision? {
-  claim if succeeds { is_right_decision(result, row, window) }
+fn notice_day(row: OptionRow, window: Window) -> Day? {
+  claim if succeeds { is_right_notice(result, row, window) }
 
-  match (row.exercised, row.waived) {
-    (none, none) => none
-    (none, some(date)) => :waived(days.from_date(date))
-    (some(_), some(_)) => fail refusal("an option can't be both exercised and waived")
-    (some(date), none) => {
-      day = days.from_date(date)
-      if not window.has(day) {
-        fail refusal(
-          "notice on {date} is outside the window, {window.text()}. If it was accepted, replace this row with a lease of the same id"
-        )
-      }
-
-      :gave_notice(day)
-    }
+  date = try row.exercised
+  day = days.from_date(date)
+  if not window.has(day) {
+    fail refusal(
+      "notice on {date} is outside the window, {window.text()}. If it was accepted, replace this row with a lease of the same id"
+    )
   }
+
+  day
+}
+
+fn waiver_day(row: OptionRow) -> Day? {
+  claim if succeeds { is_right_waiver(result, row) }
+
+  date = try row.waived
+  if row.exercised is some(notice) and date < notice {
+    fail refusal("the waiver on {date} is dated before the notice on {notice}")
+  }
+
+  days.from_date(date)
 }

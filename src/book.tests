@@ -91,7 +91,9 @@ test "an option that makes no sense is refused" {
   expect mistake(["R1,renewal,L1,,,,60,,,270,,,"])
     == "2: the window closes on 2005-12-31, before the option was granted"
   expect mistake(["R1,renewal,L1,,,,60,,,6,,2027-01-01,2027-01-02"])
-    == "2: an option can't be both exercised and waived"
+    == "2: the option is already firm on 2027-01-02, so no waiver can undo it"
+  expect mistake(["R1,renewal,L1,,,,60,,,6,,2027-01-02,2027-01-01"])
+    == "2: the waiver on 2027-01-01 is dated before the notice on 2027-01-02"
   expect mistake([each("R1,renewal,L2,,,,60,,,6,,,", "R1,renewal,L1,,,,99999,,,6,,,")])
     == "2: a date would fall outside the years 1 to 9999"
 }
@@ -145,4 +147,17 @@ test "every live option can be waived for good, and no firm one can" (timings: [
       expect Outlook.new(waived.promises, later).standings[at] == :lapsed(:waived(today))
     }
   }
+}
+
+test "an earlier option's waiver keeps a later one from being firm, so it can be waived too" {
+  first = "R1,renewal,L1,,,,60,,,6,,2027-01-03,"
+  third = "R3,renewal,R2,,,,60,,,6,,2027-01-01,2027-01-04"
+  expect mistake([third, "R2,renewal,R1,,,,60,,,6,,2027-01-01,2027-01-02", first]) == "none"
+  expect mistake([third, "R2,renewal,R1,,,,60,,,6,,2027-01-01,", first])
+    == "2: the option is already firm on 2027-01-04, so no waiver can undo it"
+}
+
+test "a waiver doesn't excuse a notice outside its window" {
+  rows = ["R1,renewal,L1,,,,60,,,6,,,", "R2,renewal,R1,,,,60,,12,6,,2027-01-01,2027-01-02"]
+  expect mistake(rows).starts_with("3: notice on 2027-01-01 is outside the window")
 }

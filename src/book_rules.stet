@@ -81,7 +81,8 @@ spec fn follows_from(promise: Promise, row: OptionRow, under: Promise, rule: Mon
     and is_right_window(option.window, row, anchor, rule)
     and has_right_grant
     and promise.granted <= option.window.closes
-    and is_right_decision(option.decision, row, option.window)
+    and is_right_notice(option.notice, row, option.window)
+    and is_right_waiver(option.waiver, row)
 }
 
 spec fn has_right_end(term: Span, row: OptionRow) -> Bool {
@@ -95,15 +96,17 @@ spec fn is_right_window(window: Window, row: OptionRow, anchor: Day, rule: Month
   window.opens is some(opens) and months.is_before(opens, anchor, count, rule)
 }
 
-// No notice or waiver is lost or made up, and a notice is never outside its window.
-spec fn is_right_decision(made: Decision?, row: OptionRow, window: Window) -> Bool {
-  match made {
-    none => row.exercised is none and row.waived is none
-    some(:waived(day)) => row.exercised is none and row.waived == days.to_date(day)
-    some(:gave_notice(day)) => row.exercised == days.to_date(day)
-      and row.waived is none
-      and (window.opens else day) <= day <= window.closes
-  }
+// No notice is lost or made up, or is outside its window.
+spec fn is_right_notice(notice: Day?, row: OptionRow, window: Window) -> Bool {
+  day = notice else return row.exercised is none
+  row.exercised == days.to_date(day) and (window.opens else day) <= day <= window.closes
+}
+
+// No waiver is lost or made up, or comes before its row's notice.
+spec fn is_right_waiver(waiver: Day?, row: OptionRow) -> Bool {
+  day = waiver else return row.waived is none
+  row.waived == days.to_date(day)
+    and not (row.exercised is some(notice) and days.to_date(day) < notice)
 }
 
 // **A suite that a lease's row names is never offered** for a day from its start to its end. This

@@ -48,6 +48,5 @@ test "the senior option's waiver is needed, whatever the order" {
 
 test "a firm claim can't be waived" {
   expect only_remedy([lease(0, 300), rival(option(50), each(-5, 0, 5))]) == :waiver(1)
-  expect only_remedy([lease(0, 300), rival(option(50, decision: :gave_notice(10)), 5)])
-    == :surrender
+  expect only_remedy([lease(0, 300), rival(option(50, notice: 10), 5)]) == :surrender
 }

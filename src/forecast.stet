@@ -1,9 +1,11 @@
 // What the dates in a report promise about later reports. The leasing team acts on these dates, so
 // each is proved against what happens when the day comes, and not just against its own rule.
 import ./availability { Period }
+import ./book { Book }
 import ./days { Day }
+import ./firmness
 import ./outlook { Outlook }
-import ./promises { Decision, Promise, SuiteId }
+import ./promises { Promise, SuiteId }
 
 // Says whether `later` is a report on the same promises, for the same day or a later one. Its files
 // may have any decisions that were made in between.
@@ -19,26 +21,27 @@ spec fn is_same_as_of(one: Promise, other: Promise, today: Day) -> Bool {
   updated = other.option else return false
   option.window == updated.window
     and option.depends_on == updated.depends_on
-    and (option.decision == updated.decision
-      or (is_undecided(option.decision, today) and is_undecided(updated.decision, today)))
+    and is_same_so_far(option.notice, updated.notice, today)
+    and is_same_so_far(option.waiver, updated.waiver, today)
 }
 
-spec fn is_undecided(decision: Decision?, today: Day) -> Bool {
-  match decision {
-    none => true
-    some(:gave_notice(day)) | some(:waived(day)) => today < day
-  }
+spec fn is_same_so_far(one: Day?, other: Day?, today: Day) -> Bool {
+  one == other or (is_undecided(one, today) and is_undecided(other, today))
+}
+
+spec fn is_undecided(decided: Day?, today: Day) -> Bool {
+  not (decided is some(day) and day <= today)
 }
 
 pub spec fn no_notice_comes(now: Outlook, later: Outlook) -> Bool {
   every promise in later.promises {
-    not (promise.option?.decision is some(:gave_notice(day)) and now.today < day <= later.today)
+    not (promise.option?.notice is some(day) and now.today < day <= later.today)
   }
 }
 
 pub spec fn no_waiver_comes(now: Outlook, later: Outlook) -> Bool {
   every promise in later.promises {
-    not (promise.option?.decision is some(:waived(day)) and now.today < day <= later.today)
+    not (promise.option?.waiver is some(day) and now.today < day <= later.today)
   }
 }
 
@@ -115,5 +118,30 @@ pub proof fn is_held_through_its_date(
     is_over_by(now, at, later.today) or later.standings[at] is not :lapsed(_)
   } by {
     lasts_through_its_date(now, later, at)
+  }
+}
+
+// **A promise that's firm stays firm,** whatever notices and waivers are entered afterward, so long
+// as the files are accepted.
+pub proof fn stays_firm(now: Outlook, later: Outlook, book: Book, at: Int) {
+  require leads_to(now, later), later.promises == book.promises, 0 <= at < now.promises.size
+  claim if now.standings[at] is :firm { later.standings[at] is :firm }
+
+  is_firm_from_its_day(now, later, book, at)
+  is_firm_from_its_day(later, later, book, at)
+}
+
+// The day by which a waiver is judged is the very day from which reports show the promise as firm.
+proof fn is_firm_from_its_day(now: Outlook, later: Outlook, book: Book, at: Int) {
+  require leads_to(now, later), later.promises == book.promises, 0 <= at < now.promises.size
+  claim (now.standings[at] is :firm) == firmness.is_firm_by(book.firm_from, at, now.today)
+  decreases at
+
+  if now.promises[at].option is some(option) {
+    prove every earlier in option.depends_on {
+      (now.standings[earlier] is :firm) == firmness.is_firm_by(book.firm_from, earlier, now.today)
+    } by {
+      is_firm_from_its_day(now, later, book, earlier)
+    }
   }
 }

@@ -1,7 +1,7 @@
 // Helpers that the tests share.
 import time
 import ./days { Day, Span }
-import ./promises { Decision, Option, Promise, SuiteId, TenantId, Window }
+import ./promises { Option, Promise, SuiteId, TenantId, Window }
 
 pub fn day(text: Str) -> Day {
   days.from_date(time.Date.parse(text) else panic("a test's date is valid"))
@@ -20,12 +20,17 @@ pub fn lease(first: Day, last: Day) -> Promise {
 }
 
 // An option on suite 0 for days 100 to 199, which tenant 0 holds.
-pub fn option(closes: Day, depends_on: [Size] = [], decision: Decision? = none) -> Promise {
+pub fn option(
+  closes: Day,
+  depends_on: [Size] = [],
+  notice: Day? = none,
+  waiver: Day? = none,
+) -> Promise {
   window = Window { opens: none, closes }
   Promise {
     ..lease(100, 199),
     id: "option",
-    option: Option { kind: :renewal, window, depends_on: copy depends_on, decision },
+    option: Option { kind: :renewal, window, depends_on: copy depends_on, notice, waiver },
   }
 }
 

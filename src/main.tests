@@ -566,3 +566,17 @@ test "a waiver of a firm option is refused, even in a report for an earlier day"
     }
   })
 }
+
+test "a waiver ends its own option's warning of a missing notice, and no other's" with scenarios {
+  rows = [
+    "C1,renewal,L3,,,,36,,,6,,,",
+    "C2,renewal,C1,,,,36,,,6,,2026-09-01,2027-01-02",
+    "C3,renewal,C2,,,,36,,,6,,2026-09-01,",
+  ]
+  second = "Warning: C2 had notice, but lapsed with C1. Is a notice missing?\n"
+  third = "Warning: C3 had notice, but lapsed with C2. Is a notice missing?\n"
+  with_files(options_header + rows.join("\n"), () => {
+    expect clashfinder("windows --as-of 2027-01-01").stdout.contains("rule.\n{second}{third}\n")
+    expect clashfinder("windows --as-of 2027-01-02").stdout.contains("rule.\n{third}\n")
+  })
+}

@@ -27,14 +27,14 @@ pub type Outlook {
 // does.
 spec fn is_right(standing: Standing, promise: Promise, all: [Standing], today: Day) -> Bool {
   option = promise.option else return standing is :firm
-  has_notice = option.decision is some(:gave_notice(given)) and given <= today
-  is_waived = option.decision is some(:waived(waived)) and waived <= today
+  has_notice = option.notice is some(given) and given <= today
+  is_waived = option.waiver is some(waived) and waived <= today
   is_missed = today > option.window.closes and not has_notice
   is_orphan = any earlier in option.depends_on { all.get(earlier) is some(:lapsed(_)) }
   is_backed = every earlier in option.depends_on { all.get(earlier) is some(:firm) }
 
   (standing is :lapsed(_)) == (is_waived or is_missed or is_orphan)
-    and (standing is :firm) == (has_notice and is_backed)
+    and (standing is :firm) == (has_notice and is_backed and not is_waived)
 }
 
 // **The "live through" date** is the first deadline that has still to be met: the close of the
@@ -47,7 +47,7 @@ spec fn has_right_deadline(
 ) -> Bool {
   :live(through) = standing else return true
   option = promise.option else return false
-  needs_notice = not (option.decision is some(:gave_notice(given)) and given <= today)
+  needs_notice = not (option.notice is some(given) and given <= today)
   is_one = (needs_notice and through == option.window.closes)
     or any earlier in option.depends_on { all.get(earlier) is some(:live(day)) and day == through }
   is_first = (not needs_notice or through <= option.window.closes)
@@ -78,7 +78,7 @@ fn standing_of(promise: Promise, earlier: [Standing], today: Day) -> Standing {
   claim has_right_deadline(result, promise, earlier, today)
 
   option = promise.option else return :firm
-  if option.decision is some(:waived(day)) and day <= today { return :lapsed(:waived(day)) }
+  if option.waiver is some(day) and day <= today { return :lapsed(:waived(day)) }
 
   // The first deadline that has still to be met, whether it's this option's or an earlier one's.
   has_notice = notice_given(option, today) is not none
@@ -97,7 +97,7 @@ fn standing_of(promise: Promise, earlier: [Standing], today: Day) -> Standing {
 
 // Returns the day on which the tenant gave notice, if it has by today.
 pub fn notice_given(option: Option, today: Day) -> Day? {
-  if option.decision is some(:gave_notice(day)) and day <= today { day } else { none }
+  if option.notice is some(day) and day <= today { day } else { none }
 }
 
 // Says whether the promise at this position lets its tenant have the suite on that day, whether

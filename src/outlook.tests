@@ -11,7 +11,7 @@ test "an option is live through the last day of its window" {
 }
 
 test "a notice or a waiver counts from the day that it's given" {
-  promises = [option(50, decision: :gave_notice(40)), option(50, decision: :waived(40))]
+  promises = [option(50, notice: 40), option(50, waiver: 40)]
   expect standings(promises, 39) == [:live(50), :live(50)]
   expect standings(promises, each(40, 51)) == [:firm, :lapsed(:waived(40))]
 }
@@ -28,18 +28,14 @@ test "a lapse doesn't run back up a chain" {
 }
 
 test "an option needs every one of those that it depends on" {
-  promises = [
-    option(50, decision: :gave_notice(5)),
-    option(60, decision: :waived(30)),
-    option(70, [0, 1]),
-  ]
+  promises = [option(50, notice: 5), option(60, waiver: 30), option(70, [0, 1])]
   expect standings(promises, 29)[2] == :live(60)
   expect standings(promises, 30)[2] == :lapsed(:followed(1))
 }
 
 test "a notice is firm only when the earlier option is" {
-  noticed = option(20, [0], :gave_notice(10))
+  noticed = option(20, [0], notice: 10)
   expect standings([option(50), noticed], 30)[1] == :live(50)
   expect standings([option(50), noticed], 51)[1] == :lapsed(:followed(0))
-  expect standings([option(50, decision: :gave_notice(50)), noticed], 51)[1] == :firm
+  expect standings([option(50, notice: 50), noticed], 51)[1] == :firm
 }

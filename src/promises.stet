@@ -20,7 +20,8 @@ pub data Option {
   kind: Kind,
   window: Window,
   depends_on: List<Size>,  // The positions of earlier promises, all of which have to be taken up.
-  decision: Decision?,
+  notice: Day?,            // The day on which the tenant gave notice.
+  waiver: Day?,            // The day on which it gave the option up, which may follow a notice.
 }
 
 // The days on which notice can be given. With no opening day, it can't be given too early.
@@ -34,9 +35,6 @@ pub fn Window.text(self) -> Text {
   opens = @opens else return "up to {days.show(@closes)}"
   "{days.show(opens)} to {days.show(@closes)}"
 }
-
-// What the tenant did, and when.
-pub type Decision = gave_notice(Day) | waived(Day)
 
 // Says whether each option comes after all that it depends on, which rules out a cycle.
 pub fn is_in_order(promises: [Promise]) -> Bool {
