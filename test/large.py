@@ -38,6 +38,11 @@ assert run("clashes", "2027-01-06", 1).count("promised twice") == SUITES
 assert run("suites", "2027-01-06", 0).count("2043-07-01 onward") == SUITES
 assert run("offer S7 --from 2028-07-01 --until 2050-01-01", "2027-01-06", 1).count("Needs a waiver") == 4
 
+# The suite list has as many again that are vacant.
+with open("suites.csv", "w") as file:
+    print("suite", *(f"S{n}" for n in range(2 * SUITES)), sep="\n", file=file)
+assert run("suites --suite-list suites.csv", "2027-01-06", 0).count("2027-01-06 onward") == SUITES
+
 # The chain is listed backward, and all of it lapses with its first link.
 links = [f"R{n},renewal,R{n - 1},,,,1,,,1,,," for n in range(CHAIN, 0, -1)]
 for year, exit_code, answer in [(2024, 0, "safe to offer"), (2424, 1, "not safe today")]:
@@ -46,3 +51,8 @@ for year, exit_code, answer in [(2024, 0, "safe to offer"), (2424, 1, "not safe 
     assert "No suite is promised" in run("clashes", f"{year}-05-31", 0)
     assert run("windows", f"{year}-06-01", 0).count("lapsed") == CHAIN
     assert answer in run(f"offer 400 --from {year}-07-01 --until 9999-12-31", f"{year}-06-01", exit_code)
+
+# Every link but the first has a notice and then a waiver, which is judged by the whole chain before it.
+waived = [f"R{n},renewal,R{n - 1},,,,1,,,1,,2024-01-01,2024-01-02" for n in range(CHAIN, 1, -1)]
+write(["R0,Ash,400,2023-07-01,2024-06-30,2023-03-01"], [*waived, links[-1]])
+assert run("windows", "2024-01-02", 0).count("waived on") == CHAIN - 1

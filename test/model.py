@@ -18,6 +18,7 @@ DAY = timedelta(days=1)
 END_YEARS = [2016, 2016, 2416]
 GRANT_YEAR = 2008
 SUITES = ["100", "200", "Floor 3", "Floor 3a"]
+VACANT = "Roof"  # Only a suite list names it.
 TENANTS = ["Ash Legal", "Birch", "Cedar Health"]
 SPACES = [" ", "  ", "\u00a0", "\u202f", "\u200b "]
 TERMS = "id tenant suites start end signed".split()
@@ -30,6 +31,7 @@ CASES = [
     "a tie of two live options", "a senior option's waiver", "a junior option's waiver", "a clash of two firm claims",
     "a safe offer", "a refused offer", "an offer with several deadlines", "an offer against several dates of grant",
     "an option that needs two live ones", "a safe forecast", "a forecast that isn't safe today",
+    "a waiver after a notice", "a waiver before its notice", "a waiver of a firm option",
 ]
 seen = Counter()
 
@@ -122,7 +124,7 @@ def spell(rng, *names):
 
 def respell(text):
     """Gives each name in a report the model's own spelling."""
-    for name in SUITES + TENANTS:
+    for name in [*SUITES, VACANT, *TENANTS]:
         text = re.sub(rf"\b({'|'.join(spellings(name))})\b", name, text)
     return text
 
@@ -133,6 +135,11 @@ def random_lease(rng, name, suite, year):
     lease = Promise(name, rng.choice(TENANTS), suites, first, last, date(GRANT_YEAR, 1, rng.randint(1, 4)))
     seen["a lease of several suites"] += len(suites) > 1
     return lease, dict(zip(TERMS, [name, spell(rng, lease.tenant), spell(rng, *suites), first, last, lease.granted]))
+
+
+def day_near_a_notice(rng, option):
+    """The notice is the option's own, or that of one that it depends on."""
+    return rng.choice([each.exercised for each in [option, *option.needs] if each.exercised]) + DAY * rng.randint(-1, 1)
 
 
 def random_option(rng, name, under, promises, rule, year):
@@ -166,7 +173,18 @@ def random_option(rng, name, under, promises, rule, year):
     if decision:
         row[decision] = rng.choice([option.opens or option.granted, option.closes])
         setattr(option, decision, row[decision])
+    if option.exercised and rng.randint(0, 1):
+        day = max(option.exercised, day_near_a_notice(rng, option))
+        if option.standing(day) != "firm":
+            option.waived = row["waived"] = day
     return option, {**row, "depends_on": spell(rng, *(each.id for each in others))}
+
+
+def write_rows(name, columns, rows):
+    with open(name, "w", newline="", encoding="utf-8") as file:
+        writer = csv.DictWriter(file, columns)
+        writer.writeheader()
+        writer.writerows(rows)
 
 
 def write_building(rng, rule, year):
@@ -188,11 +206,8 @@ def write_building(rng, rule, year):
 
     for name, columns, rows in [("terms.csv", TERMS, leases), ("options.csv", OPTIONS, options)]:
         rng.shuffle(rows)
-        with open(name, "w", newline="", encoding="utf-8") as file:
-            writer = csv.DictWriter(file, columns)
-            writer.writeheader()
-            writer.writerows(rows)
-    return promises
+        write_rows(name, columns, rows)
+    return promises, options
 
 
 def ids(text):
@@ -211,6 +226,7 @@ def statuses(option, today):
     if option.standing(today) == "lapsed":
         causes = [f"lapsed with {each.id}" for each in option.needs if each.standing(today) == "lapsed"]
         if option.waived and option.waived <= today:
+            seen["a waiver after a notice"] += bool(has_notice)
             return [f"waived on {option.waived}"]
         return causes + ["lapsed with no notice"] * (today > option.closes and not has_notice)
 
@@ -235,14 +251,14 @@ def check_windows(run, promises, today):
     assert deadlines == sorted(deadlines), rows
 
 
-def check_suites(run, promises, today):
+def check_suites(run, promises, today, suites):
     horizon = max(today, *(each.last for each in promises)) + DAY
     through = {each.id: each.live_through(today) for each in promises if each.standing(today) == "live"}
     printed, expected = [], []
     for suite, span, answer, holders in table_rows(run("suites")[1]):
         last = horizon if span.endswith("onward") else date.fromisoformat(span[-10:])
         printed += [(suite, day, answer, sorted(ids(holders))) for day in days(date.fromisoformat(span[:10]), last)]
-    for suite, day in itertools.product(SUITES, days(today, horizon)):
+    for suite, day in itertools.product(suites, days(today, horizon)):
         claims = sorted(each.id for each in promises if each.could_claim(suite, day, today))
         if not claims:
             answer = "now"
@@ -328,27 +344,58 @@ def check_offer(run, promises, today, rng):
     seen["an offer against several dates of grant"] += len({each.granted for each in live}) > 1
 
 
+def check_another_waiver(run_program, promises, rows, rng):
+    """Gives a waiver to an option that's had notice, and sees whether its row is refused."""
+    noticed = [each for each in promises if each.exercised and not each.waived]
+    if not noticed:
+        return
+    option = rng.choice(noticed)
+    day = day_near_a_notice(rng, option)
+    at = [row["id"] for row in rows].index(option.id)
+    rows[at]["waived"] = day
+    write_rows("options.csv", OPTIONS, rows)
+
+    if day < option.exercised:
+        seen["a waiver before its notice"] += 1
+        message = f"the waiver on {day} is dated before the notice on {option.exercised}"
+    elif option.standing(day) == "firm":
+        seen["a waiver of a firm option"] += 1
+        message = f"the option is already firm on {day}, so no waiver can undo it"
+    else:
+        message = None
+    done = run_program("windows")
+    expected = (2, f"clashfinder: options.csv:{at + 2}: {message}\n") if message else (0, "")
+    assert (done.returncode, done.stderr) == expected, (done, expected)
+
+
 def check_building(seed):
     rng = random.Random(seed)
     rule = rng.choice(["last-day", "same-day"])
     year = END_YEARS[seed % len(END_YEARS)]
-    promises = write_building(rng, rule, year)
+    promises, option_rows = write_building(rng, rule, year)
     option = rng.choice([each for each in promises if each.closes])
     today = rng.choice([option.opens or date(year - 1, 1, 6), option.closes]) + DAY * rng.randint(-1, 1)
+    files, suites = ["--terms", "terms.csv", "--options", "options.csv"], SUITES
+    if seed % 2:
+        files, suites = [*files, "--suite-list", "suites.csv"], [*SUITES, VACANT]
+        write_rows("suites.csv", ["suite"], [{"suite": spell(rng, each)} for each in rng.sample(suites, len(suites))])
+
+    def run_program(*command):
+        arguments = [os.environ["PROGRAM"], *command, *files, "--as-of", str(today), "--month-end", rule]
+        return subprocess.run(arguments, capture_output=True, encoding="utf-8")
 
     def run(*command):
         """Returns the exit code, and the report without its heading."""
-        files = ["--terms", "terms.csv", "--options", "options.csv"]
-        arguments = [os.environ["PROGRAM"], *command, *files, "--as-of", str(today), "--month-end", rule]
-        done = subprocess.run(arguments, capture_output=True, encoding="utf-8")
+        done = run_program(*command)
         assert done.stderr == "", done.stderr
         return done.returncode, respell(done.stdout.split("\n\n", 1)[1])
 
     check_windows(run, promises, today)
-    check_suites(run, promises, today)
+    check_suites(run, promises, today, suites)
     check_clashes(run, promises, today)
     for _ in range(3):
         check_offer(run, promises, today, rng)
+    check_another_waiver(run_program, promises, option_rows, rng)
 
 
 for seed in range(int(os.environ.get("BUILDINGS", 50))):
