@@ -53,9 +53,9 @@ The **options** file has a row for each option:
 | `granted` | The date that sets its seniority. If it's blank, it's that of `under`. A lease's is `signed`. |
 | `exercised`, `waived` | The days that the tenant gave notice and gave up the option, if it has. Each counts from its own day. |
 
-An option is *firm* once it and all that it depends on have had notice. Until then it can be waived,
-even after its own notice. A waiver that's dated before the notice, or on a day when the option would
-be firm, is refused whatever `--as-of` is.
+A live option becomes *firm* once it and every option that it depends on have had notice. Until then it
+can be waived, even after its own notice. A waiver that's dated before the notice, or on a day when the
+option would be firm without it, is refused whatever `--as-of` is.
 
 **Space taken by expansion is called free once the expansion's term ends, unless it has its own renewal
 row.** A renewal keeps only the suites of the row that it's under. Below, A1 renews just L1's suites,
@@ -126,5 +126,5 @@ Nothing is proved of the Python, so what's proved of terms and windows rests on 
 
 test/model.py compares all four reports with a day-by-day model on 50 random buildings, or as many as
 `BUILDINGS` says. It fails if one of the kinds of row, clash or offer that it lists never came up.
-test/large.py runs 5,000 suites with 20,000 options, which takes a second or two for each command.
+test/large.py runs 5,000 suites with 20,000 options, which takes a few seconds at most for each command.
 The time for `clashes` and `suites` grows with suites times rows, to about 25 seconds for 20,000 suites.

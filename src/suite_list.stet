@@ -38,7 +38,11 @@ fn SuiteList.of_rows(rows: [Row<SuiteRow>]) -> SuiteList {
   SuiteList { spellings }
 }
 
-pub fn SuiteList.has(self, name: Str) -> Bool { @spellings.has(sheets.key(name)) }
+pub fn SuiteList.has(self, name: Str) -> Bool {
+  claim result == any _, listed in @spellings { sheets.key(listed) == sheets.key(name) }
+
+  @spellings.has(sheets.key(name))
+}
 
 // Returns the suites' names, in the list's order.
 pub fn SuiteList.names(self) -> List<Text> {
