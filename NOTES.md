@@ -1,16 +1,19 @@
 # Notes
 
 ## Open questions about the spec
-- **Should a late notice that's accepted count only from its own day?** It's entered as a lease, and a
-  lease is firm on every day. So if an option that depends on it had notice, and was waived before that
-  late notice came, its row is then refused as already firm. Erasing that row's notice gets a report,
-  but one for an earlier day won't show that notice.
+- **Is there a clearing if a repeat offer is sent the very day after an unanswered one's deadline?** The
+  right is then never cleared on any day, so it's taken to have had no clearing, and a lease that was
+  signed in the meantime still clashes until the repeat offer clears.
+- **Should a file with `reply_days` have to have `free_days` too?** Either column may be omitted, so a
+  misspelled `free_days` heading is ignored, and every clearing is then for good.
 
 ## Rules that must always hold
 1. A suite is never called free for a day that a live option could claim, or that's already let.
 2. An option stays live through the last day of its window, unless it's waived or rule 3 ends it.
 3. When an option lapses, every option that depends on it lapses too.
-4. Every suite that's promised to two tenants for the same day is reported, and nothing else is.
+4. Every suite that's promised to two tenants for the same day is reported, and nothing else is. But a
+   right of first offer doesn't clash with another right, with a claim granted before it, or with one
+   granted by the last day of its latest clearing of that suite, as of the report.
 5. The claim that was granted first is the senior one, whatever the order of the rows.
 6. Every date that's counted in months follows the stated month-end rule, whatever Python answers.
 7. A row that can't be understood stops the run. It's never skipped or guessed at.
@@ -20,6 +23,13 @@
 10. For today or a later day, `offer` never exits with 0 while an option that's live today could claim
     one of the offered days.
 11. An option that's firm on one day is firm on every later day. No waiver undoes it.
+12. A right of first offer is live through its term's last day, unless it's waived or lapses with what
+    it depends on.
+13. A suite is never called safe for a day that a live right covers, unless that right is cleared for
+    that suite on the report's day. In a forecast, `offer` exits with 0 only if that's so today too.
+14. An offer to a right's holder changes nothing for any other right or suite.
+15. With no further offer sent, a lease of the offered days that's signed by the "signed by" date
+    clashes with no right.
 
 ## Other rules that a user would notice
 - `last-day` is the default month-end rule. One rule applies to a whole run, not lease by lease.
@@ -29,6 +39,8 @@
 - A notice outside its window is refused. If the landlord accepted it, replace the option's row with a
   lease of the same id, so that the options that depend on it stay live. Those with a blank `granted`
   then take their seniority from that lease's `signed`.
+- A late notice that's entered as a lease is firm on every day. So an option that depends on it, had
+  notice and was waived before the late notice came is refused as already firm. Erase its notice.
 - A renewal keeps only the suites of the row that it's under, and not space taken by expansion.
 - A notice or a waiver counts from its own date, so a report for an earlier day ignores it. Leases
   and options count whenever they were signed or granted.
@@ -49,8 +61,8 @@
   character or a mark of text direction inside a name is refused. But "400" and "Suite 400" are
   different suites, as are "5A" and "5 A". A comma separates a list as `;` does, so a suite's name can't
   have either.
-- Without a suite list, each report warns of an expansion into a suite that no lease names. With one,
-  none does.
+- Without a suite list, each report warns of an expansion or a right for a suite that no lease names.
+  With one, none does.
 - A suite list with no rows is still a list, so every lease is refused.
 - A report for a future day warns that it's a forecast, since options that are live today may have
   lapsed in it. Only `offer` also looks at the real day, so `clashes` can exit with 0 in a forecast
@@ -59,8 +71,8 @@
 - A window that closes before its option was granted is refused, as are options that depend on each
   other in a circle.
 - A cell in an ignored column may have several lines, unless they read as a row: as many cells, with a
-  date under `start`, `end` or `signed`, or a kind under `kind`. That's taken for two stray quotes, and
-  the file is refused. A row between stray quotes that has none of those written correctly isn't
+  date under `start`, `end`, `signed` or `sent`, or a kind under `kind`. That's taken for two stray quotes,
+  and the file is refused. A row between stray quotes that has none of those written correctly isn't
   noticed. In the suite list, which has none, only ditto marks are. A suite that's lost there is
   refused wherever it's named.
 - A heading that the program needs can't be repeated. Any other can.
@@ -68,3 +80,12 @@
 - Dates run from the year 1 to 9999. A term that ends on 9999-12-31 is shown as "onward".
 - Suites are listed in the order that the terms file first names them, then those that only options
   name, and then the rest of the suite list in its own order. Only those last take the list's spelling.
+- A right's "live through" date is its term's last day, or that of a live option that it depends on, if
+  that's sooner. A clearing's last day isn't cut short by either.
+- A right isn't refused for a term that ends before its grant, nor an offer for coming after its right
+  has lapsed.
+- A right clashes with a claim that was granted on the same day, as a tie.
+- An offer's row names one suite. It's refused if its deadline or its clearing would end after 9999.
+- A report ignores a repeat offer that's sent after its day, so it shows the earlier clearing in full.
+- "Not safe today" is the whole answer. It lists no rights, and gives no "signed by" date.
+- Ids are sorted as they're spelled, a character at a time, so R10 comes before R2, and both before r1.
