@@ -7,7 +7,7 @@ import ./availability { Period }
 import ./days { Day, Span }
 import ./firmness
 import ./outlook { Outlook }
-import ./promises { Option, Promise, SuiteId, TenantId, Window }
+import ./promises { Option, Promise, Right, SuiteId, TenantId, Window }
 import ./python_calendar { MonthEnd }
 import ./sheets { LeaseRow, Mistake, Name, OptionRow, Place, Row }
 import ./suite_list { SuiteList }
@@ -262,6 +262,10 @@ fn Book.add_option(edit self, row: OptionRow, rule: MonthEnd) {
     if @promises[at].tenant != under.tenant {
       fail refusal("{@promises[at].id} belongs to another tenant")
     }
+
+    if @promises[at].is_first_offer() {
+      fail refusal("{@promises[at].id} is a first-offer right, so nothing can depend on it")
+    }
   }
 
   // Notice is counted back from the end of the term that's renewed, or from the new space's start.
@@ -274,29 +278,63 @@ fn Book.add_option(edit self, row: OptionRow, rule: MonthEnd) {
       next_day = Day.of(under.term.last + 1) else fail months.Problem.off_calendar
       (under.suites, next_day, under.term.last)
     }
-    :expansion => {
+    :expansion | :first_offer => {
+      subject = if row.kind == :expansion { "an expansion" } else { "a first-offer right" }
       (some(cell), some(start)) =
-        (row.suites, row.start) else fail refusal("an expansion needs suites and start")
+        (row.suites, row.start) else fail refusal("{subject} needs suites and start")
       (@number_suites(cell), days.from_date(start), days.from_date(start))
     }
   }
 
   term = option_term(row, first)
   granted = if row.granted is some(date) { days.from_date(date) } else { under.granted }
-  window = notice_window(row, notice_anchor, rule)
+  option = if row.kind == :first_offer {
+    first_offer_right(row, depends_on, term)
+  } else {
+    option_with_notice(row, depends_on, notice_window(row, notice_anchor, rule), granted)
+  }
+
+  @add(Promise { id: row.id, tenant: under.tenant, suites, term, granted, option })
+}
+
+fn option_with_notice(
+  row: OptionRow,
+  take depends_on: List<Size>,
+  window: Window,
+  granted: Day,
+) -> Option {
+  if row.reply_days is not none or row.free_days is not none {
+    fail refusal("reply_days and free_days are only for a first-offer right")
+  }
+
   if window.closes < granted {
     fail refusal("the window closes on {days.show(window.closes)}, before the option was granted")
   }
 
-  option = Option {
-    kind: row.kind,
+  Option {
+    kind: if row.kind == :renewal { :renewal } else { :expansion },
     window,
     depends_on,
     notice: notice_day(row, window),
     waiver: waiver_day(row),
   }
+}
 
-  @add(Promise { id: row.id, tenant: under.tenant, suites, term, granted, option })
+fn first_offer_right(row: OptionRow, take depends_on: List<Size>, term: Span) -> Option {
+  if row.opens_months is not none or row.closes_months is not none or row.exercised is not none {
+    fail refusal(
+      "a first-offer right has no notice, so leave opens_months, closes_months and exercised blank"
+    )
+  }
+
+  reply_days = row.reply_days else fail refusal("a first-offer right needs reply_days")
+  Option {
+    kind: :first_offer(Right { reply_days, free_days: row.free_days }),
+    window: Window { opens: none, closes: term.last },
+    depends_on,
+    notice: none,
+    waiver: waiver_day(row),
+  }
 }
 
 fn Book.dependencies(self, row: OptionRow) -> List<Size> {
@@ -360,9 +398,10 @@ fn option_term(row: OptionRow, first: Day) -> Span {
 fn notice_window(row: OptionRow, anchor: Day, rule: MonthEnd) -> Window {
   claim if succeeds { is_right_window(result, row, anchor, rule) }
 
-  closes = months.before(anchor, row.closes_months, rule)
+  closes_months = row.closes_months else panic("only a right's row has no closes_months")
+  closes = months.before(anchor, closes_months, rule)
   opens_months = row.opens_months else return Window { opens: none, closes }
-  if opens_months < row.closes_months {
+  if opens_months < closes_months {
     fail refusal("opens_months is less than closes_months, so the window would never open")
   }
 

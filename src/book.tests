@@ -1,4 +1,4 @@
-import ./helpers { day, options_header, terms_header }
+import ./helpers { day, options_header, rights_header, terms_header }
 
 const leases = terms_header
   + "L1,Ash,400;410,2023-07-01,2028-06-30,2023-03-01\n"
@@ -17,8 +17,11 @@ fn derived(book: Book, id: Str) -> Text {
     + ", notice {option.window.text()}, granted {days.show(promise.granted)}"
 }
 
-fn mistake(rows: [Str]) -> Text {
-  _ = book_of(rows) catch e { return "{e.place.line}: {e.message}" }
+fn mistake(rows: [Str], header: Str = options_header) -> Text {
+  _ = Book.read(leases, header + rows.join("\n"), :last_day) catch e {
+    return "{e.place.line}: {e.message}"
+  }
+
   "none"
 }
 
@@ -160,4 +163,41 @@ test "an earlier option's waiver keeps a later one from being firm, so it can be
 test "a waiver doesn't excuse a notice outside its window" {
   rows = ["R1,renewal,L1,,,,60,,,6,,,", "R2,renewal,R1,,,,60,,12,6,,2027-01-01,2027-01-02"]
   expect mistake(rows).starts_with("3: notice on 2027-01-01 is outside the window")
+}
+
+test "a right that makes no sense is refused" {
+  no_notice =
+    "a first-offer right has no notice, so leave opens_months, closes_months and exercised blank"
+  (cells, message) = each(
+    (",2024-01-01,60,,,,,,,10,", "a first-offer right needs suites and start"),
+    ("500,,60,,,,,,,10,", "a first-offer right needs suites and start"),
+    ("500,2024-01-01,,,,,,,,10,", "give the term by either months or end"),
+    ("500,2024-01-01,60,,12,,,,,10,", no_notice),
+    ("500,2024-01-01,60,,,0,,,,10,", no_notice),
+    ("500,2024-01-01,60,,,,,2025-01-01,,10,", no_notice),
+    ("500,2024-01-01,60,,,,,,,,90", "a first-offer right needs reply_days"),
+    ("500,2024-01-01,60,,,,,,,0,", "reply_days: must be at least 1"),
+    ("500,2024-01-01,60,,,,,,,10,0", "free_days: must be at least 1"),
+    ("500,2024-01-01,60,,,,,,,1.5,", "reply_days: must be a whole number"),
+  )
+  expect mistake(["F1,first-offer,L1,,{cells}"], rights_header) == "2: {message}"
+}
+
+test "only a right has reply_days or free_days, and a file may omit either" {
+  expect mistake(["R1,renewal,L1,,,,60,,,6,,,,{each("10,", ",90")}"], rights_header)
+    == "2: reply_days and free_days are only for a first-offer right"
+
+  right = "F1,first-offer,L1,,500,2020-01-01,120,,,,,,"
+  expect mistake([right]) == "2: a first-offer right needs reply_days"
+  expect mistake(["{right},1"], rights_header.replace(",free_days", "")) == "none"
+}
+
+test "nothing can depend on a right" {
+  dependent = each(
+    "R1,renewal,f1,,,,60,,,6,,,,,",
+    "R1,renewal,L1,F1,,,60,,,6,,,,,",
+    "F2,first-offer,F1,,500,2024-01-01,60,,,,,,,10,",
+  )
+  expect mistake([dependent, "F1,first-offer,L1,,500,2024-01-01,60,,,,,,,10,"], rights_header)
+    == "2: F1 is a first-offer right, so nothing can depend on it"
 }

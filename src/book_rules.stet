@@ -64,10 +64,16 @@ spec fn follows_from(promise: Promise, row: OptionRow, under: Promise, rule: Mon
   option = promise.option else return false
   has_right_start = match row.kind {
     :renewal => promise.suites == under.suites and promise.term.first == under.term.last + 1
-    :expansion => row.start == days.to_date(promise.term.first)
+    :expansion | :first_offer => row.start == days.to_date(promise.term.first)
   }
 
   anchor = if row.kind == :renewal { under.term.last } else { promise.term.first }
+  has_right_window = if row.kind == :first_offer {
+    option.window.closes == promise.term.last and option.notice is none
+  } else {
+    is_right_window(option.window, row, anchor, rule) and promise.granted <= option.window.closes
+  }
+
   has_right_grant = if row.granted is some(date) {
     days.to_date(promise.granted) == date
   } else {
@@ -75,14 +81,23 @@ spec fn follows_from(promise: Promise, row: OptionRow, under: Promise, rule: Mon
   }
 
   promise.tenant == under.tenant
-    and option.kind == row.kind
+    and is_right_kind(option.kind, row)
     and has_right_start
     and has_right_end(promise.term, row)
-    and is_right_window(option.window, row, anchor, rule)
+    and has_right_window
     and has_right_grant
-    and promise.granted <= option.window.closes
     and is_right_notice(option.notice, row, option.window)
     and is_right_waiver(option.waiver, row)
+}
+
+spec fn is_right_kind(kind: promises.Kind, row: OptionRow) -> Bool {
+  match kind {
+    :renewal => row.kind == :renewal
+    :expansion => row.kind == :expansion
+    :first_offer(right) => row.kind == :first_offer
+      and row.reply_days == right.reply_days
+      and row.free_days == right.free_days
+  }
 }
 
 spec fn has_right_end(term: Span, row: OptionRow) -> Bool {
@@ -91,7 +106,8 @@ spec fn has_right_end(term: Span, row: OptionRow) -> Bool {
 }
 
 spec fn is_right_window(window: Window, row: OptionRow, anchor: Day, rule: MonthEnd) -> Bool {
-  if not months.is_before(window.closes, anchor, row.closes_months, rule) { return false }
+  closes_months = row.closes_months else return false
+  if not months.is_before(window.closes, anchor, closes_months, rule) { return false }
   count = row.opens_months else return window.opens is none
   window.opens is some(opens) and months.is_before(opens, anchor, count, rule)
 }

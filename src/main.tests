@@ -2,7 +2,7 @@
 import tasks
 import time
 import server/scenarios { CommandResult, run_command }
-import ./helpers { options_header, terms_header }
+import ./helpers { options_header, rights_header, terms_header }
 
 const sample_terms: [u8] = embed "../sample/terms.csv"
 const sample_options: [u8] = embed "../sample/options.csv"
@@ -578,5 +578,64 @@ test "a waiver ends its own option's warning of a missing notice, and no other's
   with_files(options_header + rows.join("\n"), () => {
     expect clashfinder("windows --as-of 2027-01-01").stdout.contains("rule.\n{second}{third}\n")
     expect clashfinder("windows --as-of 2027-01-02").stdout.contains("rule.\n{third}\n")
+  })
+}
+
+const three_leases = terms_header + """
+  L1,Ash,400,2022-01-01,2031-12-31,2021-09-01
+  L2,Birch,410;420,2020-01-01,2026-12-31,2019-10-01
+  L3,Cedar,430,2023-01-01,2029-12-31,2022-08-01
+
+  """
+const ash_right = "R1,first-offer,L1,,410;420,2022-01-01,120,,,,,,,10,90"
+const cedar_right = "Q1,first-offer,L3,,410,2023-01-01,,2029-12-31,,,,,,5,"
+const birch_renewal = "B1,renewal,L2,,,,24,,12,6,,,,,"
+
+fn with_rights(options: [Str], scene: fn()) {
+  with_files(rights_header + options.join("\n"), () => {
+    scenarios.write_file("terms.csv", three_leases)
+    scene()
+  })
+}
+
+test "a right's status is the first that fits" with scenarios {
+  right = "R2,first-offer,L2,B1,430,2020-01-01,,2026-06-29,,,,,2026-07-02,15,"
+  (date, status) = each(
+    ("2026-06-29", "live"),
+    ("2026-06-30", "expired"),
+    ("2026-07-01", "lapsed with B1"),
+    ("2026-07-02", "waived on 2026-07-02"),
+  )
+  with_rights([right, birch_renewal], () => {
+    expect clashfinder("windows --as-of {date}").stdout.ends_with("  {status}\n")
+  })
+}
+
+test "a right's suites are checked like an expansion's, and shown in its cell's order"
+    with scenarios {
+  with_rights([ash_right.replace("410;420", "42O;410"), cedar_right], () => {
+    expect clashfinder("windows").stdout == """
+      As of 2027-04-01, by the last-day month-end rule.
+      Warning: R1 is for suite 42O, which no lease names. Is it spelled right?
+
+      Option  Tenant  Kind         Suites  Term                      Notice window  Status
+      Q1      Cedar   first-offer  410     2023-01-01 to 2029-12-31  5-day reply    live
+      R1      Ash     first-offer  42O     2022-01-01 to 2031-12-31  10-day reply   live
+      R1      Ash     first-offer  410     2022-01-01 to 2031-12-31  10-day reply   live
+
+      """
+
+    scenarios.write_file("suites.csv", sample_suites)
+    expect clashfinder("windows --suite-list suites.csv").stderr
+      == "clashfinder: options.csv:2: the suite list doesn't have 42O\n"
+  })
+}
+
+test "a renewal of a right gives no report" with scenarios {
+  with_rights([ash_right, "A1,renewal,R1,,,,60,,12,6,,,,,"], () => {
+    expect clashfinder("windows --as-of 2026-01-01") == CommandResult {
+      exit_code: 2,
+      stderr: "clashfinder: options.csv:3: R1 is a first-offer right, so nothing can depend on it\n",
+    }
   })
 }

@@ -1,4 +1,4 @@
-// What the landlord has promised: each lease and each option, with its dates worked out.
+// What the landlord has promised: each lease, option and right, with its dates worked out.
 import ./days { Day, Span }
 
 // Suites and tenants are numbered as they're read, so that nothing else compares their spellings.
@@ -14,7 +14,28 @@ pub data Promise {
   option: Option?,  // This is none for a lease.
 }
 
-pub type Kind = renewal | expansion
+// A right of first offer is an option that never has notice, and whose window closes on its term's
+// last day. So it's waived, and lapses, as any other does.
+pub type Kind = renewal | expansion | first_offer(Right)
+
+pub table Kind.text(self) -> Str {
+  :renewal        => "renewal"
+  :expansion      => "expansion"
+  :first_offer(_) => "first-offer"
+}
+
+pub type DayCount = Int where it >= 1
+
+pub data Right {
+  reply_days: DayCount,  // How long its holder has to answer an offer.
+  free_days: DayCount?,  // How long a clearing lasts. With none, it's for good.
+}
+
+pub fn Promise.right(self) -> Right? {
+  if @option?.kind is some(:first_offer(right)) { right } else { none }
+}
+
+pub fn Promise.is_first_offer(self) -> Bool { @right() is not none }
 
 pub data Option {
   kind: Kind,

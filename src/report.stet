@@ -34,7 +34,9 @@ pub fn Report.heading(self, rule: MonthEnd, real_today: Day) -> Text {
     }
 
     for suite in promise.suites {
-      if option.kind == :expansion and @book.suite_list is none and not leased.has(suite) {
+      if option.kind is :expansion | :first_offer(_)
+          and @book.suite_list is none
+          and not leased.has(suite) {
         text.add(
           "Warning: {promise.id} is for suite {@book.suite_name(suite)}, which no lease names. Is it spelled right?\n"
         )
@@ -45,11 +47,12 @@ pub fn Report.heading(self, rule: MonthEnd, real_today: Day) -> Text {
   text + "\n"
 }
 
-// Lists the options, in order of their deadlines.
+// Lists the options, in order of their deadlines, and then the rights.
 pub fn Report.windows(self) -> Text {
   var rows = List<(Day, List<Text>)>()
   for at, promise in @outlook.promises {
     option = promise.option else continue
+    if promise.is_first_offer() { continue }
     suites = promise.suites.map(suite => copy @book.suite_name(suite)).join(", ")
     rows.push(
       (
@@ -57,7 +60,7 @@ pub fn Report.windows(self) -> Text {
         [
           promise.id,
           @tenant(promise),
-          option.kind.name,
+          option.kind.text(),
           suites,
           promise.term.text(),
           option.window.text(),
@@ -67,12 +70,43 @@ pub fn Report.windows(self) -> Text {
     )
   }
 
-  if rows.is_empty() { return "There are no options.\n" }
   rows.sort()
-  format_table(
-    ["Option", "Tenant", "Kind", "Suites", "Term", "Notice window", "Status"],
-    rows.map(row => row.1),
-  )
+  all = rows.map(row => row.1) + @rows_of_rights()
+  if all.is_empty() { return "There are no options.\n" }
+  format_table(["Option", "Tenant", "Kind", "Suites", "Term", "Notice window", "Status"], all)
+}
+
+// Gives a row of `windows` for each right and suite, by id and then in the order of its cell.
+fn Report.rows_of_rights(self) -> List<List<Text>> {
+  var rows = List<List<Text>>()
+  for at, promise in @outlook.promises {
+    option = promise.option else continue
+    :first_offer(right) = option.kind else continue
+    for suite in promise.suites {
+      rows.push([
+        promise.id,
+        @tenant(promise),
+        option.kind.text(),
+        @book.suite_name(suite),
+        promise.term.text(),
+        "{right.reply_days}-day reply",
+        @status_of_right(at),
+      ])
+    }
+  }
+
+  rows.sort_by(row => row[0][..])
+  rows
+}
+
+fn Report.status_of_right(self, at: Size) -> Text {
+  match @outlook.standings[at] {
+    :firm => panic("a right never has notice")
+    :lapsed(:waived(day)) => "waived on {days.show(day)}"
+    :lapsed(:followed(earlier)) => "lapsed with {@id(earlier)}"
+    :lapsed(:window_closed) => "expired"
+    :live(_) => "live"
+  }
 }
 
 fn Report.status(self, at: Size, option: Option) -> Text {
@@ -201,10 +235,12 @@ fn Report.grant(self, at: Size) -> Text {
 fn Report.holder(self, at: Size) -> Text {
   promise = @outlook.promises[at]
   option = promise.option else return "{@tenant(promise)} (lease {promise.id})"
-  right = if @outlook.standings[at] is :firm {
-    "exercised {option.kind.name}"
+  right = if promise.is_first_offer() {
+    "{option.kind.text()} right"
+  } else if @outlook.standings[at] is :firm {
+    "exercised {option.kind.text()}"
   } else {
-    "{option.kind.name} option"
+    "{option.kind.text()} option"
   }
 
   "{@tenant(promise)} ({right} {promise.id})"

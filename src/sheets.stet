@@ -5,7 +5,7 @@ import time
 import unicode
 import ./days { Date }
 import ./months { Months }
-import ./promises { Kind }
+import ./promises { DayCount }
 
 pub type Name = Text
   where is_name(it), "can't be blank, or have a line break or a control character"
@@ -21,9 +21,12 @@ fn looks_blank(text: Str) -> Bool {
 pub data LeaseRow { id: Name, tenant: Name, suites: Name, start: Date, end: Date, signed: Date }
 LeaseRow is csv.Csv
 
+pub type RowKind = renewal | expansion | first_offer
+RowKind is csv.Csv { first_offer as "first-offer" }
+
 pub data OptionRow {
   id: Name,
-  kind: Kind,
+  kind: RowKind,
   under: Name,
   depends_on: Name?,
   suites: Name?,
@@ -31,13 +34,20 @@ pub data OptionRow {
   months: Months?,
   end: Date?,
   opens_months: Months?,
-  closes_months: Months,
+  closes_months: Months?,
   granted: Date?,
   exercised: Date?,
   waived: Date?,
+  reply_days: DayCount?,
+  free_days: DayCount?,
 }
+  where kind == :first_offer or closes_months is not none,
+    "closes_months: is empty, but must be a whole number"
 
 OptionRow is csv.Csv
+
+// These are the only columns that a file may omit.
+const optional_columns: [Str] = ["reply_days", "free_days"]
 
 pub data SuiteRow { suite: Name }
 SuiteRow is csv.Csv
@@ -65,7 +75,7 @@ fn read_rows<T: csv.Csv + Owned>(sheet: Sheet, text: Str) -> List<Row<T>> {
     // Even a column that may be left blank has to be there. Otherwise a misspelled heading would
     // lose every notice, and an empty file would free every suite.
     for column in columns {
-      if not reader.names.has(column) {
+      if not reader.names.has(column) and not optional_columns.has(column) {
         fail Mistake {
           place: Place { sheet, line: 1 },
           message: "there's no column named {column}",
@@ -84,7 +94,8 @@ fn read_rows<T: csv.Csv + Owned>(sheet: Sheet, text: Str) -> List<Row<T>> {
       }
 
       if reader.row.all(cell => cell.is_blank()) { continue }
-      cells = reader.decode<T>(csv.RecordOptions { trim_cells: true })
+      cells =
+        reader.decode<T>(csv.RecordOptions { allow_missing: optional_columns, trim_cells: true })
       rows.push(Row { place, cells })
     }
   } catch e {
@@ -154,7 +165,7 @@ fn has_a_mark(cells: [Str], columns: [Text]) -> Bool {
   for at, column in columns {
     is_mark = match column {
       "start" | "end" | "signed" => time.Date.parse(cells[at]) is not none
-      "kind" => Kind.from_name(cells[at]) is not none
+      "kind" => cells[at] is "renewal" | "expansion" | "first-offer"
       else => false
     }
 
@@ -170,7 +181,8 @@ fn stray_quote(place: Place) -> Mistake {
 
 fn describe(error: csv.RecordError) -> Text {
   hint = if error.hint.is_empty() { "" } else { " ({error.hint})" }
-  "{error.column}: {error.message}{hint}"
+  column = if error.column.is_empty() { "" } else { "{error.column}: " }
+  "{column}{error.message}{hint}"
 }
 
 // Splits a cell that lists several suites or ids.

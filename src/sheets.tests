@@ -1,4 +1,4 @@
-import ./helpers { day, options_header, terms_header }
+import ./helpers { day, options_header, rights_header, terms_header }
 
 fn lease_mistake(text: Str) -> Text {
   _ = read_leases(text) catch e { return "{e.place.line}: {e.message}" }
@@ -57,7 +57,7 @@ test "a bad cell is reported with its line and column" {
   expect lease_mistake(terms_header + "L1,Ash,400")
     == "2: a row has a different number of cells than the header"
   expect option_mistake("R1,break,L1,,,,60,,,9,,,")
-    == "2: kind: must be one of the allowed values (renewal, expansion)"
+    == "2: kind: must be one of the allowed values (renewal, expansion, first-offer)"
   expect option_mistake("R1,renewal,L1,,,,60,,,-9,,,") == "2: closes_months: must be 0 to 119988"
   expect option_mistake("R1,renewal,L1,,,,60,,,,,,")
     == "2: closes_months: is empty, but must be a whole number"
@@ -121,6 +121,14 @@ test "wherever two stray quotes fall, the file is refused or every row is read" 
       rows[closing / width][closing % width].add("\"")
       expect count_rows(sheet, rows, line_ending) is none | some(3)
     }
+  }
+}
+
+test "ditto marks don't hide a right" {
+  row = "R1,first-offer,L1,,410,January,60,,,,,,,10,,\"\n"
+  expect read_options(rights_header.replace("\n", ",notes\n") + row + row) fails Mistake {
+    message: "a quoted cell has another row inside it. Look for a stray quote",
+    ..,
   }
 }
 
