@@ -78,6 +78,8 @@ pub fn Book.find_suite(self, name: Str) -> SuiteId? {
   SuiteId(try @suites.numbers.get(sheets.key(name)))
 }
 
+pub fn Book.find_promise(self, id: Str) -> Size? { @positions.get(sheets.key(id)) }
+
 pub fn Book.suite_name(self, suite: SuiteId) -> Str { @suites.spellings[Int(suite)] }
 
 pub fn Book.tenant_name(self, tenant: TenantId) -> Str { @tenants.spellings[Int(tenant)] }
@@ -346,7 +348,7 @@ fn Book.dependencies(self, row: OptionRow) -> List<Size> {
 }
 
 fn Book.position_of(self, id: Str) -> Size {
-  @positions.get(sheets.key(id)) else fail refusal("no lease or option has the id {id}")
+  @find_promise(id) else fail refusal("no lease or option has the id {id}")
 }
 
 fn Book.number_suites(edit self, cell: Name) -> List<SuiteId> {

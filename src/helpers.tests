@@ -37,3 +37,4 @@ pub fn option(
 pub const terms_header = "id,tenant,suites,start,end,signed\n"
 pub const options_header = "id,kind,under,depends_on,suites,start,months,end,opens_months,closes_months,granted,exercised,waived\n"
 pub const rights_header = options_header.replace("\n", ",reply_days,free_days\n")
+pub const offers_header = "right,suite,sent,declined\n"

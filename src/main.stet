@@ -1,4 +1,4 @@
-// clashfinder COMMAND --terms FILE --options FILE [--suite-list FILE]
+// clashfinder COMMAND --terms FILE --options FILE [--suite-list FILE] [--first-offers FILE]
 //
 // Reads the files and the clock, and prints one report. Every other module only computes.
 import cli
@@ -9,6 +9,8 @@ import ./availability
 import ./book { Book }
 import ./clashes
 import ./days { Date, Day, Span }
+import ./first_offers { OfferLog }
+import ./offer_rows
 import ./outlook { Outlook }
 import ./promises { SuiteId }
 import ./python_calendar { MonthEnd }
@@ -21,6 +23,7 @@ data Arguments {
   terms: cli.File,  // the CSV file of leases
   options: cli.File,  // the CSV file of options
   suite_list: cli.File?,  // the CSV file of the building's suites, so that any other is refused
+  first_offers: cli.File?,  // the CSV file of our offers to holders of first-offer rights
   as_of: Date?,  // the day to report on, if not today
   month_end: MonthEnd = :last_day,  // where a count of months from a month's last day lands
   command: Command,
@@ -52,7 +55,7 @@ fn read_sheet(file: cli.File) -> Text {
   io.read_text(file.path()) catch e { fail Failure { message: "{e.unquoted()}" } }
 }
 
-fn read_book(arguments: Arguments) -> Book {
+fn read_files(arguments: Arguments) -> (Book, OfferLog) {
   terms = read_sheet(arguments.terms)
   options = read_sheet(arguments.options)
   {
@@ -62,12 +65,21 @@ fn read_book(arguments: Arguments) -> Book {
       none
     }
 
-    Book.read(terms, options, arguments.month_end, list)
+    book = Book.read(terms, options, arguments.month_end, list)
+    offers = if arguments.first_offers is some(file) {
+      offer_rows.read(read_sheet(file), book)
+    } else {
+      OfferLog.new()
+    }
+
+    (book, offers)
   } catch Mistake(mistake) {
     file = match mistake.place.sheet {
       :terms => arguments.terms.text()
       :options => arguments.options.text()
       :suite_list => arguments.suite_list?.text() else panic("a list that was read has a file")
+      :first_offers =>
+        arguments.first_offers?.text() else panic("offers that were read have a file")
     }
 
     fail Failure { message: "{file}:{mistake.place.line}: {mistake.message}" }
@@ -81,7 +93,8 @@ fn local_today() -> Day {
 }
 
 fn run(arguments: Arguments) -> Answer {
-  answer_for(arguments, read_book(arguments), local_today())
+  (book, offers) = read_files(arguments)
+  answer_for(arguments, book, offers, local_today())
 }
 
 // Says whether anyone could claim the suite, as things stand, on one of the offered days.
@@ -91,19 +104,20 @@ spec fn is_claimed(now: Outlook, suite: SuiteId, offer: Offer) -> Bool {
   }
 }
 
-fn answer_for(arguments: Arguments, book: Book, today: Day) -> Answer {
+fn answer_for(arguments: Arguments, book: Book, offers: OfferLog, today: Day) -> Answer {
   // **For today or a later day, an offer never passes while it could be claimed today.**
   claim if succeeds
       and arguments.command is :offer(name, offer)
       and book.find_suite(name) is some(suite)
       and not (arguments.as_of is some(date) and date.day_number() < today)
-      and is_claimed(Outlook.new(book.promises, today), suite, offer) {
+      and is_claimed(Outlook.new(book.promises, today, offers), suite, offer) {
     result.has_conflict
   }
 
   outlook = Outlook.new(
     book.promises,
     if arguments.as_of is some(date) { days.from_date(date) } else { today },
+    offers,
   )
   report = Report.new(book, outlook)
   (body, has_conflict) = match arguments.command {
@@ -124,8 +138,11 @@ fn answer_for(arguments: Arguments, book: Book, today: Day) -> Answer {
       period = availability.check_offer(outlook, suite, span)
       if period.verdict is :free
           and outlook.today > today
-          and availability.check_offer(Outlook.new(book.promises, today), suite, span).verdict
-            is not :free {
+          and availability.check_offer(
+            Outlook.new(book.promises, today, offers),
+            suite,
+            span,
+          ).verdict is not :free {
         (report.offer_not_safe_yet(suite, span), true)
       } else {
         (report.offer(suite, period), period.verdict is not :free)

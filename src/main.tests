@@ -2,7 +2,7 @@
 import tasks
 import time
 import server/scenarios { CommandResult, run_command }
-import ./helpers { options_header, rights_header, terms_header }
+import ./helpers { offers_header, options_header, rights_header, terms_header }
 
 const sample_terms: [u8] = embed "../sample/terms.csv"
 const sample_options: [u8] = embed "../sample/options.csv"
@@ -636,6 +636,64 @@ test "a renewal of a right gives no report" with scenarios {
     expect clashfinder("windows --as-of 2026-01-01") == CommandResult {
       exit_code: 2,
       stderr: "clashfinder: options.csv:3: R1 is a first-offer right, so nothing can depend on it\n",
+    }
+  })
+}
+
+fn run_with_offers(arguments: Str, offers: [Str]) -> CommandResult {
+  scenarios.write_file("offers.csv", offers_header + offers.join("\n"))
+  clashfinder("{arguments} --first-offers offers.csv")
+}
+
+test "windows ends with a row for each right and suite" with scenarios {
+  options = [
+    ash_right,
+    cedar_right,
+    birch_renewal,
+    "R2,first-offer,L2,B1,430,2020-01-01,,2028-12-31,,,,,,15,180",
+    "R3,first-offer,L3,,400,2023-01-01,,2026-06-30,,,,,,10,",
+    "R4,first-offer,L1,,430,2022-01-01,,2026-07-01,,,,,,1,30",
+  ]
+  offers = [
+    "R1,410,2026-06-25,2026-07-02", "R1,410,2026-03-02,", "r1,420,2026-06-25,2026-07-01",
+    "Q1,410,2026-03-13,",
+  ]
+  with_rights(options, () => {
+    expect run_with_offers("windows --as-of 2026-07-01", offers) == CommandResult {
+      stdout: """
+        As of 2026-07-01, by the last-day month-end rule.
+
+        Option  Tenant  Kind         Suites    Term                      Notice window             Status
+        B1      Birch   renewal      410, 420  2027-01-01 to 2028-12-31  2025-12-31 to 2026-06-30  lapsed with no notice
+        Q1      Cedar   first-offer  410       2023-01-01 to 2029-12-31  5-day reply               cleared for good
+        R1      Ash     first-offer  410       2022-01-01 to 2031-12-31  10-day reply              waiting through 2026-07-05
+        R1      Ash     first-offer  420       2022-01-01 to 2031-12-31  10-day reply              cleared through 2026-09-28
+        R2      Birch   first-offer  430       2020-01-01 to 2028-12-31  15-day reply              lapsed with B1
+        R3      Cedar   first-offer  400       2023-01-01 to 2026-06-30  10-day reply              expired
+        R4      Ash     first-offer  430       2022-01-01 to 2026-07-01  1-day reply               live
+
+        """,
+    }
+  })
+}
+
+test "a repeat offer that's too soon is refused, even in a report for an earlier day"
+    with scenarios {
+  command = each("windows", "clashes", "suites", "offer 400 --from 2050-01-01 --until 2050-12-31")
+  offers = ["R1,410,2026-03-02,", "R1,410,2026-03-12,"]
+  with_rights([ash_right], () => {
+    expect run_with_offers("{command} --as-of 2026-01-01", offers) == CommandResult {
+      exit_code: 2,
+      stderr: "clashfinder: offers.csv:3: a repeat offer has to be sent after 2026-03-12, when the previous one was declined or ran out\n",
+    }
+  })
+}
+
+test "a file of offers that's missing isn't taken for no offers" with scenarios {
+  with_rights([ash_right], () => {
+    expect clashfinder("windows --first-offers missing.csv") == CommandResult {
+      exit_code: 2,
+      stderr: "clashfinder: missing.csv: no such file or folder\n",
     }
   })
 }

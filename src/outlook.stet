@@ -1,5 +1,6 @@
 // Works out where each promise stands on a given day, following options that depend on others.
 import ./days { Day }
+import ./first_offers { OfferLog, Stage }
 import ./promises { Option, Promise, SuiteId, is_in_order }
 
 pub type Standing =
@@ -14,6 +15,7 @@ pub type Outlook {
   pub readonly today: Day,
   pub readonly promises: List<Promise>,
   pub readonly standings: List<Standing>,  // There's one for each promise.
+  pub readonly offers: OfferLog,
 }
   claim @standings.size == @promises.size and is_in_order(@promises)
   claim every at, promise in @promises { is_right(@standings[at], promise, @standings, @today) }
@@ -62,14 +64,20 @@ spec fn is_current(standing: Standing, today: Day) -> Bool {
   if standing is :live(through) { today <= through } else { true }
 }
 
-pub fn Outlook.new(take promises: List<Promise>, today: Day) -> Outlook {
+pub fn Outlook.new(
+  take promises: List<Promise>,
+  today: Day,
+  take offers: OfferLog = OfferLog.new(),
+) -> Outlook {
   require is_in_order(promises)
-  claim result.promises == old promises and result.today == today
+  claim result.promises == old promises
+    and result.today == today
+    and identical(result.offers, old offers)
 
   var standings = List<Standing>()
   for promise in promises { standings.push(standing_of(promise, standings, today)) }
 
-  Outlook { today, promises, standings }
+  Outlook { today, promises, standings, offers }
 }
 
 fn standing_of(promise: Promise, earlier: [Standing], today: Day) -> Standing {
@@ -98,6 +106,11 @@ fn standing_of(promise: Promise, earlier: [Standing], today: Day) -> Standing {
 // Returns the day on which the tenant gave notice, if it has by today.
 pub fn notice_given(option: Option, today: Day) -> Day? {
   if option.notice is some(day) and day <= today { day } else { none }
+}
+
+// Says how far we've got with offering the suite to the holder of the right at this position.
+pub fn Outlook.stage(self, at: Size, suite: SuiteId) -> Stage {
+  first_offers.stage_on(@offers.history(at, suite), @today)
 }
 
 // Says whether the promise at this position lets its tenant have the suite on that day, whether

@@ -90,7 +90,7 @@ fn Report.rows_of_rights(self) -> List<List<Text>> {
         @book.suite_name(suite),
         promise.term.text(),
         "{right.reply_days}-day reply",
-        @status_of_right(at),
+        @status_of_right(at, suite),
       ])
     }
   }
@@ -99,13 +99,18 @@ fn Report.rows_of_rights(self) -> List<List<Text>> {
   rows
 }
 
-fn Report.status_of_right(self, at: Size) -> Text {
+fn Report.status_of_right(self, at: Size, suite: SuiteId) -> Text {
   match @outlook.standings[at] {
     :firm => panic("a right never has notice")
     :lapsed(:waived(day)) => "waived on {days.show(day)}"
     :lapsed(:followed(earlier)) => "lapsed with {@id(earlier)}"
     :lapsed(:window_closed) => "expired"
-    :live(_) => "live"
+    :live(_) => match @outlook.stage(at, suite) {
+      :waiting(through) => "waiting through {days.show(through)}"
+      :cleared(through) => "cleared through {days.show(through)}"
+      :cleared_for_good => "cleared for good"
+      :to_offer => "live"
+    }
   }
 }
 

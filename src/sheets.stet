@@ -1,5 +1,5 @@
 // Reads the rows of the CSV files. Each cell is checked here, and how the rows fit together is
-// checked in book.stet.
+// checked in book.stet and offer_rows.stet.
 import csv
 import time
 import unicode
@@ -52,7 +52,10 @@ const optional_columns: [Str] = ["reply_days", "free_days"]
 pub data SuiteRow { suite: Name }
 SuiteRow is csv.Csv
 
-pub type Sheet = terms | options | suite_list
+pub data OfferRow { right: Name, suite: Name, sent: Date, declined: Date? }
+OfferRow is csv.Csv
+
+pub type Sheet = terms | options | suite_list | first_offers
 pub data Place { sheet: Sheet, line: Int }
 pub data Mistake { place: Place, message: Text }
 
@@ -63,6 +66,8 @@ pub fn read_leases(text: Str) -> List<Row<LeaseRow>> { read_rows<LeaseRow>(:term
 pub fn read_options(text: Str) -> List<Row<OptionRow>> { read_rows<OptionRow>(:options, text) }
 
 pub fn read_suites(text: Str) -> List<Row<SuiteRow>> { read_rows<SuiteRow>(:suite_list, text) }
+
+pub fn read_offers(text: Str) -> List<Row<OfferRow>> { read_rows<OfferRow>(:first_offers, text) }
 
 fn read_rows<T: csv.Csv + Owned>(sheet: Sheet, text: Str) -> List<Row<T>> {
   var rows = List<Row<T>>()
@@ -84,13 +89,17 @@ fn read_rows<T: csv.Csv + Owned>(sheet: Sheet, text: Str) -> List<Row<T>> {
     }
 
     for at, heading in reader.names {
-      if holds_a_row(heading, reader.names[..at], []) { fail stray_quote(Place { sheet, line: 1 }) }
+      if holds_a_row(sheet, heading, reader.names[..at], []) {
+        fail stray_quote(Place { sheet, line: 1 })
+      }
     }
 
     while reader.next() {
       place = Place { sheet, line: reader.line }
       for at, cell in reader.row {
-        if holds_a_row(cell, reader.names[..at], reader.names[at + 1..]) { fail stray_quote(place) }
+        if holds_a_row(sheet, cell, reader.names[..at], reader.names[at + 1..]) {
+          fail stray_quote(place)
+        }
       }
 
       if reader.row.all(cell => cell.is_blank()) { continue }
@@ -136,22 +145,22 @@ fn number_other_headings(text: Str, columns: [Text]) -> Text {
 // Two stray quotes, such as ditto marks, make one cell of all that's between them. That's valid
 // CSV, so only what the cell holds tells it from a note of several lines. `before` and `after` name
 // the columns on either side of it.
-fn holds_a_row(cell: Str, before: [Text], after: [Text]) -> Bool {
+fn holds_a_row(sheet: Sheet, cell: Str, before: [Text], after: [Text]) -> Bool {
   lines = cell.split('\n').list()
   if lines.size < 2 { return false }
 
   // The last line would be the start of one row, and the first the end of another.
-  reads_as_row(lines[lines.size - 1] + lines[0], before, after)
-    or lines[1..lines.size - 1].any(line => reads_as_row(line, before, after))
+  reads_as_row(sheet, lines[lines.size - 1] + lines[0], before, after)
+    or lines[1..lines.size - 1].any(line => reads_as_row(sheet, line, before, after))
 }
 
 // Cells are counted from both ends of the line, since the note between them may have commas.
-fn reads_as_row(line: Str, before: [Text], after: [Text]) -> Bool {
+fn reads_as_row(sheet: Sheet, line: Str, before: [Text], after: [Text]) -> Bool {
   cells = line.split(',').map(cell => cell.trim())
   if cells.size <= before.size + after.size { return false }
 
   // The suite list's rows have no mark, so one is known only by the blank where a ditto mark stood.
-  if before.has("suite") or after.has("suite") {
+  if sheet == :suite_list {
     return cells.size == before.size + 1 + after.size and cells[before.size].is_empty()
   }
 
@@ -159,12 +168,12 @@ fn reads_as_row(line: Str, before: [Text], after: [Text]) -> Bool {
     or has_a_mark(cells.last_items(after.size), after)
 }
 
-// Every lease has these dates and every option a kind, and a note is unlikely to have one just
-// there.
+// Every lease or offer has some of these dates and every option a kind, and a note is unlikely to
+// have one just there.
 fn has_a_mark(cells: [Str], columns: [Text]) -> Bool {
   for at, column in columns {
     is_mark = match column {
-      "start" | "end" | "signed" => time.Date.parse(cells[at]) is not none
+      "start" | "end" | "signed" | "sent" => time.Date.parse(cells[at]) is not none
       "kind" => cells[at] is "renewal" | "expansion" | "first-offer"
       else => false
     }

@@ -1,4 +1,4 @@
-import ./helpers { day, options_header, rights_header, terms_header }
+import ./helpers { day, offers_header, options_header, rights_header, terms_header }
 
 fn lease_mistake(text: Str) -> Text {
   _ = read_leases(text) catch e { return "{e.place.line}: {e.message}" }
@@ -83,6 +83,7 @@ fn cells_with_notes(sheet: Sheet, column: Int, note: Str) -> List<List<Text>> {
     :terms => terms_header + "L1,Ash,400,2023-07-01,2028-06-30,2023-03-01\n".repeat(3)
     :options => options_header + "R1,renewal,L1,,,,60,,,6,,,\n".repeat(3)
     :suite_list => "suite,area\n" + "400,900\n".repeat(3)
+    :first_offers => offers_header + "R1,400,2026-03-02,\n".repeat(3)
   }
 
   var rows = text.lines().map(line => line.split(',').map(cell => copy cell))
@@ -100,6 +101,7 @@ fn count_rows(sheet: Sheet, rows: [List<Text>], line_ending: Str) -> Int? {
     :terms => read_leases(text).size
     :options => read_options(text).size
     :suite_list => read_suites(text).size
+    :first_offers => read_offers(text).size
   } catch _ {
     return none
   }
@@ -108,7 +110,7 @@ fn count_rows(sheet: Sheet, rows: [List<Text>], line_ending: Str) -> Int? {
 }
 
 test "wherever two stray quotes fall, the file is refused or every row is read" {
-  sheet = each(Sheet.terms, Sheet.options)
+  sheet = each(Sheet.terms, Sheet.options, Sheet.first_offers)
   line_ending = each("\n", "\r\n")
   good = cells_with_notes(sheet, each(0, 1, 2, 4, 13), each("", "door 36"))
   expect count_rows(sheet, good, line_ending) == 3
