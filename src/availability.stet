@@ -6,35 +6,67 @@ import ./promises { SuiteId }
 // A run of days, and the positions of the promises that could claim a suite on any of them.
 pub data Period {
   days: Span,
-  firm: List<Size>,  // These tenants have the suite for certain.
-  live: List<Size>,  // These options have to be waived, or to lapse.
+  firm: List<Size>,    // These tenants have the suite for certain.
+  live: List<Size>,    // These options have to be waived, or to lapse.
+  rights: List<Size>,  // These rights of first offer have to be cleared, or are for now.
   verdict: Verdict,
 }
 
 pub type Verdict =
   | free
   | needs_waivers(or_after: Day)  // With no more notice, every option has lapsed after this day.
+  | sign_by(Day)  // Only rights are in the way, and all of them are cleared through this day.
+  | not_yet  // There's a right, and either it or something else has still to be settled.
   | taken
 
+pub table Verdict.allows_offer(self) -> Bool {
+  :free or :sign_by(_)                    => true
+  :needs_waivers(_) or :not_yet or :taken => false
+}
+
 // **The harm that must never happen** is a suite called free for a day that someone could claim.
+// Nor is it called safe if signed in time, unless that someone has a right that's cleared today.
 spec fn is_safe(period: Period, outlook: Outlook, suite: SuiteId) -> Bool {
   every at: Size, day: Int {
     if period.days.first <= day <= period.days.last and outlook.could_claim(at, suite, day) {
       period.verdict is not :free
+        and (period.verdict is not :sign_by(_) or is_cleared(outlook, suite, at))
     }
   }
 }
 
-spec fn has_right_verdict(period: Period) -> Bool {
-  (period.verdict is :free) == (period.firm.size + period.live.size == 0)
-    and (period.verdict is :taken) == (period.firm.size > 0)
+pub spec fn is_cleared(outlook: Outlook, suite: SuiteId, at: Size) -> Bool {
+  at < outlook.promises.size
+    and outlook.promises[at].is_first_offer()
+    and outlook.stage(at, suite) is :cleared(_)
+}
+
+spec fn has_right_verdict(period: Period, outlook: Outlook, suite: SuiteId) -> Bool {
+  if period.firm.size > 0 { return period.verdict is :taken }
+  if period.rights.size == 0 {
+    return if period.live.size > 0 {
+      period.verdict is :needs_waivers(_)
+    } else {
+      period.verdict is :free
+    }
+  }
+
+  is_settled = period.live.size == 0
+    and every at in period.rights { is_cleared(outlook, suite, at) }
+  if is_settled { period.verdict is :sign_by(_) } else { period.verdict is :not_yet }
 }
 
 // Whoever could claim the suite on one of the period's days is listed.
 spec fn lists_everyone(period: Period, outlook: Outlook, suite: SuiteId) -> Bool {
   every at: Size, day: Int {
     if period.days.first <= day <= period.days.last and outlook.could_claim(at, suite, day) {
-      if outlook.standings[at] is :firm { period.firm.has(at) } else { period.live.has(at) }
+      if outlook.standings[at] is :firm {
+        period.firm.has(at)
+      } else if outlook.promises[at].is_first_offer() {
+        period.rights.has(at)
+      } else {
+        period.live.has(at)
+      }
     }
   }
 }
@@ -45,12 +77,21 @@ spec fn lists_nobody_else(period: Period, outlook: Outlook, suite: SuiteId) -> B
     has_claim(period.days, outlook, suite, at) and outlook.standings[at] is :firm
   })
     and (every at in period.live {
-      has_claim(period.days, outlook, suite, at) and outlook.standings[at] is :live(_)
+      has_claim(period.days, outlook, suite, at)
+        and outlook.standings[at] is :live(_)
+        and not outlook.promises[at].is_first_offer()
+    })
+    and (every at in period.rights {
+      has_claim(period.days, outlook, suite, at)
+        and outlook.standings[at] is :live(_)
+        and outlook.promises[at].is_first_offer()
     })
 }
 
 spec fn lists_each_once(period: Period) -> Bool {
-  period.firm.all_distinct(at => at) and period.live.all_distinct(at => at)
+  period.firm.all_distinct(at => at)
+    and period.live.all_distinct(at => at)
+    and period.rights.all_distinct(at => at)
 }
 
 // **The "after" date** is the latest "live through" date of the options that are in the way.
@@ -64,14 +105,26 @@ spec fn has_right_date(period: Period, outlook: Outlook) -> Bool {
     }
 }
 
+// **The "signed by" date** is the earliest last day of the rights' clearings.
+spec fn has_right_signing_date(period: Period, outlook: Outlook, suite: SuiteId) -> Bool {
+  :sign_by(day) = period.verdict else return true
+  (every at in period.rights {
+    outlook.stage(at, suite) is :cleared(through) and day <= through
+  })
+    and any at in period.rights {
+      outlook.stage(at, suite) is :cleared(through) and day == through
+    }
+}
+
 // All that's claimed of a period, whether it's an offer's or part of a timeline.
 pub spec fn is_right(period: Period, outlook: Outlook, suite: SuiteId) -> Bool {
   is_safe(period, outlook, suite)
-    and has_right_verdict(period)
+    and has_right_verdict(period, outlook, suite)
     and lists_everyone(period, outlook, suite)
     and lists_nobody_else(period, outlook, suite)
     and lists_each_once(period)
     and has_right_date(period, outlook)
+    and has_right_signing_date(period, outlook, suite)
 }
 
 // Says whether the promise could claim the suite on one of these days.
@@ -104,7 +157,7 @@ pub fn timeline(outlook: Outlook, suite: SuiteId) -> List<Period> {
   // Whoever is listed could claim every day of the period, so no free day is shown as held.
   claim every period in result {
     every at: Size {
-      if period.firm.has(at) or period.live.has(at) {
+      if period.firm.has(at) or period.live.has(at) or period.rights.has(at) {
         outlook.could_claim(at, suite, period.days.first)
           and outlook.could_claim(at, suite, period.days.last)
       }
@@ -112,32 +165,51 @@ pub fn timeline(outlook: Outlook, suite: SuiteId) -> List<Period> {
   }
 
   claims = outlook.claims_on(suite)
-  spans_between_changes(outlook, claims).map(span => period_of(outlook, claims, span))
+  spans_between_changes(outlook, claims).map(span => period_of(outlook, suite, claims, span))
 }
 
 // Says whether the suite can be offered for all of these days.
 pub fn check_offer(outlook: Outlook, suite: SuiteId, span: Span) -> Period {
   claim result.days == span and is_right(result, outlook, suite)
 
-  period_of(outlook, outlook.claims_on(suite), span)
+  period_of(outlook, suite, outlook.claims_on(suite), span)
 }
 
-fn period_of(outlook: Outlook, claims: [Size], span: Span) -> Period {
+fn period_of(outlook: Outlook, suite: SuiteId, claims: [Size], span: Span) -> Period {
   claim result.days == span
-  claim every suite: SuiteId {
-    if outlook.are_claims_on(claims, suite) { is_right(result, outlook, suite) }
-  }
+  claim if outlook.are_claims_on(claims, suite) { is_right(result, outlook, suite) }
 
   during = claims.filter(at => outlook.promises[at].term.overlaps(span))
   firm = during.filter(at => outlook.standings[at] is :firm)
-  live = during.filter(at => outlook.standings[at] is :live(_))
-  Period { days: span, verdict: verdict_on(outlook, firm, live), firm, live }
+  undecided = during.filter(at => outlook.standings[at] is :live(_))
+  live = undecided.filter(at => not outlook.promises[at].is_first_offer())
+  rights = undecided.filter(at => outlook.promises[at].is_first_offer())
+  verdict: Verdict = if not firm.is_empty() {
+    :taken
+  } else if rights.is_empty() {
+    verdict_on_options(outlook, live)
+  } else if live.is_empty() {
+    verdict_on_rights(outlook, suite, rights)
+  } else {
+    :not_yet
+  }
+
+  Period { days: span, verdict, firm, live, rights }
 }
 
-fn verdict_on(outlook: Outlook, firm: [Size], live: [Size]) -> Verdict {
-  if not firm.is_empty() { return :taken }
+fn verdict_on_options(outlook: Outlook, live: [Size]) -> Verdict {
   last_live_day = live.map(at => outlook.live_through(at)).max() else return :free
   :needs_waivers(last_live_day)
+}
+
+fn verdict_on_rights(outlook: Outlook, suite: SuiteId, rights: [Size]) -> Verdict {
+  var earliest: Day = days.last_day
+  for at in rights {
+    :cleared(through) = outlook.stage(at, suite) else return :not_yet
+    earliest = min(earliest, through)
+  }
+
+  :sign_by(earliest)
 }
 
 fn spans_between_changes(outlook: Outlook, claims: [Size]) -> List<Span> {

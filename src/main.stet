@@ -97,10 +97,13 @@ fn run(arguments: Arguments) -> Answer {
   answer_for(arguments, book, offers, local_today())
 }
 
-// Says whether anyone could claim the suite, as things stand, on one of the offered days.
+// Says whether anyone could claim the suite, as things stand, on one of the offered days. A right
+// can't while it's cleared.
 spec fn is_claimed(now: Outlook, suite: SuiteId, offer: Offer) -> Bool {
   any at: Size, day: Int {
-    offer.from.day_number() <= day <= offer.until.day_number() and now.could_claim(at, suite, day)
+    offer.from.day_number() <= day <= offer.until.day_number()
+      and now.could_claim(at, suite, day)
+      and not availability.is_cleared(now, suite, at)
   }
 }
 
@@ -136,16 +139,16 @@ fn answer_for(arguments: Arguments, book: Book, offers: OfferLog, today: Day) ->
 
       span = Span { first: days.from_date(offer.from), last: days.from_date(offer.until) }
       period = availability.check_offer(outlook, suite, span)
-      if period.verdict is :free
+      if period.verdict.allows_offer()
           and outlook.today > today
-          and availability.check_offer(
+          and not availability.check_offer(
             Outlook.new(book.promises, today, offers),
             suite,
             span,
-          ).verdict is not :free {
-        (report.offer_not_safe_yet(suite, span), true)
+          ).verdict.allows_offer() {
+        (report.offer_not_safe_today(suite, span), true)
       } else {
-        (report.offer(suite, period), period.verdict is not :free)
+        (report.offer(suite, period), not period.verdict.allows_offer())
       }
     }
   }

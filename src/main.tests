@@ -697,3 +697,116 @@ test "a file of offers that's missing isn't taken for no offers" with scenarios 
     }
   })
 }
+
+const offer_of_410 = "offer 410 --from 2027-01-01 --until 2031-12-31"
+const unanswered_by_ash = "R1,410,2026-03-02,"
+const declined_by_cedar = "Q1,410,2026-03-13,2026-03-16"
+
+test "offer lists rights last, the most senior first" with scenarios {
+  with_rights([cedar_right, ash_right, birch_renewal], () => {
+    answer = run_with_offers("{offer_of_410} --as-of 2026-03-12", [unanswered_by_ash])
+    expect answer == CommandResult {
+      exit_code: 1,
+      stdout: """
+        As of 2026-03-12, by the last-day month-end rule.
+
+        Suite 410, 2027-01-01 to 2031-12-31: not safe yet.
+          Needs a waiver from Birch (renewal option B1), live through 2026-06-30.
+          Waiting for Ash (first-offer right R1) through 2026-03-12.
+          Offer it first to Cedar (first-offer right Q1).
+
+        """,
+    }
+  })
+}
+
+test "an offer is safe if it's signed before the first of its clearings is over" with scenarios {
+  with_rights([cedar_right + "180", ash_right], () => {
+    offers = [unanswered_by_ash, declined_by_cedar]
+    expect run_with_offers("{offer_of_410} --as-of 2026-06-10", offers) == CommandResult {
+      stdout: """
+        As of 2026-06-10, by the last-day month-end rule.
+
+        Suite 410, 2027-01-01 to 2031-12-31: safe to offer if signed by 2026-06-10.
+          Cleared by Ash (first-offer right R1) through 2026-06-10.
+          Cleared by Cedar (first-offer right Q1) through 2026-09-11.
+
+        """,
+    }
+  })
+}
+
+test "a clearing runs out, unless it's for good" with scenarios {
+  with_rights([cedar_right, ash_right], () => {
+    offers = [unanswered_by_ash, declined_by_cedar]
+    expect run_with_offers("{offer_of_410} --as-of 2026-06-11", offers) == CommandResult {
+      exit_code: 1,
+      stdout: """
+        As of 2026-06-11, by the last-day month-end rule.
+
+        Suite 410, 2027-01-01 to 2031-12-31: not safe yet.
+          Offer it first to Ash (first-offer right R1).
+
+        """,
+    }
+  })
+}
+
+test "suites says which days rights hold, and when a lease has to be signed" with scenarios {
+  with_rights([cedar_right, ash_right], () => {
+    expect run_with_offers("suites --as-of 2026-03-13", [unanswered_by_ash]) == CommandResult {
+      stdout: """
+        As of 2026-03-13, by the last-day month-end rule.
+
+        Suite  Days                      Safe to offer                 Claimed by
+        400    2026-03-13 to 2031-12-31  no                            Ash (lease L1)
+        400    2032-01-01 onward         now                           nobody
+        410    2026-03-13 to 2026-12-31  no                            Birch (lease L2), Ash (first-offer right R1), Cedar (first-offer right Q1)
+        410    2027-01-01 to 2029-12-31  not yet                       Ash (first-offer right R1), Cedar (first-offer right Q1)
+        410    2030-01-01 to 2031-12-31  now, if signed by 2026-06-10  Ash (first-offer right R1)
+        410    2032-01-01 onward         now                           nobody
+        420    2026-03-13 to 2026-12-31  no                            Birch (lease L2), Ash (first-offer right R1)
+        420    2027-01-01 to 2031-12-31  not yet                       Ash (first-offer right R1)
+        420    2032-01-01 onward         now                           nobody
+        430    2026-03-13 to 2029-12-31  no                            Cedar (lease L3)
+        430    2030-01-01 onward         now                           nobody
+
+        """,
+    }
+  })
+}
+
+test "a clearing doesn't get past a live option, and rights that tie go by id" with scenarios {
+  ids = each(["R1", "R2"], ["R2", "R1"])
+  with_rights(
+    [ash_right.replace("R1", ids[0]), ash_right.replace("R1", ids[1]), birch_renewal],
+    () => {
+      offers = [unanswered_by_ash, "R2,410,2026-03-01,"]
+      answer = run_with_offers("{offer_of_410} --as-of 2026-04-01", offers)
+      expect answer.exit_code == 1 and answer.stdout.ends_with("""
+        not safe yet.
+          Needs a waiver from Birch (renewal option B1), live through 2026-06-30.
+          Cleared by Ash (first-offer right R1) through 2026-06-10.
+          Cleared by Ash (first-offer right R2) through 2026-06-09.
+
+        """)
+    },
+  )
+}
+
+test "a forecast passes an offer only if its right is cleared today too" with scenarios {
+  forecast = "{offer_of_410} --as-of 2027-04-02"
+  with_rights([ash_right], () => {
+    waiting = run_with_offers(forecast, ["R1,410,2027-03-22,"])
+    expect waiting.exit_code == 1
+      and waiting.stdout.ends_with(
+        "not safe today, but would be on 2027-04-02 if no notice comes.\n"
+      )
+
+    cleared = run_with_offers(forecast, ["R1,410,2027-03-21,"])
+    expect cleared.exit_code == 0 and cleared.stdout.contains("if signed by 2027-06-29.")
+
+    expired = clashfinder("{offer_of_410} --as-of 2032-01-01")
+    expect expired.exit_code == 1 and expired.stdout.contains("not safe today")
+  })
+}

@@ -114,21 +114,24 @@ pub fn Outlook.stage(self, at: Size, suite: SuiteId) -> Stage {
 }
 
 // Says whether the promise at this position lets its tenant have the suite on that day, whether
-// for certain or by an option that's still live.
+// for certain or by an option or a right that's still live.
 pub spec fn Outlook.could_claim(self, at: Int, suite: SuiteId, day: Int) -> Bool {
+  @is_claim_on(at, suite) and @promises[at].term.first <= day <= @promises[at].term.last
+}
+
+// A promise of the suite counts unless it has lapsed, or is a right that's cleared for good.
+pub spec fn Outlook.is_claim_on(self, at: Int, suite: SuiteId) -> Bool {
   0 <= at < @promises.size
     and @standings[at] is not :lapsed(_)
     and @promises[at].suites.has(suite)
-    and @promises[at].term.first <= day <= @promises[at].term.last
+    and not (@promises[at].is_first_offer() and @stage(at, suite) is :cleared_for_good)
 }
 
-// Says whether these are the positions of the suite's promises that haven't lapsed, each once.
+// Says whether these are the positions of all the claims on the suite, each once.
 pub spec fn Outlook.are_claims_on(self, claims: [Size], suite: SuiteId) -> Bool {
   (every at in claims { at < @promises.size })
     and claims.all_distinct(at => at)
-    and every at in 0..@promises.size {
-      claims.has(at) == (@standings[at] is not :lapsed(_) and @promises[at].suites.has(suite))
-    }
+    and every at in 0..@promises.size { claims.has(at) == @is_claim_on(at, suite) }
 }
 
 pub fn Outlook.claims_on(self, suite: SuiteId) -> List<Size> {
@@ -136,7 +139,9 @@ pub fn Outlook.claims_on(self, suite: SuiteId) -> List<Size> {
 
   var found = List<Size>()
   for at, promise in @promises {
-    if promise.suites.has(suite) and @standings[at] is not :lapsed(_) { found.push(at) }
+    if not promise.suites.has(suite) or @standings[at] is :lapsed(_) { continue }
+    if promise.is_first_offer() and @stage(at, suite) is :cleared_for_good { continue }
+    found.push(at)
   }
 
   found

@@ -175,10 +175,13 @@ pub fn Report.suites(self) -> Text {
       when: Text = match period.verdict {
         :free => "now"
         :needs_waivers(day) => "with waivers, or after {days.show(day)} if no notice comes"
+        :sign_by(day) => "now, if signed by {days.show(day)}"
+        :not_yet => "not yet"
         :taken => "no"
       }
 
-      holders = (period.firm + period.live).map(at => @holder(at)).join(", ")
+      claims = period.firm + period.live + @by_seniority_and_id(period.rights)
+      holders = claims.map(at => @holder(at)).join(", ")
       rows.push([
         @book.suite_name(suite),
         period.days.text(),
@@ -200,6 +203,8 @@ pub fn Report.offer(self, suite: SuiteId, period: Period) -> Text {
     :free => "safe to offer."
     :needs_waivers(day) =>
       "safe only with these waivers, or after {days.show(day)} if no notice comes."
+    :sign_by(day) => "safe to offer if signed by {days.show(day)}."
+    :not_yet => "not safe yet."
     :taken => "can't be offered."
   }
 
@@ -209,11 +214,21 @@ pub fn Report.offer(self, suite: SuiteId, period: Period) -> Text {
   }
 
   for at in @by_seniority(period.live) { text.add("  Needs {@waiver(at)}.\n") }
+  for at in @by_seniority_and_id(period.rights) { text.add("  {@progress(at, suite)}.\n") }
   text
 }
 
+fn Report.progress(self, at: Size, suite: SuiteId) -> Text {
+  match @outlook.stage(at, suite) {
+    :to_offer => "Offer it first to {@holder(at)}"
+    :waiting(through) => "Waiting for {@holder(at)} through {days.show(through)}"
+    :cleared(through) => "Cleared by {@holder(at)} through {days.show(through)}"
+    :cleared_for_good => panic("a right that's cleared for good isn't listed")
+  }
+}
+
 // Answers for an offer that's safe in this forecast, but not on the real day.
-pub fn Report.offer_not_safe_yet(self, suite: SuiteId, span: Span) -> Text {
+pub fn Report.offer_not_safe_today(self, suite: SuiteId, span: Span) -> Text {
   answer = "not safe today, but would be on {days.show(@outlook.today)} if no notice comes."
   @offer_line(suite, span, answer)
 }
@@ -230,6 +245,12 @@ fn Report.by_seniority(self, claims: [Size]) -> List<Size> {
   }
 
   claims.sorted_by(at => @outlook.promises[at].granted)
+}
+
+fn Report.by_seniority_and_id(self, rights: [Size]) -> List<Size> {
+  claim is_permutation(result, rights)
+
+  rights.sorted_by(at => (@outlook.promises[at].granted, @id(at)))
 }
 
 fn Report.grant(self, at: Size) -> Text {
