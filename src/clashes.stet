@@ -1,18 +1,36 @@
 // Finds the days on which a suite is promised to two tenants, and compares their claims.
 import ./book { Book }
 import ./days { Span }
+import ./first_offers
 import ./outlook { Outlook }
-import ./promises { SuiteId }
+import ./promises { Promise, SuiteId }
 
 // `senior` and `junior` are positions of promises. In a tie, `senior` is just the one listed first.
 pub data Clash { suite: SuiteId, senior: Size, junior: Size, days: Span }
 
-// The rule, in the spec's words: from today on, two different tenants could both claim the suite.
+// The rule, in the spec's words: from today on, two different tenants could both claim the suite,
+// and neither claim is a right that yields to the other.
 spec fn compete(outlook: Outlook, a: Int, b: Int, suite: SuiteId, day: Int) -> Bool {
   day >= outlook.today
     and outlook.could_claim(a, suite, day)
     and outlook.could_claim(b, suite, day)
     and outlook.promises[a].tenant != outlook.promises[b].tenant
+    and not should_yield(outlook, suite, a, outlook.promises[b])
+    and not should_yield(outlook, suite, b, outlook.promises[a])
+}
+
+// **A right doesn't clash** with another right, with a claim that was granted before it, or with
+// one that was granted by the last day of its latest clearing of the suite.
+pub spec fn should_yield(outlook: Outlook, suite: SuiteId, at: Int, rival: Promise) -> Bool {
+  promise = outlook.promises.get(at) else return false
+  promise.is_first_offer()
+    and (rival.is_first_offer()
+      or rival.granted < promise.granted
+      or first_offers.is_cleared_since(
+        outlook.offers.history(at, suite),
+        rival.granted,
+        outlook.today,
+      ))
 }
 
 spec fn is_real(outlook: Outlook, clash: Clash) -> Bool {
@@ -116,9 +134,21 @@ fn between(outlook: Outlook, suite: SuiteId, a: Size, b: Size) -> Clash? {
   first = max(max(one.term.first, other.term.first), outlook.today)
   last = min(one.term.last, other.term.last)
   if one.tenant == other.tenant or last < first { return none }
+  if yields(outlook, suite, a, other) or yields(outlook, suite, b, one) { return none }
 
   (senior, junior) = if one.granted <= other.granted { (a, b) } else { (b, a) }
   Clash { suite, senior, junior, days: Span { first, last } }
+}
+
+fn yields(outlook: Outlook, suite: SuiteId, at: Size, rival: Promise) -> Bool {
+  claim result == should_yield(outlook, suite, at, rival)
+
+  promise = outlook.promises[at]
+  if not promise.is_first_offer() { return false }
+  if rival.is_first_offer() or rival.granted < promise.granted { return true }
+  history = outlook.offers.history(at, suite)
+  first_offers.end_of_latest_clearing(history, outlook.today) is some(last)
+    and rival.granted <= last
 }
 
 spec fn is_senior_to(outlook: Outlook, a: Int, b: Int) -> Bool {

@@ -1,6 +1,7 @@
 import ./days { Day }
+import ./first_offers { FirstOffer, OfferLog }
 import ./helpers { lease, option }
-import ./promises { Promise, TenantId }
+import ./promises { Right, TenantId }
 
 const suite = SuiteId(0)
 
@@ -49,4 +50,58 @@ test "the senior option's waiver is needed, whatever the order" {
 test "a firm claim can't be waived" {
   expect only_remedy([lease(0, 300), rival(option(50), each(-5, 0, 5))]) == :waiver(1)
   expect only_remedy([lease(0, 300), rival(option(50, notice: 10), 5)]) == :surrender
+}
+
+// A right to the days 100 to 199, with 5 days to reply and 10 free days.
+fn right() -> Promise {
+  var promise = option(199)
+  if edit promise.option is some(terms) {
+    terms.kind = :first_offer(Right { reply_days: 5, free_days: 10 })
+  }
+
+  promise
+}
+
+// Says whether that right clashes with a rival's lease, when none of these offers has had a reply.
+fn right_clashes(sent: [Day], signed: Day, today: Day) -> Bool {
+  var log = OfferLog.new()
+  for day in sent {
+    log.add(0, suite, FirstOffer {
+      sent: day,
+      deadline: day + 5,
+      declined: none,
+      free_through: day + 15,
+    })
+  }
+
+  not in_suite(Outlook.new([right(), rival(lease(100, 300), signed)], today, log), suite).is_empty()
+}
+
+test "a right counts as a live option, except against an earlier claim or another right" {
+  expect only_remedy([rival(lease(0, 300), each(0, 5)), right()]) == :waiver(1)
+  expect only_remedy([right(), rival(option(50), 5)]) == :waiver(0)
+  expect only_remedy([right(), rival(option(50), 0)]) == :either_waiver
+  other = each(rival(lease(0, 300), -1), rival(option(50), -1), rival(right(), 5))
+  expect clash_days([right(), other], 20).is_empty()
+}
+
+test "a clearing lets off what's granted by its last day, from the day that it begins" {
+  expect right_clashes([10], signed: 8, today: 15)
+  today = each(16, 25, 199)
+  expect not right_clashes([10], signed: each(8, 25), today: today)
+  expect right_clashes([10], signed: 26, today: today)
+}
+
+test "a repeat offer ends a clearing the day before it's sent" {
+  expect not right_clashes([10, 20], signed: 19, today: 20)
+  expect right_clashes([10, 20], signed: 20, today: each(20, 25))
+
+  // On these days, the repeat offer hasn't been sent yet, or has been cleared in its turn.
+  expect not right_clashes([10, 20], signed: 20, today: each(19, 26))
+}
+
+test "a repeat offer on the day after the deadline leaves no clearing" {
+  expect right_clashes([10, 16], signed: 15, today: 17)
+  expect not right_clashes([10, 17], signed: 16, today: 17)
+  expect not right_clashes([10, 30, 36], signed: 25, today: 37)
 }

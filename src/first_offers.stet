@@ -42,3 +42,30 @@ pub fn stage_on(history: [FirstOffer], day: Day) -> Stage {
   through = latest.free_through else return :cleared_for_good
   if day <= through { :cleared(through) } else { :to_offer }
 }
+
+// Says whether, as things stand today, the suite was or will be cleared on that day or a later one.
+pub spec fn is_cleared_since(history: [FirstOffer], since: Day, today: Day) -> Bool {
+  match stage_on(history, today) {
+    :cleared_for_good => true
+    :cleared(through) => since <= through
+    :to_offer | :waiting(_) => any day: Day {
+      since <= day <= today and stage_on(history, day) is :cleared(_)
+    }
+  }
+}
+
+// Returns the last day of the latest clearing that has begun by today.
+pub fn end_of_latest_clearing(history: [FirstOffer], today: Day) -> Day? {
+  // A repeat offer ends a clearing the day before it's sent, which can be before it has begun.
+  var cutoff: Int = days.last_day
+  for offer in reverse history {
+    if today < offer.sent { continue }
+    if offer.cleared_from() <= min(today, cutoff) {
+      return min(offer.free_through else cutoff, cutoff)
+    }
+
+    cutoff = offer.sent - 1
+  }
+
+  none
+}

@@ -810,3 +810,25 @@ test "a forecast passes an offer only if its right is cleared today too" with sc
     expect expired.exit_code == 1 and expired.stdout.contains("not safe today")
   })
 }
+
+test "a lease that's signed after the clearing clashes with the right" with scenarios {
+  leases = [
+    "L4,Dune,410,2027-01-01,2032-12-31,2026-06-10", "L5,Elm,420,2027-01-01,2032-12-31,2026-06-11",
+  ]
+  offers = [unanswered_by_ash, "R1,420,2026-03-02,", "Q1,410,2026-06-20,2026-06-22"]
+  with_rights([ash_right, cedar_right + "180"], () => {
+    scenarios.write_file("terms.csv", three_leases + leases.join("\n"))
+    expect run_with_offers("clashes --as-of 2026-07-01", offers) == CommandResult {
+      exit_code: 1,
+      stdout: """
+        As of 2026-07-01, by the last-day month-end rule.
+
+        Suite 420 is promised twice, 2027-01-01 to 2031-12-31.
+          Senior: Ash (first-offer right R1), granted 2021-09-01
+          Junior: Elm (lease L5), granted 2026-06-11
+          Needs a waiver from Ash (first-offer right R1), live through 2031-12-31.
+
+        """,
+    }
+  })
+}
