@@ -1,5 +1,5 @@
 #!/usr/bin/env python3
-"""Runs each command on 5,000 suites with 20,000 options, and on one chain of 20,000 renewals."""
+"""Runs each command on 5,000 suites with 20,000 options or rights, and on one chain of 20,000 renewals."""
 import os
 import subprocess
 import time
@@ -8,12 +8,12 @@ SUITES = 5_000
 CHAIN = 20_000
 
 
-def write(leases, options):
+def write(leases, options, more_columns=""):
     with open("terms.csv", "w") as file:
         print("id,tenant,suites,start,end,signed", *leases, sep="\n", file=file)
     with open("options.csv", "w") as file:
         columns = "id,kind,under,depends_on,suites,start,months,end,opens_months,closes_months,granted,exercised,waived"
-        print(columns, *options, sep="\n", file=file)
+        print(columns + more_columns, *options, sep="\n", file=file)
 
 
 def run(command, as_of, exit_code):
@@ -42,6 +42,23 @@ assert run("offer S7 --from 2028-07-01 --until 2050-01-01", "2027-01-06", 1).cou
 with open("suites.csv", "w") as file:
     print("suite", *(f"S{n}" for n in range(2 * SUITES)), sep="\n", file=file)
 assert run("suites --suite-list suites.csv", "2027-01-06", 0).count("2027-01-06 onward") == SUITES
+
+# Each tenant has rights to the next four suites, and each right has had three offers. One in four is still waiting.
+rights, offers = [], []
+for n in range(SUITES):
+    for step, declined in enumerate(["2024-01-03", "2024-01-03", "2024-01-03", ""], start=1):
+        name, suite = f"F{n}-{step}", f"S{(n + step) % SUITES}"
+        rights.append(f"{name},first-offer,L{n},,{suite},2023-07-01,{120 - 12 * step},,,,,,,10,90")
+        offers += [f"{name},{suite},{dates}" for dates in [f"2024-01-02,{declined}", "2023-08-01,", "2023-04-01,"]]
+write(leases, rights, ",reply_days,free_days")
+with open("offers.csv", "w") as file:
+    print("right,suite,sent,declined", *offers, sep="\n", file=file)
+assert run("clashes", "2024-01-06", 1).count("promised twice") == 4 * SUITES
+offered = "--first-offers offers.csv"
+assert "No suite is promised" in run(f"clashes {offered}", "2024-01-06", 0)
+assert run(f"windows {offered}", "2024-01-06", 0).count("cleared through 2024-04-01") == 3 * SUITES
+assert run(f"suites {offered}", "2024-01-06", 0).count("if signed by 2024-04-01") == 3 * SUITES
+assert run(f"offer S7 --from 2029-07-01 --until 2050-01-01 {offered}", "2024-01-06", 0).count("Cleared by") == 3
 
 # The chain is listed backward, and all of it lapses with its first link.
 links = [f"R{n},renewal,R{n - 1},,,,1,,,1,,," for n in range(CHAIN, 0, -1)]

@@ -4,12 +4,13 @@
 The model follows the words of SPEC.md and README.md a day at a time, and doesn't use `calendar`.
 """
 import csv
+import functools
 import itertools
 import os
 import random
 import re
 import subprocess
-from collections import Counter
+from collections import Counter, namedtuple
 from dataclasses import dataclass, field
 from datetime import date, timedelta
 
@@ -23,6 +24,7 @@ TENANTS = ["Ash Legal", "Birch", "Cedar Health"]
 SPACES = [" ", "  ", "\u00a0", "\u202f", "\u200b "]
 TERMS = "id tenant suites start end signed".split()
 OPTIONS = "id kind under depends_on suites start months end opens_months closes_months granted exercised waived".split()
+OFFERS = "right suite sent declined".split()
 
 # A run fails unless its buildings had each of these, so that none can drop out unnoticed.
 CASES = [
@@ -32,6 +34,9 @@ CASES = [
     "a safe offer", "a refused offer", "an offer with several deadlines", "an offer against several dates of grant",
     "an option that needs two live ones", "a safe forecast", "a forecast that isn't safe today",
     "a waiver after a notice", "a waiver before its notice", "a waiver of a firm option",
+    "a right that's waived", "a right that's lapsed", "a right that's expired", "a right that's waiting",
+    "a right that's cleared", "a right that's cleared for good", "a right that's live", "a clearing cut short",
+    "a right's clash", "a claim let off by a clearing", "an offer that isn't safe yet", "an offer to sign by a date",
 ]
 seen = Counter()
 
@@ -62,7 +67,10 @@ def term_end(first, count):
     return month[first.day - 1] - DAY if first.day <= len(month) else month[-1]
 
 
-@dataclass
+Stage = namedtuple("Stage", "name through cleared_through")
+
+
+@dataclass(eq=False)
 class Promise:
     id: str
     tenant: str
@@ -76,15 +84,20 @@ class Promise:
     needs: list = field(default_factory=list)
     exercised: date = None
     waived: date = None
+    reply_days: int = None  # Only a right of first offer has this.
+    free_days: int = None
+    offers: list = field(default_factory=list)  # Each is a suite, the day sent and any day declined.
 
     def standing(self, today, known_until=None):
         """Only the decisions up to `known_until` count, so that it can look ahead with no more."""
         known_until = known_until or today
-        if self.closes is None:
+        if self.kind == "lease":
             return "firm"
         earlier = [each.standing(today, known_until) for each in self.needs]
         has_notice = self.exercised and self.exercised <= known_until
         is_waived = self.waived and self.waived <= known_until
+        if self.reply_days:
+            return "lapsed" if is_waived or "lapsed" in earlier or today > self.last else "live"
         if is_waived or "lapsed" in earlier or (today > self.closes and not has_notice):
             return "lapsed"
         return "firm" if has_notice and "live" not in earlier else "live"
@@ -95,12 +108,45 @@ class Promise:
             day += DAY
         return day
 
+    @functools.cache
+    def stage(self, suite, today):
+        """Lives through each day since the first offer. Returns the stage, its last day and the latest clearing's."""
+        offers = [(sent, declined) for offered, sent, declined in self.offers if offered == suite]
+        stage, through, cleared_through = "live", None, date.min
+        for day in days(offers[0][0], today) if offers else []:
+            if any(sent == day for sent, _ in offers):
+                stage, through, cleared_through = "waiting", day + DAY * self.reply_days, min(cleared_through, day - DAY)
+            if stage == "waiting" and (day > through or any(declined == day for _, declined in offers)):
+                stage = "cleared" if self.free_days else "cleared for good"
+                through = cleared_through = day + DAY * (self.free_days - 1) if self.free_days else date.max
+            if stage == "cleared" and day > through:
+                stage = "live"
+        return Stage(stage, through, cleared_through)
+
     def could_claim(self, suite, day, today):
-        return suite in self.suites and self.first <= day <= self.last and self.standing(today) != "lapsed"
+        covers = suite in self.suites and self.first <= day <= self.last
+        return covers and self.standing(today) != "lapsed" and self.stage(suite, today).name != "cleared for good"
+
+    def yields_to(self, rival, suite, today):
+        if not self.reply_days:
+            return False
+        if rival.reply_days or rival.granted < self.granted:
+            return True
+        is_let_off = rival.granted <= self.stage(suite, today).cleared_through
+        seen["a claim let off by a clearing" if is_let_off else "a right's clash"] += 1
+        return is_let_off
+
+    def progress(self, suite, today):
+        stage = self.stage(suite, today)
+        if stage.name == "live":
+            return f"Offer it first to {self.holder(today)}"
+        return f"{'Waiting for' if stage.name == 'waiting' else 'Cleared by'} {self.holder(today)} through {stage.through}"
 
     def holder(self, today):
         if self.kind == "lease":
             return f"{self.tenant} (lease {self.id})"
+        if self.reply_days:
+            return f"{self.tenant} (first-offer right {self.id})"
         right = f"exercised {self.kind}" if self.standing(today) == "firm" else f"{self.kind} option"
         return f"{self.tenant} ({right} {self.id})"
 
@@ -180,6 +226,27 @@ def random_option(rng, name, under, promises, rule, year):
     return option, {**row, "depends_on": spell(rng, *(each.id for each in others))}
 
 
+def random_right(rng, name, promises, today):
+    under = rng.choice(promises)
+    other = rng.choice([under, under, *(each for each in promises if each.tenant == under.tenant)])
+    last = today + DAY * rng.choice([-1, 0, 300, 900, 1500, 1500])
+    first, suites = last - DAY * rng.choice([0, 200, 2000]), rng.sample(SUITES, rng.randint(1, 3))
+    granted = rng.choice([None, date(GRANT_YEAR, 1, rng.randint(1, 3))])
+    right = Promise(name, under.tenant, suites, first, last, granted or under.granted, "first-offer", needs=[under, other])
+    right.reply_days, right.free_days = rng.choice([1, 3]), rng.choice([None, 1, 4, 30, 30])
+    right.waived = rng.choice([*[None] * 6, today, today + DAY])
+    for suite in suites:
+        sent = today + DAY * rng.randint(-12, 1)
+        for _ in range(rng.randint(0, 3 if right.free_days else 1)):
+            declined = rng.choice([None, sent + DAY * rng.randint(0, right.reply_days)])
+            right.offers.append((suite, sent, declined))
+            sent = (declined or sent + DAY * right.reply_days) + DAY * rng.choice([1, 2, 6])
+
+    row = {key: getattr(right, key) for key in ["id", "kind", "waived", "reply_days", "free_days"]}
+    row.update(under=under.id, depends_on=other.id, suites=spell(rng, *suites), start=first, end=last, granted=granted)
+    return right, row
+
+
 def write_rows(name, columns, rows):
     with open(name, "w", newline="", encoding="utf-8") as file:
         writer = csv.DictWriter(file, columns)
@@ -210,8 +277,27 @@ def write_building(rng, rule, year):
     return promises, options
 
 
+def write_rights(rng, promises, option_rows, today):
+    """Adds rights to the building's files, with offers that were sent around this day."""
+    rights, rows = zip(*(random_right(rng, f"R{number}", promises, today) for number in rng.sample(range(20), 4)))
+    write_rows("options.csv", [*OPTIONS, "reply_days", "free_days"], [*rows, *option_rows])
+    offers = [[spell(rng, each.id), spell(rng, suite), *dates] for each in rights for suite, *dates in each.offers]
+    rng.shuffle(offers)
+    write_rows("offers.csv", OFFERS, [dict(zip(OFFERS, cells)) for cells in offers])
+    return list(rights)
+
+
+def sign_lease(promises, suite, first, last, signed):
+    """Lets the suite to a newcomer."""
+    lease = Promise(f"L{len(promises)}", "Dune", [suite], first, last, signed)
+    promises.append(lease)
+    with open("terms.csv", "a", encoding="utf-8") as file:
+        print(lease.id, lease.tenant, suite, first, last, signed, sep=",", file=file)
+    return lease
+
+
 def ids(text):
-    return re.findall(r" ([LP]\d+)\)", text)
+    return re.findall(r" ([LPR]\d+)\)", text)
 
 
 def table_rows(text):
@@ -239,9 +325,39 @@ def statuses(option, today):
     return [f"{status}, needs {' and '.join(awaited)}" if awaited else status]
 
 
+def statuses_of_right(right, suite, today):
+    stage = right.stage(suite, today)
+    if right.waived and right.waived <= today:
+        name, details = "waived", [f" on {right.waived}"]
+    elif lapsed := [each for each in right.needs if each.standing(today) == "lapsed"]:
+        name, details = "lapsed", [f" with {each.id}" for each in lapsed]
+    elif today > right.last:
+        name, details = "expired", [""]
+    else:
+        name, details = stage.name, [f" through {stage.through}" if stage.name in ("waiting", "cleared") else ""]
+    seen[f"a right that's {name}"] += 1
+    seen["a clearing cut short"] += name == "waiting" and right.free_days == 30 and stage.cleared_through > date.min
+    return [name + detail for detail in details]
+
+
+def rights_among(claims):
+    return sorted((each for each in claims if each.reply_days), key=lambda each: (each.granted, each.id))
+
+
+def signing_date(claims, suite, today):
+    """Returns None unless there are claims, and all of them are rights that are cleared."""
+    stages = [each.stage(suite, today) for each in claims]
+    return min(stage.through for stage in stages) if {stage.name for stage in stages} == {"cleared"} else None
+
+
 def check_windows(run, promises, today):
     options = {each.id: each for each in promises if each.closes}
     rows = table_rows(run("windows")[1])
+    rows, last_rows = rows[: len(options)], rows[len(options) :]
+    rights = [(p, suite) for p in sorted(rights_among(promises), key=lambda each: each.id) for suite in p.suites]
+    for (*cells, status), (p, suite) in zip(last_rows, rights, strict=True):
+        assert cells == [p.id, p.tenant, p.kind, suite, f"{p.first} to {p.last}", f"{p.reply_days}-day reply"], (cells, p)
+        assert status in statuses_of_right(p, suite, today), (status, p)
     assert sorted(row[0] for row in rows) == sorted(options), (rows, options)
     for name, *cells, status in rows:
         p = options[name]
@@ -257,15 +373,22 @@ def check_suites(run, promises, today, suites):
     printed, expected = [], []
     for suite, span, answer, holders in table_rows(run("suites")[1]):
         last = horizon if span.endswith("onward") else date.fromisoformat(span[-10:])
+        rights = [each.holder(today) for each in rights_among(promises) if each.id in ids(holders)]
+        assert holders.endswith(", ".join(rights)), (holders, rights)
         printed += [(suite, day, answer, sorted(ids(holders))) for day in days(date.fromisoformat(span[:10]), last)]
     for suite, day in itertools.product(suites, days(today, horizon)):
-        claims = sorted(each.id for each in promises if each.could_claim(suite, day, today))
+        claimants = [each for each in promises if each.could_claim(suite, day, today)]
+        claims = sorted(each.id for each in claimants)
         if not claims:
             answer = "now"
-        elif all(claim in through for claim in claims):
-            answer = f"with waivers, or after {max(through[claim] for claim in claims)} if no notice comes"
-        else:
+        elif any(claim not in through for claim in claims):
             answer = "no"
+        elif sign_by := signing_date(claimants, suite, today):
+            answer = f"now, if signed by {sign_by}"
+        elif rights_among(claimants):
+            answer = "not yet"
+        else:
+            answer = f"with waivers, or after {max(through[claim] for claim in claims)} if no notice comes"
         expected.append((suite, day, answer, claims))
     for got, wanted in zip(sorted(printed), expected, strict=True):
         assert got == wanted, (got, wanted)
@@ -288,8 +411,12 @@ def check_clashes(run, promises, today):
     printed = re.findall(r"Suite .*\n.*\n.*\n.*", text)
     expected = []  # Each clash has one wording, or two for a tie, which may be listed either way round.
     for suite, pair in itertools.product(SUITES, itertools.combinations(promises, 2)):
+        if not all(suite in each.suites for each in pair):
+            continue
         shared = [day for day in days(today, pair[0].last) if all(each.could_claim(suite, day, today) for each in pair)]
         if shared and pair[0].tenant != pair[1].tenant:
+            if any(one.yields_to(other, suite, today) for one, other in itertools.permutations(pair)):
+                continue
             ranks = ["Tied:  ", "Tied:  "] if pair[0].granted == pair[1].granted else ["Senior:", "Junior:"]
             expected.append([
                 f"Suite {suite} is promised twice, {shared[0]} to {shared[-1]}.\n"
@@ -305,28 +432,37 @@ def check_clashes(run, promises, today):
     assert len(printed) == len(expected) and code == bool(expected), (printed, expected, code)
 
 
-def check_offer(run, promises, today, rng):
-    suite, near = rng.choice(SUITES), rng.choice(promises)
+def check_offer(run, promises, today, rng, suite, near):
+    """Offers the suite for some days at an edge of the term of `near`, and lets it if there's a date to sign by."""
     edge = rng.choice([near.first - DAY, near.first, near.last, near.last + DAY])
     span = days(*sorted([edge, edge + DAY * rng.choice([-30, 0, 30, 200, 800])]))
     claims = [each for each in promises if any(each.could_claim(suite, day, today) for day in span)]
     code, text = run("offer", spell(rng, suite), "--from", str(span[0]), "--until", str(span[-1]))
     real_day = date.today()
-    if today > real_day and not claims and any(each.could_claim(suite, day, real_day) for each in promises for day in span):
+    sign_by = signing_date(claims, suite, today)
+    is_safe = bool(not claims or sign_by)
+    if today > real_day and is_safe and any(
+        each.could_claim(suite, day, real_day) and each.stage(suite, real_day).name != "cleared"
+        for each in promises for day in span
+    ):
         answer = f"not safe today, but would be on {today} if no notice comes."
         assert (code, text) == (1, f"Suite {suite}, {span[0]} to {span[-1]}: {answer}\n"), (code, text)
         seen["a forecast that isn't safe today"] += 1
         return
 
     listed = ids(text)
-    assert sorted(listed) == sorted(each.id for each in claims) and code == bool(claims), (text, claims, code)
+    assert sorted(listed) == sorted(each.id for each in claims) and code == (not is_safe), (text, claims, code)
 
     # The most senior comes first. Claims that tie may come in any order.
     claims.sort(key=lambda each: (each.granted, listed.index(each.id)))
-    firm, live = ([each for each in claims if each.standing(today) == standing] for standing in ("firm", "live"))
+    rights, others = rights_among(claims), [each for each in claims if not each.reply_days]
+    firm, live = ([each for each in others if each.standing(today) == standing] for standing in ("firm", "live"))
     deadlines = {each.live_through(today) for each in live}
     if firm:
         answer = "can't be offered."
+    elif rights:
+        answer = f"safe to offer if signed by {sign_by}." if sign_by else "not safe yet."
+        seen["an offer to sign by a date" if sign_by else "an offer that isn't safe yet"] += 1
     elif live:
         answer = f"safe only with these waivers, or after {max(deadlines)} if no notice comes."
     else:
@@ -335,6 +471,7 @@ def check_offer(run, promises, today, rng):
         f"Suite {suite}, {span[0]} to {span[-1]}: {answer}",
         *(f"  Held by {each.holder(today)}, {each.first} to {each.last}." for each in firm),
         *(f"  Needs {each.waiver(today)}." for each in live),
+        *(f"  {each.progress(suite, today)}." for each in rights),
     ], (text, claims)
 
     seen["a safe offer"] += not claims
@@ -342,6 +479,11 @@ def check_offer(run, promises, today, rng):
     seen["a refused offer"] += bool(firm)
     seen["an offer with several deadlines"] += not firm and len(deadlines) > 1
     seen["an offer against several dates of grant"] += len({each.granted for each in live}) > 1
+
+    if sign_by:
+        lease = sign_lease(promises, suite, span[0], span[-1], sign_by)
+        clashes = run("clashes")[1].split("\n\n")
+        assert not any(lease.id in ids(clash) and "first-offer" in clash for clash in clashes), (lease, clashes)
 
 
 def check_another_waiver(run_program, promises, rows, rng):
@@ -352,8 +494,7 @@ def check_another_waiver(run_program, promises, rows, rng):
     option = rng.choice(noticed)
     day = day_near_a_notice(rng, option)
     at = [row["id"] for row in rows].index(option.id)
-    rows[at]["waived"] = day
-    write_rows("options.csv", OPTIONS, rows)
+    write_rows("options.csv", OPTIONS, [*rows[:at], {**rows[at], "waived": day}, *rows[at + 1 :]])
 
     if day < option.exercised:
         seen["a waiver before its notice"] += 1
@@ -394,8 +535,20 @@ def check_building(seed):
     check_suites(run, promises, today, suites)
     check_clashes(run, promises, today)
     for _ in range(3):
-        check_offer(run, promises, today, rng)
+        check_offer(run, promises, today, rng, rng.choice(SUITES), rng.choice(promises))
     check_another_waiver(run_program, promises, option_rows, rng)
+
+    # The same building is tried again with rights, and with leases that were signed around their clearings.
+    rights = write_rights(rng, promises, option_rows, today)
+    promises += rights
+    files += ["--first-offers", "offers.csv"]
+    for suite in SUITES:
+        sign_lease(promises, suite, today, today + 100 * DAY, today + DAY * rng.randint(-8, 3))
+    check_windows(run, promises, today)
+    check_suites(run, promises, today, suites)
+    check_clashes(run, promises, today)
+    for right in rights[:3]:
+        check_offer(run, promises, today, rng, right.suites[0], right)
 
 
 for seed in range(int(os.environ.get("BUILDINGS", 50))):
