@@ -106,12 +106,11 @@ spec fn has_right_date(period: Period, outlook: Outlook) -> Bool {
 }
 
 // **The "signed by" date** is the earliest last day of the rights' clearings.
-spec fn has_right_signing_date(period: Period, outlook: Outlook, suite: SuiteId) -> Bool {
-  :sign_by(day) = period.verdict else return true
-  (every at in period.rights {
+spec fn is_first_to_end(day: Day, outlook: Outlook, suite: SuiteId, rights: [Size]) -> Bool {
+  (every at in rights {
     outlook.stage(at, suite) is :cleared(through) and day <= through
   })
-    and any at in period.rights {
+    and any at in rights {
       outlook.stage(at, suite) is :cleared(through) and day == through
     }
 }
@@ -124,7 +123,11 @@ pub spec fn is_right(period: Period, outlook: Outlook, suite: SuiteId) -> Bool {
     and lists_nobody_else(period, outlook, suite)
     and lists_each_once(period)
     and has_right_date(period, outlook)
-    and has_right_signing_date(period, outlook, suite)
+    and if period.verdict is :sign_by(day) {
+      is_first_to_end(day, outlook, suite, period.rights)
+    } else {
+      true
+    }
 }
 
 // Says whether the promise could claim the suite on one of these days.
@@ -176,14 +179,23 @@ pub fn check_offer(outlook: Outlook, suite: SuiteId, span: Span) -> Period {
 }
 
 fn period_of(outlook: Outlook, suite: SuiteId, claims: [Size], span: Span) -> Period {
-  claim result.days == span
-  claim if outlook.are_claims_on(claims, suite) { is_right(result, outlook, suite) }
+  proved require outlook.are_claims_on(claims, suite)
+  claim result.days == span and is_right(result, outlook, suite)
 
   during = claims.filter(at => outlook.promises[at].term.overlaps(span))
   firm = during.filter(at => outlook.standings[at] is :firm)
-  undecided = during.filter(at => outlook.standings[at] is :live(_))
-  live = undecided.filter(at => not outlook.promises[at].is_first_offer())
-  rights = undecided.filter(at => outlook.promises[at].is_first_offer())
+  live = during.filter(
+    at => outlook.standings[at] is :live(_) and not outlook.promises[at].is_first_offer()
+  )
+  rights =
+    during.filter(at => outlook.standings[at] is :live(_) and outlook.promises[at].is_first_offer())
+
+  // The lists are right whatever the verdict is.
+  spec listed = Period { days: span, verdict: :taken, firm, live, rights }
+  prove lists_each_once(listed)
+  prove lists_everyone(listed, outlook, suite)
+  prove lists_nobody_else(listed, outlook, suite)
+
   verdict: Verdict = if not firm.is_empty() {
     :taken
   } else if rights.is_empty() {
@@ -203,8 +215,21 @@ fn verdict_on_options(outlook: Outlook, live: [Size]) -> Verdict {
 }
 
 fn verdict_on_rights(outlook: Outlook, suite: SuiteId, rights: [Size]) -> Verdict {
+  proved require rights.size > 0
+  claim if result is :sign_by(day) {
+    is_first_to_end(day, outlook, suite, rights)
+  } else {
+    result is :not_yet and any at in rights { outlook.stage(at, suite) is not :cleared(_) }
+  }
+
   var earliest: Day = days.last_day
-  for at in rights {
+  for done, at in rights {
+    invariant if done == 0 {
+      earliest == days.last_day
+    } else {
+      is_first_to_end(earliest, outlook, suite, rights[..done])
+    }
+
     :cleared(through) = outlook.stage(at, suite) else return :not_yet
     earliest = min(earliest, through)
   }

@@ -4,22 +4,27 @@ import ./availability { Period }
 import ./book { Book }
 import ./days { Day }
 import ./firmness
+import ./first_offers
 import ./outlook { Outlook }
 import ./promises { Promise, SuiteId }
 
 // Says whether `later` is a report on the same promises, for the same day or a later one. Its files
-// may have any decisions that were made in between.
+// may have any decisions and offers that were made in between.
 pub spec fn leads_to(now: Outlook, later: Outlook) -> Bool {
   now.today <= later.today
     and now.promises.size == later.promises.size
     and every at, promise in now.promises { is_same_as_of(promise, later.promises[at], now.today) }
+    and every at: Size, suite: SuiteId {
+      first_offers.stage_on(later.offers.history(at, suite), now.today) == now.stage(at, suite)
+    }
 }
 
 spec fn is_same_as_of(one: Promise, other: Promise, today: Day) -> Bool {
   if one.suites != other.suites or one.term != other.term { return false }
   option = one.option else return other.option is none
   updated = other.option else return false
-  option.window == updated.window
+  option.kind == updated.kind
+    and option.window == updated.window
     and option.depends_on == updated.depends_on
     and is_same_so_far(option.notice, updated.notice, today)
     and is_same_so_far(option.waiver, updated.waiver, today)
@@ -98,6 +103,12 @@ pub proof fn is_free_after_its_date(now: Outlook, later: Outlook, suite: SuiteId
     not is_over_by(now, at, later.today) or later.standings[at] is :lapsed(_)
   } by {
     lapses_after_its_date(now, later, at)
+  }
+
+  prove every at in 0..later.promises.size {
+    now.stage(at, suite) is not :cleared_for_good or later.stage(at, suite) is :cleared_for_good
+  } by {
+    first_offers.stays_cleared_for_good(later.offers.history(at, suite), now.today, later.today)
   }
 }
 
