@@ -161,6 +161,25 @@ pub proof fn lapse_reaches_the_row(
   claim book.position(row.id) is some(at) and outlook.standings[at] is :lapsed(_)
 }
 
+// **A right is live through its term's last day,** unless it's waived or lapses with what it
+// depends on. It's never firm.
+pub proof fn right_lasts_its_term(
+  book: Book,
+  row: OptionRow,
+  rule: MonthEnd,
+  outlook: Outlook,
+  at: Size,
+) {
+  require book.has_option(row, rule), outlook.promises == book.promises
+  require row.kind == :first_offer, book.position(row.id) == at
+  claim book.promises[at].is_first_offer() and outlook.standings[at] is not :firm
+  claim book.promises[at].option is some(option)
+    and (outlook.standings[at] is :live(_))
+      == (outlook.today <= book.promises[at].term.last
+        and not (option.waiver is some(day) and day <= outlook.today)
+        and every earlier in option.depends_on { outlook.standings[earlier] is not :lapsed(_) })
+}
+
 // Reading more rows changes nothing that has been read.
 spec fn Book.extends(self, earlier: Book) -> Bool {
   earlier.promises.is_prefix_of(@promises)

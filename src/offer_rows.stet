@@ -9,13 +9,84 @@ import ./sheets { Mistake, OfferRow, Place, Row }
 
 pub fn read(text: Str, book: Book) -> OfferLog { log_of(sheets.read_offers(text), book) }
 
+// **An offer follows from its row,** which names a right and one of that right's suites.
+spec fn is_offer_of(row: OfferRow, book: Book, at: Int, suite: SuiteId, offer: FirstOffer) -> Bool {
+  promise = book.promises.get(at) else return false
+  right = promise.right() else return false
+  book.find_promise(row.right) == at
+    and sheets.split_list(row.suite) is [name]
+    and book.find_suite(name) == suite
+    and promise.suites.has(suite)
+    and promise.granted <= offer.sent
+    and has_right_dates(offer, row, right)
+}
+
+spec fn has_right_dates(offer: FirstOffer, row: OfferRow, right: Right) -> Bool {
+  first_free_day = offer.declined else (offer.deadline + 1)
+  has_right_decline = if offer.declined is some(day) {
+    row.declined == days.to_date(day)
+  } else {
+    row.declined is none
+  }
+
+  has_right_clearing = if offer.free_through is some(last) {
+    right.free_days is some(count) and count == last - first_free_day + 1
+  } else {
+    right.free_days is none
+  }
+
+  days.to_date(offer.sent) == row.sent
+    and offer.deadline == offer.sent + right.reply_days
+    and has_right_decline
+    and has_right_clearing
+}
+
+spec fn has_row(log: OfferLog, row: OfferRow, book: Book) -> Bool {
+  at = book.find_promise(row.right) else return false
+  [name] = sheets.split_list(row.suite) else return false
+  suite = book.find_suite(name) else return false
+  any offer in log.history(at, suite) { is_offer_of(row, book, at, suite, offer) }
+}
+
+spec fn has_only(log: OfferLog, rows: [Row<OfferRow>], book: Book) -> Bool {
+  every at: Int, suite: SuiteId {
+    every offer in log.history(at, suite) {
+      any row in rows { is_offer_of(row.cells, book, at, suite, offer) }
+    }
+  }
+}
+
 fn log_of(rows: [Row<OfferRow>], book: Book) -> OfferLog {
+  // A right's offers of a suite are just those whose rows name both.
+  claim if succeeds {
+    every row in rows { has_row(result, row.cells, book) }
+  }
+
+  claim if succeeds { has_only(result, rows, book) }
+
   var log = OfferLog.new()
-  for row in rows.sorted_by(row => row.cells.sent) { add_row(edit log, row, book) }
+  in_order = rows.sorted_by(row => row.cells.sent)
+  for done, row in in_order {
+    invariant every added in in_order[..done] { has_row(log, added.cells, book) }
+    invariant has_only(log, rows, book)
+
+    add_row(edit log, row, book)
+  }
+
   log
 }
 
 fn add_row(edit log: OfferLog, row: Row<OfferRow>, book: Book) {
+  claim if succeeds { has_row(log, row.cells, book) }
+  claim if succeeds {
+    every at: Int, suite: SuiteId {
+      (old log).history(at, suite).is_prefix_of(log.history(at, suite))
+        and every offer in log.history(at, suite) {
+          (old log).history(at, suite).has(offer) or is_offer_of(row.cells, book, at, suite, offer)
+        }
+    }
+  }
+
   Row { place, cells } = row
   at = book.find_promise(cells.right) else fail no_such_right(row)
   promise = book.promises[at]
@@ -53,6 +124,8 @@ fn not_its_suite(row: Row<OfferRow>) -> Mistake {
 }
 
 fn offer_of(row: Row<OfferRow>, right: Right) -> FirstOffer {
+  claim if succeeds { has_right_dates(result, row.cells, right) }
+
   Row { place, cells } = row
   sent = days.from_date(cells.sent)
   deadline = days_after(sent, right.reply_days, place)
