@@ -144,3 +144,14 @@ pub proof fn stays_cleared_for_good(history: List<FirstOffer>, today: Day, later
     stage_on(history, later) is :cleared_for_good
   }
 }
+
+// With no further offer, a clearing goes on counting through its last day, even once it's over.
+pub proof fn clearing_is_remembered(history: List<FirstOffer>, today: Day, later: Day, since: Day) {
+  require is_in_sequence(history), today <= later
+  require every offer in history { not (today < offer.sent <= later) }
+  require stage_on(history, today) is :cleared(through) and since <= through
+  claim is_cleared_since(history, since, later)
+
+  :cleared(last) = stage_on(history, today) else return
+  prove stage_on(history, min(last, later)) == :cleared(last)
+}

@@ -2,6 +2,7 @@
 // each is proved against what happens when the day comes, and not just against its own rule.
 import ./availability { Period }
 import ./book { Book }
+import ./clashes
 import ./days { Day }
 import ./firmness
 import ./first_offers
@@ -47,6 +48,12 @@ pub spec fn no_notice_comes(now: Outlook, later: Outlook) -> Bool {
 pub spec fn no_waiver_comes(now: Outlook, later: Outlook) -> Bool {
   every promise in later.promises {
     not (promise.option?.waiver is some(day) and now.today < day <= later.today)
+  }
+}
+
+pub spec fn no_offer_is_sent(now: Outlook, later: Outlook, suite: SuiteId) -> Bool {
+  every at: Size {
+    every offer in later.offers.history(at, suite) { not (now.today < offer.sent <= later.today) }
   }
 }
 
@@ -129,6 +136,46 @@ pub proof fn is_held_through_its_date(
     is_over_by(now, at, later.today) or later.standings[at] is not :lapsed(_)
   } by {
     lasts_through_its_date(now, later, at)
+  }
+}
+
+// **A lease of the offered days that's signed by the "signed by" date clashes with no right,** in
+// this report or any later one, unless a further offer is sent. Any notices and waivers may come.
+pub proof fn rights_yield_to_a_timely_lease(
+  now: Outlook,
+  later: Outlook,
+  suite: SuiteId,
+  period: Period,
+  lease: Promise,
+  at: Size,
+) {
+  require availability.is_right(period, now, suite),
+    leads_to(now, later),
+    no_offer_is_sent(now, later, suite)
+  require period.verdict is :sign_by(date) and lease.granted <= date
+  require availability.has_claim(period.days, later, suite, at), later.promises[at].is_first_offer()
+  claim clashes.should_yield(later, suite, at, lease)
+
+  history = later.offers.history(at, suite)
+  stays_lapsed(now, later, at)
+  first_offers.stays_cleared_for_good(history, now.today, later.today)
+  prove availability.has_claim(period.days, now, suite, at)
+  prove period.rights.has(at)
+  first_offers.clearing_is_remembered(history, now.today, later.today, lease.granted)
+}
+
+// No notice brings back an option that has lapsed, since none can come after its window.
+proof fn stays_lapsed(now: Outlook, later: Outlook, at: Int) {
+  require leads_to(now, later), 0 <= at < now.promises.size
+  claim if now.standings[at] is :lapsed(_) { later.standings[at] is :lapsed(_) }
+  decreases at
+
+  if now.promises[at].option is some(option) {
+    prove every earlier in option.depends_on {
+      now.standings[earlier] is not :lapsed(_) or later.standings[earlier] is :lapsed(_)
+    } by {
+      stays_lapsed(now, later, earlier)
+    }
   }
 }
 

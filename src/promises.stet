@@ -43,7 +43,7 @@ pub data Option {
   depends_on: List<Size>,  // The positions of earlier promises, all of which have to be taken up.
   notice: Day?,            // The day on which the tenant gave notice.
   waiver: Day?,            // The day on which it gave the option up, which may follow a notice.
-}
+} where not (notice is some(day) and window.closes < day)
 
 // The days on which notice can be given. With no opening day, it can't be given too early.
 pub data Window { opens: Day?, closes: Day }
