@@ -2,7 +2,7 @@
 
 Works out the notice windows for office tenants' renewal and expansion options, finds suites that
 are promised to two tenants at once, and says when each suite can safely be offered and whose waiver
-is needed. Months are counted by Python's `calendar`.
+is needed, or who has to be offered it first. Months are counted by Python's `calendar`.
 
 ## Running it
 `stet build` writes tmp/main, and tmp/main.foreign, which has to stay beside it. Building needs
@@ -30,9 +30,10 @@ A future `--as-of` gives a forecast. An offer that would be safe by then, but is
 called "not safe today", and exits with 1.
 
 ## The files
-All are CSV in UTF-8, with rows in any order. Every column below has to be there, and others are
-ignored. Dates look like 2027-01-31, and a term includes its first and last days. Separate several
-suites or ids in one cell with `;`. Each `id` has to be unique among leases and options.
+All are CSV in UTF-8, with rows in any order. Every column below has to be there, except `reply_days`
+and `free_days`, and others are ignored. Dates look like 2027-01-31, and a term includes its first and
+last days. Separate several suites or ids in one cell with `;`. Each `id` has to be unique among leases
+and options.
 
 The **suite list** is optional, and names each of the building's suites once, one in each row's `suite`
 column. A lease or option that names any other is refused, even if it has expired. A listed suite that
@@ -44,14 +45,15 @@ The **options** file has a row for each option:
 
 | Column | What it holds |
 |-|-|
-| `id`, `kind` | Its name, and `renewal` or `expansion`. |
+| `id`, `kind` | Its name, and `renewal`, `expansion` or `first-offer`. |
 | `under` | The lease or earlier option that it's held under, and so depends on. A renewal keeps that one's suites, and starts the day after it ends. |
 | `depends_on` | Any other options of the same tenant that have to be exercised too. |
-| `suites`, `start` | For an expansion only, the new space and its first day. |
+| `suites`, `start` | For an expansion or a right of first offer only, the new space and its first day. |
 | `months`, `end` | The term's length or its last day. Give just one. |
 | `opens_months`, `closes_months` | The notice window, in months before the last day of the term that's renewed, or before an expansion's start. Leave `opens_months` blank if notice can't be too early. |
 | `granted` | The date that sets its seniority. If it's blank, it's that of `under`. A lease's is `signed`. |
 | `exercised`, `waived` | The days that the tenant gave notice and gave up the option, if it has. Each counts from its own day. |
+| `reply_days`, `free_days` | For a right of first offer only, the days that its holder has to reply, and that a clearing lasts. Both are whole numbers from 1. |
 
 A live option becomes *firm* once it and every option that it depends on have had notice. Until then it
 can be waived, even after its own notice. A waiver that's dated before the notice, or on a day when the
@@ -67,6 +69,50 @@ in both A1 and E2.
     E1,expansion,L1,,430,2026-01-01,,2028-06-30,12,6,,2025-05-01,
     E2,renewal,E1,A1,,,60,,12,6,,,
 
+## Rights of first offer
+The holder of a `first-offer` right has to be offered its suites before anyone else, for any day of its
+term. Its row needs `reply_days`, and leaves `opens_months`, `closes_months` and `exercised` blank. It's
+live through its term's last day, unless it's waived or lapses with what it depends on. Nothing can
+depend on a right.
+
+    id,kind,under,depends_on,suites,start,months,end,opens_months,closes_months,granted,exercised,waived,reply_days,free_days
+    R1,first-offer,L1,,410;420,2023-07-01,60,,,,,,,10,90
+
+Every command takes our offers to holders as `--first-offers FILE`. Each row names a right and one of its
+suites, and each date counts from its own day.
+
+    right,suite,sent,declined
+    R1,410,2026-03-02,
+    R1,420,2026-03-02,2026-03-05
+
+For each right and suite, the latest offer decides. It's *waiting* through `sent` plus `reply_days`, until
+declined. From the decline, or else the day after that deadline, it's *cleared* for `free_days` days,
+counting the first. Then the suite has to be offered again. So 410 is waiting through 2026-03-12, and
+cleared through 2026-06-10. **If `free_days` is blank, or its heading is missing or misspelled, a clearing
+is for good.**
+
+**A clearing holds for any deal,** whatever its tenant, days or rent. **If an offer is accepted, replace
+its row with a lease** in the terms file.
+
+An offer before the right's grant and a decline outside the reply period are refused, whatever `--as-of`
+is. So is a repeat offer, unless the right has `free_days` and it's sent after the previous one's decline,
+or else its deadline.
+
+`offer` and `suites` ignore a right that has lapsed or is cleared for good. Where any other covers one of
+the days, they list rights last, senior first and then by id, and say:
+
+| With | `offer` | Its exit code | `suites` |
+|-|-|-|-|
+| a firm claim | can't be offered. | 1 | no |
+| else a live option or an uncleared right | not safe yet. | 1 | not yet |
+| neither | safe to offer if signed by DATE. | 0 | now, if signed by DATE |
+
+DATE is the earliest last day of those clearings. `windows` ends with a row for each right and suite.
+
+In `clashes`, a live right counts as a live option. But it doesn't clash with another right, with a claim
+granted before it, or with one granted by the last day of its latest clearing of that suite, as of the
+report. A repeat offer ends a clearing the day before it's sent.
+
 ## The month-end rule
 Counting back for notice keeps the day's number, or lands on the last day of a month that's too short
 for it. From the last day of a month, `--month-end` decides, and every report says which it used:
@@ -80,34 +126,48 @@ of February.
 
 ## How sure it is
 **Proved,** from the rows' cells on, for any files that are accepted:
-- Every row becomes one lease or option, and there are no others. Its tenant, suites, term, window,
-  date of grant, notice and waiver follow from its row as described above. An option depends on all
-  that its row names, and on nothing else. (src/book_rules.stet, src/months.stet)
-- With a suite list, every suite of every lease and option is on it. The list has just the suites that
-  its rows name, one for each row. (src/book.stet, src/suite_list.stet)
+- Every row of terms or options becomes one lease, option or right, and there are no others. Its tenant,
+  suites, term, window or counts of days, date of grant, notice and waiver follow from its row as
+  described above. It depends on all that its row names, and on nothing else. (src/book_rules.stet,
+  src/months.stet)
+- With a suite list, every suite of every lease, option and right is on it. The list has just the suites
+  that its rows name, one for each row. (src/book.stet, src/suite_list.stet)
 - An option lapses if it's waived, if the last day of its window has passed with no notice, or if one
   that it depends on has lapsed. It lapses for no other reason. (src/outlook.stet)
 - An option that's firm on one day is firm on every later day, whatever notices and waivers are entered
   for later days. (src/forecast.stet, src/firmness.stet)
-- A suite is never called free for a day that a lease, an exercised option or a live option could
-  claim. It is called free for a period in which none could. Everyone who could claim it is listed
-  once, and nobody else. (src/availability.stet)
+- A right is live through its term's last day and no longer, unless it's waived or lapses with what it
+  depends on. It's never firm. (src/book_rules.stet)
+- A right's offers of a suite are just those whose rows name both, so an offer changes nothing for any
+  other right or suite. None of them is too early or has a decline out of time. The latest one decides
+  whether the right is waiting or cleared, and through which day, as described above.
+  (src/offer_rows.stet, src/first_offers.stet)
+- A suite is never called free for a day that could be claimed by a lease, an exercised option, a live
+  option, or a live right that isn't cleared for good. It is called free for a period in which none
+  could. Everyone who could claim it is listed once, and nobody else. (src/availability.stet)
+- It's called safe "if signed by" a date just when all of those are rights that are cleared for it on the
+  report's day. The date is the earliest last day of their clearings.
+- With no further offer sent, every right that covers one of those days lets off a lease that's signed by
+  that date, in that report and any later one, whatever notices and waivers come. This supposes that no
+  row is added or changed, apart from decisions dated after the report's day. So actually entering the
+  lease is only tested. (src/forecast.stet)
 - For today or a later day, an offer never passes while a lease, an exercised option or an option that's
-  live today could claim one of its days. (src/main.stet)
+  live today could claim one of its days, or a right that's live and isn't cleared today covers one.
+  (src/main.stet)
 - A suite's timeline has every day from the report's date on exactly once, in order. Whoever is listed
   for one of its periods could claim every day of that period.
 - The "live through" and "after" dates are neither early nor late. With no more notice, the option has
   lapsed, or the suite is free for those days, in every report for a day after that date. With no
   waiver, that isn't so in any report up to it. This supposes that no lease or option is added or
-  changed, and that no notice or waiver turns up that's dated on or before the first report's day.
-  (src/forecast.stet)
+  changed, and that no notice, waiver, offer or decline turns up that's dated on or before the first
+  report's day. (src/forecast.stet)
 - In every suite, each day from the report's date on which two tenants could both claim it is in a
-  clash. Every clash is real, and no two claims are reported twice for one suite. The senior claim was
-  granted no later than the other, and it's a tie just when they were granted on the same day.
-  (src/clashes.stet)
+  clash, unless one of a right's three exceptions applies. Every clash is real and is no such exception,
+  and no two claims are reported twice for one suite. The senior claim was granted no later than the
+  other, and it's a tie just when they were granted on the same day. (src/clashes.stet)
 - The waiver that a clash needs is that of its live option, or of the senior if both are live, or of
   either if those tie. A tenant is told to give up the suite just when both claims are firm.
-- The sort that puts an offer's claims in order of seniority loses none of them.
+- The sorts that put an offer's claims and rights in order of seniority lose none of them.
 
 The proofs cover runs that finish, and don't rule out a crash or running out of memory.
 
@@ -118,6 +178,7 @@ Nothing is proved of the Python, so what's proved of terms and windows rests on 
 - Turning CSV into rows, noticing stray quotes, splitting a cell's list, and which spellings count as
   one name. The proofs take these as given.
 - That good files are accepted, and the message and line for bad ones.
+- That a row is refused if it depends on a right, or fills in a cell that its kind leaves blank.
 - That a listed suite that's vacant is shown, and can be offered.
 - Reading the command line and the clock, passing each step's answer to the next, and turning the last
   into an exit code. That a safe offer passes is only tested too.
@@ -125,6 +186,7 @@ Nothing is proved of the Python, so what's proved of terms and windows rests on 
   and the status that `windows` shows, such as why an option lapsed.
 
 test/model.py compares all four reports with a day-by-day model on 50 random buildings, or as many as
-`BUILDINGS` says. It fails if one of the kinds of row, clash or offer that it lists never came up.
-test/large.py runs 5,000 suites with 20,000 options, which takes a few seconds at most for each command.
+`BUILDINGS` says, each without rights and then with them. It fails if one of the kinds of row, clash or
+offer that it lists never came up. test/large.py runs 5,000 suites with 20,000 options, and with 20,000
+rights and 60,000 offers, which takes a few seconds at most for each command.
 The time for `clashes` and `suites` grows with suites times rows, to about 25 seconds for 20,000 suites.
