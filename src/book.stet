@@ -159,11 +159,8 @@ fn Book.of_rows(
     }
   }
 
-  spec without_vacant = book
   book.add_vacant_suites()
-  prove every added in order { book.has_option(options[added].cells, rule) } by {
-    option_is_kept(without_vacant, book, options[added].cells, rule)
-  }
+  prove every added in order { book.has_option(options[added].cells, rule) }
 
   book
 }
