@@ -78,7 +78,12 @@ pub fn Book.find_suite(self, name: Str) -> SuiteId? {
   SuiteId(try @suites.numbers.get(sheets.key(name)))
 }
 
-pub fn Book.find_promise(self, id: Str) -> Size? { @positions.get(sheets.key(id)) }
+pub fn Book.find_promise(self, id: Str) -> Size? {
+  // An offer's right is found just as an option's dependencies are.
+  claim result == @position(id)
+
+  @positions.get(sheets.key(id))
+}
 
 pub fn Book.suite_name(self, suite: SuiteId) -> Str { @suites.spellings[Int(suite)] }
 
