@@ -1,11 +1,12 @@
 # Notes
 
 ## Open questions about the spec
-- **Is there a clearing if a repeat offer is sent the very day after an unanswered one's deadline?** The
-  right is then never cleared on any day, so it's taken to have had no clearing, and a lease that was
-  signed in the meantime still clashes until the repeat offer clears.
-- **Should a file with `reply_days` have to have `free_days` too?** Either column may be omitted, so a
-  misspelled `free_days` heading is ignored, and every clearing is then for good.
+- **Should `--min-days` really join a short row that's claimed to a row above that's on offer?** The ticket
+  says to join every short row, but a month's lease under a "now" row would then be called free. Rules 1,
+  8, 13 and 15 outrank that, so such a row is still printed. Rule 18 says which.
+- **Should a short row's option be named when it joins a "with waivers" row?** "Claimed by" stays as it was,
+  as the ticket says, so the row can leave out a waiver that's needed for its last days. Its "after" date
+  is still right, and `offer` lists every waiver.
 
 ## Rules that must always hold
 1. A suite is never called free for a day that a live option could claim, or that's already let.
@@ -30,6 +31,10 @@
 14. An offer to a right's holder changes nothing for any other right or suite.
 15. With no further offer sent, a lease of the offered days that's signed by the "signed by" date
     clashes with no right.
+16. Each day from the report's date on is in exactly one of a suite's rows in `suites`, in order.
+17. Without `--min-days`, or with `--min-days 1`, `suites` joins no rows.
+18. A row of `suites` that says "now", "now, if signed by" or "with waivers" says what `offer` finds for
+    all of its days on the report's day, with the same date. A short row isn't joined if it would change that.
 
 ## Other rules that a user would notice
 - `last-day` is the default month-end rule. One rule applies to a whole run, not lease by lease.
@@ -86,6 +91,12 @@
   has lapsed.
 - A right clashes with a claim that was granted on the same day, as a tie.
 - An offer's row names one suite. It's refused if its deadline or its clearing would end after 9999.
+- A repeat offer that's sent the day after an unanswered one's deadline leaves no clearing. So a lease that
+  was signed in the meantime clashes until the repeat offer clears.
+- An options file with a `reply_days` column is refused unless it has a `free_days` column too, even if it
+  has no rights. One with `free_days` alone is accepted.
 - A report ignores a repeat offer that's sent after its day, so it shows the earlier clearing in full.
 - "Not safe today" is the whole answer. It lists no rights, and gives no "signed by" date.
 - Ids are sorted as they're spelled, a character at a time, so R10 comes before R2, and both before r1.
+- For `--min-days`, an "onward" row is measured to 9999-12-31, so it's short if N is large enough.
+- `--min-days` goes after the word `suites`, as `--from` goes after `offer`.
