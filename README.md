@@ -30,10 +30,10 @@ A future `--as-of` gives a forecast. An offer that would be safe by then, but is
 called "not safe today", and exits with 1.
 
 ## The files
-All are CSV in UTF-8, with rows in any order. Every column below has to be there, except `reply_days`
-and `free_days`, and others are ignored. Dates look like 2027-01-31, and a term includes its first and
-last days. Separate several suites or ids in one cell with `;`. Each `id` has to be unique among leases
-and options.
+All are CSV in UTF-8, with rows in any order. Every column below has to be there, and others are
+ignored. But a file with no rights may omit `reply_days`, and then `free_days` too. Dates look like
+2027-01-31, and a term includes its first and last days. Separate several suites or ids in one cell with
+`;`. Each `id` has to be unique among leases and options.
 
 The **suite list** is optional, and names each of the building's suites once, one in each row's `suite`
 column. A lease or option that names any other is refused, even if it has expired. A listed suite that
@@ -88,8 +88,7 @@ suites, and each date counts from its own day.
 For each right and suite, the latest offer decides. It's *waiting* through `sent` plus `reply_days`, until
 declined. From the decline, or else the day after that deadline, it's *cleared* for `free_days` days,
 counting the first. Then the suite has to be offered again. So 410 is waiting through 2026-03-12, and
-cleared through 2026-06-10. **If `free_days` is blank, or its heading is missing or misspelled, a clearing
-is for good.**
+cleared through 2026-06-10. **If `free_days` is blank, a clearing is for good.**
 
 **A clearing holds for any deal,** whatever its tenant, days or rent. **If an offer is accepted, replace
 its row with a lease** in the terms file.

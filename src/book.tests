@@ -183,13 +183,20 @@ test "a right that makes no sense is refused" {
   expect mistake(["F1,first-offer,L1,,{cells}"], rights_header) == "2: {message}"
 }
 
-test "only a right has reply_days or free_days, and a file may omit either" {
+test "only a right has reply_days or free_days, and a file may omit both" {
   expect mistake(["R1,renewal,L1,,,,60,,,6,,,,{each("10,", ",90")}"], rights_header)
     == "2: reply_days and free_days are only for a first-offer right"
 
   right = "F1,first-offer,L1,,500,2020-01-01,120,,,,,,"
   expect mistake([right]) == "2: a first-offer right needs reply_days"
-  expect mistake(["{right},1"], rights_header.replace(",free_days", "")) == "none"
+}
+
+test "a file with reply_days needs free_days too, though its cells may be blank" {
+  right = "F1,first-offer,L1,,500,2020-01-01,120,,,,,,,1"
+  without = rights_header.replace(",free_days", "").replace("reply", each("reply", " Reply"))
+  expect mistake([each(right, "")], without) == "1: there's no column named free_days"
+  expect mistake(["{right},"], rights_header) == "none"
+  expect mistake([], rights_header.replace(",reply_days", "")) == "none"
 }
 
 test "nothing can depend on a right" {

@@ -832,3 +832,13 @@ test "a lease that's signed after the clearing clashes with the right" with scen
     }
   })
 }
+
+test "a misspelled free_days heading doesn't make every clearing last for good" with scenarios {
+  right = "R1,first-offer,L1,,410,2022-01-01,,2026-11-30,,,,,,10,90"
+  with_files(rights_header.replace("free_days", "free days") + right, () => {
+    expect clashfinder("suites --as-of 2026-03-01") == CommandResult {
+      exit_code: 2,
+      stderr: "clashfinder: options.csv:1: there's no column named free_days\n",
+    }
+  })
+}

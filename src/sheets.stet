@@ -49,6 +49,11 @@ OptionRow is csv.Csv
 // These are the only columns that a file may omit.
 const optional_columns: [Str] = ["reply_days", "free_days"]
 
+// A file that can have rights needs free_days, or a misspelled heading would clear them for good.
+fn may_omit(column: Str, headings: [Text]) -> Bool {
+  optional_columns.has(column) and not (column == "free_days" and headings.has("reply_days"))
+}
+
 pub data SuiteRow { suite: Name }
 SuiteRow is csv.Csv
 
@@ -80,7 +85,7 @@ fn read_rows<T: csv.Csv + Owned>(sheet: Sheet, text: Str) -> List<Row<T>> {
     // Even a column that may be left blank has to be there. Otherwise a misspelled heading would
     // lose every notice, and an empty file would free every suite.
     for column in columns {
-      if not reader.names.has(column) and not optional_columns.has(column) {
+      if not reader.names.has(column) and not may_omit(column, reader.names) {
         fail Mistake {
           place: Place { sheet, line: 1 },
           message: "there's no column named {column}",
