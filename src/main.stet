@@ -12,7 +12,7 @@ import ./days { Date, Day, Span }
 import ./first_offers { OfferLog }
 import ./offer_rows
 import ./outlook { Outlook }
-import ./promises { SuiteId }
+import ./promises { DayCount, SuiteId }
 import ./python_calendar { MonthEnd }
 import ./report { Report }
 import ./sheets { Mistake }
@@ -32,8 +32,14 @@ data Arguments {
 type Command =
   | windows  // list each option's notice window and status
   | clashes  // find suites that are promised to two tenants, and exit with 1 if there are any
-  | suites  // list when each suite can safely be offered, and whose waiver is needed
+  | suites(Suites)  // list when each suite can safely be offered, and whose waiver is needed
   | offer(suite: Text, Offer)  // check one offer, and exit with 1 unless it's safe
+
+data Suites {
+  min_days: DayCount = 1,  // join a row of fewer days to the one above, if that stays true
+}
+
+Suites is cli.Cli { min_days as "--min-days N" }
 
 data Offer {
   from: Date,   // the first day of the term that's offered
@@ -125,7 +131,7 @@ fn answer_for(arguments: Arguments, book: Book, offers: OfferLog, today: Day) ->
   report = Report.new(book, outlook)
   (body, has_conflict) = match arguments.command {
     :windows => (report.windows(), false)
-    :suites => (report.suites(), false)
+    :suites(suites) => (report.suites(suites.min_days), false)
     :clashes => {
       found = clashes.in_book(book, outlook)
       (report.clashes(found), not found.is_empty())

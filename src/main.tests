@@ -842,3 +842,190 @@ test "a misspelled free_days heading doesn't make every clearing last for good" 
     }
   })
 }
+
+fn with_leases(terms: Str, options: Str, scene: fn()) {
+  with_files(options, () => {
+    scenarios.write_file("terms.csv", terms_header + terms)
+    scene()
+  })
+}
+
+// Suite 400 is empty for the 31 days of January 2027, and 410 is unclaimed for 30 of July 2028.
+fn with_short_gaps(scene: fn()) {
+  terms = """
+    L1,Ash,400,2022-01-01,2026-12-31,2021-09-01
+    L2,Birch,400,2027-02-01,2032-01-31,2026-01-15
+    L3,Cedar,410,2023-01-01,2027-06-30,2022-08-01
+    """
+  options = """
+    C1,renewal,L3,,,,12,,12,6,,,
+    B1,expansion,L2,,410,2028-07-31,,2032-01-31,12,6,,,
+    """
+  with_leases(terms, options_header + options, scene)
+}
+
+test "no rows are joined without --min-days, or with 1" with scenarios {
+  flag = each("--min-days 1", "")
+  with_short_gaps(() => {
+    expect clashfinder("suites {flag} --as-of 2026-03-01") == CommandResult {
+      stdout: """
+        As of 2026-03-01, by the last-day month-end rule.
+
+        Suite  Days                      Safe to offer                                         Claimed by
+        400    2026-03-01 to 2026-12-31  no                                                    Ash (lease L1)
+        400    2027-01-01 to 2027-01-31  now                                                   nobody
+        400    2027-02-01 to 2032-01-31  no                                                    Birch (lease L2)
+        400    2032-02-01 onward         now                                                   nobody
+        410    2026-03-01 to 2027-06-30  no                                                    Cedar (lease L3)
+        410    2027-07-01 to 2028-06-30  with waivers, or after 2026-12-31 if no notice comes  Cedar (renewal option C1)
+        410    2028-07-01 to 2028-07-30  now                                                   nobody
+        410    2028-07-31 to 2032-01-31  with waivers, or after 2028-01-31 if no notice comes  Birch (expansion option B1)
+        410    2032-02-01 onward         now                                                   nobody
+
+        """,
+    }
+  })
+}
+
+test "a row of just --min-days days stays, and one of a day less is joined" with scenarios {
+  with_short_gaps(() => {
+    expect clashfinder("suites --min-days 31 --as-of 2026-03-01") == CommandResult {
+      stdout: """
+        As of 2026-03-01, by the last-day month-end rule.
+
+        Suite  Days                      Safe to offer                                         Claimed by
+        400    2026-03-01 to 2026-12-31  no                                                    Ash (lease L1)
+        400    2027-01-01 to 2027-01-31  now                                                   nobody
+        400    2027-02-01 to 2032-01-31  no                                                    Birch (lease L2)
+        400    2032-02-01 onward         now                                                   nobody
+        410    2026-03-01 to 2027-06-30  no                                                    Cedar (lease L3)
+        410    2027-07-01 to 2028-07-30  with waivers, or after 2026-12-31 if no notice comes  Cedar (renewal option C1)
+        410    2028-07-31 to 2032-01-31  with waivers, or after 2028-01-31 if no notice comes  Birch (expansion option B1)
+        410    2032-02-01 onward         now                                                   nobody
+
+        """,
+    }
+  })
+}
+
+test "a fit-out gap joins the lease before it" with scenarios {
+  with_short_gaps(() => {
+    expect clashfinder("suites --min-days 32 --as-of 2026-03-01") == CommandResult {
+      stdout: """
+        As of 2026-03-01, by the last-day month-end rule.
+
+        Suite  Days                      Safe to offer                                         Claimed by
+        400    2026-03-01 to 2027-01-31  no                                                    Ash (lease L1)
+        400    2027-02-01 to 2032-01-31  no                                                    Birch (lease L2)
+        400    2032-02-01 onward         now                                                   nobody
+        410    2026-03-01 to 2027-06-30  no                                                    Cedar (lease L3)
+        410    2027-07-01 to 2028-07-30  with waivers, or after 2026-12-31 if no notice comes  Cedar (renewal option C1)
+        410    2028-07-31 to 2032-01-31  with waivers, or after 2028-01-31 if no notice comes  Birch (expansion option B1)
+        410    2032-02-01 onward         now                                                   nobody
+
+        """,
+    }
+  })
+}
+
+test "each suite's first row stays, however short it is" with scenarios {
+  terms = """
+    L1,Ash,400,2021-04-01,2026-03-20,2020-12-01
+    L2,Birch,400,2026-05-01,2031-04-30,2026-01-15
+    L3,Cedar,410,2026-03-16,2028-03-15,2026-01-20
+    """
+  with_leases(terms, options_header, () => {
+    expect clashfinder("suites --min-days 90 --as-of 2026-03-01") == CommandResult {
+      stdout: """
+        As of 2026-03-01, by the last-day month-end rule.
+
+        Suite  Days                      Safe to offer  Claimed by
+        400    2026-03-01 to 2026-04-30  no             Ash (lease L1)
+        400    2026-05-01 to 2031-04-30  no             Birch (lease L2)
+        400    2031-05-01 onward         now            nobody
+        410    2026-03-01 to 2026-03-15  now            nobody
+        410    2026-03-16 to 2028-03-15  no             Cedar (lease L3)
+        410    2028-03-16 onward         now            nobody
+
+        """,
+    }
+  })
+}
+
+test "a joined row keeps its claims, and columns fit the rows that are printed" with scenarios {
+  terms = """
+    L1,Ash,400,2022-01-01,2026-11-30,2021-09-01
+    L2,Birch,410,2020-01-01,2026-12-31,2019-10-01
+    L3,Cedar,410,2027-02-15,2032-02-14,2021-06-01
+    """
+  right = "R1,first-offer,L1,,410,2022-01-01,,2026-11-30,,,,,,10,90"
+  with_leases(terms, rights_header + right, () => {
+    expect clashfinder("suites --min-days 60 --as-of 2026-03-01") == CommandResult {
+      stdout: """
+        As of 2026-03-01, by the last-day month-end rule.
+
+        Suite  Days                      Safe to offer  Claimed by
+        400    2026-03-01 to 2026-11-30  no             Ash (lease L1)
+        400    2026-12-01 onward         now            nobody
+        410    2026-03-01 to 2027-02-14  no             Birch (lease L2), Ash (first-offer right R1)
+        410    2027-02-15 to 2032-02-14  no             Cedar (lease L3)
+        410    2032-02-15 onward         now            nobody
+
+        """,
+    }
+  })
+}
+
+test "--min-days doesn't call a suite free during a short lease or option" with scenarios {
+  terms = """
+    L1,Ash,400,2027-01-01,2027-01-31,2026-01-15
+    L2,Birch,410,2022-01-01,2026-06-30,2021-09-01
+    """
+  with_leases(terms, options_header + "B1,expansion,L2,,410,2027-01-01,1,,,6,,,", () => {
+    expect clashfinder("suites --min-days 60 --as-of 2026-03-01") == CommandResult {
+      stdout: """
+        As of 2026-03-01, by the last-day month-end rule.
+
+        Suite  Days                      Safe to offer                                         Claimed by
+        400    2026-03-01 to 2026-12-31  now                                                   nobody
+        400    2027-01-01 to 2027-01-31  no                                                    Ash (lease L1)
+        400    2027-02-01 onward         now                                                   nobody
+        410    2026-03-01 to 2026-06-30  no                                                    Birch (lease L2)
+        410    2026-07-01 to 2026-12-31  now                                                   nobody
+        410    2027-01-01 to 2027-01-31  with waivers, or after 2026-07-01 if no notice comes  Birch (expansion option B1)
+        410    2027-02-01 onward         now                                                   nobody
+
+        """,
+    }
+  })
+}
+
+test "--min-days can be longer than the calendar" with scenarios {
+  with_short_gaps(() => {
+    expect clashfinder("suites --min-days {Int.max_value()} --as-of 2026-03-01").stdout
+      .ends_with("""
+        400    2026-03-01 onward  no             Ash (lease L1)
+        410    2026-03-01 onward  no             Cedar (lease L3)
+
+        """)
+  })
+}
+
+test "--min-days has to be a whole number from 1, and is only for suites" with scenarios {
+  with_short_gaps(() => {
+    for arguments in [
+      "suites --min-days 0",
+      "suites --min-days -1",
+      "suites --min-days 1.5",
+      "suites --min-days x",
+      "suites --min-days",
+      "suites --min-days 2 --min-days 3",
+      "windows --min-days 30",
+      "clashes --min-days 1",
+      "{offer_of_410} --min-days 30",
+    ] {
+      answer = clashfinder("{arguments} --as-of 2026-03-01")
+      expect answer.exit_code == 2 and answer.stdout == "" and answer.stderr.contains("--min-days")
+    }
+  })
+}

@@ -5,8 +5,9 @@ import ./book { Book }
 import ./clashes { Clash }
 import ./days { Day, Span }
 import ./outlook { Outlook }
-import ./promises { Option, Promise, SuiteId }
+import ./promises { DayCount, Option, Promise, SuiteId }
 import ./python_calendar { MonthEnd }
+import ./suite_rows
 
 // The promises' standings, with the names to show for them.
 pub type Report { book: read Book, outlook: read Outlook }
@@ -168,10 +169,11 @@ fn Report.clash(self, clash: Clash) -> Text {
 }
 
 // Lists, for each suite, the days for which it can be offered and who is in the way.
-pub fn Report.suites(self) -> Text {
+pub fn Report.suites(self, min_days: DayCount) -> Text {
   var rows = List<List<Text>>()
   for suite in @book.all_suites() {
-    for period in availability.timeline(@outlook, suite) {
+    for row in suite_rows.for_suite(@outlook, suite, min_days) {
+      period = row.period
       when: Text = match period.verdict {
         :free => "now"
         :needs_waivers(day) => "with waivers, or after {days.show(day)} if no notice comes"
@@ -184,7 +186,7 @@ pub fn Report.suites(self) -> Text {
       holders = claims.map(at => @holder(at)).join(", ")
       rows.push([
         @book.suite_name(suite),
-        period.days.text(),
+        row.days.text(),
         when,
         if holders.is_empty() { "nobody" } else { holders },
       ])
