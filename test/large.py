@@ -36,6 +36,7 @@ write(leases, options)
 assert run("windows", "2027-01-06", 0).count("live, not open yet") == 4 * SUITES
 assert run("clashes", "2027-01-06", 1).count("promised twice") == SUITES
 assert run("suites", "2027-01-06", 0).count("2043-07-01 onward") == SUITES
+assert run("suites --min-days 400", "2027-01-06", 0).count("2027-01-06 to 2029-12-31") == SUITES
 assert run("offer S7 --from 2028-07-01 --until 2050-01-01", "2027-01-06", 1).count("Needs a waiver") == 4
 
 # The suite list has as many again that are vacant.
@@ -58,6 +59,7 @@ offered = "--first-offers offers.csv"
 assert "No suite is promised" in run(f"clashes {offered}", "2024-01-06", 0)
 assert run(f"windows {offered}", "2024-01-06", 0).count("cleared through 2024-04-01") == 3 * SUITES
 assert run(f"suites {offered}", "2024-01-06", 0).count("if signed by 2024-04-01") == 3 * SUITES
+assert run(f"suites --min-days 400 {offered}", "2024-01-06", 0).count("2024-01-06 to 2032-06-30") == SUITES
 assert run(f"offer S7 --from 2029-07-01 --until 2050-01-01 {offered}", "2024-01-06", 0).count("Cleared by") == 3
 
 # The chain is listed backward, and all of it lapses with its first link.
@@ -65,6 +67,7 @@ links = [f"R{n},renewal,R{n - 1},,,,1,,,1,,," for n in range(CHAIN, 0, -1)]
 for year, exit_code, answer in [(2024, 0, "safe to offer"), (2424, 1, "not safe today")]:
     write([f"R0,Ash,400,2023-07-01,{year}-06-30,2023-03-01"], links)
     assert run("suites", f"{year}-05-31", 0).count(f"after {year}-05-31") == CHAIN
+    assert run("suites --min-days 32", f"{year}-05-31", 0).count("\n400 ") == 2
     assert "No suite is promised" in run("clashes", f"{year}-05-31", 0)
     assert run("windows", f"{year}-06-01", 0).count("lapsed") == CHAIN
     assert answer in run(f"offer 400 --from {year}-07-01 --until 9999-12-31", f"{year}-06-01", exit_code)

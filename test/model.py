@@ -9,8 +9,10 @@ import itertools
 import os
 import random
 import re
+import statistics
 import subprocess
 from collections import Counter, namedtuple
+from concurrent.futures import ThreadPoolExecutor
 from dataclasses import dataclass, field
 from datetime import date, timedelta
 
@@ -37,6 +39,8 @@ CASES = [
     "a right that's waived", "a right that's lapsed", "a right that's expired", "a right that's waiting",
     "a right that's cleared", "a right that's cleared for good", "a right that's live", "a clearing cut short",
     "a right's clash", "a claim let off by a clearing", "an offer that isn't safe yet", "an offer to sign by a date",
+    *(f"a short row that joins {answer}" for answer in ["no", "not yet", "with waivers", "now, if signed by"]),
+    *(f"a short row that stays under {answer}" for answer in ["now", "with waivers", "now, if signed by"]),
 ]
 seen = Counter()
 
@@ -367,31 +371,66 @@ def check_windows(run, promises, today):
     assert deadlines == sorted(deadlines), rows
 
 
+def safe_to_offer(claimants, suite, today, through):
+    """Words the answer for days that these could claim. `through` has each live one's last day."""
+    if not claimants:
+        return "now"
+    if any(each.id not in through for each in claimants):
+        return "no"
+    if sign_by := signing_date(claimants, suite, today):
+        return f"now, if signed by {sign_by}"
+    if rights_among(claimants):
+        return "not yet"
+    return f"with waivers, or after {max(through[each.id] for each in claimants)} if no notice comes"
+
+
 def check_suites(run, promises, today, suites):
     horizon = max(today, *(each.last for each in promises)) + DAY
     through = {each.id: each.live_through(today) for each in promises if each.standing(today) == "live"}
+    rows = table_rows(run("suites")[1])
     printed, expected = [], []
-    for suite, span, answer, holders in table_rows(run("suites")[1]):
+    for suite, span, answer, holders in rows:
         last = horizon if span.endswith("onward") else date.fromisoformat(span[-10:])
         rights = [each.holder(today) for each in rights_among(promises) if each.id in ids(holders)]
         assert holders.endswith(", ".join(rights)), (holders, rights)
         printed += [(suite, day, answer, sorted(ids(holders))) for day in days(date.fromisoformat(span[:10]), last)]
     for suite, day in itertools.product(suites, days(today, horizon)):
         claimants = [each for each in promises if each.could_claim(suite, day, today)]
-        claims = sorted(each.id for each in claimants)
-        if not claims:
-            answer = "now"
-        elif any(claim not in through for claim in claims):
-            answer = "no"
-        elif sign_by := signing_date(claimants, suite, today):
-            answer = f"now, if signed by {sign_by}"
-        elif rights_among(claimants):
-            answer = "not yet"
-        else:
-            answer = f"with waivers, or after {max(through[claim] for claim in claims)} if no notice comes"
-        expected.append((suite, day, answer, claims))
+        expected.append((suite, day, safe_to_offer(claimants, suite, today, through), sorted(each.id for each in claimants)))
     for got, wanted in zip(sorted(printed), expected, strict=True):
         assert got == wanted, (got, wanted)
+
+    # The limit is tried on both sides of one row's length.
+    middle = statistics.median_low(length_of(span) for _, span, *_ in rows)
+    limits = [middle, middle + 1, 1000]
+    with ThreadPoolExecutor() as pool:  # Most of a run is spent waiting for it to start.
+        answers = pool.map(lambda min_days: run("suites", "--min-days", str(min_days)), limits)
+    for min_days, (code, text) in zip(limits, answers):
+        expected = join_short_rows(rows, min_days, promises, today, through)
+        assert (code, table_rows(text)) == (0, expected), (min_days, text, expected)
+
+
+def length_of(span):
+    last = date.max if span.endswith("onward") else date.fromisoformat(span[-10:])
+    return (last - date.fromisoformat(span[:10])).days + 1
+
+
+def join_short_rows(rows, min_days, promises, today, through):
+    """Joins each short row, unless the row above is on offer and all their claims together would get another answer."""
+    joined, claimants = [], []
+    for suite, span, answer, holders in rows:
+        own = [each for each in promises if each.id in ids(holders)]
+        if length_of(span) < min_days and joined and joined[-1][0] == suite:
+            _, span_above, shown, _ = joined[-1]
+            is_joined = shown in ("no", "not yet") or shown == safe_to_offer(claimants + own, suite, today, through)
+            seen[f"a short row that {'joins' if is_joined else 'stays under'} {re.sub(r'(, or after| 2).*', '', shown)}"] += 1
+            if is_joined:
+                joined[-1][1] = span_above[:10] + span[10:]
+                claimants += own
+                continue
+        joined.append([suite, span, answer, holders])
+        claimants = own
+    return joined
 
 
 def remedy(senior, junior, today):
