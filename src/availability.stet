@@ -138,7 +138,7 @@ pub spec fn has_claim(span: Span, outlook: Outlook, suite: SuiteId, at: Int) -> 
 }
 
 // The spans run from today to the end of the calendar, and each starts the day after the last ends.
-spec fn divides_calendar(spans: [Span], today: Day) -> Bool {
+pub spec fn divides_calendar(spans: [Span], today: Day) -> Bool {
   spans.size > 0
     and spans[0].first == today
     and spans[spans.size - 1].last == days.last_day

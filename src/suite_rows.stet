@@ -9,13 +9,107 @@ pub data Row {
   days: Span,      // These are its days, and those of any short periods that were joined to it.
 }
 
+// **The harm that joining must never do** is to offer days that someone could claim. Under "now"
+// nobody could, and under a date, that date is right for whoever could.
+spec fn is_safe(verdict: Verdict, span: Span, outlook: Outlook, suite: SuiteId) -> Bool {
+  every at: Size, day: Int {
+    if span.first <= day <= span.last and outlook.could_claim(at, suite, day) {
+      allows(verdict, outlook, suite, at)
+    }
+  }
+}
+
+spec fn allows(verdict: Verdict, outlook: Outlook, suite: SuiteId, at: Size) -> Bool {
+  match verdict {
+    :free => false
+    :needs_waivers(after) => outlook.promises.get(at) is some(promise)
+      and not promise.is_first_offer()
+      and outlook.standings.get(at) is some(:live(through))
+      and through <= after
+    :sign_by(date) => availability.is_cleared(outlook, suite, at)
+      and outlook.stage(at, suite) is :cleared(through)
+      and date <= through
+    :not_yet | :taken => true
+  }
+}
+
 pub fn for_suite(outlook: Outlook, suite: SuiteId, min_days: DayCount) -> List<Row> {
-  join_short(availability.timeline(outlook, suite), min_days)
+  // Every day from today on is in a row, and the rows are in order and don't overlap.
+  claim availability.divides_calendar(result.map(row => row.days), outlook.today)
+
+  // With a limit of one day, the rows are just the timeline's periods.
+  claim if min_days == 1 {
+    result.map(row => row.period) == availability.timeline(outlook, suite)
+      and every row in result { row.days == row.period.days }
+  }
+
+  // A row shows what's right for its first period, and promises no more than is true of the rest.
+  claim every row in result {
+    availability.is_right(row.period, outlook, suite)
+      and row.days.first == row.period.days.first
+      and row.days.last >= row.period.days.last
+  }
+
+  claim every row in result { is_safe(row.period.verdict, row.days, outlook, suite) }
+
+  periods = availability.timeline(outlook, suite)
+  prove every period in periods { is_safe(period.verdict, period.days, outlook, suite) }
+  join_short(periods, min_days)
+}
+
+// The rows have just the periods' days, in order.
+spec fn has_same_days(rows: [Row], periods: [Period]) -> Bool {
+  if periods.size == 0 { return rows.size == 0 }
+  rows.size > 0
+    and rows[0].days.first == periods[0].days.first
+    and rows[rows.size - 1].days.last == periods[periods.size - 1].days.last
+    and every at in 1..rows.size { rows[at].days.first == rows[at - 1].days.last + 1 }
+}
+
+// The row starts with one of the periods, and each of its days is in one that it can stand for.
+spec fn is_made_of(row: Row, periods: [Period]) -> Bool {
+  periods.has(row.period)
+    and row.days.first == row.period.days.first
+    and row.days.last >= row.period.days.last
+    and every day in row.days.first..=row.days.last {
+      any period in periods {
+        period.days.first <= day <= period.days.last
+          and stays_true(row.period.verdict, period.verdict)
+      }
+    }
+}
+
+spec fn is_long(period: Period, min_days: Int) -> Bool {
+  period.days.first + min_days - 1 <= period.days.last
+}
+
+// **Which rows are joined.** None that's long enough is, and a short one stays only if it has to.
+spec fn joins_just_the_short(rows: [Row], periods: [Period], min_days: Int) -> Bool {
+  (every period in periods {
+    if is_long(period, min_days) {
+      any row in rows { row.period == period }
+    }
+  })
+    and every at in 1..rows.size {
+      is_long(rows[at].period, min_days)
+        or not stays_true(rows[at - 1].period.verdict, rows[at].period.verdict)
+    }
 }
 
 fn join_short(periods: [Period], min_days: DayCount) -> List<Row> {
+  proved require every at in 1..periods.size {
+    periods[at].days.first == periods[at - 1].days.last + 1
+  }
+
+  claim has_same_days(result, periods) and joins_just_the_short(result, periods, min_days)
+  claim every row in result { is_made_of(row, periods) }
+
   var rows = List<Row>()
-  for period in periods {
+  for done, period in periods {
+    invariant has_same_days(rows, periods[..done])
+    invariant joins_just_the_short(rows, periods[..done], min_days)
+    invariant every row in rows { is_made_of(row, periods) }
+
     is_short = period.days.last - period.days.first + 1 < min_days
     if is_short
         and rows.last() is some(above)
