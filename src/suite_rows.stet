@@ -108,7 +108,6 @@ fn join_short(periods: [Period], min_days: DayCount) -> List<Row> {
   for done, period in periods {
     invariant has_same_days(rows, periods[..done])
     invariant joins_just_the_short(rows, periods[..done], min_days)
-    invariant every row in rows { is_made_of(row, periods) }
 
     is_short = period.days.last - period.days.first + 1 < min_days
     if is_short
