@@ -99,4 +99,4 @@
 - "Not safe today" is the whole answer. It lists no rights, and gives no "signed by" date.
 - Ids are sorted as they're spelled, a character at a time, so R10 comes before R2, and both before r1.
 - For `--min-days`, an "onward" row is measured to 9999-12-31, so it's short if N is large enough.
-- `--min-days` goes after the word `suites`, as `--from` goes after `offer`.
+- `--min-days` goes after the word `suites`, as `--from` goes after `offer`. An N above 2^63 - 1 is refused.

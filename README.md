@@ -29,6 +29,26 @@ one or an `offer` isn't safe, 2 for a mistake in the command or the files, and 3
 A future `--as-of` gives a forecast. An offer that would be safe by then, but isn't on the real day, is
 called "not safe today", and exits with 1.
 
+## Fewer short rows
+`suites --min-days N`, where N is a whole number from 1, joins each row that covers fewer than N days,
+counting its first and last, to the row above it. That row's days run on to the short row's last day, and
+its "Safe to offer" and "Claimed by" stay as they were. Rows are measured before any joining, so several
+short ones together all join the same row. A suite's first row always stays, and rows that aren't short
+are never joined. No other command takes `--min-days`.
+
+**A short row also stays if the row above would promise too much for its days,** as "now" would for a
+month's lease. Any short rows after it can then join it.
+
+| A row that says | Takes in a short row that says |
+|-|-|
+| no, or not yet | anything |
+| with waivers, or after DATE | now, or the same with that date or an earlier one |
+| now, if signed by DATE | now, or the same with that date or a later one |
+| now | nothing |
+
+**A joined row's "Claimed by" leaves out anyone who claims only the days that it took in,** so ask `offer`
+whose waivers are needed.
+
 ## The files
 All are CSV in UTF-8, with rows in any order. Every column below has to be there, and others are
 ignored. But a file with no rights may omit `reply_days`, and then `free_days` too. Dates look like
@@ -124,7 +144,8 @@ that lacks that number. One month from January 15 ends on February 14, and from 
 of February.
 
 ## How sure it is
-**Proved,** from the rows' cells on, for any files that are accepted:
+**Proved,** from the rows' cells on, for any files that are accepted. Unless joining is mentioned, what's said
+of a suite is about an offer's days, or a row of `suites` before any joining.
 - Every row of terms or options becomes one lease, option or right, and there are no others. Its tenant,
   suites, term, window or counts of days, date of grant, notice and waiver follow from its row as
   described above. It depends on all that its row names, and on nothing else. (src/book_rules.stet,
@@ -155,6 +176,12 @@ of February.
   (src/main.stet)
 - A suite's timeline has every day from the report's date on exactly once, in order. Whoever is listed
   for one of its periods could claim every day of that period.
+- After joining, a suite's rows still have each of those days exactly once, in order. With `--min-days 1`,
+  they're just the timeline's periods. No row that's long enough is joined to the one above, and each shows
+  what's right for its first period. (src/suite_rows.stet)
+- Nobody could claim any day of a row that says "now", even after joining. Under "with waivers", only
+  options could, and none is live past the "after" date. Under "if signed by", only rights could, and each
+  is cleared through that date at least.
 - The "live through" and "after" dates are neither early nor late. With no more notice, the option has
   lapsed, or the suite is free for those days, in every report for a day after that date. With no
   waiver, that isn't so in any report up to it. This supposes that no lease or option is added or
@@ -178,6 +205,7 @@ Nothing is proved of the Python, so what's proved of terms and windows rests on 
   one name. The proofs take these as given.
 - That good files are accepted, and the message and line for bad ones.
 - That a row is refused if it depends on a right, or fills in a cell that its kind leaves blank.
+- That `--min-days` joins every short row that the table above allows, and is 1 if it's left out.
 - That a listed suite that's vacant is shown, and can be offered.
 - Reading the command line and the clock, passing each step's answer to the next, and turning the last
   into an exit code. That a safe offer passes is only tested too.
@@ -185,7 +213,8 @@ Nothing is proved of the Python, so what's proved of terms and windows rests on 
   and the status that `windows` shows, such as why an option lapsed.
 
 test/model.py compares all four reports with a day-by-day model on 50 random buildings, or as many as
-`BUILDINGS` says, each without rights and then with them. It fails if one of the kinds of row, clash or
-offer that it lists never came up. test/large.py runs 5,000 suites with 20,000 options, and with 20,000
+`BUILDINGS` says, each without rights and then with them, and `suites` with three values of `--min-days`
+too. It fails if one of the kinds of row, clash or offer that it lists never came up.
+test/large.py runs 5,000 suites with 20,000 options, and with 20,000
 rights and 60,000 offers, which takes a few seconds at most for each command.
 The time for `clashes` and `suites` grows with suites times rows, to about 25 seconds for 20,000 suites.
