@@ -144,65 +144,74 @@ that lacks that number. One month from January 15 ends on February 14, and from 
 of February.
 
 ## How sure it is
-**Proved,** from the rows' cells on, for any files that are accepted. Unless joining is mentioned, what's said
-of a suite is about an offer's days, or a row of `suites` before any joining.
-- Every row of terms or options becomes one lease, option or right, and there are no others. Its tenant,
-  suites, term, window or counts of days, date of grant, notice and waiver follow from its row as
-  described above. It depends on all that its row names, and on nothing else. (src/book_rules.stet,
-  src/months.stet)
-- With a suite list, every suite of every lease, option and right is on it. The list has just the suites
-  that its rows name, one for each row. (src/book.stet, src/suite_list.stet)
-- An option lapses if it's waived, if the last day of its window has passed with no notice, or if one
-  that it depends on has lapsed. It lapses for no other reason. (src/outlook.stet)
-- An option that's firm on one day is firm on every later day, whatever notices and waivers are entered
-  for later days. (src/forecast.stet, src/firmness.stet)
-- A right is live through its term's last day and no longer, unless it's waived or lapses with what it
-  depends on. It's never firm. (src/book_rules.stet)
-- A right's offers of a suite are just those whose rows name both, so an offer changes nothing for any
-  other right or suite. None of them is too early or has a decline out of time. The latest one decides
-  whether the right is waiting or cleared, and through which day, as described above.
-  (src/offer_rows.stet, src/first_offers.stet)
-- A suite is never called free for a day that could be claimed by a lease, an exercised option, a live
-  option, or a live right that isn't cleared for good. It is called free for a period in which none
-  could. Everyone who could claim it is listed once, and nobody else. (src/availability.stet)
-- It's called safe "if signed by" a date just when all of those are rights that are cleared for it on the
-  report's day. The date is the earliest last day of their clearings.
-- With no further offer sent, every right that covers one of those days lets off a lease that's signed by
-  that date, in that report and any later one, whatever notices and waivers come. This supposes that no
-  row is added or changed, apart from decisions dated after the report's day. So actually entering the
-  lease is only tested. (src/forecast.stet)
-- For today or a later day, an offer never passes while a lease, an exercised option or an option that's
-  live today could claim one of its days, or a right that's live and isn't cleared today covers one.
-  (src/main.stet)
-- A suite's timeline has every day from the report's date on exactly once, in order. Whoever is listed
-  for one of its periods could claim every day of that period.
-- After joining, a suite's rows still have each of those days exactly once, in order. With `--min-days 1`,
-  they're just the timeline's periods. No row that's long enough is joined to the one above, and each shows
-  what's right for its first period. (src/suite_rows.stet)
-- Nobody could claim any day of a row that says "now", even after joining. Under "with waivers", only
-  options could, and none is live past the "after" date. Under "if signed by", only rights could, and each
-  is cleared through that date at least.
-- The "live through" and "after" dates are neither early nor late. With no more notice, the option has
-  lapsed, or the suite is free for those days, in every report for a day after that date. With no
-  waiver, that isn't so in any report up to it. This supposes that no lease or option is added or
-  changed, and that no notice, waiver, offer or decline turns up that's dated on or before the first
-  report's day. (src/forecast.stet)
-- In every suite, each day from the report's date on which two tenants could both claim it is in a
-  clash, unless one of a right's three exceptions applies. Every clash is real and is no such exception,
-  and no two claims are reported twice for one suite. The senior claim was granted no later than the
-  other, and it's a tie just when they were granted on the same day. (src/clashes.stet)
-- The waiver that a clash needs is that of its live option, or of the senior if both are live, or of
-  either if those tie. A tenant is told to give up the suite just when both claims are firm.
-- The sorts that put an offer's claims and rights in order of seniority lose none of them.
+The proofs start from the rows as they've been read, and stop before the answers are printed. **A row that's
+lost in reading is missed by every rule below,** and REVIEWS.md has a case. The proofs cover runs that
+finish, and don't rule out a crash or running out of memory. "Live" and "cleared" mean on the report's day,
+so in a forecast `suites` can call a suite free while an option is live today.
 
-The proofs cover runs that finish, and don't rule out a crash or running out of memory.
+**Proved of the files,** if they're accepted (src/book_rules.stet, src/months.stet, src/suite_list.stet):
+- Every row of terms or options becomes one lease, option or right, and there are no others. Its tenant,
+  suites, dates and counts of days follow from its row as described above. It depends on all that its row
+  names, and on nothing else.
+- With a suite list, every suite of every lease, option and right is on it. The list has just the suites
+  that its rows name, one for each row.
+
+**Proved of options and rights** (src/outlook.stet, src/first_offers.stet, src/offer_rows.stet,
+src/forecast.stet):
+- An option lapses if it's waived, if the last day of its window has passed with no notice, or if one
+  that it depends on has lapsed. It lapses for no other reason.
+- An option that's firm on one day is firm on every later day, whatever notices and waivers are entered
+  for later days.
+- A right is live through its term's last day and no longer, unless it's waived or lapses with what it
+  depends on. It's never firm.
+- An offer to a right's holder counts for the right and suite that its row names, and for no other. The
+  latest one decides whether the right is waiting or cleared, and through which day, as described above.
+- No such offer is accepted if it's sent before the right's grant, repeated too soon, or declined outside
+  the reply period.
+
+**Proved of `offer`, and of each row of `suites` before any joining** (src/availability.stet,
+src/main.stet). Here a suite is *claimed* by a lease, an exercised option, a live option, or a live right
+that isn't cleared for good.
+- A suite is called free just when none of the days is claimed. Every claim on those days is listed once,
+  and no other is.
+- It's called safe "if signed by" a date just when its only claims are rights that are cleared. The date
+  is the earliest last day of their clearings.
+- A claim that's listed in a row of `suites` covers every day of that row.
+- Unless `--as-of` is in the past, `offer` never passes days that are claimed on the real day, unless only by
+  rights that are cleared on the real day.
+
+**Proved of `suites`, with or without joining** (src/suite_rows.stet):
+- A suite's rows have every day from the report's date on exactly once, in order.
+- No day is claimed in a row that says just "now". Under "with waivers", only options claim any, and none
+  is live past the "after" date. Under "if signed by", only rights do, and each is cleared through that
+  date at least.
+- A joined row's "Safe to offer" and "Claimed by" are right for the days that it had before joining.
+- `--min-days 1` joins nothing. The step that joins rows leaves alone any that's long enough, but that it
+  measures them against your N is only tested.
+
+**Proved of the dates that a report gives** (src/forecast.stet). These suppose that the files change only
+by notices, waivers, offers and declines that are dated after the report's day.
+- If no more notice comes, an option has lapsed after its "live through" date, and a suite is free for the
+  days shown after their "after" date. If no waiver comes, neither happens sooner. For a joined row,
+  that's proved of the days that it had before joining.
+- If no further offer is sent, no right clashes with a lease of the offered days that's signed by the
+  "signed by" date, in that report or a later one. That this still holds once you add the lease's row is
+  only tested.
+
+**Proved of `clashes`** (src/clashes.stet):
+- Each day from the report's date on that two tenants could both claim a suite is in a clash, unless one
+  of a right's three exceptions applies. Nothing else is, and no clash is reported twice.
+- The senior claim was granted no later than the other. It's a tie just when they were granted on the
+  same day.
+- A clash needs the waiver of its live option, or of the senior if both are live, or of either if those
+  tie. A tenant is told to give up the suite just when both claims are firm.
 
 **Checked on every call:** a date that Python gives has to follow the month-end rule, or the run stops.
 Nothing is proved of the Python, so what's proved of terms and windows rests on that check.
 
 **Only tested:**
-- Turning CSV into rows, noticing stray quotes, splitting a cell's list, and which spellings count as
-  one name. The proofs take these as given.
+- Turning CSV into rows, reading their dates and numbers, noticing stray quotes, splitting a cell's list,
+  and which spellings count as one name.
 - That good files are accepted, and the message and line for bad ones.
 - That a row is refused if it depends on a right, or fills in a cell that its kind leaves blank.
 - That `--min-days` joins every short row that the table above allows, and is 1 if it's left out.
@@ -210,7 +219,8 @@ Nothing is proved of the Python, so what's proved of terms and windows rests on 
 - Reading the command line and the clock, passing each step's answer to the next, and turning the last
   into an exit code. That a safe offer passes is only tested too.
 - Printing the answers: their wording, the names and dates in it, the order of the rows, the warnings,
-  and the status that `windows` shows, such as why an option lapsed.
+  and the status that `windows` shows, such as why an option lapsed. It's proved that sorting claims by
+  seniority loses none.
 
 test/model.py compares all four reports with a day-by-day model on 50 random buildings, or as many as
 `BUILDINGS` says, each without rights and then with them, and `suites` with three values of `--min-days`
