@@ -1029,3 +1029,21 @@ test "--min-days has to be a whole number from 1, and is only for suites" with s
     }
   })
 }
+
+const ash_lease = "L1,Ash,400,2023-07-01,2028-06-30,2023-03-01"
+
+test "a second renewal that's put under the lease doesn't free its own years" with scenarios {
+  first = options_header + "A1,renewal,L1,,,,60,,12,6,,,\n"
+  offer =
+    "offer 400 --from 2033-07-01 --until 2038-06-30 --as-of {each("2027-01-06", "2020-01-01")}"
+  with_leases(ash_lease, first + "A2,renewal,L1,A1,,,60,,12,6,,,\n", () => {
+    expect clashfinder(offer) == CommandResult {
+      exit_code: 2,
+      stderr: "clashfinder: options.csv:3: A2 depends on A1, which renews the same suite and doesn't end before A2 starts. It belongs under A1\n",
+    }
+
+    scenarios.write_file("options.csv", first + "A2,renewal,A1,A1,,,60,,12,6,,,\n")
+    answer = clashfinder(offer)
+    expect answer.exit_code == 1 and answer.stdout.contains("waiver from Ash (renewal option A2)")
+  })
+}
