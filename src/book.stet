@@ -25,6 +25,7 @@ pub type Book {
 }
   claim promises.is_in_order(@promises)
   claim firmness.are_right(@firm_from, @promises)
+  claim every promise in @promises { renews_in_turn(promise, @promises) }
   claim every _, at in @positions { at < @promises.size }
 
   // An id finds its own promise, so no two promises have the same one.

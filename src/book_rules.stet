@@ -125,6 +125,19 @@ spec fn is_right_waiver(waiver: Day?, row: OptionRow) -> Bool {
     and not (row.exercised is some(notice) and days.to_date(day) < notice)
 }
 
+// **A renewal has its own years.** It starts after the end of each renewal that it depends on, if
+// they share a suite.
+spec fn renews_in_turn(promise: Promise, all: [Promise]) -> Bool {
+  option = promise.option else return true
+  every at in option.depends_on {
+    all.get(at) is some(earlier)
+      and (option.kind is not :renewal
+        or earlier.option?.kind is not some(:renewal)
+        or earlier.term.last < promise.term.first
+        or every suite in promise.suites { not earlier.suites.has(suite) })
+  }
+}
+
 // **A suite that a lease's row names is never offered** for a day from its start to its end. This
 // and the next follow a rule all the way from a row's cells to the answer.
 pub proof fn let_suite_is_taken(
