@@ -35,6 +35,8 @@
 17. Without `--min-days`, or with `--min-days 1`, `suites` joins no rows.
 18. A row of `suites` that says "now", "now, if signed by" or "with waivers" says what `offer` finds for
     all of its days on the report's day, with the same date. A short row isn't joined if it would change that.
+19. In files that are accepted, a renewal starts after the end of each renewal in its `depends_on` that
+    shares a suite with it.
 
 ## Other rules that a user would notice
 - `last-day` is the default month-end rule. One rule applies to a whole run, not lease by lease.

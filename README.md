@@ -79,6 +79,10 @@ A live option becomes *firm* once it and every option that it depends on have ha
 can be waived, even after its own notice. A waiver that's dated before the notice, or on a day when the
 option would be firm without it, is refused whatever `--as-of` is.
 
+**A second renewal goes under the first,** and not under the lease. A renewal is refused if its `depends_on`
+names a renewal that shares a suite with it and doesn't end before it starts. Two renewals of one lease
+that don't name each other are accepted, and both start the day after the lease ends.
+
 **Space taken by expansion is called free once the expansion's term ends, unless it has its own renewal
 row.** A renewal keeps only the suites of the row that it's under. Below, A1 renews just L1's suites,
 and it's the last row that holds 430 for the same five years. When the tenant renews, enter the notice
@@ -153,6 +157,7 @@ so in a forecast `suites` can call a suite free while an option is live today.
 - Every row of terms or options becomes one lease, option or right, and there are no others. Its tenant,
   suites, dates and counts of days follow from its row as described above. It depends on all that its row
   names, and on nothing else.
+- A renewal starts after the end of each renewal that its row names, if they share a suite.
 - With a suite list, every suite of every lease, option and right is on it. The list has just the suites
   that its rows name, one for each row.
 

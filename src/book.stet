@@ -236,6 +236,7 @@ fn Book.add(edit self, take promise: Promise) {
 
   key = sheets.key(promise.id)
   if @positions.has(key) { fail refusal(repeated_id(promise.id)) }
+  check_renews_in_turn(promise, @promises)
   firm_from = firmness.first_firm_day(promise, @firm_from) catch late {
     fail refusal("the option is already firm on {days.show(late.day)}, so no waiver can undo it")
   }
@@ -243,6 +244,29 @@ fn Book.add(edit self, take promise: Promise) {
   @positions[key] = @promises.size
   @firm_from.push(firm_from)
   @promises.push(promise)
+}
+
+// A second renewal that's put under the lease would get the first one's term, and leave its own
+// free.
+fn check_renews_in_turn(promise: Promise, earlier: [Promise]) {
+  proved require if promise.option is some(option) {
+    every at in option.depends_on { at < earlier.size }
+  }
+
+  claim succeeds == renews_in_turn(promise, earlier)
+
+  option = promise.option else return
+  if option.kind is not :renewal { return }
+  for at in option.depends_on {
+    other = earlier[at]
+    if other.option?.kind is some(:renewal)
+        and other.term.last >= promise.term.first
+        and promise.suites.any(suite => other.suites.has(suite)) {
+      fail refusal(
+        "{promise.id} depends on {other.id}, which renews the same suite and doesn't end before {promise.id} starts. It belongs under {other.id}"
+      )
+    }
+  }
 }
 
 fn Book.add_lease(edit self, row: LeaseRow) {

@@ -116,7 +116,9 @@ test "a lease's mistake is placed in the terms file" {
 fn family(notices: [Str], waivers: [Str]) -> Book {
   var options: Text = options_header
   for at, needs in ["", "P0", "", "P1;P2"] {
-    options.add("P{at},renewal,L1,{needs},,,,2030-06-30,,6,,{notices[at]},{waivers[at]}\n")
+    options.add(
+      "P{at},expansion,L1,{needs},420,2028-07-01,,2030-06-30,,6,,{notices[at]},{waivers[at]}\n"
+    )
   }
 
   Book.read(leases, options, :last_day)
@@ -207,4 +209,38 @@ test "nothing can depend on a right" {
   )
   expect mistake([dependent, "F1,first-offer,L1,,500,2024-01-01,60,,,,,,,10,"], rights_header)
     == "2: F1 is a first-offer right, so nothing can depend on it"
+}
+
+test "a renewal has to start after a renewal of the same suite that it depends on" {
+  // R1 renews 400 and 410 through 2033-06-30, and R2 starts the day after E1 ends.
+  (suites, end, is_refused) = each(
+    ("420;410", "2027-12-31", true),
+    ("420;410", "2033-06-29", true),
+    ("420;410", "2033-06-30", false),
+    ("420", "2028-06-30", false),
+  )
+  rows = [
+    "R2,renewal,E1,{each("R1", "L1;r1")},,,3,,,6,,,",
+    "R1,renewal,L1,,,,60,,,6,,,{each("", "2024-01-01")}",
+    "E1,expansion,L1,,{suites},2026-01-01,,{end},,6,,,",
+  ]
+  expect mistake(rows)
+    == if is_refused {
+      "2: R2 depends on R1, which renews the same suite and doesn't end before R2 starts. It belongs under R1"
+    } else {
+      "none"
+    }
+}
+
+test "other options for the same suite and days are accepted" {
+  second = each(
+    "R2,renewal,L1,,,,36,,,6,,,",
+    "R2,renewal,L1,E1,,,36,,,6,,,",
+    "E2,expansion,L1,R1,400,2028-07-01,36,,,6,,,",
+  )
+  expect mistake([
+    "R1,renewal,L1,,,,60,,,6,,,",
+    "E1,expansion,L1,,400,2028-07-01,60,,,6,,,",
+    second,
+  ]) == "none"
 }

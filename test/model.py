@@ -36,6 +36,7 @@ CASES = [
     "a safe offer", "a refused offer", "an offer with several deadlines", "an offer against several dates of grant",
     "an option that needs two live ones", "a safe forecast", "a forecast that isn't safe today",
     "a waiver after a notice", "a waiver before its notice", "a waiver of a firm option",
+    "a renewal that belongs under another", "a renewal that can depend on another",
     "a right that's waived", "a right that's lapsed", "a right that's expired", "a right that's waiting",
     "a right that's cleared", "a right that's cleared for good", "a right that's live", "a clearing cut short",
     "a right's clash", "a claim let off by a clearing", "an offer that isn't safe yet", "an offer to sign by a date",
@@ -192,6 +193,12 @@ def day_near_a_notice(rng, option):
     return rng.choice([each.exercised for each in [option, *option.needs] if each.exercised]) + DAY * rng.randint(-1, 1)
 
 
+def belongs_under(option, other):
+    """Says whether the option is refused if its depends_on names the other."""
+    is_shared = set(option.suites) & set(other.suites)
+    return option.kind == other.kind == "renewal" and is_shared and not other.last < option.first
+
+
 def random_option(rng, name, under, promises, rule, year):
     row = {"id": name, "under": spell(rng, under.id), "kind": rng.choice(["renewal", "expansion"])}
     if row["kind"] == "renewal":
@@ -215,7 +222,7 @@ def random_option(rng, name, under, promises, rule, year):
     option.closes = months_before(anchor, row["closes_months"], rule)
     seen["a blank opens_months"] += option.opens is None
 
-    same_tenant = [each for each in promises if each.tenant == under.tenant]
+    same_tenant = [each for each in promises if each.tenant == under.tenant and not belongs_under(option, each)]
     others = rng.sample(same_tenant, min(rng.choice([0, 0, 1, 2]), len(same_tenant)))
     option.needs = [under, *others]
     seen["two more dependencies"] += len(others) == 2 and under not in others
@@ -283,7 +290,7 @@ def write_building(rng, rule, year):
 
 def write_rights(rng, promises, option_rows, today):
     """Adds rights to the building's files, with offers that were sent around this day."""
-    rights, rows = zip(*(random_right(rng, f"R{number}", promises, today) for number in rng.sample(range(20), 4)))
+    rights, rows = zip(*(random_right(rng, f"R{number}", promises, today) for number in rng.sample(range(20), 6)))
     write_rows("options.csv", [*OPTIONS, "reply_days", "free_days"], [*rows, *option_rows])
     offers = [[spell(rng, each.id), spell(rng, suite), *dates] for each in rights for suite, *dates in each.offers]
     rng.shuffle(offers)
@@ -548,6 +555,26 @@ def check_another_waiver(run_program, promises, rows, rng):
     assert (done.returncode, done.stderr) == expected, (done, expected)
 
 
+def check_another_renewal(run_program, promises, rows, rng):
+    """Adds a renewal that depends on one of its tenant's others, and sees whether its row is refused."""
+    renewals = [each for each in promises if each.kind == "renewal"]
+    if not renewals:
+        return
+    other = rng.choice(renewals)
+    under = rng.choice([each for each in promises if each.tenant == other.tenant])
+    option = Promise("P99", under.tenant, under.suites, under.last + DAY, under.last + DAY, under.granted, "renewal")
+    row = dict(id=option.id, kind=option.kind, under=under.id, depends_on=other.id, end=option.last, closes_months=0)
+    write_rows("options.csv", OPTIONS, [row, *rows])
+
+    done = run_program("windows")
+    if belongs_under(option, other):
+        seen["a renewal that belongs under another"] += 1
+        assert done.returncode == 2 and re.fullmatch(rf"clashfinder: options.csv:2: .* belongs under {other.id}\n", done.stderr), done
+    else:
+        seen["a renewal that can depend on another"] += 1
+        assert (done.returncode, done.stderr) == (0, ""), done
+
+
 def check_building(seed):
     rng = random.Random(seed)
     rule = rng.choice(["last-day", "same-day"])
@@ -576,6 +603,7 @@ def check_building(seed):
     for _ in range(3):
         check_offer(run, promises, today, rng, rng.choice(SUITES), rng.choice(promises))
     check_another_waiver(run_program, promises, option_rows, rng)
+    check_another_renewal(run_program, promises, option_rows, rng)
 
     # The same building is tried again with rights, and with leases that were signed around their clearings.
     rights = write_rights(rng, promises, option_rows, today)
