@@ -1047,3 +1047,22 @@ test "a second renewal that's put under the lease doesn't free its own years" wi
     expect answer.exit_code == 1 and answer.stdout.contains("waiver from Ash (renewal option A2)")
   })
 }
+
+test "a mistyped year doesn't free a suite" with scenarios {
+  (row, message) = each(
+    ("A1,renewal,L1,,,,60,,12,6,,,2017-01-05,,", "the waiver on 2017-01-05 is dated before"),
+    ("A1,renewal,L1,,,,60,,,6,,2017-01-05,,,", "the notice on 2017-01-05 is dated before"),
+    (
+      "R1,first-offer,L1,,400,2013-07-01,,2020-06-30,,,,,,10,",
+      "the term ends on 2020-06-30, before",
+    ),
+  )
+  date = each("2027-01-06", "2010-01-01")
+  with_leases(ash_lease, rights_header + row, () => {
+    expect clashfinder("offer 400 --from 2028-07-01 --until 2030-06-30 --as-of {date}")
+      == CommandResult {
+        exit_code: 2,
+        stderr: "clashfinder: options.csv:2: {message} the grant on 2023-03-01\n",
+      }
+  })
+}
