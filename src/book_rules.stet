@@ -71,7 +71,7 @@ spec fn follows_from(promise: Promise, row: OptionRow, under: Promise, rule: Mon
   has_right_window = if row.kind == :first_offer {
     option.window.closes == promise.term.last and option.notice is none
   } else {
-    is_right_window(option.window, row, anchor, rule) and promise.granted <= option.window.closes
+    is_right_window(option.window, row, anchor, rule)
   }
 
   has_right_grant = if row.granted is some(date) {
@@ -86,8 +86,17 @@ spec fn follows_from(promise: Promise, row: OptionRow, under: Promise, rule: Mon
     and has_right_end(promise.term, row)
     and has_right_window
     and has_right_grant
+    and follows_its_grant(option, promise.granted)
     and is_right_notice(option.notice, row, option.window)
     and is_right_waiver(option.waiver, row)
+}
+
+// **Nothing settles an option or a right before it's granted:** no notice, no waiver, and no end of
+// its window, which for a right is the end of its term.
+spec fn follows_its_grant(option: Option, granted: Day) -> Bool {
+  granted <= option.window.closes
+    and not (option.notice is some(day) and day < granted)
+    and not (option.waiver is some(day) and day < granted)
 }
 
 spec fn is_right_kind(kind: promises.Kind, row: OptionRow) -> Bool {
