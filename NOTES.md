@@ -37,6 +37,8 @@
     all of its days on the report's day, with the same date. A short row isn't joined if it would change that.
 19. In files that are accepted, a renewal starts after the end of each renewal in its `depends_on` that
     shares a suite with it.
+20. In files that are accepted, no notice or waiver is dated before its row's grant, and no right's term
+    ends before it.
 
 ## Other rules that a user would notice
 - `last-day` is the default month-end rule. One rule applies to a whole run, not lease by lease.
@@ -45,7 +47,9 @@
   is the likelier cause, so each report warns of it.
 - A notice outside its window is refused. If the landlord accepted it, replace the option's row with a
   lease of the same id, so that the options that depend on it stay live. Those with a blank `granted`
-  then take their seniority from that lease's `signed`.
+  then take their seniority from that lease's `signed`, and are refused if they have an earlier notice
+  or waiver. Fill in their `granted`.
+- A notice that's both before its grant and outside its window is reported as before its grant.
 - A late notice that's entered as a lease is firm on every day. So an option that depends on it, had
   notice and was waived before the late notice came is refused as already firm. Erase its notice.
 - A renewal keeps only the suites of the row that it's under, and not space taken by expansion.
@@ -53,7 +57,6 @@
   and options count whenever they were signed or granted.
 - A waiver ends the option that day, along with those that depend on it, whatever notice comes later.
   From then it gets no "Is a notice missing?" warning, though those that depend on it still can.
-- A notice or a waiver that's dated before its option was granted isn't refused for that.
 - An option that's had notice stays live, and isn't firm, until all that it depends on is exercised.
 - Between two live options, a clash needs the senior's waiver, or in a tie either's. Against a lease
   or an exercised option it needs the live option's, whichever is senior. No waiver settles two firm
@@ -89,8 +92,7 @@
   name, and then the rest of the suite list in its own order. Only those last take the list's spelling.
 - A right's "live through" date is its term's last day, or that of a live option that it depends on, if
   that's sooner. A clearing's last day isn't cut short by either.
-- A right isn't refused for a term that ends before its grant, nor an offer for coming after its right
-  has lapsed.
+- An offer isn't refused for coming after its right has lapsed.
 - A right clashes with a claim that was granted on the same day, as a tie.
 - An offer's row names one suite. It's refused if its deadline or its clearing would end after 9999.
 - A repeat offer that's sent the day after an unanswered one's deadline leaves no clearing. So a lease that

@@ -77,7 +77,8 @@ The **options** file has a row for each option:
 
 A live option becomes *firm* once it and every option that it depends on have had notice. Until then it
 can be waived, even after its own notice. A waiver that's dated before the notice, or on a day when the
-option would be firm without it, is refused whatever `--as-of` is.
+option would be firm without it, is refused whatever `--as-of` is. So is a notice or a waiver that's dated
+before its row's grant, and a right whose term ends before its grant. The same day is fine.
 
 **A second renewal goes under the first,** and not under the lease. A renewal is refused if its `depends_on`
 names a renewal that shares a suite with it and doesn't end before it starts. Two renewals of one lease
@@ -158,6 +159,7 @@ so in a forecast `suites` can call a suite free while an option is live today.
   suites, dates and counts of days follow from its row as described above. It depends on all that its row
   names, and on nothing else.
 - A renewal starts after the end of each renewal that its row names, if they share a suite.
+- No notice or waiver is dated before its row's grant, and no window or right's term ends before it.
 - With a suite list, every suite of every lease, option and right is on it. The list has just the suites
   that its rows name, one for each row.
 

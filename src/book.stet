@@ -4,7 +4,7 @@ part book_rules
 
 import graph
 import ./availability { Period }
-import ./days { Day, Span }
+import ./days { Date, Day, Span }
 import ./firmness
 import ./outlook { Outlook }
 import ./promises { Option, Promise, Right, SuiteId, TenantId, Window }
@@ -318,7 +318,7 @@ fn Book.add_option(edit self, row: OptionRow, rule: MonthEnd) {
   term = option_term(row, first)
   granted = if row.granted is some(date) { days.from_date(date) } else { under.granted }
   option = if row.kind == :first_offer {
-    first_offer_right(row, depends_on, term)
+    first_offer_right(row, depends_on, term, granted)
   } else {
     option_with_notice(row, depends_on, notice_window(row, notice_anchor, rule), granted)
   }
@@ -344,12 +344,17 @@ fn option_with_notice(
     kind: if row.kind == :renewal { :renewal } else { :expansion },
     window,
     depends_on,
-    notice: notice_day(row, window),
-    waiver: waiver_day(row),
+    notice: notice_day(row, window, granted),
+    waiver: waiver_day(row, granted),
   }
 }
 
-fn first_offer_right(row: OptionRow, take depends_on: List<Size>, term: Span) -> Option {
+fn first_offer_right(
+  row: OptionRow,
+  take depends_on: List<Size>,
+  term: Span,
+  granted: Day,
+) -> Option {
   if row.opens_months is not none or row.closes_months is not none or row.exercised is not none {
     fail refusal(
       "a first-offer right has no notice, so leave opens_months, closes_months and exercised blank"
@@ -357,12 +362,18 @@ fn first_offer_right(row: OptionRow, take depends_on: List<Size>, term: Span) ->
   }
 
   reply_days = row.reply_days else fail refusal("a first-offer right needs reply_days")
+  if term.last < granted {
+    fail refusal(
+      "the term ends on {days.show(term.last)}, before the grant on {days.show(granted)}"
+    )
+  }
+
   Option {
     kind: :first_offer(Right { reply_days, free_days: row.free_days }),
     window: Window { opens: none, closes: term.last },
     depends_on,
     notice: none,
-    waiver: waiver_day(row),
+    waiver: waiver_day(row, granted),
   }
 }
 
@@ -437,11 +448,11 @@ fn notice_window(row: OptionRow, anchor: Day, rule: MonthEnd) -> Window {
   Window { opens: months.before(anchor, opens_months, rule), closes }
 }
 
-fn notice_day(row: OptionRow, window: Window) -> Day? {
+fn notice_day(row: OptionRow, window: Window, granted: Day) -> Day? {
   claim if succeeds { is_right_notice(result, row, window) }
 
   date = try row.exercised
-  day = days.from_date(date)
+  day = day_since_grant("notice", date, granted)
   if not window.has(day) {
     fail refusal(
       "notice on {date} is outside the window, {window.text()}. If it was accepted, replace this row with a lease of the same id"
@@ -451,13 +462,24 @@ fn notice_day(row: OptionRow, window: Window) -> Day? {
   day
 }
 
-fn waiver_day(row: OptionRow) -> Day? {
+fn waiver_day(row: OptionRow, granted: Day) -> Day? {
   claim if succeeds { is_right_waiver(result, row) }
 
   date = try row.waived
+  day = day_since_grant("waiver", date, granted)
   if row.exercised is some(notice) and date < notice {
     fail refusal("the waiver on {date} is dated before the notice on {notice}")
   }
 
-  days.from_date(date)
+  day
+}
+
+// An earlier date is likely to be a mistyped year, which could free the option's suites.
+fn day_since_grant(event: Str, date: Date, granted: Day) -> Day {
+  day = days.from_date(date)
+  if day < granted {
+    fail refusal("the {event} on {date} is dated before the grant on {days.show(granted)}")
+  }
+
+  day
 }

@@ -244,3 +244,32 @@ test "other options for the same suite and days are accepted" {
     second,
   ]) == "none"
 }
+
+test "a notice, a waiver or a right's last day can be on the day of grant, and not before it" {
+  // A blank cell takes the grant of E1, which isn't the lease's.
+  (granted, same_day, day_before) = each(
+    ("", "2025-05-05", "2025-05-04"),
+    ("2026-01-01", "2026-01-01", "2025-12-31"),
+    ("2020-01-01", "2020-01-01", "2019-12-31"),
+  )
+  (row, message) = each(
+    ("renewal,E1,,,,60,,,6,{granted},DAY,,,", "the notice on DAY is dated before"),
+    ("renewal,E1,,,,60,,,6,{granted},,DAY,,", "the waiver on DAY is dated before"),
+    ("expansion,E1,,430,2029-01-01,60,,,6,{granted},DAY,,,", "the notice on DAY is dated before"),
+    ("expansion,E1,,430,2029-01-01,60,,,6,{granted},,DAY,,", "the waiver on DAY is dated before"),
+    (
+      "first-offer,E1,,430,2019-01-01,120,,,,{granted},,DAY,10,",
+      "the waiver on DAY is dated before",
+    ),
+    ("first-offer,E1,,430,2019-01-01,,DAY,,,{granted},,,10,", "the term ends on DAY, before"),
+  )
+  under = "E1,expansion,L1,,420,2027-10-01,21,,,6,2025-05-05,,,,"
+  expect mistake([under, "P1,{row.replace("DAY", same_day)}"], rights_header) == "none"
+  expect mistake([under, "P1,{row.replace("DAY", day_before)}"], rights_header)
+    == "3: {message.replace("DAY", day_before)} the grant on {same_day}"
+}
+
+test "a notice in a mistyped year isn't taken for one that missed its window" {
+  expect mistake(["R1,renewal,L1,,,,60,,12,6,,2017-07-01,"])
+    == "2: the notice on 2017-07-01 is dated before the grant on 2023-03-01"
+}

@@ -35,7 +35,7 @@ CASES = [
     "a tie of two live options", "a senior option's waiver", "a junior option's waiver", "a clash of two firm claims",
     "a safe offer", "a refused offer", "an offer with several deadlines", "an offer against several dates of grant",
     "an option that needs two live ones", "a safe forecast", "a forecast that isn't safe today",
-    "a waiver after a notice", "a waiver before its notice", "a waiver of a firm option",
+    "a waiver after a notice", "a waiver before its grant", "a waiver before its notice", "a waiver of a firm option",
     "a renewal that belongs under another", "a renewal that can depend on another",
     "a right that's waived", "a right that's lapsed", "a right that's expired", "a right that's waiting",
     "a right that's cleared", "a right that's cleared for good", "a right that's live", "a clearing cut short",
@@ -542,7 +542,10 @@ def check_another_waiver(run_program, promises, rows, rng):
     at = [row["id"] for row in rows].index(option.id)
     write_rows("options.csv", OPTIONS, [*rows[:at], {**rows[at], "waived": day}, *rows[at + 1 :]])
 
-    if day < option.exercised:
+    if day < option.granted:
+        seen["a waiver before its grant"] += 1
+        message = f"the waiver on {day} is dated before the grant on {option.granted}"
+    elif day < option.exercised:
         seen["a waiver before its notice"] += 1
         message = f"the waiver on {day} is dated before the notice on {option.exercised}"
     elif option.standing(day) == "firm":
