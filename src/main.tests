@@ -2,7 +2,7 @@
 import tasks
 import time
 import server/scenarios { CommandResult, run_command }
-import ./helpers { offers_header, options_header, rights_header, terms_header }
+import ./helpers { offers_header, options_header, rights_header, stray_quote_message, terms_header }
 
 const sample_terms: [u8] = embed "../sample/terms.csv"
 const sample_options: [u8] = embed "../sample/options.csv"
@@ -1064,5 +1064,64 @@ test "a mistyped year doesn't free a suite" with scenarios {
         exit_code: 2,
         stderr: "clashfinder: options.csv:2: {message} the grant on 2023-03-01\n",
       }
+  })
+}
+
+test "ditto marks don't hide a lease whose dates have a time of midnight" with scenarios {
+  terms = """
+    id,tenant,suites,start,end,signed,notes
+    L2,Birch,410,2022-10-01 00:00:00,2027-09-30 00:00:00,2022-06-15 00:00:00,"
+    L3,Cedar,420,2022-04-01 00:00:00,2029-03-31 00:00:00,2021-12-10 00:00:00,"
+    """
+  with_files(options_header, () => {
+    scenarios.write_file("terms.csv", terms)
+    scenarios.write_file("suites.csv", "suite\n410\n420\n")
+    answer = clashfinder("offer 420 --from 2027-04-01 --until 2028-01-01 --suite-list suites.csv")
+    expect answer == stray_quote_at("terms.csv:2")
+  })
+}
+
+fn stray_quote_at(place: Str) -> CommandResult {
+  CommandResult { exit_code: 2, stderr: "clashfinder: {place}: {stray_quote_message}\n" }
+}
+
+test "ordinary notes of two lines aren't taken for stray quotes" with scenarios {
+  terms = """
+    id,tenant,suites,start,end,signed,notes
+    {ash_lease},"Rent review, 2025-07-01, 3%, agreed
+    Parking, 4 bays, level 2, reserved"
+    """
+  offers = """
+    right,suite,sent,declined,notes
+    R1,410,2026-12-01,,"Called Pat, 2026-12-03, no answer, left word
+    Emailed, no reply"
+    """
+  files = "--suite-list suites.csv --first-offers offers.csv"
+  with_files(rights_header + "R1,first-offer,L1,,410,2023-07-01,60,,,,,,,10,90\n", () => {
+    scenarios.write_file("terms.csv", terms)
+    scenarios.write_file("suites.csv", "suite,notes\n410,\"Corner unit,\nnorth side\"\n400,\n")
+    scenarios.write_file("offers.csv", offers)
+    expect clashfinder("offer 410 --from 2027-04-01 --until 2028-01-01 {files} --as-of 2027-01-06")
+      == CommandResult {
+        stdout: """
+          As of 2027-01-06, by the last-day month-end rule.
+
+          Suite 410, 2027-04-01 to 2028-01-01: safe to offer if signed by 2027-03-11.
+            Cleared by Ash (first-offer right R1) through 2027-03-11.
+
+          """,
+      }
+  })
+}
+
+test "a real note is refused if two of its row's lines have a whole row's commas" with scenarios {
+  terms = """
+    id,tenant,suites,start,end,signed,notes
+    {ash_lease},"Parking:
+    bays 1, 2, 3, 4, 5, 6, 7"
+    """
+  with_files(options_header, () => {
+    scenarios.write_file("terms.csv", terms)
+    expect clashfinder("suites --as-of 2027-01-06") == stray_quote_at("terms.csv:2")
   })
 }
