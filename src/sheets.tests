@@ -1,4 +1,6 @@
-import ./helpers { day, offers_header, options_header, rights_header, terms_header }
+import ./helpers {
+  day, offers_header, options_header, rights_header, stray_quote_message, terms_header,
+}
 
 fn lease_mistake(text: Str) -> Text {
   _ = read_leases(text) catch e { return "{e.place.line}: {e.message}" }
@@ -94,19 +96,25 @@ fn cells_with_notes(sheet: Sheet, column: Int, note: Str) -> List<List<Text>> {
   rows
 }
 
-// Returns none if the file is refused.
-fn count_rows(sheet: Sheet, rows: [List<Text>], line_ending: Str) -> Int? {
+// Says how many rows are read, or why the file is refused.
+fn reading_of(sheet: Sheet, rows: [List<Text>], line_ending: Str) -> Text {
   text = rows.map(row => row.join(",") + line_ending).join("")
   count = match sheet {
     :terms => read_leases(text).size
     :options => read_options(text).size
     :suite_list => read_suites(text).size
     :first_offers => read_offers(text).size
-  } catch _ {
-    return none
+  } catch e {
+    return "{e.place.line}: {e.message}"
   }
 
-  count
+  "{count} rows"
+}
+
+// Returns none if the file is refused.
+fn count_rows(sheet: Sheet, rows: [List<Text>], line_ending: Str) -> Int? {
+  count = try reading_of(sheet, rows, line_ending).strip_suffix(" rows")
+  count.to_int()
 }
 
 test "wherever two stray quotes fall, the file is refused or every row is read" {
@@ -124,6 +132,58 @@ test "wherever two stray quotes fall, the file is refused or every row is read" 
       expect count_rows(sheet, rows, line_ending) is none | some(3)
     }
   }
+}
+
+test "two stray quotes never lose a row that has all its columns, whatever its cells say" {
+  sheet = each(Sheet.all)
+  line_ending = each("\n", "\r\n")
+  var good = cells_with_notes(sheet, each(0, 2, 13), "door 36")
+  suffix = each(" 00:00:00", "?", "")
+  for edit row in good[1..] {
+    for edit cell in row { cell.add(suffix) }
+  }
+
+  width = good[0].size
+  for opening in width..good.size * width {
+    for closing in (opening / width + 1) * width..good.size * width {
+      var rows = copy good
+      rows[opening / width][opening % width].insert(0, "\"")
+      rows[closing / width][closing % width].add("\"")
+      expect reading_of(sheet, rows, line_ending) == "{opening / width + 1}: {stray_quote_message}"
+    }
+  }
+}
+
+// A note's column, and how many commas each of its lines has.
+type Note { column: Int where 0 <= it <= 13, commas: List<CommaCount> where 1 <= it.size <= 4 }
+type CommaCount = Int where 0 <= it <= 14
+
+test "a note is refused just when two of its row's lines have a whole row's commas" (
+  sheet: Sheet,
+  note: Note,
+) {
+  line_ending = each("\n", "\r\n")
+  word = each("", "2026-01-05", "renewal")
+  text = note.commas.map(count => "{word},".repeat(count) + word).join(line_ending)
+  var rows = cells_with_notes(sheet, note.column, "")
+  at = min(note.column, rows[0].size - 1)
+  rows[2][at] = "\"{text}\""
+
+  full_lines = rows[2].join(",").lines().filter(line => line.split(',').count() >= rows[0].size)
+  expect reading_of(sheet, rows, line_ending)
+    == if full_lines.size >= 2 { "3: {stray_quote_message}" } else { "3 rows" }
+}
+
+test "a heading is refused just when a column's name has a line break and a comma" {
+  sheet = each(Sheet.all)
+  column = each(0, 2)
+  var rows = cells_with_notes(sheet, column, "")
+  rows[0][column] = "\"{each("Rent\nyearly", "Rent, yearly")}\""
+  expect count_rows(sheet, rows, "\n") == 3
+
+  rows[0][column] = "\"{each("Rent,\nyearly", "Rent\r\nyearly, net", "Rent,\n")}\""
+  expect reading_of(sheet, rows, "\n")
+    == "1: a column's name has a line break and a comma. Look for a stray quote, or else put the name on one line"
 }
 
 test "ditto marks don't hide a right" {
