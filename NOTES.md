@@ -39,6 +39,7 @@
     shares a suite with it.
 20. In files that are accepted, no notice or waiver is dated before its row's grant, and no right's term
     ends before it.
+21. Two stray quotes below the heading never lose a row, if each row has all its columns.
 
 ## Other rules that a user would notice
 - `last-day` is the default month-end rule. One rule applies to a whole run, not lease by lease.
@@ -80,11 +81,7 @@
 - A waiver that's dated after the real day doesn't make an offer safe today.
 - A window that closes before its option was granted is refused, as are options that depend on each
   other in a circle.
-- A cell in an ignored column may have several lines, unless they read as a row: as many cells, with a
-  date under `start`, `end`, `signed` or `sent`, or a kind under `kind`. That's taken for two stray quotes,
-  and the file is refused. A row between stray quotes that has none of those written correctly isn't
-  noticed. In the suite list, which has none, only ditto marks are. A suite that's lost there is
-  refused wherever it's named.
+- For stray quotes, a line ends at LF or CR LF. A CR alone in a quoted cell doesn't end one.
 - A heading that the program needs can't be repeated. Any other can.
 - Only one mistake in the files is reported at a time, with its file and line.
 - Dates run from the year 1 to 9999. A term that ends on 9999-12-31 is shown as "onward".

@@ -94,6 +94,18 @@ in both A1 and E2.
     E1,expansion,L1,,430,2026-01-01,,2028-06-30,12,6,,2025-05-01,
     E2,renewal,E1,A1,,,60,,12,6,,,
 
+## Notes of several lines, and stray quotes
+Two stray quotes, such as ditto marks, make one cell of all that's between them, which would hide a row. So
+in all four files, **a row that runs over several lines is refused if two or more of them each have enough
+commas for a whole row:** at least the number of columns less one, counting the columns that are ignored.
+Every comma on the line counts, quoted or not. The heading is refused if a column's name has both a line
+break and a comma.
+
+The rule has limits, since what the cells say doesn't matter:
+- A real note can be refused. Under `suite,notes`, one comma on its second line is enough. Put it on one line.
+- **A row that lacks some of its columns can still be lost** between stray quotes, with no warning, and so
+  can the row after it. Its suite may then be called safe to offer.
+
 ## Rights of first offer
 The holder of a `first-offer` right has to be offered its suites before anyone else, for any day of its
 term. Its row needs `reply_days`, and leaves `opens_months`, `closes_months` and `exercised` blank. It's
@@ -150,7 +162,7 @@ of February.
 
 ## How sure it is
 The proofs start from the rows as they've been read, and stop before the answers are printed. **A row that's
-lost in reading is missed by every rule below,** and REVIEWS.md has a case. The proofs cover runs that
+lost in reading is missed by every rule below,** as a short one between stray quotes can be. The proofs cover runs that
 finish, and don't rule out a crash or running out of memory. "Live" and "cleared" mean on the report's day,
 so in a forecast `suites` can call a suite free while an option is live today.
 

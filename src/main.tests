@@ -278,10 +278,8 @@ test "ditto marks in a column of notes don't hide a lease from an offer" with sc
     """
   with_files(options_header, () => {
     scenarios.write_file("terms.csv", terms)
-    expect clashfinder("offer 400 --from 2029-01-01 --until 2029-12-31") == CommandResult {
-      exit_code: 2,
-      stderr: "clashfinder: terms.csv:3: a quoted cell has another row inside it. Look for a stray quote\n",
-    }
+    expect clashfinder("offer 400 --from 2029-01-01 --until 2029-12-31")
+      == stray_quote_at("terms.csv:3")
   })
 }
 

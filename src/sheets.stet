@@ -1,7 +1,6 @@
 // Reads the rows of the CSV files. Each cell is checked here, and how the rows fit together is
 // checked in book.stet and offer_rows.stet.
 import csv
-import time
 import unicode
 import ./days { Date }
 import ./months { Months }
@@ -93,24 +92,12 @@ fn read_rows<T: csv.Csv + Owned>(sheet: Sheet, text: Str) -> List<Row<T>> {
       }
     }
 
-    for at, heading in reader.names {
-      if holds_a_row(sheet, heading, reader.names[..at], []) {
-        fail stray_quote(Place { sheet, line: 1 })
-      }
-    }
-
+    check_quotes(sheet, text)
     while reader.next() {
-      place = Place { sheet, line: reader.line }
-      for at, cell in reader.row {
-        if holds_a_row(sheet, cell, reader.names[..at], reader.names[at + 1..]) {
-          fail stray_quote(place)
-        }
-      }
-
       if reader.row.all(cell => cell.is_blank()) { continue }
       cells =
         reader.decode<T>(csv.RecordOptions { allow_missing: optional_columns, trim_cells: true })
-      rows.push(Row { place, cells })
+      rows.push(Row { place: Place { sheet, line: reader.line }, cells })
     }
   } catch e {
     fail match e {
@@ -148,49 +135,32 @@ fn number_other_headings(text: Str, columns: [Text]) -> Text {
 }
 
 // Two stray quotes, such as ditto marks, make one cell of all that's between them. That's valid
-// CSV, so only what the cell holds tells it from a note of several lines. `before` and `after` name
-// the columns on either side of it.
-fn holds_a_row(sheet: Sheet, cell: Str, before: [Text], after: [Text]) -> Bool {
-  lines = cell.split('\n').list()
-  if lines.size < 2 { return false }
-
-  // The last line would be the start of one row, and the first the end of another.
-  reads_as_row(sheet, lines[lines.size - 1] + lines[0], before, after)
-    or lines[1..lines.size - 1].any(line => reads_as_row(sheet, line, before, after))
-}
-
-// Cells are counted from both ends of the line, since the note between them may have commas.
-fn reads_as_row(sheet: Sheet, line: Str, before: [Text], after: [Text]) -> Bool {
-  cells = line.split(',').map(cell => cell.trim())
-  if cells.size <= before.size + after.size { return false }
-
-  // The suite list's rows have no mark, so one is known only by the blank where a ditto mark stood.
-  if sheet == :suite_list {
-    return cells.size == before.size + 1 + after.size and cells[before.size].is_empty()
-  }
-
-  has_a_mark(cells.first_items(before.size), before)
-    or has_a_mark(cells.last_items(after.size), after)
-}
-
-// Every lease or offer has some of these dates and every option a kind, and a note is unlikely to
-// have one just there.
-fn has_a_mark(cells: [Str], columns: [Text]) -> Bool {
-  for at, column in columns {
-    is_mark = match column {
-      "start" | "end" | "signed" | "sent" => time.Date.parse(cells[at]) is not none
-      "kind" => cells[at] is "renewal" | "expansion" | "first-offer"
-      else => false
+// CSV, and can't always be told from a note of several lines, so it's judged by commas alone. This
+// reader takes rows of any length, since quotes in two different columns change a row's.
+fn check_quotes(sheet: Sheet, text: Str) {
+  var reader = csv.reader(text, ',')
+  if not reader.next() { return }
+  if reader.row.any(name => name.has('\n') and name.has(',')) {
+    fail Mistake {
+      place: Place { sheet, line: reader.line },
+      message: "a column's name has a line break and a comma. Look for a stray quote, or else put the name on one line",
     }
-
-    if is_mark { return true }
   }
 
-  false
+  commas = reader.row.size - 1
+  while reader.next() {
+    if could_be_several_rows(reader.row, commas) {
+      fail Mistake {
+        place: Place { sheet, line: reader.line },
+        message: "a quoted cell may have another row inside it. Look for a stray quote, or else put the note on one line",
+      }
+    }
+  }
 }
 
-fn stray_quote(place: Place) -> Mistake {
-  Mistake { place, message: "a quoted cell has another row inside it. Look for a stray quote" }
+// A whole row has this many commas.
+fn could_be_several_rows(row: [Text], commas: Int) -> Bool {
+  row.join(",").split('\n').filter(line => line.count(",") >= commas).size >= 2
 }
 
 fn describe(error: csv.RecordError) -> Text {

@@ -169,9 +169,13 @@ test "a note is refused just when two of its row's lines have a whole row's comm
   at = min(note.column, rows[0].size - 1)
   rows[2][at] = "\"{text}\""
 
-  full_lines = rows[2].join(",").lines().filter(line => line.split(',').count() >= rows[0].size)
   expect reading_of(sheet, rows, line_ending)
-    == if full_lines.size >= 2 { "3: {stray_quote_message}" } else { "3 rows" }
+    == if has_two_full_lines(rows[2]) { "3: {stray_quote_message}" } else { "3 rows" }
+}
+
+// The cells are as they're written, with any quotes.
+fn has_two_full_lines(row: [Text]) -> Bool {
+  row.join(",").lines().count(line => line.split(',').count() >= row.size) >= 2
 }
 
 test "a heading is refused just when a column's name has a line break and a comma" {
@@ -189,7 +193,7 @@ test "a heading is refused just when a column's name has a line break and a comm
 test "ditto marks don't hide a right" {
   row = "R1,first-offer,L1,,410,January,60,,,,,,,10,,\"\n"
   expect read_options(rights_header.replace("\n", ",notes\n") + row + row) fails Mistake {
-    message: "a quoted cell has another row inside it. Look for a stray quote",
+    message: stray_quote_message,
     ..,
   }
 }
@@ -206,7 +210,7 @@ test "ditto marks don't hide a row of the suite list" {
   expect count_rows(:suite_list, rows, line_ending) is none
 }
 
-test "a real note of several lines is ignored, whatever its commas and dates" {
+test "a real note of several lines is judged by its commas, whatever its dates and quotes" {
   sheet = each(Sheet.all)
   note = each(
     "Parking:\nbays 1, 2, 3, 4, 5, 6, 7, 8, 9, 10, 11, 12, 13, 14, 15",
@@ -214,7 +218,8 @@ test "a real note of several lines is ignored, whatever its commas and dates" {
     "Rights: renewal, expansion, first offer\n\nSee the rider, page 4, and \"\"Exhibit B\"\"",
   )
   rows = cells_with_notes(sheet, each(0..=13), "\"{note}\"")
-  expect count_rows(sheet, rows, each("\n", "\r\n")) == 3
+  expect reading_of(sheet, rows, each("\n", "\r\n"))
+    == if has_two_full_lines(rows[1]) { "2: {stray_quote_message}" } else { "3 rows" }
 }
 
 fn chars_with(property: Str) -> List<Char> {
@@ -266,7 +271,9 @@ test "two columns that are ignored can have the same heading" {
 // A column that the program doesn't use, with where it goes and which heading it has.
 type OtherColumn { at: Int where 0 <= it <= 9, heading: Int where 0 <= it < other_headings.size }
 
-const other_headings: List<Text> = ["Notes", " notes", "", "1 Notes", "Rent,\nyearly", "end date"]
+const other_headings: List<Text> = [
+  "Notes", " notes", "", "1 Notes", "Rent\nyearly", "Rent, net", "end date",
+]
 
 test "other columns never change what's read, or a row's line" (others: List<OtherColumn>) {
   plain = terms_header + "L1,Ash,400,2023-07-01,2028-06-30,2023-03-01\n"
