@@ -1123,3 +1123,19 @@ test "a real note is refused if two of its row's lines have a whole row's commas
     expect clashfinder("suites --as-of 2027-01-06") == stray_quote_at("terms.csv:2")
   })
 }
+
+test "ditto marks don't hide a lease when the row above has a real note of two lines"
+    with scenarios {
+  terms = """
+    id,tenant,address,suites,start,end,signed,notes
+    L2,Birch,"1 Main St
+    Boston",410,2022-10-01,2027-09-30,2022-06-15,"
+    L3,Cedar,,420,2022-04-01,2029-03-31,2021-12-10,"
+    """
+  with_files(options_header, () => {
+    scenarios.write_file("terms.csv", terms)
+    scenarios.write_file("suites.csv", "suite\n410\n420\n")
+    answer = clashfinder("offer 420 --from 2027-04-01 --until 2028-01-01 --suite-list suites.csv")
+    expect answer == stray_quote_at("terms.csv:2")
+  })
+}
