@@ -154,6 +154,26 @@ test "two stray quotes never lose a row that has all its columns, whatever its c
   }
 }
 
+test "two stray quotes never lose a row, wherever they fall among real notes" {
+  var cells: List<List<Text>> = [["A", "", "x"], ["B", "", "x"], ["C", "", "x"]]
+  column = each(0..=3)
+  for edit row in cells { row.insert(column, each("\"\"", "\"a\nb\"", "\"a\n\"")) }
+
+  var names: List<Text> = ["suite", "area", "floor"]
+  names.insert(column, "notes")
+  heading = names.join(",") + "\n"
+  body = cells.map(row => row.join(",") + "\n").join("")
+  expect read_suites(heading + body).size == 3
+
+  for opening in 0..=body.size {
+    for closing in opening..=body.size {
+      text = "{heading}{body[..opening]}\"{body[opening..closing]}\"{body[closing..]}"
+      rows = read_suites(text) catch _ { continue }
+      expect rows.size >= 3
+    }
+  }
+}
+
 // A note's column, and how many commas each of its lines has.
 type Note { column: Int where 0 <= it <= 13, commas: List<CommaCount> where 1 <= it.size <= 4 }
 type CommaCount = Int where 0 <= it <= 14
