@@ -1,6 +1,10 @@
 # Notes
 
 ## Open questions about the spec
+- **May the check for stray quotes refuse a little more than the count of commas does?** The ticket says to
+  use just that count, and also that two stray quotes never lose a row that has all its columns. Both can't
+  hold if a row has a real note of two lines and a ditto mark in another column, since neither of its lines
+  then has enough commas. Rules 1, 7 and 21 win, so such a row is refused too, as README.md says.
 - **Should `--min-days` really join a short row that's claimed to a row above that's on offer?** The ticket
   says to join every short row, but a month's lease under a "now" row would then be called free. Rules 1,
   8, 13 and 15 outrank that, so such a row is still printed. Rule 18 says which.

@@ -101,6 +101,9 @@ commas for a whole row:** at least the number of columns less one, counting the 
 Every comma on the line counts, quoted or not. The heading is refused if a column's name has both a line
 break and a comma.
 
+A real note splits its row's commas between lines, so stray quotes beside one could get past that count.
+Such a row is refused too, if taking away two quotes would leave two rows with just the right number of cells.
+
 The rule has limits, since what the cells say doesn't matter:
 - A real note can be refused. Under `suite,notes`, one comma on its second line is enough. Put it on one line.
 - **A row that lacks some of its columns can still be lost** between stray quotes, with no warning, and so

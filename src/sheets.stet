@@ -160,7 +160,35 @@ fn check_quotes(sheet: Sheet, text: Str) {
 
 // A whole row has this many commas.
 fn could_be_several_rows(row: [Text], commas: Int) -> Bool {
-  row.join(",").split('\n').filter(line => line.count(",") >= commas).size >= 2
+  if not row.any(cell => cell.has('\n')) { return false }
+  if row.join(",").split('\n').filter(line => line.count(",") >= commas).size >= 2 { return true }
+
+  // A real note splits its row's commas between lines, so that count can miss a row beside one.
+  for at, cell in row {
+    if holds_two_rows(cell, at, row.size - 1 - at) { return true }
+  }
+
+  false
+}
+
+// Says whether, but for two quotes, one of the cell's lines would end a row and a later one would
+// start another. `before` and `after` count the columns on either side of it. The two are the
+// cell's own, or else one inside it that touches a real note's.
+fn holds_two_rows(cell: Str, before: Size, after: Size) -> Bool {
+  var has_ended_a_row = false
+  lines = cell.split('\n').list()
+  for number, line in lines {
+    parts = line.trim_suffix("\r").split(',').list()
+    is_whole_row = parts.size == before + 1 + after
+    starts_a_row = (number == lines.size - 1 and parts.size == before + 1)
+      or (parts.size > before and parts[before].starts_with("\""))
+    ends_a_row = (number == 0 and parts.size == 1 + after)
+      or (parts.size > after and parts[parts.size - 1 - after].ends_with("\""))
+    if has_ended_a_row and (is_whole_row or starts_a_row) { return true }
+    if is_whole_row or ends_a_row { has_ended_a_row = true }
+  }
+
+  false
 }
 
 fn describe(error: csv.RecordError) -> Text {

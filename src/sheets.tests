@@ -155,7 +155,8 @@ test "two stray quotes never lose a row that has all its columns, whatever its c
 }
 
 test "two stray quotes never lose a row, wherever they fall among real notes" {
-  var cells: List<List<Text>> = [["A", "", "x"], ["B", "", "x"], ["C", "", "x"]]
+  area = each("", "\"\"")
+  var cells: List<List<Text>> = [["A", area, "x"], ["B", area, "x"], ["C", area, "x"]]
   column = each(0..=3)
   for edit row in cells { row.insert(column, each("\"\"", "\"a\nb\"", "\"a\n\"")) }
 
@@ -196,6 +197,17 @@ test "a note is refused just when two of its row's lines have a whole row's comm
 // The cells are as they're written, with any quotes.
 fn has_two_full_lines(row: [Text]) -> Bool {
   row.join(",").lines().count(line => line.split(',').count() >= row.size) >= 2
+}
+
+test "a row can have two real notes of several lines, or one with quotes" {
+  // Each row has one line with a whole row's commas, or none, and can't be read as two rows.
+  notes = each(
+    "\"1 Main St\nBoston\",\"Corner unit,\nnorth side\"",
+    "\"1 Main St\nBoston\",\"Bays:\n1, 2, 3, 4\"",
+    "\"1 Main St, Floor 4\nBoston\",\"The \"\"Loft\"\"\nnorth, east\"",
+    "\"1 Main St, Floor 4\nthat is, \"\"The Loft\"\"\nBoston\",corner",
+  )
+  expect read_suites("suite,address,notes\n410,{notes}\n420,,\n").size == 2
 }
 
 test "a heading is refused just when a column's name has a line break and a comma" {
