@@ -1139,3 +1139,41 @@ test "ditto marks don't hide a lease when the row above has a real note of two l
     expect answer == stray_quote_at("terms.csv:2")
   })
 }
+
+test "a joined row doesn't leave out a waiver" with scenarios {
+  options = """
+    A1,renewal,L1,,,,60,,12,6,,,
+    B1,expansion,L2,,400,2033-06-01,2,,,72,,,
+    """
+  with_leases(
+    "{ash_lease}\nL2,Birch,410,2022-10-01,2035-09-30,2022-06-15",
+    options_header + options,
+    () => {
+      expect clashfinder("suites --min-days 90 --as-of 2027-01-06") == CommandResult {
+        stdout: """
+          As of 2027-01-06, by the last-day month-end rule.
+
+          Suite  Days                      Safe to offer                                         Claimed by
+          400    2027-01-06 to 2028-06-30  no                                                    Ash (lease L1)
+          400    2028-07-01 to 2033-05-31  with waivers, or after 2027-12-31 if no notice comes  Ash (renewal option A1)
+          400    2033-06-01 to 2033-07-31  with waivers, or after 2027-12-31 if no notice comes  Ash (renewal option A1), Birch (expansion option B1)
+          400    2033-08-01 onward         now                                                   nobody
+          410    2027-01-06 to 2035-09-30  no                                                    Birch (lease L2)
+          410    2035-10-01 onward         now                                                   nobody
+
+          """,
+      }
+    },
+  )
+}
+
+test "a joined row doesn't leave out a right that's cleared" with scenarios {
+  rights = [ash_right, "Q1,first-offer,L3,,410,2031-12-01,2,,,,,,,5,180"]
+  with_rights(rights, () => {
+    offers = [unanswered_by_ash, declined_by_cedar]
+    expect run_with_offers("suites --min-days 90 --as-of 2026-04-01", offers).stdout.contains("""
+      410    2027-01-01 to 2031-11-30  now, if signed by 2026-06-10  Ash (first-offer right R1)
+      410    2031-12-01 to 2032-01-31  now, if signed by 2026-06-10  Ash (first-offer right R1), Cedar (first-offer right Q1)
+      """)
+  })
+}
