@@ -33,6 +33,15 @@ spec fn allows(verdict: Verdict, outlook: Outlook, suite: SuiteId, at: Size) -> 
   }
 }
 
+// **Nor may it hide a claim.** Whoever settles all that a row on offer names has all of its days.
+spec fn names_everyone(row: Row, outlook: Outlook, suite: SuiteId) -> Bool {
+  row.period.verdict is :taken | :not_yet or every at: Size, day: Int {
+    if row.days.first <= day <= row.days.last and outlook.could_claim(at, suite, day) {
+      row.period.live.has(at) or row.period.rights.has(at)
+    }
+  }
+}
+
 pub fn for_suite(outlook: Outlook, suite: SuiteId, min_days: DayCount) -> List<Row> {
   // Every day from today on is in a row, and the rows are in order and don't overlap.
   claim availability.divides_calendar(result.map(row => row.days), outlook.today)
@@ -51,6 +60,7 @@ pub fn for_suite(outlook: Outlook, suite: SuiteId, min_days: DayCount) -> List<R
   }
 
   claim every row in result { is_safe(row.period.verdict, row.days, outlook, suite) }
+  claim every row in result { names_everyone(row, outlook, suite) }
 
   periods = availability.timeline(outlook, suite)
   prove every period in periods { is_safe(period.verdict, period.days, outlook, suite) }
