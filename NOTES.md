@@ -5,12 +5,6 @@
   use just that count, and also that two stray quotes never lose a row that has all its columns. Both can't
   hold if a row has a real note of two lines and a ditto mark in another column, since neither of its lines
   then has enough commas. Rules 1, 7 and 21 win, so such a row is refused too, as README.md says.
-- **Should `--min-days` really join a short row that's claimed to a row above that's on offer?** The ticket
-  says to join every short row, but a month's lease under a "now" row would then be called free. Rules 1,
-  8, 13 and 15 outrank that, so such a row is still printed. Rule 18 says which.
-- **Should a short row's option be named when it joins a "with waivers" row?** "Claimed by" stays as it was,
-  as the ticket says, so the row can leave out a waiver that's needed for its last days. Its "after" date
-  is still right, and `offer` lists every waiver.
 
 ## Rules that must always hold
 1. A suite is never called free for a day that a live option could claim, or that's already let.
@@ -44,6 +38,8 @@
 20. In files that are accepted, no notice or waiver is dated before its row's grant, and no right's term
     ends before it.
 21. Two stray quotes below the heading never lose a row, if each row has all its columns.
+22. A row of `suites` that says "with waivers" or "if signed by" names every option and right that claims
+    any of its days.
 
 ## Other rules that a user would notice
 - `last-day` is the default month-end rule. One rule applies to a whole run, not lease by lease.

@@ -37,17 +37,17 @@ short ones together all join the same row. A suite's first row always stays, and
 are never joined. No other command takes `--min-days`.
 
 **A short row also stays if the row above would promise too much for its days,** as "now" would for a
-month's lease. Any short rows after it can then join it.
+month's lease. Any short rows after it can then join it, by the same rule.
 
-| A row that says | Takes in a short row that says |
+| A row that says | Takes in a short row that has |
 |-|-|
 | no, or not yet | anything |
-| with waivers, or after DATE | now, or the same with that date or an earlier one |
-| now, if signed by DATE | now, or the same with that date or a later one |
-| now | nothing |
+| with waivers, or after DATE | no claims, or only options that it already names |
+| now, if signed by DATE | no claims, or only rights that it already names |
+| now | no claims |
 
-**A joined row's "Claimed by" leaves out anyone who claims only the days that it took in,** so ask `offer`
-whose waivers are needed.
+So a row that's on offer names every option and right that claims any of its days. Under "no" or "not yet",
+"Claimed by" leaves out anyone who claims only the days that the row took in.
 
 ## The files
 All are CSV in UTF-8, with rows in any order. Every column below has to be there, and others are
@@ -206,7 +206,7 @@ that isn't cleared for good.
 - A suite's rows have every day from the report's date on exactly once, in order.
 - No day is claimed in a row that says just "now". Under "with waivers", only options claim any, and none
   is live past the "after" date. Under "if signed by", only rights do, and each is cleared through that
-  date at least.
+  date at least. Either row names every option or right that claims any of its days.
 - A joined row's "Safe to offer" and "Claimed by" are right for the days that it had before joining.
 - `--min-days 1` joins nothing. The step that joins rows leaves alone any that's long enough, but that it
   measures them against your N is only tested.
@@ -245,7 +245,7 @@ Nothing is proved of the Python, so what's proved of terms and windows rests on 
   seniority loses none.
 
 test/model.py compares all four reports with a day-by-day model on 50 random buildings, or as many as
-`BUILDINGS` says, each without rights and then with them, and `suites` with three values of `--min-days`
+`BUILDINGS` says, each without rights and then with them, and `suites` with three or more values of `--min-days`
 too. It fails if one of the kinds of row, clash or offer that it lists never came up.
 test/large.py runs 5,000 suites with 20,000 options, and with 20,000
 rights and 60,000 offers, which takes a few seconds at most for each command.

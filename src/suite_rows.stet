@@ -76,6 +76,14 @@ spec fn has_same_days(rows: [Row], periods: [Period]) -> Bool {
     and every at in 1..rows.size { rows[at].days.first == rows[at - 1].days.last + 1 }
 }
 
+spec fn names(period: Period, at: Size) -> Bool {
+  period.firm.has(at) or period.live.has(at) or period.rights.has(at)
+}
+
+spec fn can_stand_for(above: Period, below: Period) -> Bool {
+  above.verdict is :taken | :not_yet or every at: Size { names(above, at) or not names(below, at) }
+}
+
 // The row starts with one of the periods, and each of its days is in one that it can stand for.
 spec fn is_made_of(row: Row, periods: [Period]) -> Bool {
   periods.has(row.period)
@@ -83,8 +91,7 @@ spec fn is_made_of(row: Row, periods: [Period]) -> Bool {
     and row.days.last >= row.period.days.last
     and every day in row.days.first..=row.days.last {
       any period in periods {
-        period.days.first <= day <= period.days.last
-          and stays_true(row.period.verdict, period.verdict)
+        period.days.first <= day <= period.days.last and can_stand_for(row.period, period)
       }
     }
 }
@@ -101,8 +108,7 @@ spec fn joins_just_the_short(rows: [Row], periods: [Period], min_days: Int) -> B
     }
   })
     and every at in 1..rows.size {
-      is_long(rows[at].period, min_days)
-        or not stays_true(rows[at - 1].period.verdict, rows[at].period.verdict)
+      is_long(rows[at].period, min_days) or not can_stand_for(rows[at - 1].period, rows[at].period)
     }
 }
 
@@ -120,9 +126,7 @@ fn join_short(periods: [Period], min_days: DayCount) -> List<Row> {
     invariant joins_just_the_short(rows, periods[..done], min_days)
 
     is_short = period.days.last - period.days.first + 1 < min_days
-    if is_short
-        and rows.last() is some(above)
-        and stays_true(above.period.verdict, period.verdict) {
+    if is_short and rows.last() is some(above) and stays_true(above.period, period) {
       rows[rows.size - 1].days.last = period.days.last
     } else {
       rows.push(Row { period, days: period.days })
@@ -132,13 +136,12 @@ fn join_short(periods: [Period], min_days: DayCount) -> List<Row> {
   rows
 }
 
-// Says whether a row's verdict would still be true if it took in the days below it. Otherwise a
-// month's lease that follows a vacancy would be shown as free.
-fn stays_true(above: Verdict, below: Verdict) -> Bool {
-  match (above, below) {
-    (:taken | :not_yet, _) | (_, :free) => true
-    (:needs_waivers(shown), :needs_waivers(day)) => day <= shown
-    (:sign_by(shown), :sign_by(day)) => shown <= day
-    else => false
-  }
+// Says whether a row would still be true if it took in the days below it. One that's on offer has
+// to name all their claims already, which makes its date right for them too.
+fn stays_true(above: Period, below: Period) -> Bool {
+  claim result == can_stand_for(above, below)
+
+  if above.verdict is :taken | :not_yet { return true }
+  named = Set.of(above.firm + above.live + above.rights)
+  (below.firm + below.live + below.rights).all(at => named.has(at))
 }

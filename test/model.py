@@ -13,7 +13,7 @@ import statistics
 import subprocess
 from collections import Counter, namedtuple
 from concurrent.futures import ThreadPoolExecutor
-from dataclasses import dataclass, field
+from dataclasses import dataclass, field, replace
 from datetime import date, timedelta
 
 DAY = timedelta(days=1)
@@ -42,6 +42,7 @@ CASES = [
     "a right's clash", "a claim let off by a clearing", "an offer that isn't safe yet", "an offer to sign by a date",
     *(f"a short row that joins {answer}" for answer in ["no", "not yet", "with waivers", "now, if signed by"]),
     *(f"a short row that stays under {answer}" for answer in ["now", "with waivers", "now, if signed by"]),
+    "a short row that stays just to name a claim",
 ]
 seen = Counter()
 
@@ -291,6 +292,10 @@ def write_building(rng, rule, year):
 def write_rights(rng, promises, option_rows, today):
     """Adds rights to the building's files, with offers that were sent around this day."""
     rights, rows = zip(*(random_right(rng, f"R{number}", promises, today) for number in rng.sample(range(20), 6)))
+    # Two have a twin that lasts a little longer, so that a short row can have just some of the rights above it.
+    for number, (right, row) in enumerate(zip(rights[:2], rows), start=20):
+        twin = replace(right, id=f"R{number}", last=right.last + 10 * DAY)
+        rights, rows = (*rights, twin), (*rows, {**row, "id": twin.id, "end": twin.last})
     write_rows("options.csv", [*OPTIONS, "reply_days", "free_days"], [*rows, *option_rows])
     offers = [[spell(rng, each.id), spell(rng, suite), *dates] for each in rights for suite, *dates in each.offers]
     rng.shuffle(offers)
@@ -410,6 +415,8 @@ def check_suites(run, promises, today, suites):
     # The limit is tried on both sides of one row's length.
     middle = statistics.median_low(length_of(span) for _, span, *_ in rows)
     limits = [middle, middle + 1, 1000]
+    # Rows with a date to sign by are rare, so each is also tried at the largest limit that can't join it.
+    limits += sorted({length_of(span) for _, span, answer, _ in rows if "signed by" in answer})
     with ThreadPoolExecutor() as pool:  # Most of a run is spent waiting for it to start.
         answers = pool.map(lambda min_days: run("suites", "--min-days", str(min_days)), limits)
     for min_days, (code, text) in zip(limits, answers):
@@ -423,17 +430,19 @@ def length_of(span):
 
 
 def join_short_rows(rows, min_days, promises, today, through):
-    """Joins each short row, unless the row above is on offer and all their claims together would get another answer."""
+    """Joins each short row, unless the row above is on offer and doesn't name all of its claims."""
     joined, claimants = [], []
     for suite, span, answer, holders in rows:
         own = [each for each in promises if each.id in ids(holders)]
         if length_of(span) < min_days and joined and joined[-1][0] == suite:
             _, span_above, shown, _ = joined[-1]
-            is_joined = shown in ("no", "not yet") or shown == safe_to_offer(claimants + own, suite, today, through)
+            is_joined = shown in ("no", "not yet") or all(each in claimants for each in own)
+            has_same_answer = shown == safe_to_offer(claimants + own, suite, today, through)
+            assert has_same_answer or not is_joined or shown in ("no", "not yet"), (suite, span, shown)
+            seen["a short row that stays just to name a claim"] += has_same_answer and not is_joined
             seen[f"a short row that {'joins' if is_joined else 'stays under'} {re.sub(r'(, or after| 2).*', '', shown)}"] += 1
             if is_joined:
                 joined[-1][1] = span_above[:10] + span[10:]
-                claimants += own
                 continue
         joined.append([suite, span, answer, holders])
         claimants = own
