@@ -1177,3 +1177,47 @@ test "a joined row doesn't leave out a right that's cleared" with scenarios {
       """)
   })
 }
+
+test "a Turkish name matches its capitals, and German quotes match straight ones" with scenarios {
+  terms = """
+    L1,Yıldız Holding,Giriş 1,2023-07-01,2028-06-30,2023-03-01
+    L2,YILDIZ HOLDING,GİRİŞ 1,2028-01-01,2032-12-31,2026-03-01
+    L3,„Loft“ GmbH,410,2023-07-01,2028-06-30,2023-03-01
+    L4,"\""Loft"" GmbH",410,2028-01-01,2032-12-31,2026-03-01
+    """
+  with_leases(terms, options_header, () => {
+    answer = clashfinder("offer 'Giriş 1' --from 2029-01-01 --until 2029-12-31")
+    expect answer.exit_code == 1 and answer.stdout.contains("Held by Yıldız Holding (lease L2)")
+
+    scenarios.write_file("suites.csv", "suite\ngiriş 1\n410\n")
+    expect clashfinder("clashes --suite-list suites.csv --as-of 2027-01-06") == CommandResult {
+      stdout: "As of 2027-01-06, by the last-day month-end rule.\n\nNo suite is promised to two tenants.\n",
+    }
+  })
+}
+
+test "a kind can have capitals, and is printed without them" with scenarios {
+  options = """
+    A1,Renewal,L1,,,,60,,12,6,,,
+    A2,renewal,A1,A1,,,60,,12,6,,,
+    A3,RENEWAL,L1,,,,36,,12,6,,,2023-03-01
+    E1,Expansion,L1,,430,2026-01-01,,2028-06-30,,6,,2023-03-01,
+    E2,renewal,E1,A1,,,60,,12,6,,,
+    """
+  with_leases(ash_lease, options_header + options, () => {
+    scenarios.write_file("suites.csv", "suite\n400\n430\n")
+    expect clashfinder("windows --suite-list suites.csv --as-of 2027-01-06") == CommandResult {
+      stdout: """
+        As of 2027-01-06, by the last-day month-end rule.
+
+        Option  Tenant  Kind       Suites  Term                      Notice window             Status
+        E1      Ash     expansion  430     2026-01-01 to 2028-06-30  up to 2025-07-01          exercised on 2023-03-01
+        A1      Ash     renewal    400     2028-07-01 to 2033-06-30  2027-06-30 to 2027-12-31  live, not open yet
+        A3      Ash     renewal    400     2028-07-01 to 2031-06-30  2027-06-30 to 2027-12-31  waived on 2023-03-01
+        E2      Ash     renewal    430     2028-07-01 to 2033-06-30  2027-06-30 to 2027-12-31  live, not open yet, needs A1
+        A2      Ash     renewal    400     2033-07-01 to 2038-06-30  2032-06-30 to 2032-12-31  live, not open yet, needs A1
+
+        """,
+    }
+  })
+}
