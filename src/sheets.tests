@@ -275,6 +275,38 @@ test "every dash in Unicode is a hyphen, and curly quotes are straight ones" {
   expect key("The “Loft”") == key("The \"Loft\"")
 }
 
+test "every letter matches its own capital and small forms" {
+  for c in chars_with("Cased") {
+    expect key(unicode.upper("4{c}1")) == key("4{c}1")
+    expect key(unicode.lower("4{c}1")) == key("4{c}1")
+  }
+}
+
+test "I, İ, ı and i are one letter however they're typed, and other accents still matter" {
+  letter = each("I", "İ", "ı", "i", "I\u{307}", "i\u{307}")
+  expect key("{letter}ş") == key("iş") and key("{letter}\u{301}") == key("í")
+  expect key("{letter}ş") != key(each("is", "íş", "ïş", "îş", "įş", "iş\u{307}"))
+  expect key("Ż") != key("Z") and key("ė") != key("e")
+}
+
+test "every curly quote, high or low, is a straight one of as many marks" {
+  expect named_by("4{each("‘", "’", "‚", "‛")}1") == named_by("4'1")
+  expect named_by("4{each("“", "”", "„", "\u{201f}")}1") == named_by("4\"1")
+}
+
+test "a kind is read whichever of its letters are capitals" (is_capital: [Bool; 11]) {
+  (kind, name) =
+    each((RowKind.renewal, "renewal"), (:expansion, "expansion"), (:first_offer, "first-offer"))
+  capital_i = each("I", "İ")
+  var cell = ""
+  for at, c in name.char_list() {
+    cell.push_char(if is_capital[at] { unicode.upper_char(c) } else { c })
+  }
+
+  row = "R1, {cell.replace("I", capital_i)} ,L1,,,,60,,,9,,,"
+  expect read_options(options_header + row)[0].cells.kind == kind
+}
+
 test "every other form that Unicode has of a keyboard's character means the same in a cell" {
   var tried = 0
   for c in chars_with(each("Common", "Latin")) {
