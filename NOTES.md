@@ -67,11 +67,12 @@
 - A run reads one file of each kind. Giving any `--` option twice is refused.
 - `offer` refuses a suite that no file names, since it may be misspelled.
 - Names and ids match whatever their case, and however many spaces of whatever kind come between their
-  words. Any dash is a hyphen, a curly quote is a straight one, and a full-width or raised letter or
-  digit is the plain one. Characters that can't be seen are ignored, except that a tab, another control
-  character or a mark of text direction inside a name is refused. But "400" and "Suite 400" are
-  different suites, as are "5A" and "5 A". A comma separates a list as `;` does, so a suite's name can't
-  have either.
+  words. I, İ, ı and i are one letter, but other accents matter. Any dash is a hyphen, a curly quote is a
+  straight one, even „ or ‚, and a full-width or raised letter or digit is the plain one. Characters that
+  can't be seen are ignored, except that a tab, another control character or a mark of text direction
+  inside a name is refused. But "400" and "Suite 400" are different suites, as are "5A" and "5 A". A comma
+  separates a list as `;` does, so a suite's name can't have either.
+- A kind can be in Turkish capitals too, as in EXPANSİON. A heading can't.
 - Without a suite list, each report warns of an expansion or a right for a suite that no lease names.
   With one, none does.
 - A suite list with no rows is still a list, so every lease is refused.

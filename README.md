@@ -65,7 +65,7 @@ The **options** file has a row for each option:
 
 | Column | What it holds |
 |-|-|
-| `id`, `kind` | Its name, and `renewal`, `expansion` or `first-offer`. |
+| `id`, `kind` | Its name, and `renewal`, `expansion` or `first-offer`, in any case. |
 | `under` | The lease or earlier option that it's held under, and so depends on. A renewal keeps that one's suites, and starts the day after it ends. |
 | `depends_on` | Any other options of the same tenant that have to be exercised too. |
 | `suites`, `start` | For an expansion or a right of first offer only, the new space and its first day. |

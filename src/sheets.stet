@@ -20,8 +20,24 @@ fn looks_blank(text: Str) -> Bool {
 pub data LeaseRow { id: Name, tenant: Name, suites: Name, start: Date, end: Date, signed: Date }
 LeaseRow is csv.Csv
 
-pub type RowKind = renewal | expansion | first_offer
-RowKind is csv.Csv { first_offer as "first-offer" }
+pub table RowKind | word: Str {
+  renewal         | "renewal"
+  expansion       | "expansion"
+  first_offer     | "first-offer"
+}
+
+RowKind is Shown {
+  fn text(self) -> Text { @word }
+}
+
+RowKind is FromText {
+  misfit = "must be one of the allowed values (renewal, expansion, first-offer)"
+
+  fn read(text: Str) -> RowKind? {
+    word = with_one_i(unicode.fold_full(text))
+    RowKind.all.first_where(kind => kind.word == word)
+  }
+}
 
 pub data OptionRow {
   id: Name,
@@ -209,14 +225,20 @@ pub fn split_list(cell: Str) -> List<Text> {
 // characters that can't be seen, which come along with text that's pasted.
 pub fn key(name: Str) -> Text {
   visible = Text.from_chars(name.chars.filter(c => not unicode.is_default_ignorable(c)))
-  unicode.words(unicode.name_key(as_typed(visible))).join(" ")
+  unicode.words(with_one_i(unicode.name_key(as_typed(visible)))).join(" ")
+}
+
+// Turkish pairs I with ı and İ with i, so all four count as one letter. With its accents taken
+// apart, İ is an i and a dot.
+fn with_one_i(lower_case: Str) -> Text {
+  unicode.nfd(lower_case).replace("ı", "i").replace("i\u{307}", "i")
 }
 
 // Turns dashes, curly quotes and forms such as full-width digits into the keyboard's own.
 fn as_typed(text: Str) -> Text {
   Text.from_chars(unicode.nfkc(text).chars.map(c => match c {
-    '‘' | '’' | 'ʼ' | '′' => '\''
-    '“' | '”' => '"'
+    '‘' | '’' | '‚' | '‛' | 'ʼ' | '′' => '\''
+    '“' | '”' | '„' | '\u{201f}' => '"'
     '−' | '⁓' => '-'  // Unicode files these two dashes under other categories.
     else => if unicode.category(c) == :dash_punctuation { '-' } else { c }
   }))

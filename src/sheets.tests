@@ -58,7 +58,7 @@ test "a bad cell is reported with its line and column" {
     == "2: suites: can't be blank, or have a line break or a control character"
   expect lease_mistake(terms_header + "L1,Ash,400")
     == "2: a row has a different number of cells than the header"
-  expect option_mistake("R1,break,L1,,,,60,,,9,,,")
+  expect option_mistake("R1,{each("break", "", "first_offer", "Renewal\u{a0}")},L1,,,,60,,,9,,,")
     == "2: kind: must be one of the allowed values (renewal, expansion, first-offer)"
   expect option_mistake("R1,renewal,L1,,,,60,,,-9,,,") == "2: closes_months: must be 0 to 119988"
   expect option_mistake("R1,renewal,L1,,,,60,,,,,,")

@@ -24,6 +24,7 @@ SUITES = ["100", "200", "Floor 3", "Floor 3a"]
 VACANT = "Roof"  # Only a suite list names it.
 TENANTS = ["Ash Legal", "Birch", "Cedar Health"]
 SPACES = [" ", "  ", "\u00a0", "\u202f", "\u200b "]
+CASINGS = [str, str.upper, str.lower, lambda name: name.replace("i", "İ").upper(), lambda name: name.replace("i", "ı")]
 TERMS = "id tenant suites start end signed".split()
 OPTIONS = "id kind under depends_on suites start months end opens_months closes_months granted exercised waived".split()
 OFFERS = "right suite sent declined".split()
@@ -166,7 +167,7 @@ def random_day(rng, year):
 
 
 def spellings(name):
-    return sorted({case(name).replace(" ", space) for case in (str, str.upper, str.lower) for space in SPACES})
+    return sorted({case(name).replace(" ", space) for case in CASINGS for space in SPACES})
 
 
 def spell(rng, *names):
