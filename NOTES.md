@@ -5,6 +5,9 @@
   use just that count, and also that two stray quotes never lose a row that has all its columns. Both can't
   hold if a row has a real note of two lines and a ditto mark in another column, since neither of its lines
   then has enough commas. Rules 1, 7 and 21 win, so such a row is refused too, as README.md says.
+- **Should a second renewal be refused when it depends on the first in other ways?** As the ticket says, only
+  a renewal that's named in `depends_on` counts. So one under the lease still gets the first one's term if
+  it depends on that through an expansion, or if the first has been replaced by a lease for a late notice.
 
 ## Rules that must always hold
 1. A suite is never called free for a day that a live option could claim, or that's already let.

@@ -233,7 +233,8 @@ Nothing is proved of the Python, so what's proved of terms and windows rests on 
 
 **Only tested:**
 - Turning CSV into rows, reading their dates and numbers, noticing stray quotes, splitting a cell's list,
-  and which spellings count as one name.
+  and which spellings count as one name or kind. So it's only tested that two stray quotes never lose a row
+  that has all its columns.
 - That good files are accepted, and the message and line for bad ones.
 - That a row is refused if it depends on a right, or fills in a cell that its kind leaves blank.
 - That `--min-days` joins every short row that the table above allows, and is 1 if it's left out.

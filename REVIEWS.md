@@ -1,4 +1,5 @@
 # Reviews
+Bugs 1 to 4 have since been mended, as have gaps 1, 3, 5 and 9, and gap 13's waiver dated 1900-01-01.
 
 ## 2027-01-07, of fbc0504
 **Tried,** on the built program: line endings, encodings, odd cells, short and long rows, files cut short,
