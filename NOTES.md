@@ -1,48 +1,34 @@
 # Notes
 
-## Open questions about the spec
-- **May the check for stray quotes refuse a little more than the count of commas does?** The ticket says to
-  use just that count, and also that two stray quotes never lose a row that has all its columns. Both can't
-  hold if a row has a real note of two lines and a ditto mark in another column, since neither of its lines
-  then has enough commas. Rules 1, 7 and 21 win, so such a row is refused too, as README.md says.
-- **Should a second renewal be refused when it depends on the first in other ways?** As the ticket says, only
-  a renewal that's named in `depends_on` counts. So one under the lease still gets the first one's term if
-  it depends on that through an expansion, or if the first has been replaced by a lease for a late notice.
-
 ## Rules that must always hold
-1. A suite is never called free for a day that a live option could claim, or that's already let.
-2. An option stays live through the last day of its window, unless it's waived or rule 3 ends it.
-3. When an option lapses, every option that depends on it lapses too.
-4. Every suite that's promised to two tenants for the same day is reported, and nothing else is. But a
-   right of first offer doesn't clash with another right, with a claim granted before it, or with one
+1. **No claimed day is offered.** A suite is never called free for a day that's let, or that a live option
+   could claim. Nor is it called safe for a day that a live right covers, unless that right is cleared for
+   that suite on the report's day. However it was joined, a row of `suites` that says "now", "if signed by"
+   or "with waivers" says what `offer` finds for all of its days on the report's day, with the same date,
+   and names every option and right that claims any of them.
+2. **A forecast passes no offer that's unsafe today.** For today or a later day, `offer` never exits with 0
+   while one of the offered days could be claimed by an option that's live today, or by a right that's live
+   today and isn't cleared today.
+3. **Nothing lapses early, or outlives what it depends on.** An option stays live through the last day of
+   its window, and a right through the last day of its term, unless it's waived or something that it depends
+   on lapses. When an option lapses, every option and right that depends on it lapses too.
+4. **An option that's firm stays firm** on every later day. No waiver undoes it.
+5. **Every clash is reported, and nothing else is.** A clash is a suite that's promised to two tenants for
+   the same day. But a right doesn't clash with another right, with a claim granted before it, or with one
    granted by the last day of its latest clearing of that suite, as of the report.
-5. The claim that was granted first is the senior one, whatever the order of the rows.
-6. Every date that's counted in months follows the stated month-end rule, whatever Python answers.
-7. A row that can't be understood stops the run. It's never skipped or guessed at.
-8. With no more notice or waiver, an option is live through the date shown, and no longer. A suite is
-   free for a period's days after its "after" date, and no sooner.
-9. With a suite list, no report is printed unless every suite of every lease and option is on it.
-10. For today or a later day, `offer` never exits with 0 while an option that's live today could claim
-    one of the offered days.
-11. An option that's firm on one day is firm on every later day. No waiver undoes it.
-12. A right of first offer is live through its term's last day, unless it's waived or lapses with what
-    it depends on.
-13. A suite is never called safe for a day that a live right covers, unless that right is cleared for
-    that suite on the report's day. In a forecast, `offer` exits with 0 only if that's so today too.
-14. An offer to a right's holder changes nothing for any other right or suite.
-15. With no further offer sent, a lease of the offered days that's signed by the "signed by" date
-    clashes with no right.
-16. Each day from the report's date on is in exactly one of a suite's rows in `suites`, in order.
-17. Without `--min-days`, or with `--min-days 1`, `suites` joins no rows.
-18. A row of `suites` that says "now", "now, if signed by" or "with waivers" says what `offer` finds for
-    all of its days on the report's day, with the same date. A short row isn't joined if it would change that.
-19. In files that are accepted, a renewal starts after the end of each renewal in its `depends_on` that
-    shares a suite with it.
-20. In files that are accepted, no notice or waiver is dated before its row's grant, and no right's term
-    ends before it.
-21. Two stray quotes below the heading never lose a row, if each row has all its columns.
-22. A row of `suites` that says "with waivers" or "if signed by" names every option and right that claims
-    any of its days.
+6. **The claim that was granted first is senior,** whatever the order of the rows.
+7. **A report's dates come true.** With no more notice or waiver, an option is live through the date shown
+   and no longer, and a suite is free for a period's days after its "after" date and no sooner. With no
+   further offer sent, a lease of the offered days that's signed by the "signed by" date clashes with no right.
+8. **Every count of months follows the stated month-end rule,** whatever Python answers.
+9. **An offer to a right's holder changes nothing for any other right or suite.**
+10. **Each day from the report's date on is in exactly one of a suite's rows** in `suites`, in order.
+11. **No row is skipped or guessed at.** One that can't be understood stops the run, and two stray quotes
+    below the heading never lose a row, if each row has all its columns.
+12. **Files that contradict themselves give no report.** In files that are accepted:
+    - with a suite list, every suite of every lease, option and right is on it;
+    - a renewal starts after the end of each renewal in its `depends_on` that shares a suite with it;
+    - no notice or waiver is dated before its row's grant, and no right's term ends before it.
 
 ## Other rules that a user would notice
 - `last-day` is the default month-end rule. One rule applies to a whole run, not lease by lease.

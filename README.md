@@ -81,8 +81,10 @@ option would be firm without it, is refused whatever `--as-of` is. So is a notic
 before its row's grant, and a right whose term ends before its grant. The same day is fine.
 
 **A second renewal goes under the first,** and not under the lease. A renewal is refused if its `depends_on`
-names a renewal that shares a suite with it and doesn't end before it starts. Two renewals of one lease
-that don't name each other are accepted, and both start the day after the lease ends.
+names a renewal that shares a suite with it and doesn't end before it starts. Only a renewal that's named
+in `depends_on` counts. So a second one under the lease is accepted, and starts on the same day as the first,
+if it names nothing, if it depends on the first through an expansion, or if the first has been replaced by
+a lease.
 
 **Space taken by expansion is called free once the expansion's term ends, unless it has its own renewal
 row.** A renewal keeps only the suites of the row that it's under. Below, A1 renews just L1's suites,
