@@ -4,14 +4,24 @@ import time
 import server/scenarios { CommandResult, run_command }
 import ./helpers { offers_header, options_header, rights_header, stray_quote_message, terms_header }
 
-const sample_terms: [u8] = embed "../sample/terms.csv"
-const sample_options: [u8] = embed "../sample/options.csv"
-const sample_suites: [u8] = embed "../sample/suites.csv"
+const sample_terms: Str = embed "../sample/terms.csv"
+const sample_options: Str = embed "../sample/options.csv"
+const sample_suites: Str = embed "../sample/suites.csv"
 
-// Runs a test's commands on a machine whose clock says 2027-04-01, at two in the morning UTC.
-fn with_files(options: [u8], scene: fn()) {
+// Runs a test's commands on a machine that has terms.csv, options.csv and suites.csv. Each is the
+// sample's unless it's given. The clock says 2027-04-01, at two in the morning UTC.
+fn with_files(
+  terms: Str = sample_terms,
+  options: Str = sample_options,
+  suites: Str = sample_suites,
+  scene: fn(),
+) {
   now = time.parse("2027-04-01T02:00:00Z") else panic("that's a time")
-  files: List<(Str, [u8])> = [("terms.csv", sample_terms), ("options.csv", options)]
+  files: List<(Str, [u8])> = [
+    ("terms.csv", terms),
+    ("options.csv", options),
+    ("suites.csv", suites),
+  ]
   scenarios.run(main, autostart: false, files: files, () => {
     expect tasks.sleep(now - Clock.now()) == :woke and Clock.now() >= now
     scene()
@@ -23,7 +33,7 @@ fn clashfinder(arguments: Str, zone_rule: Str = "UTC") -> CommandResult {
 }
 
 test "windows lists the options by deadline" with scenarios {
-  with_files(sample_options, () => {
+  with_files(() => {
     expect clashfinder("windows --as-of 2027-01-06") == CommandResult {
       stdout: """
         As of 2027-01-06, by the last-day month-end rule.
@@ -41,7 +51,7 @@ test "windows lists the options by deadline" with scenarios {
 }
 
 test "the month-end rule can decide whether an option is live" with scenarios {
-  with_files(sample_options, () => {
+  with_files(() => {
     expect clashfinder("windows --as-of 2027-03-31").stdout.contains("2027-03-31  live, open now")
     same_day = clashfinder("windows --as-of 2027-03-31 --month-end same-day").stdout
     expect same_day.contains("by the same-day month-end rule")
@@ -50,7 +60,7 @@ test "the month-end rule can decide whether an option is live" with scenarios {
 }
 
 test "a window's last day ends at the user's own midnight" with scenarios {
-  with_files(sample_options, () => {
+  with_files(() => {
     expect clashfinder("windows").stdout.contains("2027-03-31  lapsed with no notice")
     expect clashfinder("windows", zone_rule: "EST5").stdout.contains("2027-03-31  live, open now")
   })
@@ -63,7 +73,7 @@ test "notices and waivers are shown" with scenarios {
     "B1,renewal,L2,,,,36,,,6,,2027-01-03,",
     "C1,renewal,L3,,,,36,,,6,,,2026-01-04",
   ]
-  with_files(options_header + rows.join("\n"), () => {
+  with_files(options: options_header + rows.join("\n"), () => {
     text = clashfinder("windows").stdout
     expect text.contains(
       each(
@@ -76,7 +86,8 @@ test "notices and waivers are shown" with scenarios {
 }
 
 test "an option that's named twice in a row is needed once" with scenarios {
-  with_files(options_header + "A1,renewal,L1,,,,60,,,6,,,\nA2,renewal,A1,a1,,,60,,,6,,,", () => {
+  options = options_header + "A1,renewal,L1,,,,60,,,6,,,\nA2,renewal,A1,a1,,,60,,,6,,,"
+  with_files(options: options, () => {
     expect clashfinder("windows").stdout.ends_with("live, open now, needs A1\n")
   })
 }
@@ -87,7 +98,7 @@ test "a report warns of what could make a suite only look free" with scenarios {
     "C2,renewal,C1,,,,36,,,6,,2027-01-02,",
     "A2,expansion,L1,,41O,2028-07-01,60,,,6,,,",
   ]
-  with_files(options_header + rows.join("\n"), () => {
+  with_files(options: options_header + rows.join("\n"), () => {
     expect clashfinder("windows --as-of 2027-04-02").stdout
         .lines()
         .filter(line => line.starts_with("Warning"))
@@ -107,23 +118,22 @@ test "there's no warning for a lease that has ended, or for a notice that's stil
     "C2,renewal,C1,,,,36,,,6,,2027-04-02,",
     "A2,expansion,L1,,420,2028-07-01,60,,,6,,,",
   ]
-  with_files(options_header + rows.join("\n"), () => {
+  with_files(options: options_header + rows.join("\n"), () => {
     text = clashfinder("windows").stdout
     expect text.contains("lapsed with C1") and not text.contains("Warning")
   })
 }
 
 test "files with no rows give empty reports" with scenarios {
-  with_files(options_header, () => {
-    scenarios.write_file("terms.csv", terms_header)
+  with_files(terms_header, options_header, () => {
     expect clashfinder("windows").stdout.ends_with("\n\nThere are no options.\n")
     expect clashfinder("suites").stdout.ends_with("\n\nThere are no suites.\n")
   })
 }
 
 test "a mistake in the terms file is reported with that file's name" with scenarios {
-  with_files(sample_options, () => {
-    scenarios.write_file("terms.csv", terms_header + "L1,Ash,400,2023-07-01,2023-06-30,2023-03-01")
+  terms = terms_header + "L1,Ash,400,2023-07-01,2023-06-30,2023-03-01"
+  with_files(terms, () => {
     expect clashfinder("suites") == CommandResult {
       exit_code: 2,
       stderr: "clashfinder: terms.csv:2: the term ends before it starts, on 2023-07-01\n",
@@ -132,14 +142,15 @@ test "a mistake in the terms file is reported with that file's name" with scenar
 }
 
 test "today isn't guessed if the time zone is unknown" with scenarios {
-  with_files(sample_options, () => {
+  with_files(() => {
     answer = clashfinder("suites", zone_rule: "Nowhere/Town")
     expect answer.exit_code == 2 and answer.stdout == ""
   })
 }
 
 test "input that can't be used gives no report" with scenarios {
-  with_files(options_header + "\nA1,renewal,L9,,,,60,,,6,,,\n", () => {
+  options = options_header + "\nA1,renewal,L9,,,,60,,,6,,,\n"
+  with_files(options: options, () => {
     expect clashfinder("windows") == CommandResult {
       exit_code: 2,
       stderr: "clashfinder: options.csv:3: no lease or option has the id L9\n",
@@ -152,7 +163,7 @@ test "input that can't be used gives no report" with scenarios {
 }
 
 test "clashes names the senior claim and the waiver" with scenarios {
-  with_files(sample_options, () => {
+  with_files(() => {
     expect clashfinder("clashes --as-of 2027-03-31") == CommandResult {
       exit_code: 1,
       stdout: """
@@ -178,7 +189,7 @@ test "clashes reports a tie, and a suite that's let twice" with scenarios {
     "A3,expansion,L1,,420,2027-03-01,12,,,6,,2026-01-01,",
     "B1,renewal,L2,,,,36,,,6,,,",
   ]
-  with_files(options_header + rows.join("\n"), () => {
+  with_files(options: options_header + rows.join("\n"), () => {
     expect clashfinder("clashes --as-of 2027-01-06").stdout == """
       As of 2027-01-06, by the last-day month-end rule.
 
@@ -197,7 +208,7 @@ test "clashes reports a tie, and a suite that's let twice" with scenarios {
 }
 
 test "suites says when each can be offered" with scenarios {
-  with_files(sample_options, () => {
+  with_files(() => {
     expect clashfinder("suites --as-of 2027-01-06") == CommandResult {
       stdout: """
         As of 2027-01-06, by the last-day month-end rule.
@@ -220,7 +231,7 @@ test "suites says when each can be offered" with scenarios {
 }
 
 test "offer lists the waivers, the most senior first" with scenarios {
-  with_files(sample_options, () => {
+  with_files(() => {
     expect clashfinder("offer 410 --from 2028-01-01 --until 2028-12-31 --as-of 2027-03-31")
       == CommandResult {
         exit_code: 1,
@@ -237,7 +248,7 @@ test "offer lists the waivers, the most senior first" with scenarios {
 }
 
 test "an offer has to fit its gap to the day" with scenarios {
-  with_files(sample_options, () => {
+  with_files(() => {
     fits = clashfinder("offer 410 --from 2027-10-01 --until 2028-06-30")
     expect fits.exit_code == 0
       and fits.stdout.ends_with("Suite 410, 2027-10-01 to 2028-06-30: safe to offer.\n")
@@ -254,7 +265,7 @@ test "an offer has to fit its gap to the day" with scenarios {
 }
 
 test "an unknown suite or a backward term is never called safe" with scenarios {
-  with_files(sample_options, () => {
+  with_files(() => {
     expect clashfinder("offer 41O --from 2040-01-01 --until 2040-12-31")
       == CommandResult { exit_code: 2, stderr: "clashfinder: no lease or option names suite 41O\n" }
     backward = clashfinder("offer 410 --from 2040-01-02 --until 2040-01-01")
@@ -263,7 +274,8 @@ test "an unknown suite or a backward term is never called safe" with scenarios {
 }
 
 test "a character that can't be seen doesn't hide an option from an offer" with scenarios {
-  with_files(options_header + "A2,expansion,L1,,420\u{200b},2028-07-01,60,,,6,,,", () => {
+  options = options_header + "A2,expansion,L1,,420\u{200b},2028-07-01,60,,,6,,,"
+  with_files(options: options, () => {
     answer = clashfinder("offer 420 --from 2028-07-01 --until 2028-12-31")
     expect answer.exit_code == 1 and answer.stdout.contains("Needs a waiver from Ash Legal")
   })
@@ -276,15 +288,14 @@ test "ditto marks in a column of notes don't hide a lease from an offer" with sc
     L2,Birch,410,2022-10-01,2027-09-30,2022-06-15,"
     L3,Cedar,400,2028-07-01,2033-06-30,2026-12-10,"
     """
-  with_files(options_header, () => {
-    scenarios.write_file("terms.csv", terms)
+  with_files(terms, options_header, () => {
     expect clashfinder("offer 400 --from 2029-01-01 --until 2029-12-31")
       == stray_quote_at("terms.csv:3")
   })
 }
 
 test "a second file for the same option is refused, and doesn't replace the first" with scenarios {
-  with_files(options_header, () => {
+  with_files(options: options_header, () => {
     scenarios.write_file("more.csv", sample_options)
     answer = clashfinder("offer 400 --from 2029-01-01 --until 2029-12-31 --options more.csv")
     expect answer.exit_code == 2 and answer.stderr.contains("--options was given twice")
@@ -296,8 +307,7 @@ test "a word processor's hyphen doesn't hide a lease from an offer" with scenari
     "L1,Ash,4-100,2023-07-01,2028-06-30,2023-03-01",
     "L2,Birch,4\u{2011}100,2028-07-01,2033-06-30,2026-12-10",
   ]
-  with_files(options_header, () => {
-    scenarios.write_file("terms.csv", terms_header + rows.join("\n"))
+  with_files(terms_header + rows.join("\n"), options_header, () => {
     answer = clashfinder("offer 4-100 --from 2029-01-01 --until 2029-12-31")
     expect answer.exit_code == 1 and answer.stdout.contains("Held by Birch (lease L2)")
   })
@@ -305,14 +315,13 @@ test "a word processor's hyphen doesn't hide a lease from an offer" with scenari
 
 test "following the advice for a late notice keeps the next renewal live" with scenarios {
   next_renewal = "C2,renewal,C1,,,,36,,,6,,,\n"
-  with_files(options_header + "C1,renewal,L3,,,,36,,,6,,2026-10-05,\n" + next_renewal, () => {
+  options = options_header + "C1,renewal,L3,,,,36,,,6,,2026-10-05,\n" + next_renewal
+  with_files(options: options, () => {
     expect clashfinder("suites").stderr.ends_with("replace this row with a lease of the same id\n")
 
     scenarios.write_file("options.csv", options_header + next_renewal)
-    scenarios.write_file("terms.csv", concat([
-      sample_terms,
-      "C1,Cedar Health,420,2027-04-01,2030-03-31,2021-12-10\n",
-    ]))
+    late_lease = "C1,Cedar Health,420,2027-04-01,2030-03-31,2021-12-10\n"
+    scenarios.write_file("terms.csv", sample_terms + late_lease)
     answer = clashfinder("offer 420 --from 2031-01-01 --until 2031-12-31")
     expect answer.exit_code == 1 and answer.stdout.contains("Cedar Health (renewal option C2)")
   })
@@ -323,7 +332,7 @@ test "space taken by expansion is renewed only by its own row, as README.md show
     + "A1,renewal,L1,,,,60,,12,6,,,\n"
     + "E1,expansion,L1,,430,2026-01-01,,2028-06-30,12,6,,2025-05-01,\n"
   offer = "offer 430 --from 2028-07-01 --until 2033-06-30"
-  with_files(options, () => {
+  with_files(options: options, () => {
     expect clashfinder(offer).stdout.ends_with("safe to offer.\n")
 
     scenarios.write_file("options.csv", options + "E2,renewal,E1,A1,,,60,,12,6,,,\n")
@@ -336,9 +345,7 @@ test "with a suite list, a misspelled lease doesn't let its suite be offered" wi
     "L1,Ash Legal,400,2020-01-01,2024-12-31,2019-10-01",
     "L2,Birch Design,Suite 400,2025-01-01,2029-12-31,2024-09-01",
   ]
-  with_files(options_header, () => {
-    scenarios.write_file("terms.csv", terms_header + rows.join("\n"))
-    scenarios.write_file("suites.csv", "suite\n400\n410\n")
+  with_files(terms_header + rows.join("\n"), options_header, "suite\n400\n410\n", () => {
     expect clashfinder(
       "offer 400 --from 2027-02-01 --until 2028-01-31 --as-of 2027-01-04 --suite-list suites.csv"
     )
@@ -369,9 +376,7 @@ test "whichever suite the list lacks, no command prints a report" with scenarios
   places = [2, 3, 3, 3, 4].map(line => "terms.csv:{line}")
     + [2, 3, 3, 4, 5].map(line => "options.csv:{line}")
   full_list = "suite\n" + List.filled_by(places.size, at => "S{at + 1}\n").join("")
-  with_files(one_of_each_option, () => {
-    scenarios.write_file("terms.csv", one_of_each_lease)
-    scenarios.write_file("suites.csv", full_list)
+  with_files(one_of_each_lease, one_of_each_option, full_list, () => {
     expect clashfinder("{command} --suite-list suites.csv").exit_code == 0
 
     for at, place in places {
@@ -386,12 +391,10 @@ test "whichever suite the list lacks, no command prints a report" with scenarios
 
 test "listed suites that are vacant come last, and the others keep their order and spelling"
     with scenarios {
-  with_files(options_header + "A1,expansion,L1,,410,2028-01-01,6,,12,6,,,\n", () => {
-    scenarios.write_file(
-      "terms.csv",
-      terms_header + "L1,Ash Legal,4A,2023-07-01,2028-06-30,2023-03-01\n",
-    )
-    scenarios.write_file("suites.csv", "Suite,Area\n500,900\n410,1200\n4a,3000\n300,750\n")
+  terms = terms_header + "L1,Ash Legal,4A,2023-07-01,2028-06-30,2023-03-01\n"
+  options = options_header + "A1,expansion,L1,,410,2028-01-01,6,,12,6,,,\n"
+  suites = "Suite,Area\n500,900\n410,1200\n4a,3000\n300,750\n"
+  with_files(terms, options, suites, () => {
     expect clashfinder("suites --as-of 2027-01-04 --suite-list suites.csv") == CommandResult {
       stdout: """
         As of 2027-01-04, by the last-day month-end rule.
@@ -412,8 +415,7 @@ test "listed suites that are vacant come last, and the others keep their order a
 
 test "offer accepts a listed suite that's vacant, and no unlisted one" with scenarios {
   rest = "--from 2028-01-01 --until 2028-12-31 --suite-list suites.csv"
-  with_files(sample_options, () => {
-    scenarios.write_file("suites.csv", sample_suites)
+  with_files(() => {
     vacant = clashfinder("offer 430 {rest}")
     expect vacant.exit_code == 0
       and vacant.stdout.ends_with("Suite 430, 2028-01-01 to 2028-12-31: safe to offer.\n")
@@ -430,8 +432,8 @@ test "a suite list that's missing, wrong or empty isn't taken for no list" with 
     ("repeats.csv", "repeats.csv:6: another row has the suite 400"),
     ("empty.csv", "terms.csv:2: the suite list doesn't have 400"),
   )
-  with_files(sample_options, () => {
-    scenarios.write_file("repeats.csv", concat([sample_suites, "400\n"]))
+  with_files(() => {
+    scenarios.write_file("repeats.csv", sample_suites + "400\n")
     scenarios.write_file("empty.csv", "suite\n")
     expect clashfinder("suites --suite-list {file}")
       == CommandResult { exit_code: 2, stderr: "clashfinder: {message}\n" }
@@ -439,15 +441,8 @@ test "a suite list that's missing, wrong or empty isn't taken for no list" with 
 }
 
 // The lease of 400 ends on 2060-12-31, and its renewal is live through 2060-06-30.
-fn with_distant_renewal(scene: fn()) {
-  with_files(options_header + "A1,renewal,L1,,,,60,,12,6,,,\n", () => {
-    scenarios.write_file(
-      "terms.csv",
-      terms_header + "L1,Ash Legal,400,2021-01-01,2060-12-31,2020-09-01\n",
-    )
-    scene()
-  })
-}
+const distant_lease = terms_header + "L1,Ash Legal,400,2021-01-01,2060-12-31,2020-09-01\n"
+const distant_renewal = options_header + "A1,renewal,L1,,,,60,,12,6,,,\n"
 
 const forecast_heading = """
   As of 2060-07-01, by the last-day month-end rule.
@@ -457,7 +452,7 @@ const forecast_heading = """
   """
 
 test "a forecast doesn't call an offer safe while an option is live today" with scenarios {
-  with_distant_renewal(() => {
+  with_files(distant_lease, distant_renewal, () => {
     expect clashfinder("offer 400 --from 2061-01-01 --until 2063-12-31 --as-of 2060-07-01")
       == CommandResult {
         exit_code: 1,
@@ -469,7 +464,7 @@ test "a forecast doesn't call an offer safe while an option is live today" with 
 
 test "a forecast of an offer that's safe today too, or isn't safe even then, is a usual report"
     with scenarios {
-  with_distant_renewal(() => {
+  with_files(distant_lease, distant_renewal, () => {
     expect clashfinder("offer 400 --from 2066-01-01 --until 2068-12-31 --as-of 2060-07-01")
       == CommandResult {
         stdout: forecast_heading + "Suite 400, 2066-01-01 to 2068-12-31: safe to offer.\n",
@@ -483,33 +478,30 @@ test "a forecast of an offer that's safe today too, or isn't safe even then, is 
 
 test "an offer for tomorrow isn't safe until the user's own midnight" with scenarios {
   offer = "offer 410 --from 2027-10-01 --until 2028-06-30 --as-of 2027-04-01"
-  with_files(sample_options, () => {
+  with_files(() => {
     expect clashfinder(offer).exit_code == 0
     early = clashfinder(offer, zone_rule: "EST5")
     expect early.exit_code == 1 and early.stdout.contains("not safe today")
   })
 }
 
+const two_leases = terms_header + """
+  L1,Ash Legal,400,2022-10-01,2027-09-30,2022-06-15
+  L2,Birch Design,410,2022-10-01,2027-09-30,2022-08-01
+  """
+
 // A2 had notice on 2026-10-15, while it still needed A1, and was waived on 2026-11-02.
-fn with_waiver_after_notice(notice_of_a1: Str, scene: fn()) {
-  leases = [
-    "L1,Ash Legal,400,2022-10-01,2027-09-30,2022-06-15",
-    "L2,Birch Design,410,2022-10-01,2027-09-30,2022-08-01",
-  ]
-  options = [
-    "A1,renewal,L1,,,,60,,12,6,,{notice_of_a1},",
-    "A2,expansion,L1,A1,410,2027-10-01,60,,12,6,,2026-10-15,2026-11-02",
-    "A3,renewal,A2,,,,36,,12,6,,,",
-  ]
-  with_files(options_header + options.join("\n"), () => {
-    scenarios.write_file("terms.csv", terms_header + leases.join("\n"))
-    scene()
-  })
+fn waived_after_notice(notice_of_a1: Str = "") -> Text {
+  options_header + """
+    A1,renewal,L1,,,,60,,12,6,,{notice_of_a1},
+    A2,expansion,L1,A1,410,2027-10-01,60,,12,6,,2026-10-15,2026-11-02
+    A3,renewal,A2,,,,36,,12,6,,,
+    """
 }
 
 test "the waiver that an offer asks for can be entered after a notice" with scenarios {
   offer = "offer 410 --from 2027-10-01 --until 2035-09-30"
-  with_waiver_after_notice("", () => {
+  with_files(two_leases, waived_after_notice(), () => {
     expect clashfinder("{offer} --as-of 2026-11-02") == CommandResult {
       stdout: """
         As of 2026-11-02, by the last-day month-end rule.
@@ -525,7 +517,7 @@ test "the waiver that an offer asks for can be entered after a notice" with scen
 }
 
 test "a report for a day before the waiver still shows the notice" with scenarios {
-  with_waiver_after_notice("", () => {
+  with_files(two_leases, waived_after_notice(), () => {
     expect clashfinder("windows --as-of 2026-11-01") == CommandResult {
       stdout: """
         As of 2026-11-01, by the last-day month-end rule.
@@ -541,7 +533,8 @@ test "a report for a day before the waiver still shows the notice" with scenario
 }
 
 test "a later notice doesn't bring back an option that was waived" with scenarios {
-  with_waiver_after_notice("2026-11-03", () => {
+  options = waived_after_notice(notice_of_a1: "2026-11-03")
+  with_files(two_leases, options, () => {
     expect clashfinder("windows --as-of 2027-01-04") == CommandResult {
       stdout: """
         As of 2027-01-04, by the last-day month-end rule.
@@ -557,7 +550,8 @@ test "a later notice doesn't bring back an option that was waived" with scenario
 }
 
 test "a waiver of a firm option is refused, even in a report for an earlier day" with scenarios {
-  with_waiver_after_notice("2026-11-02", () => {
+  options = waived_after_notice(notice_of_a1: "2026-11-02")
+  with_files(two_leases, options, () => {
     expect clashfinder("windows --as-of 2026-10-01") == CommandResult {
       exit_code: 2,
       stderr: "clashfinder: options.csv:3: the option is already firm on 2026-11-02, so no waiver can undo it\n",
@@ -573,7 +567,7 @@ test "a waiver ends its own option's warning of a missing notice, and no other's
   ]
   second = "Warning: C2 had notice, but lapsed with C1. Is a notice missing?\n"
   third = "Warning: C3 had notice, but lapsed with C2. Is a notice missing?\n"
-  with_files(options_header + rows.join("\n"), () => {
+  with_files(options: options_header + rows.join("\n"), () => {
     expect clashfinder("windows --as-of 2027-01-01").stdout.contains("rule.\n{second}{third}\n")
     expect clashfinder("windows --as-of 2027-01-02").stdout.contains("rule.\n{third}\n")
   })
@@ -589,12 +583,7 @@ const ash_right = "R1,first-offer,L1,,410;420,2022-01-01,120,,,,,,,10,90"
 const cedar_right = "Q1,first-offer,L3,,410,2023-01-01,,2029-12-31,,,,,,5,"
 const birch_renewal = "B1,renewal,L2,,,,24,,12,6,,,,,"
 
-fn with_rights(options: [Str], scene: fn()) {
-  with_files(rights_header + options.join("\n"), () => {
-    scenarios.write_file("terms.csv", three_leases)
-    scene()
-  })
-}
+fn rights_file(rows: [Str]) -> Text { rights_header + rows.join("\n") }
 
 test "a right's status is the first that fits" with scenarios {
   right = "R2,first-offer,L2,B1,430,2020-01-01,,2026-06-29,,,,,2026-07-02,15,"
@@ -604,14 +593,15 @@ test "a right's status is the first that fits" with scenarios {
     ("2026-07-01", "lapsed with B1"),
     ("2026-07-02", "waived on 2026-07-02"),
   )
-  with_rights([right, birch_renewal], () => {
+  with_files(three_leases, rights_file([right, birch_renewal]), () => {
     expect clashfinder("windows --as-of {date}").stdout.ends_with("  {status}\n")
   })
 }
 
 test "a right's suites are checked like an expansion's, and shown in its cell's order"
     with scenarios {
-  with_rights([ash_right.replace("410;420", "42O;410"), cedar_right], () => {
+  options = rights_file([ash_right.replace("410;420", "42O;410"), cedar_right])
+  with_files(three_leases, options, () => {
     expect clashfinder("windows").stdout == """
       As of 2027-04-01, by the last-day month-end rule.
       Warning: R1 is for suite 42O, which no lease names. Is it spelled right?
@@ -623,14 +613,14 @@ test "a right's suites are checked like an expansion's, and shown in its cell's 
 
       """
 
-    scenarios.write_file("suites.csv", sample_suites)
     expect clashfinder("windows --suite-list suites.csv").stderr
       == "clashfinder: options.csv:2: the suite list doesn't have 42O\n"
   })
 }
 
 test "a renewal of a right gives no report" with scenarios {
-  with_rights([ash_right, "A1,renewal,R1,,,,60,,12,6,,,,,"], () => {
+  options = rights_file([ash_right, "A1,renewal,R1,,,,60,,12,6,,,,,"])
+  with_files(three_leases, options, () => {
     expect clashfinder("windows --as-of 2026-01-01") == CommandResult {
       exit_code: 2,
       stderr: "clashfinder: options.csv:3: R1 is a first-offer right, so nothing can depend on it\n",
@@ -656,7 +646,7 @@ test "windows ends with a row for each right and suite" with scenarios {
     "R1,410,2026-06-25,2026-07-02", "R1,410,2026-03-02,", "r1,420,2026-06-25,2026-07-01",
     "Q1,410,2026-03-13,",
   ]
-  with_rights(options, () => {
+  with_files(three_leases, rights_file(options), () => {
     expect run_with_offers("windows --as-of 2026-07-01", offers) == CommandResult {
       stdout: """
         As of 2026-07-01, by the last-day month-end rule.
@@ -679,7 +669,7 @@ test "a repeat offer that's too soon is refused, even in a report for an earlier
     with scenarios {
   command = each("windows", "clashes", "suites", "offer 400 --from 2050-01-01 --until 2050-12-31")
   offers = ["R1,410,2026-03-02,", "R1,410,2026-03-12,"]
-  with_rights([ash_right], () => {
+  with_files(three_leases, rights_file([ash_right]), () => {
     expect run_with_offers("{command} --as-of 2026-01-01", offers) == CommandResult {
       exit_code: 2,
       stderr: "clashfinder: offers.csv:3: a repeat offer has to be sent after 2026-03-12, when the previous one was declined or ran out\n",
@@ -688,7 +678,7 @@ test "a repeat offer that's too soon is refused, even in a report for an earlier
 }
 
 test "a file of offers that's missing isn't taken for no offers" with scenarios {
-  with_rights([ash_right], () => {
+  with_files(three_leases, rights_file([ash_right]), () => {
     expect clashfinder("windows --first-offers missing.csv") == CommandResult {
       exit_code: 2,
       stderr: "clashfinder: missing.csv: no such file or folder\n",
@@ -701,7 +691,7 @@ const unanswered_by_ash = "R1,410,2026-03-02,"
 const declined_by_cedar = "Q1,410,2026-03-13,2026-03-16"
 
 test "offer lists rights last, the most senior first" with scenarios {
-  with_rights([cedar_right, ash_right, birch_renewal], () => {
+  with_files(three_leases, rights_file([cedar_right, ash_right, birch_renewal]), () => {
     answer = run_with_offers("{offer_of_410} --as-of 2026-03-12", [unanswered_by_ash])
     expect answer == CommandResult {
       exit_code: 1,
@@ -719,7 +709,8 @@ test "offer lists rights last, the most senior first" with scenarios {
 }
 
 test "an offer is safe if it's signed before the first of its clearings is over" with scenarios {
-  with_rights([cedar_right + "180", ash_right], () => {
+  options = rights_file([cedar_right + "180", ash_right])
+  with_files(three_leases, options, () => {
     offers = [unanswered_by_ash, declined_by_cedar]
     expect run_with_offers("{offer_of_410} --as-of 2026-06-10", offers) == CommandResult {
       stdout: """
@@ -735,7 +726,7 @@ test "an offer is safe if it's signed before the first of its clearings is over"
 }
 
 test "a clearing runs out, unless it's for good" with scenarios {
-  with_rights([cedar_right, ash_right], () => {
+  with_files(three_leases, rights_file([cedar_right, ash_right]), () => {
     offers = [unanswered_by_ash, declined_by_cedar]
     expect run_with_offers("{offer_of_410} --as-of 2026-06-11", offers) == CommandResult {
       exit_code: 1,
@@ -751,7 +742,7 @@ test "a clearing runs out, unless it's for good" with scenarios {
 }
 
 test "suites says which days rights hold, and when a lease has to be signed" with scenarios {
-  with_rights([cedar_right, ash_right], () => {
+  with_files(three_leases, rights_file([cedar_right, ash_right]), () => {
     expect run_with_offers("suites --as-of 2026-03-13", [unanswered_by_ash]) == CommandResult {
       stdout: """
         As of 2026-03-13, by the last-day month-end rule.
@@ -776,25 +767,23 @@ test "suites says which days rights hold, and when a lease has to be signed" wit
 
 test "a clearing doesn't get past a live option, and rights that tie go by id" with scenarios {
   ids = each(["R1", "R2"], ["R2", "R1"])
-  with_rights(
-    [ash_right.replace("R1", ids[0]), ash_right.replace("R1", ids[1]), birch_renewal],
-    () => {
-      offers = [unanswered_by_ash, "R2,410,2026-03-01,"]
-      answer = run_with_offers("{offer_of_410} --as-of 2026-04-01", offers)
-      expect answer.exit_code == 1 and answer.stdout.ends_with("""
-        not safe yet.
-          Needs a waiver from Birch (renewal option B1), live through 2026-06-30.
-          Cleared by Ash (first-offer right R1) through 2026-06-10.
-          Cleared by Ash (first-offer right R2) through 2026-06-09.
+  rows = [ash_right.replace("R1", ids[0]), ash_right.replace("R1", ids[1]), birch_renewal]
+  with_files(three_leases, rights_file(rows), () => {
+    offers = [unanswered_by_ash, "R2,410,2026-03-01,"]
+    answer = run_with_offers("{offer_of_410} --as-of 2026-04-01", offers)
+    expect answer.exit_code == 1 and answer.stdout.ends_with("""
+      not safe yet.
+        Needs a waiver from Birch (renewal option B1), live through 2026-06-30.
+        Cleared by Ash (first-offer right R1) through 2026-06-10.
+        Cleared by Ash (first-offer right R2) through 2026-06-09.
 
-        """)
-    },
-  )
+      """)
+  })
 }
 
 test "a forecast passes an offer only if its right is cleared today too" with scenarios {
   forecast = "{offer_of_410} --as-of 2027-04-02"
-  with_rights([ash_right], () => {
+  with_files(three_leases, rights_file([ash_right]), () => {
     waiting = run_with_offers(forecast, ["R1,410,2027-03-22,"])
     expect waiting.exit_code == 1
       and waiting.stdout.ends_with(
@@ -814,8 +803,9 @@ test "a lease that's signed after the clearing clashes with the right" with scen
     "L4,Dune,410,2027-01-01,2032-12-31,2026-06-10", "L5,Elm,420,2027-01-01,2032-12-31,2026-06-11",
   ]
   offers = [unanswered_by_ash, "R1,420,2026-03-02,", "Q1,410,2026-06-20,2026-06-22"]
-  with_rights([ash_right, cedar_right + "180"], () => {
-    scenarios.write_file("terms.csv", three_leases + leases.join("\n"))
+  terms = three_leases + leases.join("\n")
+  options = rights_file([ash_right, cedar_right + "180"])
+  with_files(terms, options, () => {
     expect run_with_offers("clashes --as-of 2026-07-01", offers) == CommandResult {
       exit_code: 1,
       stdout: """
@@ -833,7 +823,8 @@ test "a lease that's signed after the clearing clashes with the right" with scen
 
 test "a misspelled free_days heading doesn't make every clearing last for good" with scenarios {
   right = "R1,first-offer,L1,,410,2022-01-01,,2026-11-30,,,,,,10,90"
-  with_files(rights_header.replace("free_days", "free days") + right, () => {
+  options = rights_header.replace("free_days", "free days") + right
+  with_files(options: options, () => {
     expect clashfinder("suites --as-of 2026-03-01") == CommandResult {
       exit_code: 2,
       stderr: "clashfinder: options.csv:1: there's no column named free_days\n",
@@ -841,30 +832,20 @@ test "a misspelled free_days heading doesn't make every clearing last for good" 
   })
 }
 
-fn with_leases(terms: Str, options: Str, scene: fn()) {
-  with_files(options, () => {
-    scenarios.write_file("terms.csv", terms_header + terms)
-    scene()
-  })
-}
-
 // Suite 400 is empty for the 31 days of January 2027, and 410 is unclaimed for 30 of July 2028.
-fn with_short_gaps(scene: fn()) {
-  terms = """
-    L1,Ash,400,2022-01-01,2026-12-31,2021-09-01
-    L2,Birch,400,2027-02-01,2032-01-31,2026-01-15
-    L3,Cedar,410,2023-01-01,2027-06-30,2022-08-01
-    """
-  options = """
-    C1,renewal,L3,,,,12,,12,6,,,
-    B1,expansion,L2,,410,2028-07-31,,2032-01-31,12,6,,,
-    """
-  with_leases(terms, options_header + options, scene)
-}
+const leases_with_gaps = terms_header + """
+  L1,Ash,400,2022-01-01,2026-12-31,2021-09-01
+  L2,Birch,400,2027-02-01,2032-01-31,2026-01-15
+  L3,Cedar,410,2023-01-01,2027-06-30,2022-08-01
+  """
+const options_with_gaps = options_header + """
+  C1,renewal,L3,,,,12,,12,6,,,
+  B1,expansion,L2,,410,2028-07-31,,2032-01-31,12,6,,,
+  """
 
 test "no rows are joined without --min-days, or with 1" with scenarios {
   flag = each("--min-days 1", "")
-  with_short_gaps(() => {
+  with_files(leases_with_gaps, options_with_gaps, () => {
     expect clashfinder("suites {flag} --as-of 2026-03-01") == CommandResult {
       stdout: """
         As of 2026-03-01, by the last-day month-end rule.
@@ -886,7 +867,7 @@ test "no rows are joined without --min-days, or with 1" with scenarios {
 }
 
 test "a row of just --min-days days stays, and one of a day less is joined" with scenarios {
-  with_short_gaps(() => {
+  with_files(leases_with_gaps, options_with_gaps, () => {
     expect clashfinder("suites --min-days 31 --as-of 2026-03-01") == CommandResult {
       stdout: """
         As of 2026-03-01, by the last-day month-end rule.
@@ -907,7 +888,7 @@ test "a row of just --min-days days stays, and one of a day less is joined" with
 }
 
 test "a fit-out gap joins the lease before it" with scenarios {
-  with_short_gaps(() => {
+  with_files(leases_with_gaps, options_with_gaps, () => {
     expect clashfinder("suites --min-days 32 --as-of 2026-03-01") == CommandResult {
       stdout: """
         As of 2026-03-01, by the last-day month-end rule.
@@ -927,12 +908,12 @@ test "a fit-out gap joins the lease before it" with scenarios {
 }
 
 test "each suite's first row stays, however short it is" with scenarios {
-  terms = """
+  terms = terms_header + """
     L1,Ash,400,2021-04-01,2026-03-20,2020-12-01
     L2,Birch,400,2026-05-01,2031-04-30,2026-01-15
     L3,Cedar,410,2026-03-16,2028-03-15,2026-01-20
     """
-  with_leases(terms, options_header, () => {
+  with_files(terms, options_header, () => {
     expect clashfinder("suites --min-days 90 --as-of 2026-03-01") == CommandResult {
       stdout: """
         As of 2026-03-01, by the last-day month-end rule.
@@ -951,13 +932,13 @@ test "each suite's first row stays, however short it is" with scenarios {
 }
 
 test "a joined row keeps its claims, and columns fit the rows that are printed" with scenarios {
-  terms = """
+  terms = terms_header + """
     L1,Ash,400,2022-01-01,2026-11-30,2021-09-01
     L2,Birch,410,2020-01-01,2026-12-31,2019-10-01
     L3,Cedar,410,2027-02-15,2032-02-14,2021-06-01
     """
   right = "R1,first-offer,L1,,410,2022-01-01,,2026-11-30,,,,,,10,90"
-  with_leases(terms, rights_header + right, () => {
+  with_files(terms, rights_header + right, () => {
     expect clashfinder("suites --min-days 60 --as-of 2026-03-01") == CommandResult {
       stdout: """
         As of 2026-03-01, by the last-day month-end rule.
@@ -975,11 +956,12 @@ test "a joined row keeps its claims, and columns fit the rows that are printed" 
 }
 
 test "--min-days doesn't call a suite free during a short lease or option" with scenarios {
-  terms = """
+  terms = terms_header + """
     L1,Ash,400,2027-01-01,2027-01-31,2026-01-15
     L2,Birch,410,2022-01-01,2026-06-30,2021-09-01
     """
-  with_leases(terms, options_header + "B1,expansion,L2,,410,2027-01-01,1,,,6,,,", () => {
+  options = options_header + "B1,expansion,L2,,410,2027-01-01,1,,,6,,,"
+  with_files(terms, options, () => {
     expect clashfinder("suites --min-days 60 --as-of 2026-03-01") == CommandResult {
       stdout: """
         As of 2026-03-01, by the last-day month-end rule.
@@ -999,7 +981,7 @@ test "--min-days doesn't call a suite free during a short lease or option" with 
 }
 
 test "--min-days can be longer than the calendar" with scenarios {
-  with_short_gaps(() => {
+  with_files(leases_with_gaps, options_with_gaps, () => {
     expect clashfinder("suites --min-days {Int.max_value()} --as-of 2026-03-01").stdout
       .ends_with("""
         400    2026-03-01 onward  no             Ash (lease L1)
@@ -1010,7 +992,7 @@ test "--min-days can be longer than the calendar" with scenarios {
 }
 
 test "--min-days has to be a whole number from 1, and is only for suites" with scenarios {
-  with_short_gaps(() => {
+  with_files(leases_with_gaps, options_with_gaps, () => {
     for arguments in [
       "suites --min-days 0",
       "suites --min-days -1",
@@ -1028,13 +1010,14 @@ test "--min-days has to be a whole number from 1, and is only for suites" with s
   })
 }
 
-const ash_lease = "L1,Ash,400,2023-07-01,2028-06-30,2023-03-01"
+const ash_lease = terms_header + "L1,Ash,400,2023-07-01,2028-06-30,2023-03-01"
 
 test "a second renewal that's put under the lease doesn't free its own years" with scenarios {
   first = options_header + "A1,renewal,L1,,,,60,,12,6,,,\n"
   offer =
     "offer 400 --from 2033-07-01 --until 2038-06-30 --as-of {each("2027-01-06", "2020-01-01")}"
-  with_leases(ash_lease, first + "A2,renewal,L1,A1,,,60,,12,6,,,\n", () => {
+  options = first + "A2,renewal,L1,A1,,,60,,12,6,,,\n"
+  with_files(ash_lease, options, () => {
     expect clashfinder(offer) == CommandResult {
       exit_code: 2,
       stderr: "clashfinder: options.csv:3: A2 depends on A1, which renews the same suite and doesn't end before A2 starts. It belongs under A1\n",
@@ -1056,7 +1039,7 @@ test "a mistyped year doesn't free a suite" with scenarios {
     ),
   )
   date = each("2027-01-06", "2010-01-01")
-  with_leases(ash_lease, rights_header + row, () => {
+  with_files(ash_lease, rights_header + row, () => {
     expect clashfinder("offer 400 --from 2028-07-01 --until 2030-06-30 --as-of {date}")
       == CommandResult {
         exit_code: 2,
@@ -1071,9 +1054,7 @@ test "ditto marks don't hide a lease whose dates have a time of midnight" with s
     L2,Birch,410,2022-10-01 00:00:00,2027-09-30 00:00:00,2022-06-15 00:00:00,"
     L3,Cedar,420,2022-04-01 00:00:00,2029-03-31 00:00:00,2021-12-10 00:00:00,"
     """
-  with_files(options_header, () => {
-    scenarios.write_file("terms.csv", terms)
-    scenarios.write_file("suites.csv", "suite\n410\n420\n")
+  with_files(terms, options_header, "suite\n410\n420\n", () => {
     answer = clashfinder("offer 420 --from 2027-04-01 --until 2028-01-01 --suite-list suites.csv")
     expect answer == stray_quote_at("terms.csv:2")
   })
@@ -1086,7 +1067,7 @@ fn stray_quote_at(place: Str) -> CommandResult {
 test "ordinary notes of two lines aren't taken for stray quotes" with scenarios {
   terms = """
     id,tenant,suites,start,end,signed,notes
-    {ash_lease},"Rent review, 2025-07-01, 3%, agreed
+    L1,Ash,400,2023-07-01,2028-06-30,2023-03-01,"Rent review, 2025-07-01, 3%, agreed
     Parking, 4 bays, level 2, reserved"
     """
   offers = """
@@ -1095,9 +1076,9 @@ test "ordinary notes of two lines aren't taken for stray quotes" with scenarios 
     Emailed, no reply"
     """
   files = "--suite-list suites.csv --first-offers offers.csv"
-  with_files(rights_header + "R1,first-offer,L1,,410,2023-07-01,60,,,,,,,10,90\n", () => {
-    scenarios.write_file("terms.csv", terms)
-    scenarios.write_file("suites.csv", "suite,notes\n410,\"Corner unit,\nnorth side\"\n400,\n")
+  options = rights_header + "R1,first-offer,L1,,410,2023-07-01,60,,,,,,,10,90\n"
+  suites = "suite,notes\n410,\"Corner unit,\nnorth side\"\n400,\n"
+  with_files(terms, options, suites, () => {
     scenarios.write_file("offers.csv", offers)
     expect clashfinder("offer 410 --from 2027-04-01 --until 2028-01-01 {files} --as-of 2027-01-06")
       == CommandResult {
@@ -1115,11 +1096,10 @@ test "ordinary notes of two lines aren't taken for stray quotes" with scenarios 
 test "a real note is refused if two of its row's lines have a whole row's commas" with scenarios {
   terms = """
     id,tenant,suites,start,end,signed,notes
-    {ash_lease},"Parking:
+    L1,Ash,400,2023-07-01,2028-06-30,2023-03-01,"Parking:
     bays 1, 2, 3, 4, 5, 6, 7"
     """
-  with_files(options_header, () => {
-    scenarios.write_file("terms.csv", terms)
+  with_files(terms, options_header, () => {
     expect clashfinder("suites --as-of 2027-01-06") == stray_quote_at("terms.csv:2")
   })
 }
@@ -1132,44 +1112,42 @@ test "ditto marks don't hide a lease when the row above has a real note of two l
     Boston",410,2022-10-01,2027-09-30,2022-06-15,"
     L3,Cedar,,420,2022-04-01,2029-03-31,2021-12-10,"
     """
-  with_files(options_header, () => {
-    scenarios.write_file("terms.csv", terms)
-    scenarios.write_file("suites.csv", "suite\n410\n420\n")
+  with_files(terms, options_header, "suite\n410\n420\n", () => {
     answer = clashfinder("offer 420 --from 2027-04-01 --until 2028-01-01 --suite-list suites.csv")
     expect answer == stray_quote_at("terms.csv:2")
   })
 }
 
 test "a joined row doesn't leave out a waiver" with scenarios {
-  options = """
+  options = options_header + """
     A1,renewal,L1,,,,60,,12,6,,,
     B1,expansion,L2,,400,2033-06-01,2,,,72,,,
     """
-  with_leases(
-    "{ash_lease}\nL2,Birch,410,2022-10-01,2035-09-30,2022-06-15",
-    options_header + options,
-    () => {
-      expect clashfinder("suites --min-days 90 --as-of 2027-01-06") == CommandResult {
-        stdout: """
-          As of 2027-01-06, by the last-day month-end rule.
+  terms = terms_header + """
+    L1,Ash,400,2023-07-01,2028-06-30,2023-03-01
+    L2,Birch,410,2022-10-01,2035-09-30,2022-06-15
+    """
+  with_files(terms, options, () => {
+    expect clashfinder("suites --min-days 90 --as-of 2027-01-06") == CommandResult {
+      stdout: """
+        As of 2027-01-06, by the last-day month-end rule.
 
-          Suite  Days                      Safe to offer                                         Claimed by
-          400    2027-01-06 to 2028-06-30  no                                                    Ash (lease L1)
-          400    2028-07-01 to 2033-05-31  with waivers, or after 2027-12-31 if no notice comes  Ash (renewal option A1)
-          400    2033-06-01 to 2033-07-31  with waivers, or after 2027-12-31 if no notice comes  Ash (renewal option A1), Birch (expansion option B1)
-          400    2033-08-01 onward         now                                                   nobody
-          410    2027-01-06 to 2035-09-30  no                                                    Birch (lease L2)
-          410    2035-10-01 onward         now                                                   nobody
+        Suite  Days                      Safe to offer                                         Claimed by
+        400    2027-01-06 to 2028-06-30  no                                                    Ash (lease L1)
+        400    2028-07-01 to 2033-05-31  with waivers, or after 2027-12-31 if no notice comes  Ash (renewal option A1)
+        400    2033-06-01 to 2033-07-31  with waivers, or after 2027-12-31 if no notice comes  Ash (renewal option A1), Birch (expansion option B1)
+        400    2033-08-01 onward         now                                                   nobody
+        410    2027-01-06 to 2035-09-30  no                                                    Birch (lease L2)
+        410    2035-10-01 onward         now                                                   nobody
 
-          """,
-      }
-    },
-  )
+        """,
+    }
+  })
 }
 
 test "a joined row doesn't leave out a right that's cleared" with scenarios {
   rights = [ash_right, "Q1,first-offer,L3,,410,2031-12-01,2,,,,,,,5,180"]
-  with_rights(rights, () => {
+  with_files(three_leases, rights_file(rights), () => {
     offers = [unanswered_by_ash, declined_by_cedar]
     expect run_with_offers("suites --min-days 90 --as-of 2026-04-01", offers).stdout.contains("""
       410    2027-01-01 to 2031-11-30  now, if signed by 2026-06-10  Ash (first-offer right R1)
@@ -1179,13 +1157,13 @@ test "a joined row doesn't leave out a right that's cleared" with scenarios {
 }
 
 test "a Turkish name matches its capitals, and German quotes match straight ones" with scenarios {
-  terms = """
+  terms = terms_header + """
     L1,Yıldız Holding,Giriş 1,2023-07-01,2028-06-30,2023-03-01
     L2,YILDIZ HOLDING,GİRİŞ 1,2028-01-01,2032-12-31,2026-03-01
     L3,„Loft“ GmbH,410,2023-07-01,2028-06-30,2023-03-01
     L4,"\""Loft"" GmbH",410,2028-01-01,2032-12-31,2026-03-01
     """
-  with_leases(terms, options_header, () => {
+  with_files(terms, options_header, () => {
     answer = clashfinder("offer 'Giriş 1' --from 2029-01-01 --until 2029-12-31")
     expect answer.exit_code == 1 and answer.stdout.contains("Held by Yıldız Holding (lease L2)")
 
@@ -1197,15 +1175,14 @@ test "a Turkish name matches its capitals, and German quotes match straight ones
 }
 
 test "a kind can have capitals, and is printed without them" with scenarios {
-  options = """
+  options = options_header + """
     A1,Renewal,L1,,,,60,,12,6,,,
     A2,renewal,A1,A1,,,60,,12,6,,,
     A3,RENEWAL,L1,,,,36,,12,6,,,2023-03-01
     E1,Expansion,L1,,430,2026-01-01,,2028-06-30,,6,,2023-03-01,
     E2,renewal,E1,A1,,,60,,12,6,,,
     """
-  with_leases(ash_lease, options_header + options, () => {
-    scenarios.write_file("suites.csv", "suite\n400\n430\n")
+  with_files(ash_lease, options, "suite\n400\n430\n", () => {
     expect clashfinder("windows --suite-list suites.csv --as-of 2027-01-06") == CommandResult {
       stdout: """
         As of 2027-01-06, by the last-day month-end rule.
