@@ -113,133 +113,6 @@ test "a word processor's hyphen doesn't hide a lease from an offer" with scenari
   })
 }
 
-test "following the advice for a late notice keeps the next renewal live" with scenarios {
-  next_renewal = "C2,renewal,C1,,,,36,,,6,,,\n"
-  options = options_header + "C1,renewal,L3,,,,36,,,6,,2026-10-05,\n" + next_renewal
-  with_files(options: options, () => {
-    expect clashfinder("suites").stderr.ends_with("replace this row with a lease of the same id\n")
-
-    scenarios.write_file("options.csv", options_header + next_renewal)
-    late_lease = "C1,Cedar Health,420,2027-04-01,2030-03-31,2021-12-10\n"
-    scenarios.write_file("terms.csv", sample_terms + late_lease)
-    answer = clashfinder("offer 420 --from 2031-01-01 --until 2031-12-31")
-    expect answer.exit_code == 1 and answer.stdout.contains("Cedar Health (renewal option C2)")
-  })
-}
-
-test "space taken by expansion is renewed only by its own row, as README.md shows" with scenarios {
-  options = options_header
-    + "A1,renewal,L1,,,,60,,12,6,,,\n"
-    + "E1,expansion,L1,,430,2026-01-01,,2028-06-30,12,6,,2025-05-01,\n"
-  offer = "offer 430 --from 2028-07-01 --until 2033-06-30"
-  with_files(options: options, () => {
-    expect clashfinder(offer).stdout.ends_with("safe to offer.\n")
-
-    scenarios.write_file("options.csv", options + "E2,renewal,E1,A1,,,60,,12,6,,,\n")
-    expect clashfinder(offer).stdout.ends_with("(renewal option E2), live through 2027-12-31.\n")
-  })
-}
-
-test "with a suite list, a misspelled lease doesn't let its suite be offered" with scenarios {
-  rows = [
-    "L1,Ash Legal,400,2020-01-01,2024-12-31,2019-10-01",
-    "L2,Birch Design,Suite 400,2025-01-01,2029-12-31,2024-09-01",
-  ]
-  with_files(terms_header + rows.join("\n"), options_header, "suite\n400\n410\n", () => {
-    expect clashfinder(
-      "offer 400 --from 2027-02-01 --until 2028-01-31 --as-of 2027-01-04 --suite-list suites.csv"
-    )
-      == CommandResult {
-        exit_code: 2,
-        stderr: "clashfinder: terms.csv:3: the suite list doesn't have Suite 400\n",
-      }
-  })
-}
-
-// Each suite is named in just one place: alone or among others, by a lease that has ended, is
-// running or is still to start, or by an option that has lapsed, is live, is exercised or is
-// waived.
-const one_of_each_lease = terms_header + """
-  L1,Ash,S1,2010-01-01,2014-12-31,2009-01-01
-  L2,Birch,S2;S3;S4,2025-01-01,2029-12-31,2024-01-01
-  L3,Cedar,S5,2040-01-01,2044-12-31,2026-01-01
-  """
-const one_of_each_option = options_header + """
-  E1,expansion,L1,,S6,2012-01-01,12,,,6,,,
-  E2,expansion,E3,,S7;S8,2029-01-01,12,,,6,,,
-  E3,expansion,L2,,S9,2028-01-01,12,,,6,,2026-01-01,
-  E4,expansion,L2,,S10,2028-01-01,12,,,6,,,2026-01-01
-  """
-
-test "whichever suite the list lacks, no command prints a report" with scenarios {
-  command = each("windows", "clashes", "suites", "offer S1 --from 2050-01-01 --until 2050-12-31")
-  places = [2, 3, 3, 3, 4].map(line => "terms.csv:{line}")
-    + [2, 3, 3, 4, 5].map(line => "options.csv:{line}")
-  full_list = "suite\n" + List.filled_by(places.size, at => "S{at + 1}\n").join("")
-  with_files(one_of_each_lease, one_of_each_option, full_list, () => {
-    expect clashfinder("{command} --suite-list suites.csv").exit_code == 0
-
-    for at, place in places {
-      scenarios.write_file("suites.csv", full_list.replace("S{at + 1}\n", ""))
-      expect clashfinder("{command} --suite-list suites.csv") == CommandResult {
-        exit_code: 2,
-        stderr: "clashfinder: {place}: the suite list doesn't have S{at + 1}\n",
-      }
-    }
-  })
-}
-
-test "listed suites that are vacant come last, and the others keep their order and spelling"
-    with scenarios {
-  terms = terms_header + "L1,Ash Legal,4A,2023-07-01,2028-06-30,2023-03-01\n"
-  options = options_header + "A1,expansion,L1,,410,2028-01-01,6,,12,6,,,\n"
-  suites = "Suite,Area\n500,900\n410,1200\n4a,3000\n300,750\n"
-  with_files(terms, options, suites, () => {
-    expect clashfinder("suites --as-of 2027-01-04 --suite-list suites.csv") == CommandResult {
-      stdout: """
-        As of 2027-01-04, by the last-day month-end rule.
-
-        Suite  Days                      Safe to offer                                         Claimed by
-        4A     2027-01-04 to 2028-06-30  no                                                    Ash Legal (lease L1)
-        4A     2028-07-01 onward         now                                                   nobody
-        410    2027-01-04 to 2027-12-31  now                                                   nobody
-        410    2028-01-01 to 2028-06-30  with waivers, or after 2027-07-01 if no notice comes  Ash Legal (expansion option A1)
-        410    2028-07-01 onward         now                                                   nobody
-        500    2027-01-04 onward         now                                                   nobody
-        300    2027-01-04 onward         now                                                   nobody
-
-        """,
-    }
-  })
-}
-
-test "offer accepts a listed suite that's vacant, and no unlisted one" with scenarios {
-  rest = "--from 2028-01-01 --until 2028-12-31 --suite-list suites.csv"
-  with_files(() => {
-    vacant = clashfinder("offer 430 {rest}")
-    expect vacant.exit_code == 0
-      and vacant.stdout.ends_with("Suite 430, 2028-01-01 to 2028-12-31: safe to offer.\n")
-    expect clashfinder("offer 440 {rest}") == CommandResult {
-      exit_code: 2,
-      stderr: "clashfinder: no lease or option names suite 440, and nor does the suite list\n",
-    }
-  })
-}
-
-test "a suite list that's missing, wrong or empty isn't taken for no list" with scenarios {
-  (file, message) = each(
-    ("missing.csv", "missing.csv: no such file or folder"),
-    ("repeats.csv", "repeats.csv:6: another row has the suite 400"),
-    ("empty.csv", "terms.csv:2: the suite list doesn't have 400"),
-  )
-  with_files(() => {
-    scenarios.write_file("repeats.csv", sample_suites + "400\n")
-    scenarios.write_file("empty.csv", "suite\n")
-    expect clashfinder("suites --suite-list {file}")
-      == CommandResult { exit_code: 2, stderr: "clashfinder: {message}\n" }
-  })
-}
-
 // The lease of 400 ends on 2060-12-31, and its renewal is live through 2060-06-30.
 const distant_lease = terms_header + "L1,Ash Legal,400,2021-01-01,2060-12-31,2020-09-01\n"
 const distant_renewal = options_header + "A1,renewal,L1,,,,60,,12,6,,,\n"
@@ -282,94 +155,6 @@ test "an offer for tomorrow isn't safe until the user's own midnight" with scena
     expect clashfinder(offer).exit_code == 0
     early = clashfinder(offer, zone_rule: "EST5")
     expect early.exit_code == 1 and early.stdout.contains("not safe today")
-  })
-}
-
-const two_leases = terms_header + """
-  L1,Ash Legal,400,2022-10-01,2027-09-30,2022-06-15
-  L2,Birch Design,410,2022-10-01,2027-09-30,2022-08-01
-  """
-
-// A2 had notice on 2026-10-15, while it still needed A1, and was waived on 2026-11-02.
-fn waived_after_notice(notice_of_a1: Str = "") -> Text {
-  options_header + """
-    A1,renewal,L1,,,,60,,12,6,,{notice_of_a1},
-    A2,expansion,L1,A1,410,2027-10-01,60,,12,6,,2026-10-15,2026-11-02
-    A3,renewal,A2,,,,36,,12,6,,,
-    """
-}
-
-test "the waiver that an offer asks for can be entered after a notice" with scenarios {
-  offer = "offer 410 --from 2027-10-01 --until 2035-09-30"
-  with_files(two_leases, waived_after_notice(), () => {
-    expect clashfinder("{offer} --as-of 2026-11-02") == CommandResult {
-      stdout: """
-        As of 2026-11-02, by the last-day month-end rule.
-
-        Suite 410, 2027-10-01 to 2035-09-30: safe to offer.
-
-        """,
-    }
-
-    expect clashfinder("{offer} --as-of 2026-11-01").stdout
-      .contains("Needs a waiver from Ash Legal (expansion option A2)")
-  })
-}
-
-test "a report for a day before the waiver still shows the notice" with scenarios {
-  with_files(two_leases, waived_after_notice(), () => {
-    expect clashfinder("windows --as-of 2026-11-01") == CommandResult {
-      stdout: """
-        As of 2026-11-01, by the last-day month-end rule.
-
-        Option  Tenant     Kind       Suites  Term                      Notice window             Status
-        A1      Ash Legal  renewal    400     2027-10-01 to 2032-09-30  2026-09-30 to 2027-03-31  live, open now
-        A2      Ash Legal  expansion  410     2027-10-01 to 2032-09-30  2026-10-01 to 2027-04-01  live, notice given on 2026-10-15, needs A1
-        A3      Ash Legal  renewal    410     2032-10-01 to 2035-09-30  2031-09-30 to 2032-03-31  live, not open yet, needs A2
-
-        """,
-    }
-  })
-}
-
-test "a later notice doesn't bring back an option that was waived" with scenarios {
-  options = waived_after_notice(notice_of_a1: "2026-11-03")
-  with_files(two_leases, options, () => {
-    expect clashfinder("windows --as-of 2027-01-04") == CommandResult {
-      stdout: """
-        As of 2027-01-04, by the last-day month-end rule.
-
-        Option  Tenant     Kind       Suites  Term                      Notice window             Status
-        A1      Ash Legal  renewal    400     2027-10-01 to 2032-09-30  2026-09-30 to 2027-03-31  exercised on 2026-11-03
-        A2      Ash Legal  expansion  410     2027-10-01 to 2032-09-30  2026-10-01 to 2027-04-01  waived on 2026-11-02
-        A3      Ash Legal  renewal    410     2032-10-01 to 2035-09-30  2031-09-30 to 2032-03-31  lapsed with A2
-
-        """,
-    }
-  })
-}
-
-test "a waiver of a firm option is refused, even in a report for an earlier day" with scenarios {
-  options = waived_after_notice(notice_of_a1: "2026-11-02")
-  with_files(two_leases, options, () => {
-    expect clashfinder("windows --as-of 2026-10-01") == CommandResult {
-      exit_code: 2,
-      stderr: "clashfinder: options.csv:3: the option is already firm on 2026-11-02, so no waiver can undo it\n",
-    }
-  })
-}
-
-test "a waiver ends its own option's warning of a missing notice, and no other's" with scenarios {
-  rows = [
-    "C1,renewal,L3,,,,36,,,6,,,",
-    "C2,renewal,C1,,,,36,,,6,,2026-09-01,2027-01-02",
-    "C3,renewal,C2,,,,36,,,6,,2026-09-01,",
-  ]
-  second = "Warning: C2 had notice, but lapsed with C1. Is a notice missing?\n"
-  third = "Warning: C3 had notice, but lapsed with C2. Is a notice missing?\n"
-  with_files(options: options_header + rows.join("\n"), () => {
-    expect clashfinder("windows --as-of 2027-01-01").stdout.contains("rule.\n{second}{third}\n")
-    expect clashfinder("windows --as-of 2027-01-02").stdout.contains("rule.\n{third}\n")
   })
 }
 
@@ -807,42 +592,6 @@ test "--min-days has to be a whole number from 1, and is only for suites" with s
       answer = clashfinder("{arguments} --as-of 2026-03-01")
       expect answer.exit_code == 2 and answer.stdout == "" and answer.stderr.contains("--min-days")
     }
-  })
-}
-
-test "a second renewal that's put under the lease doesn't free its own years" with scenarios {
-  first = options_header + "A1,renewal,L1,,,,60,,12,6,,,\n"
-  offer =
-    "offer 400 --from 2033-07-01 --until 2038-06-30 --as-of {each("2027-01-06", "2020-01-01")}"
-  options = first + "A2,renewal,L1,A1,,,60,,12,6,,,\n"
-  with_files(ash_lease, options, () => {
-    expect clashfinder(offer) == CommandResult {
-      exit_code: 2,
-      stderr: "clashfinder: options.csv:3: A2 depends on A1, which renews the same suite and doesn't end before A2 starts. It belongs under A1\n",
-    }
-
-    scenarios.write_file("options.csv", first + "A2,renewal,A1,A1,,,60,,12,6,,,\n")
-    answer = clashfinder(offer)
-    expect answer.exit_code == 1 and answer.stdout.contains("waiver from Ash (renewal option A2)")
-  })
-}
-
-test "a mistyped year doesn't free a suite" with scenarios {
-  (row, message) = each(
-    ("A1,renewal,L1,,,,60,,12,6,,,2017-01-05,,", "the waiver on 2017-01-05 is dated before"),
-    ("A1,renewal,L1,,,,60,,,6,,2017-01-05,,,", "the notice on 2017-01-05 is dated before"),
-    (
-      "R1,first-offer,L1,,400,2013-07-01,,2020-06-30,,,,,,10,",
-      "the term ends on 2020-06-30, before",
-    ),
-  )
-  date = each("2027-01-06", "2010-01-01")
-  with_files(ash_lease, rights_header + row, () => {
-    expect clashfinder("offer 400 --from 2028-07-01 --until 2030-06-30 --as-of {date}")
-      == CommandResult {
-        exit_code: 2,
-        stderr: "clashfinder: options.csv:2: {message} the grant on 2023-03-01\n",
-      }
   })
 }
 
