@@ -273,3 +273,33 @@ test "a notice in a mistyped year isn't taken for one that missed its window" {
   expect mistake(["R1,renewal,L1,,,,60,,12,6,,2017-07-01,"])
     == "2: the notice on 2017-07-01 is dated before the grant on 2023-03-01"
 }
+
+test "of several mistakes in a row, the one that's reported goes by its kind" {
+  (cells, message) = each(
+    ("renewal,L9,,400,,0,,3,,,,,10,", "closes_months: is empty, but must be a whole number"),
+    ("renewal,L9,,400,,0,,3,6,,,,10,", "no lease or option has the id L9"),
+    ("renewal,L1,,400,,0,,3,6,,,,10,", "a renewal follows on from L1"),
+    ("renewal,L1,,,,0,,3,6,,,,10,", "months can't be 0"),
+    ("renewal,L1,,,,60,,3,6,,,,10,", "opens_months is less than closes_months"),
+    ("renewal,L1,,,,60,,,6,2030-01-01,,,10,", "reply_days and free_days are only for"),
+    ("expansion,L1,,;,,0,,3,6,,,,10,", "an expansion needs suites and start"),
+    ("expansion,L1,,;,2028-01-01,0,,3,6,,,,10,", "no suite is named"),
+    ("expansion,L1,,420,2028-01-01,0,,3,6,,,,10,", "months can't be 0"),
+    ("expansion,L1,,420,2028-01-01,60,,3,6,,,,10,", "opens_months is less than closes_months"),
+    ("first-offer,L1,,;,,0,,,6,,,,,", "a first-offer right needs suites and start"),
+    ("first-offer,L1,,420,2010-01-01,0,,,6,,,,,", "months can't be 0"),
+    ("first-offer,L1,,420,2010-01-01,60,,,6,,,,,", "a first-offer right has no notice"),
+    ("first-offer,L1,,420,2010-01-01,60,,,,,,,,", "a first-offer right needs reply_days"),
+    ("first-offer,L1,,420,2010-01-01,60,,,,,,2010-01-01,10,", "the term ends on 2014-12-31"),
+  )
+  expect mistake(["P1,{cells}"], rights_header).starts_with("2: {message}")
+}
+
+test "a missing closes_months is found as its row is read, before any rows are fitted together" {
+  rows = [
+    "R1,renewal,L9,,,,60,,,6,,,",
+    "R2,renewal,L1,,,,60,,,,,,",
+    "R3,renewal,L1,,,,sixty,,,6,,,",
+  ]
+  expect mistake(rows) == "3: closes_months: is empty, but must be a whole number"
+}

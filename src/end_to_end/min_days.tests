@@ -166,6 +166,27 @@ test "--min-days doesn't call a suite free during a short lease or option" with 
   })
 }
 
+test "a short lease that stays takes in the gap after it" with scenarios {
+  terms = terms_header + """
+    L1,Ash Legal,400,2027-06-01,2027-06-30,2026-11-15
+    L2,Birch Design,400,2027-07-15,2032-07-14,2026-12-01
+    """
+  with_files(terms, options_header, () => {
+    expect clashfinder("suites --min-days 60 --as-of 2027-01-06") == CommandResult {
+      stdout: """
+        As of 2027-01-06, by the last-day month-end rule.
+
+        Suite  Days                      Safe to offer  Claimed by
+        400    2027-01-06 to 2027-05-31  now            nobody
+        400    2027-06-01 to 2027-07-14  no             Ash Legal (lease L1)
+        400    2027-07-15 to 2032-07-14  no             Birch Design (lease L2)
+        400    2032-07-15 onward         now            nobody
+
+        """,
+    }
+  })
+}
+
 test "a joined row doesn't leave out a waiver" with scenarios {
   options = options_header + """
     A1,renewal,L1,,,,60,,12,6,,,

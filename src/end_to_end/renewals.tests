@@ -33,6 +33,28 @@ test "a second renewal that's put under the lease doesn't free its own years" wi
   })
 }
 
+test "a second renewal that depends on the first only through an expansion is accepted"
+    with scenarios {
+  options = options_header + """
+    A1,renewal,L1,,,,60,,12,6,,,
+    E1,expansion,L1,A1,410,2028-07-01,60,,12,6,,,
+    A2,renewal,L1,E1,,,36,,9,3,,,
+    """
+  with_files(options: options, () => {
+    expect clashfinder("windows --as-of 2027-01-06") == CommandResult {
+      stdout: """
+        As of 2027-01-06, by the last-day month-end rule.
+
+        Option  Tenant     Kind       Suites  Term                      Notice window             Status
+        A1      Ash Legal  renewal    400     2028-07-01 to 2033-06-30  2027-06-30 to 2027-12-31  live, not open yet
+        E1      Ash Legal  expansion  410     2028-07-01 to 2033-06-30  2027-07-01 to 2028-01-01  live, not open yet, needs A1
+        A2      Ash Legal  renewal    400     2028-07-01 to 2031-06-30  2027-09-30 to 2028-03-31  live, not open yet, needs E1
+
+        """,
+    }
+  })
+}
+
 test "following the advice for a late notice keeps the next renewal live" with scenarios {
   next_renewal = "C2,renewal,C1,,,,36,,,6,,,\n"
   options = options_header + "C1,renewal,L3,,,,36,,,6,,2026-10-05,\n" + next_renewal

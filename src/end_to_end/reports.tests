@@ -77,27 +77,36 @@ test "clashes names the senior claim and the waiver" with scenarios {
   })
 }
 
-test "clashes reports a tie, and a suite that's let twice" with scenarios {
-  rows = [
-    "A2,expansion,L1,,410,2028-07-01,12,,,6,2022-06-15,,",
-    "A3,expansion,L1,,420,2027-03-01,12,,,6,,2026-01-01,",
-    "B1,renewal,L2,,,,36,,,6,,,",
-  ]
-  with_files(options: options_header + rows.join("\n"), () => {
-    expect clashfinder("clashes --as-of 2027-01-06").stdout == """
-      As of 2027-01-06, by the last-day month-end rule.
+test "clashes reports a junior lease, a tie, and a suite that's let twice" with scenarios {
+  options = options_header + """
+    A2,expansion,L1,,410,2028-07-01,12,,,6,2022-06-15,,
+    A3,expansion,L1,,420,2027-03-01,12,,,6,,2026-01-05,
+    B1,renewal,L2,,,,36,,12,6,,,
+    C1,expansion,L3,,400,2028-06-30,12,,,6,,,
+    """
+  with_files(options: options, () => {
+    expect clashfinder("clashes --as-of 2027-01-06") == CommandResult {
+      exit_code: 1,
+      stdout: """
+        As of 2027-01-06, by the last-day month-end rule.
 
-      Suite 410 is promised twice, 2028-07-01 to 2029-06-30.
-        Tied:   Ash Legal (expansion option A2), granted 2022-06-15
-        Tied:   Birch Design (renewal option B1), granted 2022-06-15
-        Needs a waiver from Ash Legal (expansion option A2), live through 2028-01-01, or a waiver from Birch Design (renewal option B1), live through 2027-03-31.
+        Suite 400 is promised twice, 2028-06-30 to 2028-06-30.
+          Senior: Cedar Health (expansion option C1), granted 2021-12-10
+          Junior: Ash Legal (lease L1), granted 2023-03-01
+          Needs a waiver from Cedar Health (expansion option C1), live through 2027-12-31.
 
-      Suite 420 is promised twice, 2027-03-01 to 2027-03-31.
-        Senior: Cedar Health (lease L3), granted 2021-12-10
-        Junior: Ash Legal (exercised expansion A3), granted 2023-03-01
-        Both are firm, so no waiver will do. One tenant has to give up the suite.
+        Suite 410 is promised twice, 2028-07-01 to 2029-06-30.
+          Tied:   Ash Legal (expansion option A2), granted 2022-06-15
+          Tied:   Birch Design (renewal option B1), granted 2022-06-15
+          Needs a waiver from Ash Legal (expansion option A2), live through 2028-01-01, or a waiver from Birch Design (renewal option B1), live through 2027-03-31.
 
-      """
+        Suite 420 is promised twice, 2027-03-01 to 2027-03-31.
+          Senior: Cedar Health (lease L3), granted 2021-12-10
+          Junior: Ash Legal (exercised expansion A3), granted 2023-03-01
+          Both are firm, so no waiver will do. One tenant has to give up the suite.
+
+        """,
+    }
   })
 }
 
@@ -125,12 +134,13 @@ test "suites says when each can be offered" with scenarios {
 }
 
 test "offer lists the waivers, the most senior first" with scenarios {
+  date = each("2027-01-06", "2027-03-31")
   with_files(() => {
-    expect clashfinder("offer 410 --from 2028-01-01 --until 2028-12-31 --as-of 2027-03-31")
+    expect clashfinder("offer 410 --from 2028-01-01 --until 2028-12-31 --as-of {date}")
       == CommandResult {
         exit_code: 1,
         stdout: """
-          As of 2027-03-31, by the last-day month-end rule.
+          As of {date}, by the last-day month-end rule.
 
           Suite 410, 2028-01-01 to 2028-12-31: safe only with these waivers, or after 2027-12-31 if no notice comes.
             Needs a waiver from Birch Design (renewal option B1), live through 2027-03-31.
@@ -190,6 +200,31 @@ test "a report warns of what could make a suite only look free" with scenarios {
         "Warning: A2 is for suite 41O, which no lease names. Is it spelled right?",
       ]
     expect not clashfinder("windows --as-of 2027-04-01").stdout.contains("forecast")
+  })
+}
+
+test "warnings come between the heading's first line and the report" with scenarios {
+  options = options_header + """
+    A1,renewal,L1,,,,60,,12,6,,,
+    A2,expansion,L1,A1,41O,2028-08-31,6,,,6,,,
+    C1,renewal,L3,,,,36,,12,6,,,
+    C2,renewal,C1,,,,36,,,6,,2026-09-01,
+    """
+  with_files(options: options, () => {
+    expect clashfinder("windows --month-end same-day --as-of 2027-01-06") == CommandResult {
+      stdout: """
+        As of 2027-01-06, by the same-day month-end rule.
+        Warning: A2 is for suite 41O, which no lease names. Is it spelled right?
+        Warning: C2 had notice, but lapsed with C1. Is a notice missing?
+
+        Option  Tenant        Kind       Suites  Term                      Notice window             Status
+        C1      Cedar Health  renewal    420     2027-04-01 to 2030-03-31  2026-03-31 to 2026-09-30  lapsed with no notice
+        A1      Ash Legal     renewal    400     2028-07-01 to 2033-06-30  2027-06-30 to 2027-12-30  live, not open yet
+        A2      Ash Legal     expansion  41O     2028-08-31 to 2029-02-28  up to 2028-02-29          live, open now, needs A1
+        C2      Cedar Health  renewal    420     2030-04-01 to 2033-03-31  up to 2029-09-30          lapsed with C1
+
+        """,
+    }
   })
 }
 

@@ -107,6 +107,28 @@ test "offer lists rights last, the most senior first" with scenarios {
   })
 }
 
+test "a suite that's held can't be offered, though its right is cleared" with scenarios {
+  options = rights_header + """
+    B1,renewal,L2,,,,36,,12,6,,,,,
+    R1,first-offer,L1,,410,2023-07-01,60,,,,,,,10,90
+    """
+  offer = "offer 410 --from 2027-09-30 --until 2027-10-01 --as-of 2027-01-06"
+  with_files(options: options, () => {
+    expect run_with_offers(offer, ["R1,410,2026-12-01,2026-12-04"]) == CommandResult {
+      exit_code: 1,
+      stdout: """
+        As of 2027-01-06, by the last-day month-end rule.
+
+        Suite 410, 2027-09-30 to 2027-10-01: can't be offered.
+          Held by Birch Design (lease L2), 2022-10-01 to 2027-09-30.
+          Needs a waiver from Birch Design (renewal option B1), live through 2027-03-31.
+          Cleared by Ash Legal (first-offer right R1) through 2027-03-03.
+
+        """,
+    }
+  })
+}
+
 test "an offer is safe if it's signed before the first of its clearings is over" with scenarios {
   options = rights_file([cedar_right + "180", ash_right])
   with_files(three_leases, options, () => {

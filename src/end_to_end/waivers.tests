@@ -95,6 +95,7 @@ test "a mistyped year doesn't free a suite" with scenarios {
   (row, message) = each(
     ("A1,renewal,L1,,,,60,,12,6,,,2017-01-05,,", "the waiver on 2017-01-05 is dated before"),
     ("A1,renewal,L1,,,,60,,,6,,2017-01-05,,,", "the notice on 2017-01-05 is dated before"),
+    ("A1,renewal,L1,,,,60,,12,6,,2017-07-01,,,", "the notice on 2017-07-01 is dated before"),
     (
       "R1,first-offer,L1,,400,2013-07-01,,2020-06-30,,,,,,10,",
       "the term ends on 2020-06-30, before",
