@@ -1,4 +1,4 @@
-import ./helpers { day, options_header, rights_header, terms_header }
+import ./helpers { day, mistake_from, options_header, rights_header, terms_header }
 
 const leases = terms_header
   + "L1,Ash,400;410,2023-07-01,2028-06-30,2023-03-01\n"
@@ -18,11 +18,7 @@ fn derived(book: Book, id: Str) -> Text {
 }
 
 fn mistake(rows: [Str], header: Str = options_header) -> Text {
-  _ = Book.read(leases, header + rows.join("\n"), :last_day) catch e {
-    return "{e.place.line}: {e.message}"
-  }
-
-  "none"
+  mistake_from(() => Book.read(leases, header + rows.join("\n"), :last_day))
 }
 
 test "a renewal's notice is counted back from the end of the lease" {

@@ -2,6 +2,7 @@
 import time
 import ./days { Day, Span }
 import ./promises { Option, Promise, SuiteId, TenantId, Window }
+import ./sheets { Mistake }
 
 pub fn day(text: Str) -> Day {
   days.from_date(time.Date.parse(text) else panic("a test's date is valid"))
@@ -32,6 +33,12 @@ pub fn option(
     id: "option",
     option: Option { kind: :renewal, window, depends_on: copy depends_on, notice, waiver },
   }
+}
+
+// Gives the line and the message with which a file is refused, or "none" if it's accepted.
+pub fn mistake_from<T>(read_file: fn() -> T fails Mistake) -> Text {
+  _ = read_file() catch e { return "{e.place.line}: {e.message}" }
+  "none"
 }
 
 pub const terms_header = "id,tenant,suites,start,end,signed\n"

@@ -1,5 +1,5 @@
 import ./first_offers { Stage }
-import ./helpers { day, offers_header, rights_header, terms_header }
+import ./helpers { day, mistake_from, offers_header, rights_header, terms_header }
 
 // R1 clears for 90 days, and R2 for good. R3 and R4 have the largest numbers that can be read.
 fn book_with_rights() -> Book {
@@ -26,9 +26,7 @@ fn stage_of_410(id: Str, rows: [Str], date: Str) -> Stage {
 }
 
 fn mistake(rows: [Str], header: Str = offers_header) -> Text {
-  book = book_with_rights()
-  _ = read(header + rows.join("\n"), book) catch e { return "{e.place.line}: {e.message}" }
-  "none"
+  mistake_from(() => read(header + rows.join("\n"), book_with_rights()))
 }
 
 test "an unanswered offer waits through its deadline, is cleared for free_days, and is then due again" {

@@ -1,16 +1,18 @@
 import ./helpers {
-  day, offers_header, options_header, rights_header, stray_quote_message, terms_header,
+  day, mistake_from, offers_header, options_header, rights_header, stray_quote_message,
+  terms_header,
 }
 
-fn lease_mistake(text: Str) -> Text {
-  _ = read_leases(text) catch e { return "{e.place.line}: {e.message}" }
-  "none"
+fn count_rows(sheet: Sheet, text: Str) -> Int {
+  match sheet {
+    :terms => read_leases(text).size
+    :options => read_options(text).size
+    :suite_list => read_suites(text).size
+    :first_offers => read_offers(text).size
+  }
 }
 
-fn option_mistake(row: Str) -> Text {
-  _ = read_options(options_header + row) catch e { return "{e.place.line}: {e.message}" }
-  "none"
-}
+fn mistake(sheet: Sheet, text: Str) -> Text { mistake_from(() => count_rows(sheet, text)) }
 
 test "a spreadsheet's export is read, with its own columns and blank rows" {
   rows = read_leases(
@@ -31,16 +33,16 @@ test "a blank cell is none" {
 test "a row with just one cell filled in is refused, and not skipped as blank" {
   filled = each(0..13)
   row = List.filled_by(13, at => if at == filled { "1" } else { "" }).join(",")
-  expect option_mistake(row).starts_with("2: ")
+  expect mistake(:options, options_header + row).starts_with("2: ")
 }
 
 test "a heading can't be given twice, however it's spelled" {
-  expect lease_mistake("id,tenant,suites,start,end,signed,{each("end", " End")}\n")
+  expect mistake(:terms, "id,tenant,suites,start,end,signed,{each("end", " End")}\n")
     == "1: two columns have the same name"
 }
 
 test "every column has to be there, even with no rows" {
-  expect lease_mistake("") == "1: there's no column named id"
+  expect mistake(:terms, "") == "1: there's no column named id"
   expect read_options(options_header.replace("exercised", "excercised")) fails Mistake {
     message: "there's no column named exercised",
     ..,
@@ -48,20 +50,23 @@ test "every column has to be there, even with no rows" {
 }
 
 test "a bad cell is reported with its line and column" {
-  expect lease_mistake(terms_header + "L1,Ash,400,2023-02-29,2028-06-30,2023-01-01")
+  expect mistake(:terms, terms_header + "L1,Ash,400,2023-02-29,2028-06-30,2023-01-01")
     == "2: start: must be a date, such as 2026-01-02"
-  expect lease_mistake(terms_header + "L1,Ash,400,0000-01-01,2028-06-30,2023-01-01")
+  expect mistake(:terms, terms_header + "L1,Ash,400,0000-01-01,2028-06-30,2023-01-01")
     == "2: start: can't be in the year 0"
-  expect lease_mistake(terms_header + "L1,,400,2023-01-01,2028-06-30,2023-01-01")
+  expect mistake(:terms, terms_header + "L1,,400,2023-01-01,2028-06-30,2023-01-01")
     == "2: tenant: can't be blank, or have a line break or a control character"
-  expect lease_mistake(terms_header + "L1,Ash,\"400\n410\",2023-01-01,2028-06-30,2023-01-01")
+  expect mistake(:terms, terms_header + "L1,Ash,\"400\n410\",2023-01-01,2028-06-30,2023-01-01")
     == "2: suites: can't be blank, or have a line break or a control character"
-  expect lease_mistake(terms_header + "L1,Ash,400")
+  expect mistake(:terms, terms_header + "L1,Ash,400")
     == "2: a row has a different number of cells than the header"
-  expect option_mistake("R1,{each("break", "", "first_offer", "Renewal\u{a0}")},L1,,,,60,,,9,,,")
-    == "2: kind: must be one of the allowed values (renewal, expansion, first-offer)"
-  expect option_mistake("R1,renewal,L1,,,,60,,,-9,,,") == "2: closes_months: must be 0 to 119988"
-  expect option_mistake("R1,renewal,L1,,,,60,,,,,,")
+  expect mistake(
+    :options,
+    options_header + "R1,{each("break", "", "first_offer", "Renewal\u{a0}")},L1,,,,60,,,9,,,",
+  ) == "2: kind: must be one of the allowed values (renewal, expansion, first-offer)"
+  expect mistake(:options, options_header + "R1,renewal,L1,,,,60,,,-9,,,")
+    == "2: closes_months: must be 0 to 119988"
+  expect mistake(:options, options_header + "R1,renewal,L1,,,,60,,,,,,")
     == "2: closes_months: is empty, but must be a whole number"
 }
 
@@ -75,7 +80,7 @@ test "any kind of space is a space, and a character that can't be seen is ignore
 
   // So a name that has nothing else is blank.
   expect split_list("400; {hidden}") == ["400"]
-  expect lease_mistake(terms_header + "L1,{hidden},400,2023-01-01,2028-06-30,2023-01-01")
+  expect mistake(:terms, terms_header + "L1,{hidden},400,2023-01-01,2028-06-30,2023-01-01")
     == "2: tenant: can't be blank, or have a line break or a control character"
 }
 
@@ -96,32 +101,15 @@ fn cells_with_notes(sheet: Sheet, column: Int, note: Str) -> List<List<Text>> {
   rows
 }
 
-// Says how many rows are read, or why the file is refused.
-fn reading_of(sheet: Sheet, rows: [List<Text>], line_ending: Str) -> Text {
-  text = rows.map(row => row.join(",") + line_ending).join("")
-  count = match sheet {
-    :terms => read_leases(text).size
-    :options => read_options(text).size
-    :suite_list => read_suites(text).size
-    :first_offers => read_offers(text).size
-  } catch e {
-    return "{e.place.line}: {e.message}"
-  }
-
-  "{count} rows"
-}
-
-// Returns none if the file is refused.
-fn count_rows(sheet: Sheet, rows: [List<Text>], line_ending: Str) -> Int? {
-  count = try reading_of(sheet, rows, line_ending).strip_suffix(" rows")
-  count.to_int()
+fn file_of(rows: [List<Text>], line_ending: Str) -> Text {
+  rows.map(row => row.join(",") + line_ending).join("")
 }
 
 test "wherever two stray quotes fall, the file is refused or every row is read" {
   sheet = each(Sheet.terms, Sheet.options, Sheet.first_offers)
   line_ending = each("\n", "\r\n")
   good = cells_with_notes(sheet, each(0, 1, 2, 4, 13), each("", "door 36"))
-  expect count_rows(sheet, good, line_ending) == 3
+  expect count_rows(sheet, file_of(good, line_ending)) == 3
 
   width = good[0].size
   for opening in 0..good.size * width {
@@ -129,7 +117,8 @@ test "wherever two stray quotes fall, the file is refused or every row is read" 
       var rows = copy good
       rows[opening / width][opening % width].insert(0, "\"")
       rows[closing / width][closing % width].add("\"")
-      expect count_rows(sheet, rows, line_ending) is none | some(3)
+      count = count_rows(sheet, file_of(rows, line_ending)) catch _ { continue }
+      expect count == 3
     }
   }
 }
@@ -149,7 +138,8 @@ test "two stray quotes never lose a row that has all its columns, whatever its c
       var rows = copy good
       rows[opening / width][opening % width].insert(0, "\"")
       rows[closing / width][closing % width].add("\"")
-      expect reading_of(sheet, rows, line_ending) == "{opening / width + 1}: {stray_quote_message}"
+      expect mistake(sheet, file_of(rows, line_ending))
+        == "{opening / width + 1}: {stray_quote_message}"
     }
   }
 }
@@ -190,13 +180,19 @@ test "a note is refused just when two of its row's lines have a whole row's comm
   at = min(note.column, rows[0].size - 1)
   rows[2][at] = "\"{text}\""
 
-  expect reading_of(sheet, rows, line_ending)
-    == if has_two_full_lines(rows[2]) { "3: {stray_quote_message}" } else { "3 rows" }
+  expect_judged_by_commas(sheet, rows, 2, line_ending)
 }
 
-// The cells are as they're written, with any quotes.
-fn has_two_full_lines(row: [Text]) -> Bool {
-  row.join(",").lines().count(line => line.split(',').count() >= row.size) >= 2
+// The file has to be refused just when two lines of the row at this position have a whole row's
+// commas. The cells are as they're written, with any quotes.
+fn expect_judged_by_commas(sheet: Sheet, rows: [List<Text>], at: Size, line_ending: Str) {
+  full_lines = rows[at].join(",").lines().count(line => line.split(',').count() >= rows[at].size)
+  text = file_of(rows, line_ending)
+  if full_lines >= 2 {
+    expect mistake(sheet, text) == "{at + 1}: {stray_quote_message}"
+  } else {
+    expect count_rows(sheet, text) == 3
+  }
 }
 
 test "a row can have two real notes of several lines, or one with quotes" {
@@ -215,10 +211,10 @@ test "a heading is refused just when a column's name has a line break and a comm
   column = each(0, 2)
   var rows = cells_with_notes(sheet, column, "")
   rows[0][column] = "\"{each("Rent\nyearly", "Rent, yearly")}\""
-  expect count_rows(sheet, rows, "\n") == 3
+  expect count_rows(sheet, file_of(rows, "\n")) == 3
 
   rows[0][column] = "\"{each("Rent,\nyearly", "Rent\r\nyearly, net", "Rent,\n")}\""
-  expect reading_of(sheet, rows, "\n")
+  expect mistake(sheet, file_of(rows, "\n"))
     == "1: a column's name has a line break and a comma. Look for a stray quote, or else put the name on one line"
 }
 
@@ -235,11 +231,11 @@ test "ditto marks don't hide a row of the suite list" {
   (opening, closing) = each((1, 2), (1, 3), (2, 3))
   line_ending = each("\n", "\r\n")
   var rows = cells_with_notes(:suite_list, column, "corner")
-  expect count_rows(:suite_list, rows, line_ending) == 3
+  expect count_rows(:suite_list, file_of(rows, line_ending)) == 3
 
   rows[opening][column] = "\""
   rows[closing][column] = "\""
-  expect count_rows(:suite_list, rows, line_ending) is none
+  expect count_rows(:suite_list, file_of(rows, line_ending)) fails Mistake { .. }
 }
 
 test "a real note of several lines is judged by its commas, whatever its dates and quotes" {
@@ -250,8 +246,7 @@ test "a real note of several lines is judged by its commas, whatever its dates a
     "Rights: renewal, expansion, first offer\n\nSee the rider, page 4, and \"\"Exhibit B\"\"",
   )
   rows = cells_with_notes(sheet, each(0..=13), "\"{note}\"")
-  expect reading_of(sheet, rows, each("\n", "\r\n"))
-    == if has_two_full_lines(rows[1]) { "2: {stray_quote_message}" } else { "3 rows" }
+  expect_judged_by_commas(sheet, rows, 1, each("\n", "\r\n"))
 }
 
 fn chars_with(property: Str) -> List<Char> {
@@ -327,8 +322,9 @@ test "names that differ by a keyboard's character stay apart, unless only its ca
 }
 
 test "two columns that are ignored can have the same heading" {
-  expect lease_mistake(
-    "id,tenant,suites,start,end,signed,Notes,Notes\nL1,Ash,400,2023-07-01,2028-06-30,2023-03-01,a,b"
+  expect mistake(
+    :terms,
+    "id,tenant,suites,start,end,signed,Notes,Notes\nL1,Ash,400,2023-07-01,2028-06-30,2023-03-01,a,b",
   ) == "none"
 }
 

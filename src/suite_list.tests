@@ -1,7 +1,6 @@
-fn mistake(text: Str) -> Text {
-  _ = SuiteList.read(text) catch e { return "{e.place.line}: {e.message}" }
-  "none"
-}
+import ./helpers { mistake_from }
+
+fn mistake(text: Str) -> Text { mistake_from(() => SuiteList.read(text)) }
 
 test "a suite list is read like the other files, and its names match as theirs do" {
   list = SuiteList.read("\u{feff}Area, Suite \r\n900, 500 \r\n,\r\n750,Floor 4-A;\r\n")
