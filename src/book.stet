@@ -9,7 +9,8 @@ import ./firmness
 import ./outlook { Outlook }
 import ./promises { Option, Promise, Right, SuiteId, TenantId, Window }
 import ./python_calendar { MonthEnd }
-import ./sheets { LeaseRow, Mistake, Name, OptionRow, Place, Row }
+import ./sheets { LeaseRow, Mistake, OptionRow, Place, Row }
+import ./spelling { Name }
 import ./suite_list { SuiteList }
 import ./months
 
@@ -41,13 +42,13 @@ pub type Book {
 type Names { spellings: List<Text> = [], numbers: Map<Text, Size> = Map() }
   // A number is shown by a spelling of its own name, so two names never share one.
   claim every key, number in @numbers {
-    number < @spellings.size and sheets.key(@spellings[number]) == key
+    number < @spellings.size and spelling.key(@spellings[number]) == key
   }
 
 fn Names.number(edit self, name: Str) -> Size {
   claim @lookup(name) == result and @extends(old self)
 
-  number = @numbers.get_or_insert(sheets.key(name), @spellings.size)
+  number = @numbers.get_or_insert(spelling.key(name), @spellings.size)
   if number == @spellings.size { @spellings.push(name) }
   number
 }
@@ -76,14 +77,14 @@ pub fn Book.find_suite(self, name: Str) -> SuiteId? {
     @suites.lookup(name) is none
   }
 
-  SuiteId(try @suites.numbers.get(sheets.key(name)))
+  SuiteId(try @suites.numbers.get(spelling.key(name)))
 }
 
 pub fn Book.find_promise(self, id: Str) -> Size? {
   // An offer's right is found just as an option's dependencies are.
   claim result == @position(id)
 
-  @positions.get(sheets.key(id))
+  @positions.get(spelling.key(id))
 }
 
 pub fn Book.suite_name(self, suite: SuiteId) -> Str { @suites.spellings[Int(suite)] }
@@ -189,18 +190,18 @@ fn dependency_order(rows: [Row<OptionRow>]) -> List<Int> {
 
   var positions = Map<Text, Int>()
   for at, row in rows {
-    if positions.has(sheets.key(row.cells.id)) {
+    if positions.has(spelling.key(row.cells.id)) {
       fail Mistake { place: row.place, message: repeated_id(row.cells.id) }
     }
 
-    positions[sheets.key(row.cells.id)] = at
+    positions[spelling.key(row.cells.id)] = at
   }
 
   // An id that isn't an option's is a lease's, or else it's refused when its row is added.
   needs = graph.Graph.of(
     rows,
     (edges, row) => edges.add_all(
-      dependency_ids(row.cells).filter_map(id => positions.get(sheets.key(id)))
+      dependency_ids(row.cells).filter_map(id => positions.get(spelling.key(id)))
     ),
   )
   order = needs.reverse_toposort() catch cycle {
@@ -216,7 +217,7 @@ fn dependency_order(rows: [Row<OptionRow>]) -> List<Int> {
 
 fn dependency_ids(row: OptionRow) -> List<Text> {
   var ids: List<Text> = [row.under]
-  if row.depends_on is some(cell) { ids += sheets.split_list(cell) }
+  if row.depends_on is some(cell) { ids += spelling.split_list(cell) }
   ids
 }
 
@@ -234,7 +235,7 @@ fn Book.add(edit self, take promise: Promise) {
 
   claim @extends(old self)
 
-  key = sheets.key(promise.id)
+  key = spelling.key(promise.id)
   if @positions.has(key) { fail refusal(repeated_id(promise.id)) }
   check_renews_in_turn(promise, @promises)
   firm_from = firmness.first_firm_day(promise, @firm_from) catch late {
@@ -394,7 +395,7 @@ fn Book.number_suites(edit self, cell: Name) -> List<SuiteId> {
   claim @extends(old self)
 
   var suites = List<SuiteId>()
-  names = sheets.split_list(cell)
+  names = spelling.split_list(cell)
   for done, name in names {
     // Without these, the proof needs the prover's long search.
     invariant every added in names[..done] {

@@ -1,9 +1,9 @@
 // What it means for a book to have a row's promise, in the words of README.md.
 part of book
 
-spec fn Names.lookup(self, name: Str) -> Size? { @numbers.get(sheets.key(name)) }
+spec fn Names.lookup(self, name: Str) -> Size? { @numbers.get(spelling.key(name)) }
 
-spec fn Book.position(self, id: Str) -> Size? { @positions.get(sheets.key(id)) }
+spec fn Book.position(self, id: Str) -> Size? { @positions.get(spelling.key(id)) }
 
 spec fn Names.are_numbered(self, suites: [SuiteId]) -> Bool {
   every suite in suites { 0 <= Int(suite) < @spellings.size }
@@ -11,7 +11,7 @@ spec fn Names.are_numbered(self, suites: [SuiteId]) -> Bool {
 
 // The list has every suite that the cell names, and no other.
 spec fn Names.are_listed(self, suites: [SuiteId], cell: Str) -> Bool {
-  names = sheets.split_list(cell)
+  names = spelling.split_list(cell)
   (every name in names {
     any suite in suites { @lookup(name) == Int(suite) }
   })
@@ -49,7 +49,7 @@ pub spec fn Book.has_option(self, row: OptionRow, rule: MonthEnd) -> Bool {
 
 // An option depends on the one that it's under and all that its row lists, and on nothing else.
 spec fn Book.are_dependencies(self, depends_on: [Size], row: OptionRow) -> Bool {
-  listed = if row.depends_on is some(cell) { sheets.split_list(cell) } else { [] }
+  listed = if row.depends_on is some(cell) { spelling.split_list(cell) } else { [] }
   (any at in depends_on { @position(row.under) == at })
     and (every id in listed {
       any at in depends_on { @position(id) == at }
@@ -158,7 +158,7 @@ pub proof fn let_suite_is_taken(
 ) {
   require book.has_lease(row),
     outlook.promises == book.promises,
-    sheets.split_list(row.suites).has(name)
+    spelling.split_list(row.suites).has(name)
   require book.find_suite(name) is some(suite) and availability.is_right(offer, outlook, suite)
   require row.start <= days.to_date(offer.days.last), days.to_date(offer.days.first) <= row.end
   claim offer.verdict is :taken
@@ -178,7 +178,7 @@ pub proof fn lapse_reaches_the_row(
   id: Text,
 ) {
   require book.has_option(row, rule), outlook.promises == book.promises
-  require id == row.under or (row.depends_on is some(cell) and sheets.split_list(cell).has(id))
+  require id == row.under or (row.depends_on is some(cell) and spelling.split_list(cell).has(id))
   require book.position(id) is some(earlier) and outlook.standings[earlier] is :lapsed(_)
   claim book.position(row.id) is some(at) and outlook.standings[at] is :lapsed(_)
 }

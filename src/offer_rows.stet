@@ -6,6 +6,7 @@ import ./first_offers { FirstOffer, OfferLog }
 import ./months
 import ./promises { Right, SuiteId }
 import ./sheets { Mistake, OfferRow, Place, Row }
+import ./spelling
 
 pub fn read(text: Str, book: Book) -> OfferLog { log_of(sheets.read_offers(text), book) }
 
@@ -14,7 +15,7 @@ spec fn is_offer_of(row: OfferRow, book: Book, at: Int, suite: SuiteId, offer: F
   promise = book.promises.get(at) else return false
   right = promise.right() else return false
   book.find_promise(row.right) == at
-    and sheets.split_list(row.suite) is [name]
+    and spelling.split_list(row.suite) is [name]
     and book.find_suite(name) == suite
     and promise.suites.has(suite)
     and promise.granted <= offer.sent
@@ -43,7 +44,7 @@ spec fn has_right_dates(offer: FirstOffer, row: OfferRow, right: Right) -> Bool 
 
 spec fn has_row(log: OfferLog, row: OfferRow, book: Book) -> Bool {
   at = book.find_promise(row.right) else return false
-  [name] = sheets.split_list(row.suite) else return false
+  [name] = spelling.split_list(row.suite) else return false
   suite = book.find_suite(name) else return false
   any offer in log.history(at, suite) { is_offer_of(row, book, at, suite, offer) }
 }
@@ -91,7 +92,7 @@ fn add_row(edit log: OfferLog, row: Row<OfferRow>, book: Book) {
   at = book.find_promise(cells.right) else fail no_such_right(row)
   promise = book.promises[at]
   right = promise.right() else fail no_such_right(row)
-  [name] = sheets.split_list(cells.suite)
+  [name] = spelling.split_list(cells.suite)
     else fail Mistake { place, message: "name one suite in each row, not {cells.suite}" }
 
   suite = book.find_suite(name) else fail not_its_suite(row)

@@ -1,21 +1,10 @@
 // Reads the rows of the CSV files. Each cell is checked here, and how the rows fit together is
 // checked in book.stet and offer_rows.stet.
 import csv
-import unicode
 import ./days { Date }
 import ./months { Months }
 import ./promises { DayCount }
-
-pub type Name = Text
-  where is_name(it), "can't be blank, or have a line break or a control character"
-
-fn is_name(text: Str) -> Bool {
-  not looks_blank(text) and not text.chars.any(c => c.is_unsafe_to_print())
-}
-
-fn looks_blank(text: Str) -> Bool {
-  text.chars.all(c => c.is_space() or unicode.is_default_ignorable(c))
-}
+import ./spelling { Name }
 
 pub data LeaseRow { id: Name, tenant: Name, suites: Name, start: Date, end: Date, signed: Date }
 LeaseRow is csv.Csv
@@ -33,8 +22,10 @@ RowKind is Shown {
 RowKind is FromText {
   misfit = "must be one of the allowed values (renewal, expansion, first-offer)"
 
+  // This forgives less than `spelling.key`. A name that didn't match would silently be another
+  // suite or tenant, but a kind that doesn't is refused, with a list of the words to use.
   fn read(text: Str) -> RowKind? {
-    word = with_one_i(unicode.fold_full(text))
+    word = spelling.fold_case(text)
     RowKind.all.first_where(kind => kind.word == word)
   }
 }
@@ -211,35 +202,4 @@ fn describe(error: csv.RecordError) -> Text {
   hint = if error.hint.is_empty() { "" } else { " ({error.hint})" }
   column = if error.column.is_empty() { "" } else { "{error.column}: " }
   "{column}{error.message}{hint}"
-}
-
-// Splits a cell that lists several suites or ids.
-pub fn split_list(cell: Str) -> List<Text> {
-  unicode
-    .split_where(cell, c => as_typed("{c}") is ";" | ",")
-    .map(part => copy unicode.trim(part))
-    .filter(part => not looks_blank(part))
-}
-
-// Two spellings name the same thing if they differ only in case, in spacing, or in typography and
-// characters that can't be seen, which come along with text that's pasted.
-pub fn key(name: Str) -> Text {
-  visible = Text.from_chars(name.chars.filter(c => not unicode.is_default_ignorable(c)))
-  unicode.words(with_one_i(unicode.name_key(as_typed(visible)))).join(" ")
-}
-
-// Turkish pairs I with ı and İ with i, so all four count as one letter. With its accents taken
-// apart, İ is an i and a dot.
-fn with_one_i(lower_case: Str) -> Text {
-  unicode.nfd(lower_case).replace("ı", "i").replace("i\u{307}", "i")
-}
-
-// Turns dashes, curly quotes and forms such as full-width digits into the keyboard's own.
-fn as_typed(text: Str) -> Text {
-  Text.from_chars(unicode.nfkc(text).chars.map(c => match c {
-    '‘' | '’' | '‚' | '‛' | 'ʼ' | '′' => '\''
-    '“' | '”' | '„' | '\u{201f}' => '"'
-    '−' | '⁓' => '-'  // Unicode files these two dashes under other categories.
-    else => if unicode.category(c) == :dash_punctuation { '-' } else { c }
-  }))
 }

@@ -1,3 +1,4 @@
+import unicode
 import ./helpers {
   day, mistake_from, offers_header, options_header, rights_header, stray_quote_message,
   terms_header,
@@ -54,34 +55,20 @@ test "a bad cell is reported with its line and column" {
     == "2: start: must be a date, such as 2026-01-02"
   expect mistake(:terms, terms_header + "L1,Ash,400,0000-01-01,2028-06-30,2023-01-01")
     == "2: start: can't be in the year 0"
-  expect mistake(:terms, terms_header + "L1,,400,2023-01-01,2028-06-30,2023-01-01")
+  blank = each("", "\u{200b}", "\u{ad}", "\u{2060}", "\u{feff}")
+  expect mistake(:terms, terms_header + "L1,{blank},400,2023-01-01,2028-06-30,2023-01-01")
     == "2: tenant: can't be blank, or have a line break or a control character"
   expect mistake(:terms, terms_header + "L1,Ash,\"400\n410\",2023-01-01,2028-06-30,2023-01-01")
     == "2: suites: can't be blank, or have a line break or a control character"
   expect mistake(:terms, terms_header + "L1,Ash,400")
     == "2: a row has a different number of cells than the header"
-  expect mistake(
-    :options,
-    options_header + "R1,{each("break", "", "first_offer", "Renewal\u{a0}")},L1,,,,60,,,9,,,",
-  ) == "2: kind: must be one of the allowed values (renewal, expansion, first-offer)"
+  kind = each("break", "", "first_offer", "Renewal\u{a0}")
+  expect mistake(:options, options_header + "R1,{kind},L1,,,,60,,,9,,,")
+    == "2: kind: must be one of the allowed values (renewal, expansion, first-offer)"
   expect mistake(:options, options_header + "R1,renewal,L1,,,,60,,,-9,,,")
     == "2: closes_months: must be 0 to 119988"
   expect mistake(:options, options_header + "R1,renewal,L1,,,,60,,,,,,")
     == "2: closes_months: is empty, but must be a whole number"
-}
-
-expect split_list("400; 410,Floor 5;") == ["400", "410", "Floor 5"]
-expect key(" Floor \u{a0}5A") == key("floor 5a") and key("5A") != key("5B")
-
-test "any kind of space is a space, and a character that can't be seen is ignored" {
-  expect key("Floor{each("\u{2009}", "\u{202f}", "\u{3000}", " \u{200b} ")}5") == key("Floor 5")
-  hidden = each("\u{200b}", "\u{ad}", "\u{2060}", "\u{feff}")
-  expect key("{hidden} 4{hidden}00{hidden}") == key("400")
-
-  // So a name that has nothing else is blank.
-  expect split_list("400; {hidden}") == ["400"]
-  expect mistake(:terms, terms_header + "L1,{hidden},400,2023-01-01,2028-06-30,2023-01-01")
-    == "2: tenant: can't be blank, or have a line break or a control character"
 }
 
 // The cells of a good file of three rows, with a column of notes at this position.
@@ -249,46 +236,6 @@ test "a real note of several lines is judged by its commas, whatever its dates a
   expect_judged_by_commas(sheet, rows, 1, each("\n", "\r\n"))
 }
 
-fn chars_with(property: Str) -> List<Char> {
-  ranges = unicode.property_ranges(property) else panic("Unicode has that property")
-  var chars = List<Char>()
-  for pair in ranges.chunks(2) {
-    for code in pair[0]..=pair[1] {
-      if Char.of(u32(code)) is some(c) { chars.push(c) }
-    }
-  }
-
-  chars
-}
-
-// What a cell names, in the form in which names are compared.
-fn named_by(cell: Str) -> List<Text> { split_list(cell).map(name => key(name)) }
-
-test "every dash in Unicode is a hyphen, and curly quotes are straight ones" {
-  for dash in chars_with("Dash") { expect named_by("4{dash}100") == named_by("4-100") }
-  expect key("O{each("‘", "’", "ʼ", "′")}Neil") == key("O'Neil")
-  expect key("The “Loft”") == key("The \"Loft\"")
-}
-
-test "every letter matches its own capital and small forms" {
-  for c in chars_with("Cased") {
-    expect key(unicode.upper("4{c}1")) == key("4{c}1")
-    expect key(unicode.lower("4{c}1")) == key("4{c}1")
-  }
-}
-
-test "I, İ, ı and i are one letter however they're typed, and other accents still matter" {
-  letter = each("I", "İ", "ı", "i", "I\u{307}", "i\u{307}")
-  expect key("{letter}ş") == key("iş") and key("{letter}\u{301}") == key("í")
-  expect key("{letter}ş") != key(each("is", "íş", "ïş", "îş", "įş", "iş\u{307}"))
-  expect key("Ż") != key("Z") and key("ė") != key("e")
-}
-
-test "every curly quote, high or low, is a straight one of as many marks" {
-  expect named_by("4{each("‘", "’", "‚", "‛")}1") == named_by("4'1")
-  expect named_by("4{each("“", "”", "„", "\u{201f}")}1") == named_by("4\"1")
-}
-
 test "a kind is read whichever of its letters are capitals" (is_capital: [Bool; 11]) {
   (kind, name) =
     each((RowKind.renewal, "renewal"), (:expansion, "expansion"), (:first_offer, "first-offer"))
@@ -300,25 +247,6 @@ test "a kind is read whichever of its letters are capitals" (is_capital: [Bool; 
 
   row = "R1, {cell.replace("I", capital_i)} ,L1,,,,60,,,9,,,"
   expect read_options(options_header + row)[0].cells.kind == kind
-}
-
-test "every other form that Unicode has of a keyboard's character means the same in a cell" {
-  var tried = 0
-  for c in chars_with(each("Common", "Latin")) {
-    plain = unicode.nfkc("{c}")
-    if plain.size == 1 and plain != "{c}" {
-      expect named_by("4{c}1") == named_by("4{plain}1")
-      tried += 1
-    }
-  }
-
-  expect tried > 50
-}
-
-test "names that differ by a keyboard's character stay apart, unless only its case differs" {
-  visible = chars_with("ASCII").filter(c => c is '!'..='~')
-  keys = Set.of(visible.map(c => key("4{c}1")) + [key("4 1"), key("41")])
-  expect keys.size == visible.size - 26 + 2
 }
 
 test "two columns that are ignored can have the same heading" {

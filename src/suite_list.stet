@@ -1,9 +1,10 @@
 // The building's own list of its suites, which tells a misspelled suite from a real one.
 import ./sheets { Mistake, Row, SuiteRow }
+import ./spelling
 
 // Holds each suite's name as the list spells it, under that name's key.
 pub type SuiteList { spellings: Map<Text, Text> }
-  claim every key, name in @spellings { sheets.key(name) == key }
+  claim every key, name in @spellings { spelling.key(name) == key }
 
 pub fn SuiteList.read(text: Str) -> SuiteList { SuiteList.of_rows(sheets.read_suites(text)) }
 
@@ -12,22 +13,22 @@ fn SuiteList.of_rows(rows: [Row<SuiteRow>]) -> SuiteList {
   // others.
   claim if succeeds {
     (every row in rows {
-      sheets.split_list(row.cells.suite) is [name] and result.has(name)
+      spelling.split_list(row.cells.suite) is [name] and result.has(name)
     })
       and result.spellings.size == rows.size
       and every _, name in result.spellings {
-        any row in rows { sheets.split_list(row.cells.suite) == [name] }
+        any row in rows { spelling.split_list(row.cells.suite) == [name] }
       }
   }
 
   var spellings = Map<Text, Text>()
   for row in rows {
-    [name] = sheets.split_list(row.cells.suite) else fail Mistake {
+    [name] = spelling.split_list(row.cells.suite) else fail Mistake {
       place: row.place,
       message: "name one suite in each row, not {row.cells.suite}",
     }
 
-    key = sheets.key(name)
+    key = spelling.key(name)
     if spellings.has(key) {
       fail Mistake { place: row.place, message: "another row has the suite {name}" }
     }
@@ -39,9 +40,9 @@ fn SuiteList.of_rows(rows: [Row<SuiteRow>]) -> SuiteList {
 }
 
 pub fn SuiteList.has(self, name: Str) -> Bool {
-  claim result == any _, listed in @spellings { sheets.key(listed) == sheets.key(name) }
+  claim result == any _, listed in @spellings { spelling.key(listed) == spelling.key(name) }
 
-  @spellings.has(sheets.key(name))
+  @spellings.has(spelling.key(name))
 }
 
 // Returns the suites' names, in the list's order.
