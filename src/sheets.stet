@@ -5,6 +5,7 @@ import ./days { Date }
 import ./months { Months }
 import ./promises { DayCount }
 import ./spelling { Name }
+import ./stray_quotes
 
 pub data LeaseRow { id: Name, tenant: Name, suites: Name, start: Date, end: Date, signed: Date }
 LeaseRow is csv.Csv
@@ -99,7 +100,7 @@ fn read_rows<T: csv.Csv + Owned>(sheet: Sheet, text: Str) -> List<Row<T>> {
       }
     }
 
-    check_quotes(sheet, text)
+    stray_quotes.check(text)
     while reader.next() {
       if reader.row.all(cell => cell.is_blank()) { continue }
       cells =
@@ -109,6 +110,10 @@ fn read_rows<T: csv.Csv + Owned>(sheet: Sheet, text: Str) -> List<Row<T>> {
   } catch e {
     fail match e {
       Mistake(mistake) => mistake
+      stray_quotes.Suspect(suspect) => Mistake {
+        place: Place { sheet, line: suspect.line },
+        message: suspect.message,
+      }
       csv.ParseError(error) => Mistake {
         place: Place { sheet, line: error.line },
         message: "{error.kind.message()}",
@@ -139,63 +144,6 @@ fn number_other_headings(text: Str, columns: [Text]) -> Text {
   csv.with_changes(text, csv.Writer.for_programs(','), changes) catch csv.MissingRow(_) {
     panic("the header was just read")
   }
-}
-
-// Two stray quotes, such as ditto marks, make one cell of all that's between them. That's valid
-// CSV, and can't always be told from a note of several lines, so it's judged by commas alone. This
-// reader takes rows of any length, since quotes in two different columns change a row's.
-fn check_quotes(sheet: Sheet, text: Str) {
-  var reader = csv.reader(text, ',')
-  if not reader.next() { return }
-  if reader.row.any(name => name.has('\n') and name.has(',')) {
-    fail Mistake {
-      place: Place { sheet, line: reader.line },
-      message: "a column's name has a line break and a comma. Look for a stray quote, or else put the name on one line",
-    }
-  }
-
-  commas = reader.row.size - 1
-  while reader.next() {
-    if could_be_several_rows(reader.row, commas) {
-      fail Mistake {
-        place: Place { sheet, line: reader.line },
-        message: "a quoted cell may have another row inside it. Look for a stray quote, or else put the note on one line",
-      }
-    }
-  }
-}
-
-// A whole row has this many commas.
-fn could_be_several_rows(row: [Text], commas: Int) -> Bool {
-  if not row.any(cell => cell.has('\n')) { return false }
-  if row.join(",").split('\n').filter(line => line.count(",") >= commas).size >= 2 { return true }
-
-  // A real note splits its row's commas between lines, so that count can miss a row beside one.
-  for at, cell in row {
-    if holds_two_rows(cell, at, row.size - 1 - at) { return true }
-  }
-
-  false
-}
-
-// Says whether, but for two quotes, one of the cell's lines would end a row and a later one would
-// start another. `before` and `after` count the columns on either side of it. The two are the
-// cell's own, or else one inside it that touches a real note's.
-fn holds_two_rows(cell: Str, before: Size, after: Size) -> Bool {
-  var has_ended_a_row = false
-  lines = cell.split('\n').list()
-  for number, line in lines {
-    parts = line.trim_suffix("\r").split(',').list()
-    is_whole_row = parts.size == before + 1 + after
-    starts_a_row = (number == lines.size - 1 and parts.size == before + 1)
-      or (parts.size > before and parts[before].starts_with("\""))
-    ends_a_row = (number == 0 and parts.size == 1 + after)
-      or (parts.size > after and parts[parts.size - 1 - after].ends_with("\""))
-    if has_ended_a_row and (is_whole_row or starts_a_row) { return true }
-    if is_whole_row or ends_a_row { has_ended_a_row = true }
-  }
-
-  false
 }
 
 fn describe(error: csv.RecordError) -> Text {
