@@ -37,11 +37,11 @@ spec fn is_safe(period: Period, outlook: Outlook, suite: SuiteId) -> Bool {
 
 pub spec fn is_cleared(outlook: Outlook, suite: SuiteId, at: Size) -> Bool {
   at < outlook.promises.size
-    and outlook.promises[at].is_first_offer()
+    and outlook.promises[at].is_a_right()
     and outlook.stage(at, suite) is :cleared(_)
 }
 
-spec fn has_right_verdict(period: Period, outlook: Outlook, suite: SuiteId) -> Bool {
+spec fn has_correct_verdict(period: Period, outlook: Outlook, suite: SuiteId) -> Bool {
   if period.firm.size > 0 { return period.verdict is :taken }
   if period.rights.size == 0 {
     return if period.live.size > 0 {
@@ -62,7 +62,7 @@ spec fn lists_everyone(period: Period, outlook: Outlook, suite: SuiteId) -> Bool
     if period.days.first <= day <= period.days.last and outlook.could_claim(at, suite, day) {
       if outlook.standings[at] is :firm {
         period.firm.has(at)
-      } else if outlook.promises[at].is_first_offer() {
+      } else if outlook.promises[at].is_a_right() {
         period.rights.has(at)
       } else {
         period.live.has(at)
@@ -79,12 +79,12 @@ spec fn lists_nobody_else(period: Period, outlook: Outlook, suite: SuiteId) -> B
     and (every at in period.live {
       has_claim(period.days, outlook, suite, at)
         and outlook.standings[at] is :live(_)
-        and not outlook.promises[at].is_first_offer()
+        and not outlook.promises[at].is_a_right()
     })
     and (every at in period.rights {
       has_claim(period.days, outlook, suite, at)
         and outlook.standings[at] is :live(_)
-        and outlook.promises[at].is_first_offer()
+        and outlook.promises[at].is_a_right()
     })
 }
 
@@ -95,7 +95,7 @@ spec fn lists_each_once(period: Period) -> Bool {
 }
 
 // **The "after" date** is the latest "live through" date of the options that are in the way.
-spec fn has_right_date(period: Period, outlook: Outlook) -> Bool {
+spec fn has_correct_date(period: Period, outlook: Outlook) -> Bool {
   :needs_waivers(day) = period.verdict else return true
   (every at in period.live {
     outlook.standings.get(at) is some(:live(through)) and through <= day
@@ -116,13 +116,13 @@ spec fn is_first_to_end(day: Day, outlook: Outlook, suite: SuiteId, rights: [Siz
 }
 
 // All that's claimed of a period, whether it's an offer's or part of a timeline.
-pub spec fn is_right(period: Period, outlook: Outlook, suite: SuiteId) -> Bool {
+pub spec fn is_correct_period(period: Period, outlook: Outlook, suite: SuiteId) -> Bool {
   is_safe(period, outlook, suite)
-    and has_right_verdict(period, outlook, suite)
+    and has_correct_verdict(period, outlook, suite)
     and lists_everyone(period, outlook, suite)
     and lists_nobody_else(period, outlook, suite)
     and lists_each_once(period)
-    and has_right_date(period, outlook)
+    and has_correct_date(period, outlook)
     and if period.verdict is :sign_by(day) {
       is_first_to_end(day, outlook, suite, period.rights)
     } else {
@@ -152,7 +152,7 @@ spec fn is_unbroken(span: Span, term: Span) -> Bool {
 
 // Divides the days from today on into periods, so that the same promises apply throughout each.
 pub fn timeline(outlook: Outlook, suite: SuiteId) -> List<Period> {
-  claim every period in result { is_right(period, outlook, suite) }
+  claim every period in result { is_correct_period(period, outlook, suite) }
 
   // Every day from today on is in a period, and the periods are in order and don't overlap.
   claim divides_calendar(result.map(period => period.days), outlook.today)
@@ -173,24 +173,23 @@ pub fn timeline(outlook: Outlook, suite: SuiteId) -> List<Period> {
 
 // Says whether the suite can be offered for all of these days.
 pub fn check_offer(outlook: Outlook, suite: SuiteId, span: Span) -> Period {
-  claim result.days == span and is_right(result, outlook, suite)
+  claim result.days == span and is_correct_period(result, outlook, suite)
 
   period_of(outlook, suite, outlook.claims_on(suite), span)
 }
 
 fn period_of(outlook: Outlook, suite: SuiteId, claims: [Size], span: Span) -> Period {
   proved require outlook.are_claims_on(claims, suite)
-  claim result.days == span and is_right(result, outlook, suite)
+  claim result.days == span and is_correct_period(result, outlook, suite)
 
   during = claims.filter(at => outlook.promises[at].term.overlaps(span))
   firm = during.filter(at => outlook.standings[at] is :firm)
-  live = during.filter(
-    at => outlook.standings[at] is :live(_) and not outlook.promises[at].is_first_offer()
-  )
+  live =
+    during.filter(at => outlook.standings[at] is :live(_) and not outlook.promises[at].is_a_right())
   rights =
-    during.filter(at => outlook.standings[at] is :live(_) and outlook.promises[at].is_first_offer())
+    during.filter(at => outlook.standings[at] is :live(_) and outlook.promises[at].is_a_right())
 
-  // The lists are right whatever the verdict is.
+  // The lists are correct whatever the verdict is.
   spec listed = Period { days: span, verdict: :taken, firm, live, rights }
   prove lists_each_once(listed)
   prove lists_everyone(listed, outlook, suite)

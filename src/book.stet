@@ -25,7 +25,7 @@ pub type Book {
   positions: Map<Text, Size> = Map(),  // Finds a promise by the key of its id.
 }
   claim promises.is_in_order(@promises)
-  claim firmness.are_right(@firm_from, @promises)
+  claim firmness.are_first_firm_days(@firm_from, @promises)
   claim every promise in @promises { renews_in_turn(promise, @promises) }
   claim every _, at in @positions { at < @promises.size }
 
@@ -293,7 +293,7 @@ fn Book.add_option(edit self, row: OptionRow, rule: MonthEnd) {
       fail refusal("{@promises[at].id} belongs to another tenant")
     }
 
-    if @promises[at].is_first_offer() {
+    if @promises[at].is_a_right() {
       fail refusal("{@promises[at].id} is a first-offer right, so nothing can depend on it")
     }
   }
@@ -308,7 +308,7 @@ fn Book.add_option(edit self, row: OptionRow, rule: MonthEnd) {
       next_day = Day.of(under.term.last + 1) else fail months.Problem.off_calendar
       (under.suites, next_day, under.term.last)
     }
-    :expansion | :first_offer => {
+    :expansion | :right => {
       subject = if row.kind == :expansion { "an expansion" } else { "a first-offer right" }
       (some(cell), some(start)) =
         (row.suites, row.start) else fail refusal("{subject} needs suites and start")
@@ -318,7 +318,7 @@ fn Book.add_option(edit self, row: OptionRow, rule: MonthEnd) {
 
   term = option_term(row, first)
   granted = if row.granted is some(date) { days.from_date(date) } else { under.granted }
-  option = if row.kind == :first_offer {
+  option = if row.kind == :right {
     first_offer_right(row, depends_on, term, granted)
   } else {
     option_with_notice(row, depends_on, notice_window(row, notice_anchor, rule), granted)
@@ -370,7 +370,7 @@ fn first_offer_right(
   }
 
   Option {
-    kind: :first_offer(Right { reply_days, free_days: row.free_days }),
+    kind: :right(Right { reply_days, free_days: row.free_days }),
     window: Window { opens: none, closes: term.last },
     depends_on,
     notice: none,
@@ -426,7 +426,7 @@ fn span(first: Day, last: Day) -> Span {
 }
 
 fn option_term(row: OptionRow, first: Day) -> Span {
-  claim if succeeds { result.first == first and has_right_end(result, row) }
+  claim if succeeds { result.first == first and has_correct_end(result, row) }
 
   match (row.months, row.end) {
     (some(0), none) => fail refusal("months can't be 0")
@@ -437,7 +437,7 @@ fn option_term(row: OptionRow, first: Day) -> Span {
 }
 
 fn notice_window(row: OptionRow, anchor: Day, rule: MonthEnd) -> Window {
-  claim if succeeds { is_right_window(result, row, anchor, rule) }
+  claim if succeeds { is_correct_window(result, row, anchor, rule) }
 
   closes_months = row.closes_months else panic("only a right's row has no closes_months")
   closes = months.before(anchor, closes_months, rule)
@@ -450,7 +450,7 @@ fn notice_window(row: OptionRow, anchor: Day, rule: MonthEnd) -> Window {
 }
 
 fn notice_day(row: OptionRow, window: Window, granted: Day) -> Day? {
-  claim if succeeds { is_right_notice(result, row, window) }
+  claim if succeeds { is_correct_notice(result, row, window) }
 
   date = try row.exercised
   day = day_since_grant("notice", date, granted)
@@ -464,7 +464,7 @@ fn notice_day(row: OptionRow, window: Window, granted: Day) -> Day? {
 }
 
 fn waiver_day(row: OptionRow, granted: Day) -> Day? {
-  claim if succeeds { is_right_waiver(result, row) }
+  claim if succeeds { is_correct_waiver(result, row) }
 
   date = try row.waived
   day = day_since_grant("waiver", date, granted)

@@ -62,33 +62,33 @@ spec fn Book.are_dependencies(self, depends_on: [Size], row: OptionRow) -> Bool 
 // All of an option that doesn't turn on looking up a name.
 spec fn follows_from(promise: Promise, row: OptionRow, under: Promise, rule: MonthEnd) -> Bool {
   option = promise.option else return false
-  has_right_start = match row.kind {
+  has_correct_start = match row.kind {
     :renewal => promise.suites == under.suites and promise.term.first == under.term.last + 1
-    :expansion | :first_offer => row.start == days.to_date(promise.term.first)
+    :expansion | :right => row.start == days.to_date(promise.term.first)
   }
 
   anchor = if row.kind == :renewal { under.term.last } else { promise.term.first }
-  has_right_window = if row.kind == :first_offer {
+  has_correct_window = if row.kind == :right {
     option.window.closes == promise.term.last and option.notice is none
   } else {
-    is_right_window(option.window, row, anchor, rule)
+    is_correct_window(option.window, row, anchor, rule)
   }
 
-  has_right_grant = if row.granted is some(date) {
+  has_correct_grant = if row.granted is some(date) {
     days.to_date(promise.granted) == date
   } else {
     promise.granted == under.granted
   }
 
   promise.tenant == under.tenant
-    and is_right_kind(option.kind, row)
-    and has_right_start
-    and has_right_end(promise.term, row)
-    and has_right_window
-    and has_right_grant
+    and is_correct_kind(option.kind, row)
+    and has_correct_start
+    and has_correct_end(promise.term, row)
+    and has_correct_window
+    and has_correct_grant
     and follows_its_grant(option, promise.granted)
-    and is_right_notice(option.notice, row, option.window)
-    and is_right_waiver(option.waiver, row)
+    and is_correct_notice(option.notice, row, option.window)
+    and is_correct_waiver(option.waiver, row)
 }
 
 // **Nothing settles an option or a right before it's granted:** no notice, no waiver, and no end of
@@ -99,22 +99,21 @@ spec fn follows_its_grant(option: Option, granted: Day) -> Bool {
     and not (option.waiver is some(day) and day < granted)
 }
 
-spec fn is_right_kind(kind: promises.Kind, row: OptionRow) -> Bool {
+spec fn is_correct_kind(kind: promises.Kind, row: OptionRow) -> Bool {
   match kind {
     :renewal => row.kind == :renewal
     :expansion => row.kind == :expansion
-    :first_offer(right) => row.kind == :first_offer
-      and row.reply_days == right.reply_days
-      and row.free_days == right.free_days
+    :right(right) =>
+      row.kind == :right and row.reply_days == right.reply_days and row.free_days == right.free_days
   }
 }
 
-spec fn has_right_end(term: Span, row: OptionRow) -> Bool {
+spec fn has_correct_end(term: Span, row: OptionRow) -> Bool {
   length = row.months else return row.end == days.to_date(term.last)
   row.end is none and months.is_term(term.first, term.last, length)
 }
 
-spec fn is_right_window(window: Window, row: OptionRow, anchor: Day, rule: MonthEnd) -> Bool {
+spec fn is_correct_window(window: Window, row: OptionRow, anchor: Day, rule: MonthEnd) -> Bool {
   closes_months = row.closes_months else return false
   if not months.is_before(window.closes, anchor, closes_months, rule) { return false }
   count = row.opens_months else return window.opens is none
@@ -122,13 +121,13 @@ spec fn is_right_window(window: Window, row: OptionRow, anchor: Day, rule: Month
 }
 
 // No notice is lost or made up, or is outside its window.
-spec fn is_right_notice(notice: Day?, row: OptionRow, window: Window) -> Bool {
+spec fn is_correct_notice(notice: Day?, row: OptionRow, window: Window) -> Bool {
   day = notice else return row.exercised is none
   row.exercised == days.to_date(day) and (window.opens else day) <= day <= window.closes
 }
 
 // No waiver is lost or made up, or comes before its row's notice.
-spec fn is_right_waiver(waiver: Day?, row: OptionRow) -> Bool {
+spec fn is_correct_waiver(waiver: Day?, row: OptionRow) -> Bool {
   day = waiver else return row.waived is none
   row.waived == days.to_date(day)
     and not (row.exercised is some(notice) and days.to_date(day) < notice)
@@ -159,7 +158,8 @@ pub proof fn let_suite_is_taken(
   require book.has_lease(row),
     outlook.promises == book.promises,
     spelling.split_list(row.suites).has(name)
-  require book.find_suite(name) is some(suite) and availability.is_right(offer, outlook, suite)
+  require book.find_suite(name) is some(suite)
+    and availability.is_correct_period(offer, outlook, suite)
   require row.start <= days.to_date(offer.days.last), days.to_date(offer.days.first) <= row.end
   claim offer.verdict is :taken
 
@@ -193,8 +193,8 @@ pub proof fn right_lasts_its_term(
   at: Size,
 ) {
   require book.has_option(row, rule), outlook.promises == book.promises
-  require row.kind == :first_offer, book.position(row.id) == at
-  claim book.promises[at].is_first_offer() and outlook.standings[at] is not :firm
+  require row.kind == :right, book.position(row.id) == at
+  claim book.promises[at].is_a_right() and outlook.standings[at] is not :firm
   claim book.promises[at].option is some(option)
     and (outlook.standings[at] is :live(_))
       == (outlook.today <= book.promises[at].term.last

@@ -23,8 +23,8 @@ spec fn compete(outlook: Outlook, a: Int, b: Int, suite: SuiteId, day: Int) -> B
 // one that was granted by the last day of its latest clearing of the suite.
 pub spec fn should_yield(outlook: Outlook, suite: SuiteId, at: Int, rival: Promise) -> Bool {
   promise = outlook.promises.get(at) else return false
-  promise.is_first_offer()
-    and (rival.is_first_offer()
+  promise.is_a_right()
+    and (rival.is_a_right()
       or rival.granted < promise.granted
       or first_offers.is_cleared_since(
         outlook.offers.history(at, suite),
@@ -144,8 +144,8 @@ fn yields(outlook: Outlook, suite: SuiteId, at: Size, rival: Promise) -> Bool {
   claim result == should_yield(outlook, suite, at, rival)
 
   promise = outlook.promises[at]
-  if not promise.is_first_offer() { return false }
-  if rival.is_first_offer() or rival.granted < promise.granted { return true }
+  if not promise.is_a_right() { return false }
+  if rival.is_a_right() or rival.granted < promise.granted { return true }
   history = outlook.offers.history(at, suite)
   first_offers.end_of_latest_clearing(history, outlook.today) is some(last)
     and rival.granted <= last

@@ -56,7 +56,7 @@ test "a firm claim can't be waived" {
 fn right() -> Promise {
   var promise = option(199)
   if edit promise.option is some(terms) {
-    terms.kind = :first_offer(Right { reply_days: 5, free_days: 10 })
+    terms.kind = :right(Right { reply_days: 5, free_days: 10 })
   }
 
   promise

@@ -18,7 +18,7 @@ spec fn would_be_firm(promise: Promise, firm_from: [Day?], day: Day) -> Bool {
 }
 
 // An option that's waived in time is never firm. Any other is firm as soon as it can be.
-spec fn is_right(first: Day?, promise: Promise, firm_from: [Day?]) -> Bool {
+spec fn is_first_firm_day(first: Day?, promise: Promise, firm_from: [Day?]) -> Bool {
   if promise.option?.waiver is some(waived) {
     return first is none and not would_be_firm(promise, firm_from, waived)
   }
@@ -28,16 +28,16 @@ spec fn is_right(first: Day?, promise: Promise, firm_from: [Day?]) -> Bool {
   }
 }
 
-pub spec fn are_right(firm_from: [Day?], promises: [Promise]) -> Bool {
+pub spec fn are_first_firm_days(firm_from: [Day?], promises: [Promise]) -> Bool {
   firm_from.size == promises.size
-    and every at, promise in promises { is_right(firm_from[at], promise, firm_from) }
+    and every at, promise in promises { is_first_firm_day(firm_from[at], promise, firm_from) }
 }
 
 // Returns none if the promise is never firm. `earlier` has this day for each promise before it.
 pub fn first_firm_day(promise: Promise, earlier: [Day?]) -> Day? {
   claim fails
     == (promise.option?.waiver is some(waived) and would_be_firm(promise, earlier, waived))
-  claim if succeeds { is_right(result, promise, earlier) }
+  claim if succeeds { is_first_firm_day(result, promise, earlier) }
 
   option = promise.option else return days.first_day
   var first = try option.notice

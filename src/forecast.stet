@@ -98,7 +98,7 @@ spec fn is_over_by(now: Outlook, at: Int, day: Int) -> Bool {
 // **An "after" date is never too early.** With no more notice, nobody could claim the suite for any
 // of the period's days, in any report for a day after it. One that's called free stays so too.
 pub proof fn is_free_after_its_date(now: Outlook, later: Outlook, suite: SuiteId, period: Period) {
-  require availability.is_right(period, now, suite),
+  require availability.is_correct_period(period, now, suite),
     leads_to(now, later),
     no_notice_comes(now, later)
   require period.verdict is :free or (period.verdict is :needs_waivers(date) and date < later.today)
@@ -126,7 +126,7 @@ pub proof fn is_held_through_its_date(
   suite: SuiteId,
   period: Period,
 ) {
-  require availability.is_right(period, now, suite),
+  require availability.is_correct_period(period, now, suite),
     leads_to(now, later),
     no_waiver_comes(now, later)
   require period.verdict is :needs_waivers(date) and later.today <= date
@@ -149,11 +149,11 @@ pub proof fn rights_yield_to_a_timely_lease(
   lease: Promise,
   at: Size,
 ) {
-  require availability.is_right(period, now, suite),
+  require availability.is_correct_period(period, now, suite),
     leads_to(now, later),
     no_offer_is_sent(now, later, suite)
   require period.verdict is :sign_by(date) and lease.granted <= date
-  require availability.has_claim(period.days, later, suite, at), later.promises[at].is_first_offer()
+  require availability.has_claim(period.days, later, suite, at), later.promises[at].is_a_right()
   claim clashes.should_yield(later, suite, at, lease)
 
   history = later.offers.history(at, suite)

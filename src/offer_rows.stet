@@ -19,18 +19,18 @@ spec fn is_offer_of(row: OfferRow, book: Book, at: Int, suite: SuiteId, offer: F
     and book.find_suite(name) == suite
     and promise.suites.has(suite)
     and promise.granted <= offer.sent
-    and has_right_dates(offer, row, right)
+    and has_correct_dates(offer, row, right)
 }
 
-spec fn has_right_dates(offer: FirstOffer, row: OfferRow, right: Right) -> Bool {
+spec fn has_correct_dates(offer: FirstOffer, row: OfferRow, right: Right) -> Bool {
   first_free_day = offer.declined else (offer.deadline + 1)
-  has_right_decline = if offer.declined is some(day) {
+  has_correct_decline = if offer.declined is some(day) {
     row.declined == days.to_date(day)
   } else {
     row.declined is none
   }
 
-  has_right_clearing = if offer.free_through is some(last) {
+  has_correct_clearing = if offer.free_through is some(last) {
     right.free_days is some(count) and count == last - first_free_day + 1
   } else {
     right.free_days is none
@@ -38,8 +38,8 @@ spec fn has_right_dates(offer: FirstOffer, row: OfferRow, right: Right) -> Bool 
 
   days.to_date(offer.sent) == row.sent
     and offer.deadline == offer.sent + right.reply_days
-    and has_right_decline
-    and has_right_clearing
+    and has_correct_decline
+    and has_correct_clearing
 }
 
 spec fn has_row(log: OfferLog, row: OfferRow, book: Book) -> Bool {
@@ -125,7 +125,7 @@ fn not_its_suite(row: Row<OfferRow>) -> Mistake {
 }
 
 fn offer_of(row: Row<OfferRow>, right: Right) -> FirstOffer {
-  claim if succeeds { has_right_dates(result, row.cells, right) }
+  claim if succeeds { has_correct_dates(result, row.cells, right) }
 
   Row { place, cells } = row
   sent = days.from_date(cells.sent)

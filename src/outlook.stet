@@ -18,16 +18,23 @@ pub type Outlook {
   pub readonly offers: OfferLog,
 }
   claim @standings.size == @promises.size and is_in_order(@promises)
-  claim every at, promise in @promises { is_right(@standings[at], promise, @standings, @today) }
   claim every at, promise in @promises {
-    has_right_deadline(@standings[at], promise, @standings, @today)
+    is_correct_standing(@standings[at], promise, @standings, @today)
+  }
+  claim every at, promise in @promises {
+    has_correct_deadline(@standings[at], promise, @standings, @today)
   }
   claim every standing in @standings { is_current(standing, @today) }
 
 // **When an option lapses.** It does so once it's waived, once its window has passed with no
 // notice, or once something that it depends on has lapsed, and for no other reason. A lease never
 // does.
-spec fn is_right(standing: Standing, promise: Promise, all: [Standing], today: Day) -> Bool {
+spec fn is_correct_standing(
+  standing: Standing,
+  promise: Promise,
+  all: [Standing],
+  today: Day,
+) -> Bool {
   option = promise.option else return standing is :firm
   has_notice = option.notice is some(given) and given <= today
   is_waived = option.waiver is some(waived) and waived <= today
@@ -41,7 +48,7 @@ spec fn is_right(standing: Standing, promise: Promise, all: [Standing], today: D
 
 // **The "live through" date** is the first deadline that has still to be met: the close of the
 // option's own window, unless it's had notice, or the date of a live option that it depends on.
-spec fn has_right_deadline(
+spec fn has_correct_deadline(
   standing: Standing,
   promise: Promise,
   all: [Standing],
@@ -82,8 +89,8 @@ pub fn Outlook.new(
 
 fn standing_of(promise: Promise, earlier: [Standing], today: Day) -> Standing {
   proved require every standing in earlier { is_current(standing, today) }
-  claim is_right(result, promise, earlier, today) and is_current(result, today)
-  claim has_right_deadline(result, promise, earlier, today)
+  claim is_correct_standing(result, promise, earlier, today) and is_current(result, today)
+  claim has_correct_deadline(result, promise, earlier, today)
 
   option = promise.option else return :firm
   if option.waiver is some(day) and day <= today { return :lapsed(:waived(day)) }
@@ -124,7 +131,7 @@ pub spec fn Outlook.is_claim_on(self, at: Int, suite: SuiteId) -> Bool {
   0 <= at < @promises.size
     and @standings[at] is not :lapsed(_)
     and @promises[at].suites.has(suite)
-    and not (@promises[at].is_first_offer() and @stage(at, suite) is :cleared_for_good)
+    and not (@promises[at].is_a_right() and @stage(at, suite) is :cleared_for_good)
 }
 
 // Says whether these are the positions of all the claims on the suite, each once.
@@ -140,7 +147,7 @@ pub fn Outlook.claims_on(self, suite: SuiteId) -> List<Size> {
   var found = List<Size>()
   for at, promise in @promises {
     if not promise.suites.has(suite) or @standings[at] is :lapsed(_) { continue }
-    if promise.is_first_offer() and @stage(at, suite) is :cleared_for_good { continue }
+    if promise.is_a_right() and @stage(at, suite) is :cleared_for_good { continue }
     found.push(at)
   }
 

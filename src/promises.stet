@@ -16,12 +16,12 @@ pub data Promise {
 
 // A right of first offer is an option that never has notice, and whose window closes on its term's
 // last day. So it's waived, and lapses, as any other does.
-pub type Kind = renewal | expansion | first_offer(Right)
+pub type Kind = renewal | expansion | right(Right)
 
 pub table Kind.text(self) -> Str {
-  :renewal        => "renewal"
-  :expansion      => "expansion"
-  :first_offer(_) => "first-offer"
+  :renewal   => "renewal"
+  :expansion => "expansion"
+  :right(_)  => "first-offer"
 }
 
 pub type DayCount = Int where it >= 1
@@ -32,10 +32,10 @@ pub data Right {
 }
 
 pub fn Promise.right(self) -> Right? {
-  if @option?.kind is some(:first_offer(right)) { right } else { none }
+  if @option?.kind is some(:right(right)) { right } else { none }
 }
 
-pub fn Promise.is_first_offer(self) -> Bool { @right() is not none }
+pub fn Promise.is_a_right(self) -> Bool { @right() is not none }
 
 pub data Option {
   kind: Kind,

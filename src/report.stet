@@ -35,7 +35,7 @@ pub fn Report.heading(self, rule: MonthEnd, real_today: Day) -> Text {
     }
 
     for suite in promise.suites {
-      if option.kind is :expansion | :first_offer(_)
+      if option.kind is :expansion | :right(_)
           and @book.suite_list is none
           and not leased.has(suite) {
         text.add(
@@ -53,7 +53,7 @@ pub fn Report.windows(self) -> Text {
   var rows = List<(Day, List<Text>)>()
   for at, promise in @outlook.promises {
     option = promise.option else continue
-    if promise.is_first_offer() { continue }
+    if promise.is_a_right() { continue }
     suites = promise.suites.map(suite => copy @book.suite_name(suite)).join(", ")
     rows.push(
       (
@@ -82,7 +82,7 @@ fn Report.rows_of_rights(self) -> List<List<Text>> {
   var rows = List<List<Text>>()
   for at, promise in @outlook.promises {
     option = promise.option else continue
-    :first_offer(right) = option.kind else continue
+    :right(right) = option.kind else continue
     for suite in promise.suites {
       rows.push([
         promise.id,
@@ -199,7 +199,7 @@ pub fn Report.suites(self, min_days: DayCount) -> Text {
 
 // Answers whether one offer is safe, and lists whoever is in its way, the most senior first.
 pub fn Report.offer(self, suite: SuiteId, period: Period) -> Text {
-  proved require availability.is_right(period, @outlook, suite)
+  proved require availability.is_correct_period(period, @outlook, suite)
 
   answer: Text = match period.verdict {
     :free => "safe to offer."
@@ -263,7 +263,7 @@ fn Report.grant(self, at: Size) -> Text {
 fn Report.holder(self, at: Size) -> Text {
   promise = @outlook.promises[at]
   option = promise.option else return "{@tenant(promise)} (lease {promise.id})"
-  right = if promise.is_first_offer() {
+  description = if promise.is_a_right() {
     "{option.kind.text()} right"
   } else if @outlook.standings[at] is :firm {
     "exercised {option.kind.text()}"
@@ -271,7 +271,7 @@ fn Report.holder(self, at: Size) -> Text {
     "{option.kind.text()} option"
   }
 
-  "{@tenant(promise)} ({right} {promise.id})"
+  "{@tenant(promise)} ({description} {promise.id})"
 }
 
 fn Report.waiver(self, at: Size) -> Text {

@@ -13,7 +13,7 @@ LeaseRow is csv.Csv
 pub table RowKind | word: Str {
   renewal         | "renewal"
   expansion       | "expansion"
-  first_offer     | "first-offer"
+  right           | "first-offer"
 }
 
 RowKind is Shown {
@@ -48,7 +48,7 @@ pub data OptionRow {
   reply_days: DayCount?,
   free_days: DayCount?,
 }
-  where kind == :first_offer or closes_months is not none,
+  where kind == :right or closes_months is not none,
     "closes_months: is empty, but must be a whole number"
 
 OptionRow is csv.Csv

@@ -59,7 +59,7 @@ test "a bad cell is reported with its line and column" {
     == "2: suites: can't be blank, or have a line break or a control character"
   expect mistake(:terms, terms_header + "L1,Ash,400")
     == "2: a row has a different number of cells than the header"
-  kind = each("break", "", "first_offer", "Renewal\u{a0}")
+  kind = each("break", "", "first_offer", "right", "Renewal\u{a0}")
   expect mistake(:options, options_header + "R1,{kind},L1,,,,60,,,9,,,")
     == "2: kind: must be one of the allowed values (renewal, expansion, first-offer)"
   expect mistake(:options, options_header + "R1,renewal,L1,,,,60,,,-9,,,")
@@ -70,7 +70,7 @@ test "a bad cell is reported with its line and column" {
 
 test "a kind is read whichever of its letters are capitals" (is_capital: [Bool; 11]) {
   (kind, name) =
-    each((RowKind.renewal, "renewal"), (:expansion, "expansion"), (:first_offer, "first-offer"))
+    each((RowKind.renewal, "renewal"), (:expansion, "expansion"), (:right, "first-offer"))
   capital_i = each("I", "İ")
   var cell = ""
   for at, c in name.char_list() {

@@ -10,7 +10,7 @@ pub data Row {
 }
 
 // **The harm that joining must never do** is to offer days that someone could claim. Under "now"
-// nobody could, and under a date, that date is right for whoever could.
+// nobody could, and under a date, that date holds for whoever could.
 spec fn is_safe(verdict: Verdict, span: Span, outlook: Outlook, suite: SuiteId) -> Bool {
   every at: Size, day: Int {
     if span.first <= day <= span.last and outlook.could_claim(at, suite, day) {
@@ -23,7 +23,7 @@ spec fn allows(verdict: Verdict, outlook: Outlook, suite: SuiteId, at: Size) -> 
   match verdict {
     :free => false
     :needs_waivers(after) => outlook.promises.get(at) is some(promise)
-      and not promise.is_first_offer()
+      and not promise.is_a_right()
       and outlook.standings.get(at) is some(:live(through))
       and through <= after
     :sign_by(date) => availability.is_cleared(outlook, suite, at)
@@ -52,9 +52,9 @@ pub fn for_suite(outlook: Outlook, suite: SuiteId, min_days: DayCount) -> List<R
       and every row in result { row.days == row.period.days }
   }
 
-  // A row shows what's right for its first period, and promises no more than is true of the rest.
+  // A row shows what's true of its first period, and promises no more than is true of the rest.
   claim every row in result {
-    availability.is_right(row.period, outlook, suite)
+    availability.is_correct_period(row.period, outlook, suite)
       and row.days.first == row.period.days.first
       and row.days.last >= row.period.days.last
   }
@@ -137,7 +137,7 @@ fn join_short(periods: [Period], min_days: DayCount) -> List<Row> {
 }
 
 // Says whether a row would still be true if it took in the days below it. One that's on offer has
-// to name all their claims already, which makes its date right for them too.
+// to name all their claims already, which makes its date hold for them too.
 fn stays_true(above: Period, below: Period) -> Bool {
   claim result == can_stand_for(above, below)
 

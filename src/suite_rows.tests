@@ -70,14 +70,14 @@ test "a short row is judged against the row that it would join" {
 
 test "a short row with a claim that isn't named stays, and later ones join it by the same rule" {
   var periods = List<Period>()
-  is_rights = each(false, true)
+  are_rights = each(false, true)
   claims: List<List<Size>> = [[1, 2], [2], [2, 3], [3], [], [2], [1, 2]]
   for first, named in claims {
     span = Span { first, last: first }
     var period = period_with(:free, span)
-    if is_rights { period.rights = named } else { period.live = named }
+    if are_rights { period.rights = named } else { period.live = named }
     if not named.is_empty() {
-      period.verdict = if is_rights { :sign_by(5) } else { :needs_waivers(5) }
+      period.verdict = if are_rights { :sign_by(5) } else { :needs_waivers(5) }
     }
 
     periods.push(period)
