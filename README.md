@@ -180,7 +180,7 @@ so in a forecast `suites` can call a suite free while an option is live today.
 - With a suite list, every suite of every lease, option and right is on it. The list has just the suites
   that its rows name, one for each row.
 
-**Proved of options and rights** (src/outlook.stet, src/first_offers.stet, src/offer_rows.stet,
+**Proved of options and rights** (src/outlook.stet, src/holder_offers.stet, src/holder_offer_rows.stet,
 src/forecast.stet):
 - An option lapses if it's waived, if the last day of its window has passed with no notice, or if one
   that it depends on has lapsed. It lapses for no other reason.

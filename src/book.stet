@@ -81,7 +81,7 @@ pub fn Book.find_suite(self, name: Str) -> SuiteId? {
 }
 
 pub fn Book.find_promise(self, id: Str) -> Size? {
-  // An offer's right is found just as an option's dependencies are.
+  // The right in an offer to its holder is found just as an option's dependencies are.
   claim result == @position(id)
 
   @positions.get(spelling.key(id))

@@ -1,7 +1,7 @@
 // Finds the days on which a suite is promised to two tenants, and compares their claims.
 import ./book { Book }
 import ./days { Span }
-import ./first_offers
+import ./holder_offers
 import ./outlook { Outlook }
 import ./promises { Promise, SuiteId }
 
@@ -26,8 +26,8 @@ pub spec fn should_yield(outlook: Outlook, suite: SuiteId, at: Int, rival: Promi
   promise.is_a_right()
     and (rival.is_a_right()
       or rival.granted < promise.granted
-      or first_offers.is_cleared_since(
-        outlook.offers.history(at, suite),
+      or holder_offers.is_cleared_since(
+        outlook.offers_to_holders.history(at, suite),
         rival.granted,
         outlook.today,
       ))
@@ -146,8 +146,8 @@ fn yields(outlook: Outlook, suite: SuiteId, at: Size, rival: Promise) -> Bool {
   promise = outlook.promises[at]
   if not promise.is_a_right() { return false }
   if rival.is_a_right() or rival.granted < promise.granted { return true }
-  history = outlook.offers.history(at, suite)
-  first_offers.end_of_latest_clearing(history, outlook.today) is some(last)
+  history = outlook.offers_to_holders.history(at, suite)
+  holder_offers.end_of_latest_clearing(history, outlook.today) is some(last)
     and rival.granted <= last
 }
 

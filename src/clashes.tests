@@ -1,5 +1,5 @@
 import ./days { Day }
-import ./first_offers { FirstOffer, OfferLog }
+import ./holder_offers { HolderOffer, HolderOfferLog }
 import ./helpers { lease, option }
 import ./promises { Right, TenantId }
 
@@ -64,9 +64,9 @@ fn right() -> Promise {
 
 // Says whether that right clashes with a rival's lease, when none of these offers has had a reply.
 fn right_clashes(sent: [Day], signed: Day, today: Day) -> Bool {
-  var log = OfferLog.new()
+  var log = HolderOfferLog.new()
   for day in sent {
-    log.add(0, suite, FirstOffer {
+    log.add(0, suite, HolderOffer {
       sent: day,
       deadline: day + 5,
       declined: none,

@@ -5,18 +5,19 @@ import ./book { Book }
 import ./clashes
 import ./days { Day }
 import ./firmness
-import ./first_offers
+import ./holder_offers
 import ./outlook { Outlook }
 import ./promises { Promise, SuiteId }
 
 // Says whether `later` is a report on the same promises, for the same day or a later one. Its files
-// may have any decisions and offers that were made in between.
+// may have any decisions, and offers to holders, that were made in between.
 pub spec fn leads_to(now: Outlook, later: Outlook) -> Bool {
   now.today <= later.today
     and now.promises.size == later.promises.size
     and every at, promise in now.promises { is_same_as_of(promise, later.promises[at], now.today) }
     and every at: Size, suite: SuiteId {
-      first_offers.stage_on(later.offers.history(at, suite), now.today) == now.stage(at, suite)
+      holder_offers.stage_on(later.offers_to_holders.history(at, suite), now.today)
+        == now.stage(at, suite)
     }
 }
 
@@ -51,9 +52,11 @@ pub spec fn no_waiver_comes(now: Outlook, later: Outlook) -> Bool {
   }
 }
 
-pub spec fn no_offer_is_sent(now: Outlook, later: Outlook, suite: SuiteId) -> Bool {
+pub spec fn no_holder_offer_is_sent(now: Outlook, later: Outlook, suite: SuiteId) -> Bool {
   every at: Size {
-    every offer in later.offers.history(at, suite) { not (now.today < offer.sent <= later.today) }
+    every offer in later.offers_to_holders.history(at, suite) {
+      not (now.today < offer.sent <= later.today)
+    }
   }
 }
 
@@ -115,7 +118,11 @@ pub proof fn is_free_after_its_date(now: Outlook, later: Outlook, suite: SuiteId
   prove every at in 0..later.promises.size {
     now.stage(at, suite) is not :cleared_for_good or later.stage(at, suite) is :cleared_for_good
   } by {
-    first_offers.stays_cleared_for_good(later.offers.history(at, suite), now.today, later.today)
+    holder_offers.stays_cleared_for_good(
+      later.offers_to_holders.history(at, suite),
+      now.today,
+      later.today,
+    )
   }
 }
 
@@ -151,17 +158,17 @@ pub proof fn rights_yield_to_a_timely_lease(
 ) {
   require availability.is_correct_period(period, now, suite),
     leads_to(now, later),
-    no_offer_is_sent(now, later, suite)
+    no_holder_offer_is_sent(now, later, suite)
   require period.verdict is :sign_by(date) and lease.granted <= date
   require availability.has_claim(period.days, later, suite, at), later.promises[at].is_a_right()
   claim clashes.should_yield(later, suite, at, lease)
 
-  history = later.offers.history(at, suite)
+  history = later.offers_to_holders.history(at, suite)
   stays_lapsed(now, later, at)
-  first_offers.stays_cleared_for_good(history, now.today, later.today)
+  holder_offers.stays_cleared_for_good(history, now.today, later.today)
   prove availability.has_claim(period.days, now, suite, at)
   prove period.rights.has(at)
-  first_offers.clearing_is_remembered(history, now.today, later.today, lease.granted)
+  holder_offers.clearing_is_remembered(history, now.today, later.today, lease.granted)
 }
 
 // No notice brings back an option that has lapsed, since none can come after its window.

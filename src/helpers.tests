@@ -44,6 +44,6 @@ pub fn mistake_from<T>(read_file: fn() -> T fails Mistake) -> Text {
 pub const terms_header = "id,tenant,suites,start,end,signed\n"
 pub const options_header = "id,kind,under,depends_on,suites,start,months,end,opens_months,closes_months,granted,exercised,waived\n"
 pub const rights_header = options_header.replace("\n", ",reply_days,free_days\n")
-pub const offers_header = "right,suite,sent,declined\n"
+pub const holder_offers_header = "right,suite,sent,declined\n"
 
 pub const stray_quote_message = "a quoted cell may have another row inside it. Look for a stray quote, or else put the note on one line"

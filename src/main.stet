@@ -9,8 +9,8 @@ import ./availability
 import ./book { Book }
 import ./clashes
 import ./days { Date, Day, Span }
-import ./first_offers { OfferLog }
-import ./offer_rows
+import ./holder_offers { HolderOfferLog }
+import ./holder_offer_rows
 import ./outlook { Outlook }
 import ./promises { DayCount, SuiteId }
 import ./python_calendar { MonthEnd }
@@ -33,7 +33,7 @@ type Command =
   | windows  // list each option's notice window and status
   | clashes  // find suites that are promised to two tenants, and exit with 1 if there are any
   | suites(Suites)  // list when each suite can safely be offered, and whose waiver is needed
-  | offer(suite: Text, Offer)  // check one offer, and exit with 1 unless it's safe
+  | offer(suite: Text, OfferedTerm)  // check one offer, and exit with 1 unless it's safe
 
 data Suites {
   min_days: DayCount = 1,  // join a row of fewer days to the one above, if that stays true
@@ -41,12 +41,12 @@ data Suites {
 
 Suites is cli.Cli { min_days as "--min-days N" }
 
-data Offer {
+data OfferedTerm {
   from: Date,   // the first day of the term that's offered
   until: Date,  // its last day
 } where from <= until, "--until is before --from"
 
-Offer is cli.Cli { from as "--from DATE", until as "--until DATE" }
+OfferedTerm is cli.Cli { from as "--from DATE", until as "--until DATE" }
 
 Arguments is cli.Cli {
   as_of as "--as-of DATE", month_end as "--month-end", command as "COMMAND"
@@ -61,7 +61,7 @@ fn read_sheet(file: cli.File) -> Text {
   io.read_text(file.path()) catch e { fail Failure { message: "{e.unquoted()}" } }
 }
 
-fn read_files(arguments: Arguments) -> (Book, OfferLog) {
+fn read_files(arguments: Arguments) -> (Book, HolderOfferLog) {
   terms = read_sheet(arguments.terms)
   options = read_sheet(arguments.options)
   {
@@ -72,13 +72,13 @@ fn read_files(arguments: Arguments) -> (Book, OfferLog) {
     }
 
     book = Book.read(terms, options, arguments.month_end, list)
-    offers = if arguments.first_offers is some(file) {
-      offer_rows.read(read_sheet(file), book)
+    offers_to_holders = if arguments.first_offers is some(file) {
+      holder_offer_rows.read(read_sheet(file), book)
     } else {
-      OfferLog.new()
+      HolderOfferLog.new()
     }
 
-    (book, offers)
+    (book, offers_to_holders)
   } catch Mistake(mistake) {
     file = match mistake.place.sheet {
       :terms => arguments.terms.text()
@@ -99,13 +99,13 @@ fn local_today() -> Day {
 }
 
 fn run(arguments: Arguments) -> Answer {
-  (book, offers) = read_files(arguments)
-  answer_for(arguments, book, offers, local_today())
+  (book, offers_to_holders) = read_files(arguments)
+  answer_for(arguments, book, offers_to_holders, local_today())
 }
 
 // Says whether anyone could claim the suite, as things stand, on one of the offered days. A right
 // can't while it's cleared.
-spec fn is_claimed(now: Outlook, suite: SuiteId, offer: Offer) -> Bool {
+spec fn is_claimed(now: Outlook, suite: SuiteId, offer: OfferedTerm) -> Bool {
   any at: Size, day: Int {
     offer.from.day_number() <= day <= offer.until.day_number()
       and now.could_claim(at, suite, day)
@@ -113,20 +113,25 @@ spec fn is_claimed(now: Outlook, suite: SuiteId, offer: Offer) -> Bool {
   }
 }
 
-fn answer_for(arguments: Arguments, book: Book, offers: OfferLog, today: Day) -> Answer {
+fn answer_for(
+  arguments: Arguments,
+  book: Book,
+  offers_to_holders: HolderOfferLog,
+  today: Day,
+) -> Answer {
   // **For today or a later day, an offer never passes while it could be claimed today.**
   claim if succeeds
       and arguments.command is :offer(name, offer)
       and book.find_suite(name) is some(suite)
       and not (arguments.as_of is some(date) and date.day_number() < today)
-      and is_claimed(Outlook.new(book.promises, today, offers), suite, offer) {
+      and is_claimed(Outlook.new(book.promises, today, offers_to_holders), suite, offer) {
     result.has_conflict
   }
 
   outlook = Outlook.new(
     book.promises,
     if arguments.as_of is some(date) { days.from_date(date) } else { today },
-    offers,
+    offers_to_holders,
   )
   report = Report.new(book, outlook)
   (body, has_conflict) = match arguments.command {
@@ -148,7 +153,7 @@ fn answer_for(arguments: Arguments, book: Book, offers: OfferLog, today: Day) ->
       if period.verdict.allows_offer()
           and outlook.today > today
           and not availability.check_offer(
-            Outlook.new(book.promises, today, offers),
+            Outlook.new(book.promises, today, offers_to_holders),
             suite,
             span,
           ).verdict.allows_offer() {

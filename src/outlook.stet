@@ -1,6 +1,6 @@
 // Works out where each promise stands on a given day, following options that depend on others.
 import ./days { Day }
-import ./first_offers { OfferLog, Stage }
+import ./holder_offers { HolderOfferLog, Stage }
 import ./promises { Option, Promise, SuiteId, is_in_order }
 
 pub type Standing =
@@ -15,7 +15,7 @@ pub type Outlook {
   pub readonly today: Day,
   pub readonly promises: List<Promise>,
   pub readonly standings: List<Standing>,  // There's one for each promise.
-  pub readonly offers: OfferLog,
+  pub readonly offers_to_holders: HolderOfferLog,
 }
   claim @standings.size == @promises.size and is_in_order(@promises)
   claim every at, promise in @promises {
@@ -74,17 +74,17 @@ spec fn is_current(standing: Standing, today: Day) -> Bool {
 pub fn Outlook.new(
   take promises: List<Promise>,
   today: Day,
-  take offers: OfferLog = OfferLog.new(),
+  take offers_to_holders: HolderOfferLog = HolderOfferLog.new(),
 ) -> Outlook {
   require is_in_order(promises)
   claim result.promises == old promises
     and result.today == today
-    and identical(result.offers, old offers)
+    and identical(result.offers_to_holders, old offers_to_holders)
 
   var standings = List<Standing>()
   for promise in promises { standings.push(standing_of(promise, standings, today)) }
 
-  Outlook { today, promises, standings, offers }
+  Outlook { today, promises, standings, offers_to_holders }
 }
 
 fn standing_of(promise: Promise, earlier: [Standing], today: Day) -> Standing {
@@ -117,7 +117,7 @@ pub fn notice_given(option: Option, today: Day) -> Day? {
 
 // Says how far we've got with offering the suite to the holder of the right at this position.
 pub fn Outlook.stage(self, at: Size, suite: SuiteId) -> Stage {
-  first_offers.stage_on(@offers.history(at, suite), @today)
+  holder_offers.stage_on(@offers_to_holders.history(at, suite), @today)
 }
 
 // Says whether the promise at this position lets its tenant have the suite on that day, whether

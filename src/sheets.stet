@@ -1,5 +1,5 @@
 // Reads the rows of the CSV files. Each cell is checked here, and how the rows fit together is
-// checked in book.stet and offer_rows.stet.
+// checked in book.stet and holder_offer_rows.stet.
 import csv
 import ./days { Date }
 import ./months { Months }
@@ -64,8 +64,8 @@ fn may_omit(column: Str, headings: [Text]) -> Bool {
 pub data SuiteRow { suite: Name }
 SuiteRow is csv.Csv
 
-pub data OfferRow { right: Name, suite: Name, sent: Date, declined: Date? }
-OfferRow is csv.Csv
+pub data HolderOfferRow { right: Name, suite: Name, sent: Date, declined: Date? }
+HolderOfferRow is csv.Csv
 
 pub type Sheet = terms | options | suite_list | first_offers
 pub data Place { sheet: Sheet, line: Int }
@@ -79,7 +79,9 @@ pub fn read_options(text: Str) -> List<Row<OptionRow>> { read_rows<OptionRow>(:o
 
 pub fn read_suites(text: Str) -> List<Row<SuiteRow>> { read_rows<SuiteRow>(:suite_list, text) }
 
-pub fn read_offers(text: Str) -> List<Row<OfferRow>> { read_rows<OfferRow>(:first_offers, text) }
+pub fn read_holder_offers(text: Str) -> List<Row<HolderOfferRow>> {
+  read_rows<HolderOfferRow>(:first_offers, text)
+}
 
 fn read_rows<T: csv.Csv + Owned>(sheet: Sheet, text: Str) -> List<Row<T>> {
   var rows = List<Row<T>>()

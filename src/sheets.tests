@@ -6,7 +6,7 @@ pub fn count_rows(sheet: Sheet, text: Str) -> Int {
     :terms => read_leases(text).size
     :options => read_options(text).size
     :suite_list => read_suites(text).size
-    :first_offers => read_offers(text).size
+    :first_offers => read_holder_offers(text).size
   }
 }
 

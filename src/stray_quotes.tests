@@ -1,6 +1,8 @@
 // These read whole files, since it's the check and the reader together that mustn't lose a row.
 // The first tests put in stray quotes, and the rest have only real notes.
-import ./helpers { offers_header, options_header, rights_header, stray_quote_message, terms_header }
+import ./helpers {
+  holder_offers_header, options_header, rights_header, stray_quote_message, terms_header,
+}
 import ./sheets { Sheet, count_rows, mistake }
 
 // The cells of a good file of three rows, with a column of notes at this position.
@@ -9,7 +11,7 @@ fn cells_with_notes(sheet: Sheet, column: Int, note: Str) -> List<List<Text>> {
     :terms => terms_header + "L1,Ash,400,2023-07-01,2028-06-30,2023-03-01\n".repeat(3)
     :options => options_header + "R1,renewal,L1,,,,60,,,6,,,\n".repeat(3)
     :suite_list => "suite,area\n" + "400,900\n".repeat(3)
-    :first_offers => offers_header + "R1,400,2026-03-02,\n".repeat(3)
+    :first_offers => holder_offers_header + "R1,400,2026-03-02,\n".repeat(3)
   }
 
   var rows = text.lines().map(line => line.split(',').map(cell => copy cell))

@@ -2,7 +2,7 @@
 import server/scenarios { CommandResult }
 import ../helpers { options_header, terms_header }
 import ../main { clashfinder, with_files }
-import ./rights { ash_right, offer_of_410, rights_file, run_with_offers, three_leases }
+import ./rights { ash_right, offer_of_410, rights_file, run_with_holder_offers, three_leases }
 
 test "a window's last day ends at the user's own midnight" with scenarios {
   with_files(() => {
@@ -66,13 +66,13 @@ test "a forecast of an offer that's safe today too, or isn't safe even then, is 
 test "a forecast passes an offer only if its right is cleared today too" with scenarios {
   forecast = "{offer_of_410} --as-of 2027-04-02"
   with_files(three_leases, rights_file([ash_right]), () => {
-    waiting = run_with_offers(forecast, ["R1,410,2027-03-22,"])
+    waiting = run_with_holder_offers(forecast, ["R1,410,2027-03-22,"])
     expect waiting.exit_code == 1
       and waiting.stdout.ends_with(
         "not safe today, but would be on 2027-04-02 if no notice comes.\n"
       )
 
-    cleared = run_with_offers(forecast, ["R1,410,2027-03-21,"])
+    cleared = run_with_holder_offers(forecast, ["R1,410,2027-03-21,"])
     expect cleared.exit_code == 0 and cleared.stdout.contains("if signed by 2027-06-29.")
 
     expired = clashfinder("{offer_of_410} --as-of 2032-01-01")

@@ -3,7 +3,7 @@ import server/scenarios { CommandResult }
 import ../helpers { options_header, rights_header, terms_header }
 import ../main { clashfinder, with_files }
 import ./rights {
-  ash_right, declined_by_cedar, offer_of_410, rights_file, run_with_offers, three_leases,
+  ash_right, declined_by_cedar, offer_of_410, rights_file, run_with_holder_offers, three_leases,
   unanswered_by_ash,
 }
 
@@ -218,10 +218,11 @@ test "a joined row doesn't leave out a right that's cleared" with scenarios {
   rights = [ash_right, "Q1,first-offer,L3,,410,2031-12-01,2,,,,,,,5,180"]
   with_files(three_leases, rights_file(rights), () => {
     offers = [unanswered_by_ash, declined_by_cedar]
-    expect run_with_offers("suites --min-days 90 --as-of 2026-04-01", offers).stdout.contains("""
-      410    2027-01-01 to 2031-11-30  now, if signed by 2026-06-10  Ash (first-offer right R1)
-      410    2031-12-01 to 2032-01-31  now, if signed by 2026-06-10  Ash (first-offer right R1), Cedar (first-offer right Q1)
-      """)
+    expect run_with_holder_offers("suites --min-days 90 --as-of 2026-04-01", offers).stdout
+      .contains("""
+        410    2027-01-01 to 2031-11-30  now, if signed by 2026-06-10  Ash (first-offer right R1)
+        410    2031-12-01 to 2032-01-31  now, if signed by 2026-06-10  Ash (first-offer right R1), Cedar (first-offer right Q1)
+        """)
   })
 }
 

@@ -1,6 +1,6 @@
 // Rights of first offer, and our offers to their holders, in each of the four reports.
 import server/scenarios { CommandResult }
-import ../helpers { offers_header, rights_header, terms_header }
+import ../helpers { holder_offers_header, rights_header, terms_header }
 import ../main { clashfinder, with_files }
 
 pub const three_leases = terms_header + """
@@ -19,8 +19,8 @@ pub const declined_by_cedar = "Q1,410,2026-03-13,2026-03-16"
 
 pub fn rights_file(rows: [Str]) -> Text { rights_header + rows.join("\n") }
 
-pub fn run_with_offers(arguments: Str, offers: [Str]) -> CommandResult {
-  scenarios.write_file("offers.csv", offers_header + offers.join("\n"))
+pub fn run_with_holder_offers(arguments: Str, offers: [Str]) -> CommandResult {
+  scenarios.write_file("offers.csv", holder_offers_header + offers.join("\n"))
   clashfinder("{arguments} --first-offers offers.csv")
 }
 
@@ -38,7 +38,7 @@ test "windows ends with a row for each right and suite" with scenarios {
     "Q1,410,2026-03-13,",
   ]
   with_files(three_leases, rights_file(options), () => {
-    expect run_with_offers("windows --as-of 2026-07-01", offers) == CommandResult {
+    expect run_with_holder_offers("windows --as-of 2026-07-01", offers) == CommandResult {
       stdout: """
         As of 2026-07-01, by the last-day month-end rule.
 
@@ -91,7 +91,7 @@ test "a right's suites are checked like an expansion's, and shown in its cell's 
 
 test "offer lists rights last, the most senior first" with scenarios {
   with_files(three_leases, rights_file([cedar_right, ash_right, birch_renewal]), () => {
-    answer = run_with_offers("{offer_of_410} --as-of 2026-03-12", [unanswered_by_ash])
+    answer = run_with_holder_offers("{offer_of_410} --as-of 2026-03-12", [unanswered_by_ash])
     expect answer == CommandResult {
       exit_code: 1,
       stdout: """
@@ -114,7 +114,7 @@ test "a suite that's held can't be offered, though its right is cleared" with sc
     """
   offer = "offer 410 --from 2027-09-30 --until 2027-10-01 --as-of 2027-01-06"
   with_files(options: options, () => {
-    expect run_with_offers(offer, ["R1,410,2026-12-01,2026-12-04"]) == CommandResult {
+    expect run_with_holder_offers(offer, ["R1,410,2026-12-01,2026-12-04"]) == CommandResult {
       exit_code: 1,
       stdout: """
         As of 2027-01-06, by the last-day month-end rule.
@@ -133,7 +133,7 @@ test "an offer is safe if it's signed before the first of its clearings is over"
   options = rights_file([cedar_right + "180", ash_right])
   with_files(three_leases, options, () => {
     offers = [unanswered_by_ash, declined_by_cedar]
-    expect run_with_offers("{offer_of_410} --as-of 2026-06-10", offers) == CommandResult {
+    expect run_with_holder_offers("{offer_of_410} --as-of 2026-06-10", offers) == CommandResult {
       stdout: """
         As of 2026-06-10, by the last-day month-end rule.
 
@@ -149,7 +149,7 @@ test "an offer is safe if it's signed before the first of its clearings is over"
 test "a clearing runs out, unless it's for good" with scenarios {
   with_files(three_leases, rights_file([cedar_right, ash_right]), () => {
     offers = [unanswered_by_ash, declined_by_cedar]
-    expect run_with_offers("{offer_of_410} --as-of 2026-06-11", offers) == CommandResult {
+    expect run_with_holder_offers("{offer_of_410} --as-of 2026-06-11", offers) == CommandResult {
       exit_code: 1,
       stdout: """
         As of 2026-06-11, by the last-day month-end rule.
@@ -167,7 +167,7 @@ test "a clearing doesn't get past a live option, and rights that tie go by id" w
   rows = [ash_right.replace("R1", ids[0]), ash_right.replace("R1", ids[1]), birch_renewal]
   with_files(three_leases, rights_file(rows), () => {
     offers = [unanswered_by_ash, "R2,410,2026-03-01,"]
-    answer = run_with_offers("{offer_of_410} --as-of 2026-04-01", offers)
+    answer = run_with_holder_offers("{offer_of_410} --as-of 2026-04-01", offers)
     expect answer.exit_code == 1 and answer.stdout.ends_with("""
       not safe yet.
         Needs a waiver from Birch (renewal option B1), live through 2026-06-30.
@@ -180,25 +180,26 @@ test "a clearing doesn't get past a live option, and rights that tie go by id" w
 
 test "suites says which days rights hold, and when a lease has to be signed" with scenarios {
   with_files(three_leases, rights_file([cedar_right, ash_right]), () => {
-    expect run_with_offers("suites --as-of 2026-03-13", [unanswered_by_ash]) == CommandResult {
-      stdout: """
-        As of 2026-03-13, by the last-day month-end rule.
+    expect run_with_holder_offers("suites --as-of 2026-03-13", [unanswered_by_ash])
+      == CommandResult {
+        stdout: """
+          As of 2026-03-13, by the last-day month-end rule.
 
-        Suite  Days                      Safe to offer                 Claimed by
-        400    2026-03-13 to 2031-12-31  no                            Ash (lease L1)
-        400    2032-01-01 onward         now                           nobody
-        410    2026-03-13 to 2026-12-31  no                            Birch (lease L2), Ash (first-offer right R1), Cedar (first-offer right Q1)
-        410    2027-01-01 to 2029-12-31  not yet                       Ash (first-offer right R1), Cedar (first-offer right Q1)
-        410    2030-01-01 to 2031-12-31  now, if signed by 2026-06-10  Ash (first-offer right R1)
-        410    2032-01-01 onward         now                           nobody
-        420    2026-03-13 to 2026-12-31  no                            Birch (lease L2), Ash (first-offer right R1)
-        420    2027-01-01 to 2031-12-31  not yet                       Ash (first-offer right R1)
-        420    2032-01-01 onward         now                           nobody
-        430    2026-03-13 to 2029-12-31  no                            Cedar (lease L3)
-        430    2030-01-01 onward         now                           nobody
+          Suite  Days                      Safe to offer                 Claimed by
+          400    2026-03-13 to 2031-12-31  no                            Ash (lease L1)
+          400    2032-01-01 onward         now                           nobody
+          410    2026-03-13 to 2026-12-31  no                            Birch (lease L2), Ash (first-offer right R1), Cedar (first-offer right Q1)
+          410    2027-01-01 to 2029-12-31  not yet                       Ash (first-offer right R1), Cedar (first-offer right Q1)
+          410    2030-01-01 to 2031-12-31  now, if signed by 2026-06-10  Ash (first-offer right R1)
+          410    2032-01-01 onward         now                           nobody
+          420    2026-03-13 to 2026-12-31  no                            Birch (lease L2), Ash (first-offer right R1)
+          420    2027-01-01 to 2031-12-31  not yet                       Ash (first-offer right R1)
+          420    2032-01-01 onward         now                           nobody
+          430    2026-03-13 to 2029-12-31  no                            Cedar (lease L3)
+          430    2030-01-01 onward         now                           nobody
 
-        """,
-    }
+          """,
+      }
   })
 }
 
@@ -210,7 +211,7 @@ test "a lease that's signed after the clearing clashes with the right" with scen
   terms = three_leases + leases.join("\n")
   options = rights_file([ash_right, cedar_right + "180"])
   with_files(terms, options, () => {
-    expect run_with_offers("clashes --as-of 2026-07-01", offers) == CommandResult {
+    expect run_with_holder_offers("clashes --as-of 2026-07-01", offers) == CommandResult {
       exit_code: 1,
       stdout: """
         As of 2026-07-01, by the last-day month-end rule.
@@ -251,7 +252,7 @@ test "a repeat offer that's too soon is refused, even in a report for an earlier
   command = each("windows", "clashes", "suites", "offer 400 --from 2050-01-01 --until 2050-12-31")
   offers = ["R1,410,2026-03-02,", "R1,410,2026-03-12,"]
   with_files(three_leases, rights_file([ash_right]), () => {
-    expect run_with_offers("{command} --as-of 2026-01-01", offers) == CommandResult {
+    expect run_with_holder_offers("{command} --as-of 2026-01-01", offers) == CommandResult {
       exit_code: 2,
       stderr: "clashfinder: offers.csv:3: a repeat offer has to be sent after 2026-03-12, when the previous one was declined or ran out\n",
     }

@@ -1,8 +1,10 @@
 // Our offers to the holders of rights of first offer, and what they mean on a given day.
+// Outside this file and holder_offer_rows.stet, a plain "offer" is one to a newcomer, which is what
+// the `offer` command checks.
 import ./days { Day }
 import ./promises { SuiteId }
 
-pub data FirstOffer {
+pub data HolderOffer {
   sent: Day,
   deadline: Day,  // The last day for a reply.
   declined: Day?,
@@ -11,29 +13,29 @@ pub data FirstOffer {
   where sent <= (declined else deadline) <= deadline
     and not (free_through is some(last) and last < (declined else (deadline + 1)))
 
-fn FirstOffer.cleared_from(self) -> Int { @declined else (@deadline + 1) }
+fn HolderOffer.cleared_from(self) -> Int { @declined else (@deadline + 1) }
 
 // How far we've got with offering one suite to one right's holder.
 pub type Stage = to_offer | waiting(through: Day) | cleared(through: Day) | cleared_for_good
 
 // Holds each right's offers of each suite, earliest first. A right goes by its promise's position.
-pub type OfferLog { histories: Map<(Int, SuiteId), List<FirstOffer>> }
+pub type HolderOfferLog { histories: Map<(Int, SuiteId), List<HolderOffer>> }
   claim every _, history in @histories { is_in_sequence(history) }
 
 // An offer is repeated only if its clearing has an end, and after its decline or else its deadline.
-spec fn may_follow(offer: FirstOffer, previous: FirstOffer) -> Bool {
+spec fn may_follow(offer: HolderOffer, previous: HolderOffer) -> Bool {
   previous.free_through is not none and (previous.declined else previous.deadline) < offer.sent
 }
 
-pub spec fn is_in_sequence(history: [FirstOffer]) -> Bool {
+pub spec fn is_in_sequence(history: [HolderOffer]) -> Bool {
   every later in 0..history.size {
     every earlier in 0..later { may_follow(history[later], history[earlier]) }
   }
 }
 
-pub fn OfferLog.new() -> OfferLog { OfferLog { histories: Map() } }
+pub fn HolderOfferLog.new() -> HolderOfferLog { HolderOfferLog { histories: Map() } }
 
-pub fn OfferLog.history(self, right: Int, suite: SuiteId) -> [FirstOffer] {
+pub fn HolderOfferLog.history(self, right: Int, suite: SuiteId) -> [HolderOffer] {
   claim is_in_sequence(result)
 
   @histories.get((right, suite)) else []
@@ -42,7 +44,7 @@ pub fn OfferLog.history(self, right: Int, suite: SuiteId) -> [FirstOffer] {
 pub type BadRepeat = clears_for_good | too_soon(has_to_follow: Day)
 
 // Offers have to be added in the order that they were sent.
-pub fn OfferLog.add(edit self, right: Int, suite: SuiteId, offer: FirstOffer) {
+pub fn HolderOfferLog.add(edit self, right: Int, suite: SuiteId, offer: HolderOffer) {
   claim succeeds
     == every previous in (old self).history(right, suite) { may_follow(offer, previous) }
   claim if succeeds {
@@ -67,7 +69,7 @@ pub fn OfferLog.add(edit self, right: Int, suite: SuiteId, offer: FirstOffer) {
 
 // **What an offer means.** It's waiting through its deadline, until declined. Then it's cleared,
 // and once that's over the suite has to be offered again.
-spec fn follows_from(stage: Stage, offer: FirstOffer, day: Day) -> Bool {
+spec fn follows_from(stage: Stage, offer: HolderOffer, day: Day) -> Bool {
   is_waiting = day <= offer.deadline and not (offer.declined is some(declined) and declined <= day)
   match stage {
     :waiting(through) => is_waiting and through == offer.deadline
@@ -77,7 +79,7 @@ spec fn follows_from(stage: Stage, offer: FirstOffer, day: Day) -> Bool {
   }
 }
 
-pub fn stage_on(history: [FirstOffer], day: Day) -> Stage {
+pub fn stage_on(history: [HolderOffer], day: Day) -> Stage {
   // The latest offer that has been sent decides.
   claim if every offer in history { day < offer.sent } { result is :to_offer }
   claim if is_in_sequence(history) {
@@ -95,7 +97,7 @@ pub fn stage_on(history: [FirstOffer], day: Day) -> Stage {
 }
 
 // Says whether, as things stand today, the suite was or will be cleared on that day or a later one.
-pub spec fn is_cleared_since(history: [FirstOffer], since: Day, today: Day) -> Bool {
+pub spec fn is_cleared_since(history: [HolderOffer], since: Day, today: Day) -> Bool {
   match stage_on(history, today) {
     :cleared_for_good => true
     :cleared(through) => since <= through
@@ -106,7 +108,7 @@ pub spec fn is_cleared_since(history: [FirstOffer], since: Day, today: Day) -> B
 }
 
 // Returns the last day of the latest clearing that has begun by today.
-pub fn end_of_latest_clearing(history: [FirstOffer], today: Day) -> Day? {
+pub fn end_of_latest_clearing(history: [HolderOffer], today: Day) -> Day? {
   proved require is_in_sequence(history)
   claim every since: Day {
     (result is some(last) and since <= last) == is_cleared_since(history, since, today)
@@ -138,7 +140,7 @@ pub fn end_of_latest_clearing(history: [FirstOffer], today: Day) -> Day? {
 }
 
 // Nothing can follow an offer that clears for good, so that stage never ends.
-pub proof fn stays_cleared_for_good(history: List<FirstOffer>, today: Day, later: Day) {
+pub proof fn stays_cleared_for_good(history: List<HolderOffer>, today: Day, later: Day) {
   require is_in_sequence(history), today <= later
   claim if stage_on(history, today) is :cleared_for_good {
     stage_on(history, later) is :cleared_for_good
@@ -146,7 +148,12 @@ pub proof fn stays_cleared_for_good(history: List<FirstOffer>, today: Day, later
 }
 
 // With no further offer, a clearing goes on counting through its last day, even once it's over.
-pub proof fn clearing_is_remembered(history: List<FirstOffer>, today: Day, later: Day, since: Day) {
+pub proof fn clearing_is_remembered(
+  history: List<HolderOffer>,
+  today: Day,
+  later: Day,
+  since: Day,
+) {
   require is_in_sequence(history), today <= later
   require every offer in history { not (today < offer.sent <= later) }
   require stage_on(history, today) is :cleared(through) and since <= through

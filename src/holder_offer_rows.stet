@@ -2,16 +2,24 @@
 // deadline and its clearing.
 import ./book { Book }
 import ./days { Day }
-import ./first_offers { FirstOffer, OfferLog }
+import ./holder_offers { HolderOffer, HolderOfferLog }
 import ./months
 import ./promises { Right, SuiteId }
-import ./sheets { Mistake, OfferRow, Place, Row }
+import ./sheets { Mistake, HolderOfferRow, Place, Row }
 import ./spelling
 
-pub fn read(text: Str, book: Book) -> OfferLog { log_of(sheets.read_offers(text), book) }
+pub fn read(text: Str, book: Book) -> HolderOfferLog {
+  log_of(sheets.read_holder_offers(text), book)
+}
 
 // **An offer follows from its row,** which names a right and one of that right's suites.
-spec fn is_offer_of(row: OfferRow, book: Book, at: Int, suite: SuiteId, offer: FirstOffer) -> Bool {
+spec fn is_offer_of(
+  row: HolderOfferRow,
+  book: Book,
+  at: Int,
+  suite: SuiteId,
+  offer: HolderOffer,
+) -> Bool {
   promise = book.promises.get(at) else return false
   right = promise.right() else return false
   book.find_promise(row.right) == at
@@ -22,7 +30,7 @@ spec fn is_offer_of(row: OfferRow, book: Book, at: Int, suite: SuiteId, offer: F
     and has_correct_dates(offer, row, right)
 }
 
-spec fn has_correct_dates(offer: FirstOffer, row: OfferRow, right: Right) -> Bool {
+spec fn has_correct_dates(offer: HolderOffer, row: HolderOfferRow, right: Right) -> Bool {
   first_free_day = offer.declined else (offer.deadline + 1)
   has_correct_decline = if offer.declined is some(day) {
     row.declined == days.to_date(day)
@@ -42,14 +50,14 @@ spec fn has_correct_dates(offer: FirstOffer, row: OfferRow, right: Right) -> Boo
     and has_correct_clearing
 }
 
-spec fn has_row(log: OfferLog, row: OfferRow, book: Book) -> Bool {
+spec fn has_row(log: HolderOfferLog, row: HolderOfferRow, book: Book) -> Bool {
   at = book.find_promise(row.right) else return false
   [name] = spelling.split_list(row.suite) else return false
   suite = book.find_suite(name) else return false
   any offer in log.history(at, suite) { is_offer_of(row, book, at, suite, offer) }
 }
 
-spec fn has_only(log: OfferLog, rows: [Row<OfferRow>], book: Book) -> Bool {
+spec fn has_only(log: HolderOfferLog, rows: [Row<HolderOfferRow>], book: Book) -> Bool {
   every at: Int, suite: SuiteId {
     every offer in log.history(at, suite) {
       any row in rows { is_offer_of(row.cells, book, at, suite, offer) }
@@ -57,7 +65,7 @@ spec fn has_only(log: OfferLog, rows: [Row<OfferRow>], book: Book) -> Bool {
   }
 }
 
-fn log_of(rows: [Row<OfferRow>], book: Book) -> OfferLog {
+fn log_of(rows: [Row<HolderOfferRow>], book: Book) -> HolderOfferLog {
   // A right's offers of a suite are just those whose rows name both.
   claim if succeeds {
     every row in rows { has_row(result, row.cells, book) }
@@ -65,7 +73,7 @@ fn log_of(rows: [Row<OfferRow>], book: Book) -> OfferLog {
 
   claim if succeeds { has_only(result, rows, book) }
 
-  var log = OfferLog.new()
+  var log = HolderOfferLog.new()
   in_order = rows.sorted_by(row => row.cells.sent)
   for done, row in in_order {
     invariant every added in in_order[..done] { has_row(log, added.cells, book) }
@@ -77,7 +85,7 @@ fn log_of(rows: [Row<OfferRow>], book: Book) -> OfferLog {
   log
 }
 
-fn add_row(edit log: OfferLog, row: Row<OfferRow>, book: Book) {
+fn add_row(edit log: HolderOfferLog, row: Row<HolderOfferRow>, book: Book) {
   claim if succeeds { has_row(log, row.cells, book) }
   claim if succeeds {
     every at: Int, suite: SuiteId {
@@ -116,15 +124,15 @@ fn add_row(edit log: OfferLog, row: Row<OfferRow>, book: Book) {
   }
 }
 
-fn no_such_right(row: Row<OfferRow>) -> Mistake {
+fn no_such_right(row: Row<HolderOfferRow>) -> Mistake {
   Mistake { place: row.place, message: "no first-offer right has the id {row.cells.right}" }
 }
 
-fn not_its_suite(row: Row<OfferRow>) -> Mistake {
+fn not_its_suite(row: Row<HolderOfferRow>) -> Mistake {
   Mistake { place: row.place, message: "{row.cells.right} isn't for suite {row.cells.suite}" }
 }
 
-fn offer_of(row: Row<OfferRow>, right: Right) -> FirstOffer {
+fn offer_of(row: Row<HolderOfferRow>, right: Right) -> HolderOffer {
   claim if succeeds { has_correct_dates(result, row.cells, right) }
 
   Row { place, cells } = row
@@ -145,7 +153,7 @@ fn offer_of(row: Row<OfferRow>, right: Right) -> FirstOffer {
     (some(count), none) => days_after(deadline, count, place)
   }
 
-  FirstOffer { sent, deadline, declined, free_through }
+  HolderOffer { sent, deadline, declined, free_through }
 }
 
 fn days_after(day: Day, count: Int, place: Place) -> Day {

@@ -1,5 +1,5 @@
-import ./first_offers { Stage }
-import ./helpers { day, mistake_from, offers_header, rights_header, terms_header }
+import ./holder_offers { Stage }
+import ./helpers { day, mistake_from, holder_offers_header, rights_header, terms_header }
 
 // R1 clears for 90 days, and R2 for good. R3 and R4 have the largest numbers that can be read.
 fn book_with_rights() -> Book {
@@ -21,11 +21,11 @@ fn stage_of_410(id: Str, rows: [Str], date: Str) -> Stage {
   book = book_with_rights()
   (some(right), some(suite)) =
     (book.find_promise(id), book.find_suite("410")) else panic("both exist")
-  log = read(offers_header + rows.join("\n"), book)
-  first_offers.stage_on(log.history(right, suite), day(date))
+  log = read(holder_offers_header + rows.join("\n"), book)
+  holder_offers.stage_on(log.history(right, suite), day(date))
 }
 
-fn mistake(rows: [Str], header: Str = offers_header) -> Text {
+fn mistake(rows: [Str], header: Str = holder_offers_header) -> Text {
   mistake_from(() => read(header + rows.join("\n"), book_with_rights()))
 }
 
