@@ -6,10 +6,11 @@ import graph
 import ./availability { Period }
 import ./days { Date, Day, Span }
 import ./firmness
+import ./mistakes { Refusal, refusal }
 import ./outlook { Outlook }
 import ./promises { Option, Promise, Right, SuiteId, TenantId, Window }
 import ./python_calendar { MonthEnd }
-import ./sheets { LeaseRow, Mistake, OptionRow, Place, Row }
+import ./sheets { LeaseRow, OptionRow, Row }
 import ./spelling { Name }
 import ./suite_list { SuiteList }
 import ./months
@@ -91,11 +92,6 @@ pub fn Book.suite_name(self, suite: SuiteId) -> Str { @suites.spellings[Int(suit
 
 pub fn Book.tenant_name(self, tenant: TenantId) -> Str { @tenants.spellings[Int(tenant)] }
 
-// What's wrong with the row that's being added.
-data Refusal { message: Text }
-
-fn refusal(take message: Text) -> Refusal { Refusal { message } }
-
 pub fn Book.read(terms: Str, options: Str, rule: MonthEnd, list: SuiteList? = none) -> Book {
   Book.of_rows(sheets.read_leases(terms), sheets.read_options(options), rule, list)
 }
@@ -134,7 +130,7 @@ fn Book.of_rows(
     invariant every added in leases[..done] { book.has_lease(added.cells) }
 
     spec earlier = book
-    book.add_lease(row.cells) catch e { fail Mistake { place: row.place, message: e.message } }
+    book.add_lease(row.cells) catch e { fail e.at(row.place) }
     prove every added in leases[..done] { book.has_lease(added.cells) } by {
       lease_is_kept(earlier, book, added.cells)
     }
@@ -149,12 +145,10 @@ fn Book.of_rows(
     spec earlier = book
     row = options[at]
     book.add_option(row.cells, rule) catch e {
-      message: Text = match e {
-        Refusal(refused) => refused.message
-        months.Problem(problem) => problem.message
+      fail match e {
+        Refusal(refused) => refused.at(row.place)
+        months.Problem(problem) => refusal(problem.message).at(row.place)
       }
-
-      fail Mistake { place: row.place, message }
     }
 
     prove every added in leases { book.has_lease(added.cells) } by {
@@ -190,9 +184,7 @@ fn dependency_order(rows: [Row<OptionRow>]) -> List<Int> {
 
   var positions = Map<Text, Int>()
   for at, row in rows {
-    if positions.has(spelling.key(row.cells.id)) {
-      fail Mistake { place: row.place, message: repeated_id(row.cells.id) }
-    }
+    if positions.has(spelling.key(row.cells.id)) { fail repeated_id(row.cells.id).at(row.place) }
 
     positions[spelling.key(row.cells.id)] = at
   }
@@ -206,10 +198,7 @@ fn dependency_order(rows: [Row<OptionRow>]) -> List<Int> {
   )
   order = needs.reverse_toposort() catch cycle {
     ids = cycle.nodes.map(at => rows[at].cells.id).join(", ")
-    fail Mistake {
-      place: rows[cycle.nodes[0]].place,
-      message: "options depend on each other in a circle: {ids}",
-    }
+    fail refusal("options depend on each other in a circle: {ids}").at(rows[cycle.nodes[0]].place)
   }
 
   order.map(at => Int(at))
@@ -221,7 +210,7 @@ fn dependency_ids(row: OptionRow) -> List<Text> {
   ids
 }
 
-fn repeated_id(id: Str) -> Text { "another row has the id {id}" }
+fn repeated_id(id: Str) -> Refusal { refusal("another row has the id {id}") }
 
 fn Book.add(edit self, take promise: Promise) {
   proved require @suites.are_numbered(promise.suites)
@@ -236,7 +225,7 @@ fn Book.add(edit self, take promise: Promise) {
   claim @extends(old self)
 
   key = spelling.key(promise.id)
-  if @positions.has(key) { fail refusal(repeated_id(promise.id)) }
+  if @positions.has(key) { fail repeated_id(promise.id) }
   check_renews_in_turn(promise, @promises)
   firm_from = firmness.first_firm_day(promise, @firm_from) catch late {
     fail refusal("the option is already firm on {days.show(late.day)}, so no waiver can undo it")

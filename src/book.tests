@@ -1,4 +1,5 @@
 import ./helpers { day, mistake_from, options_header, rights_header, terms_header }
+import ./mistakes { Mistake, Place }
 
 const leases = terms_header
   + "L1,Ash,400;410,2023-07-01,2028-06-30,2023-03-01\n"

@@ -1,8 +1,8 @@
 // Helpers that the tests share.
 import time
 import ./days { Day, Span }
+import ./mistakes { Mistake }
 import ./promises { Option, Promise, SuiteId, TenantId, Window }
-import ./sheets { Mistake }
 
 pub fn day(text: Str) -> Day {
   days.from_date(time.Date.parse(text) else panic("a test's date is valid"))

@@ -3,9 +3,10 @@
 import ./book { Book }
 import ./days { Day }
 import ./holder_offers { HolderOffer, HolderOfferLog }
+import ./mistakes { Refusal, refusal }
 import ./months
 import ./promises { Right, SuiteId }
-import ./sheets { Mistake, HolderOfferRow, Place, Row }
+import ./sheets { HolderOfferRow, Row }
 import ./spelling
 
 pub fn read(text: Str, book: Book) -> HolderOfferLog {
@@ -79,39 +80,35 @@ fn log_of(rows: [Row<HolderOfferRow>], book: Book) -> HolderOfferLog {
     invariant every added in in_order[..done] { has_row(log, added.cells, book) }
     invariant has_only(log, rows, book)
 
-    add_row(edit log, row, book)
+    add_row(edit log, row.cells, book) catch e { fail e.at(row.place) }
   }
 
   log
 }
 
-fn add_row(edit log: HolderOfferLog, row: Row<HolderOfferRow>, book: Book) {
-  claim if succeeds { has_row(log, row.cells, book) }
+fn add_row(edit log: HolderOfferLog, row: HolderOfferRow, book: Book) {
+  claim if succeeds { has_row(log, row, book) }
   claim if succeeds {
     every at: Int, suite: SuiteId {
       (old log).history(at, suite).is_prefix_of(log.history(at, suite))
         and every offer in log.history(at, suite) {
-          (old log).history(at, suite).has(offer) or is_offer_of(row.cells, book, at, suite, offer)
+          (old log).history(at, suite).has(offer) or is_offer_of(row, book, at, suite, offer)
         }
     }
   }
 
-  Row { place, cells } = row
-  at = book.find_promise(cells.right) else fail no_such_right(row)
+  at = book.find_promise(row.right) else fail no_such_right(row)
   promise = book.promises[at]
   right = promise.right() else fail no_such_right(row)
-  [name] = spelling.split_list(cells.suite)
-    else fail Mistake { place, message: "name one suite in each row, not {cells.suite}" }
-
+  name = sheets.only_suite(row.suite)
   suite = book.find_suite(name) else fail not_its_suite(row)
   if not promise.suites.has(suite) { fail not_its_suite(row) }
 
   offer = offer_of(row, right)
   if offer.sent < promise.granted {
-    fail Mistake {
-      place,
-      message: "the offer on {cells.sent} is dated before the right's grant on {days.show(promise.granted)}",
-    }
+    fail refusal(
+      "the offer on {row.sent} is dated before the right's grant on {days.show(promise.granted)}"
+    )
   }
 
   log.add(at, suite, offer) catch e {
@@ -120,48 +117,44 @@ fn add_row(edit log: HolderOfferLog, row: Row<HolderOfferRow>, book: Book) {
       :too_soon(day) => "a repeat offer has to be sent after {days.show(day)}, when the previous one was declined or ran out"
     }
 
-    fail Mistake { place, message }
+    fail refusal(message)
   }
 }
 
-fn no_such_right(row: Row<HolderOfferRow>) -> Mistake {
-  Mistake { place: row.place, message: "no first-offer right has the id {row.cells.right}" }
+fn no_such_right(row: HolderOfferRow) -> Refusal {
+  refusal("no first-offer right has the id {row.right}")
 }
 
-fn not_its_suite(row: Row<HolderOfferRow>) -> Mistake {
-  Mistake { place: row.place, message: "{row.cells.right} isn't for suite {row.cells.suite}" }
+fn not_its_suite(row: HolderOfferRow) -> Refusal {
+  refusal("{row.right} isn't for suite {row.suite}")
 }
 
-fn offer_of(row: Row<HolderOfferRow>, right: Right) -> HolderOffer {
-  claim if succeeds { has_correct_dates(result, row.cells, right) }
+fn offer_of(row: HolderOfferRow, right: Right) -> HolderOffer {
+  claim if succeeds { has_correct_dates(result, row, right) }
 
-  Row { place, cells } = row
-  sent = days.from_date(cells.sent)
-  deadline = days_after(sent, right.reply_days, place)
-  declined = cells.declined.map(date => days.from_date(date))
+  sent = days.from_date(row.sent)
+  deadline = days_after(sent, right.reply_days)
+  declined = row.declined.map(date => days.from_date(date))
   if declined is some(day) and not (sent <= day <= deadline) {
-    fail Mistake {
-      place,
-      message: "the decline on {days.show(day)} is outside the reply period, {cells.sent} to {days.show(deadline)}",
-    }
+    fail refusal(
+      "the decline on {days.show(day)} is outside the reply period, {row.sent} to {days.show(deadline)}"
+    )
   }
 
   // The day of a decline is the first free day, but the deadline isn't one.
   free_through: Day? = match (right.free_days, declined) {
     (none, _) => none
-    (some(count), some(day)) => days_after(day, count - 1, place)
-    (some(count), none) => days_after(deadline, count, place)
+    (some(count), some(day)) => days_after(day, count - 1)
+    (some(count), none) => days_after(deadline, count)
   }
 
   HolderOffer { sent, deadline, declined, free_through }
 }
 
-fn days_after(day: Day, count: Int, place: Place) -> Day {
+fn days_after(day: Day, count: Int) -> Day {
   require count >= 0
 
-  if count > days.last_day - day {
-    fail Mistake { place, message: months.Problem.off_calendar.message }
-  }
+  if count > days.last_day - day { fail refusal(months.Problem.off_calendar.message) }
 
   day + count
 }

@@ -9,13 +9,13 @@ import ./availability
 import ./book { Book }
 import ./clashes
 import ./days { Date, Day, Span }
-import ./holder_offers { HolderOfferLog }
 import ./holder_offer_rows
+import ./holder_offers { HolderOfferLog }
+import ./mistakes { Mistake }
 import ./outlook { Outlook }
 import ./promises { DayCount, SuiteId }
 import ./python_calendar { MonthEnd }
 import ./report { Report }
-import ./sheets { Mistake }
 import ./suite_list { SuiteList }
 
 // Works out office tenants' notice windows, and finds suites that are promised twice.

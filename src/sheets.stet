@@ -2,6 +2,7 @@
 // checked in book.stet and holder_offer_rows.stet.
 import csv
 import ./days { Date }
+import ./mistakes { Mistake, Place, Sheet, refusal }
 import ./months { Months }
 import ./promises { DayCount }
 import ./spelling { Name }
@@ -67,10 +68,6 @@ SuiteRow is csv.Csv
 pub data HolderOfferRow { right: Name, suite: Name, sent: Date, declined: Date? }
 HolderOfferRow is csv.Csv
 
-pub type Sheet = terms | options | suite_list | first_offers
-pub data Place { sheet: Sheet, line: Int }
-pub data Mistake { place: Place, message: Text }
-
 pub data Row<T> { place: Place, cells: T }
 
 pub fn read_leases(text: Str) -> List<Row<LeaseRow>> { read_rows<LeaseRow>(:terms, text) }
@@ -95,10 +92,7 @@ fn read_rows<T: csv.Csv + Owned>(sheet: Sheet, text: Str) -> List<Row<T>> {
     // lose every notice, and an empty file would free every suite.
     for column in columns {
       if not reader.names.has(column) and not may_omit(column, reader.names) {
-        fail Mistake {
-          place: Place { sheet, line: 1 },
-          message: "there's no column named {column}",
-        }
+        fail refusal("there's no column named {column}").at(Place { sheet, line: 1 })
       }
     }
 
@@ -110,21 +104,14 @@ fn read_rows<T: csv.Csv + Owned>(sheet: Sheet, text: Str) -> List<Row<T>> {
       rows.push(Row { place: Place { sheet, line: reader.line }, cells })
     }
   } catch e {
-    fail match e {
-      Mistake(mistake) => mistake
-      stray_quotes.Suspect(suspect) => Mistake {
-        place: Place { sheet, line: suspect.line },
-        message: suspect.message,
-      }
-      csv.ParseError(error) => Mistake {
-        place: Place { sheet, line: error.line },
-        message: "{error.kind.message()}",
-      }
-      csv.RecordError(error) => Mistake {
-        place: Place { sheet, line: error.line },
-        message: describe(error),
-      }
+    (line, message): (Int, Text) = match e {
+      Mistake(mistake) => fail mistake
+      stray_quotes.Suspect(suspect) => (suspect.line, suspect.message)
+      csv.ParseError(error) => (error.line, "{error.kind.message()}")
+      csv.RecordError(error) => (error.line, describe(error))
     }
+
+    fail refusal(message).at(Place { sheet, line })
   }
 
   rows
@@ -152,4 +139,12 @@ fn describe(error: csv.RecordError) -> Text {
   hint = if error.hint.is_empty() { "" } else { " ({error.hint})" }
   column = if error.column.is_empty() { "" } else { "{error.column}: " }
   "{column}{error.message}{hint}"
+}
+
+// A row of the suite list or of the first-offers file is about a single suite.
+pub fn only_suite(cell: Name) -> Text {
+  claim if succeeds { spelling.split_list(cell) == [result] }
+
+  [name] = spelling.split_list(cell) else fail refusal("name one suite in each row, not {cell}")
+  name
 }

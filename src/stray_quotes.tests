@@ -3,7 +3,8 @@
 import ./helpers {
   holder_offers_header, options_header, rights_header, stray_quote_message, terms_header,
 }
-import ./sheets { Sheet, count_rows, mistake }
+import ./mistakes { Sheet }
+import ./sheets { count_rows, mistake }
 
 // The cells of a good file of three rows, with a column of notes at this position.
 fn cells_with_notes(sheet: Sheet, column: Int, note: Str) -> List<List<Text>> {

@@ -1,5 +1,6 @@
 // The building's own list of its suites, which tells a misspelled suite from a real one.
-import ./sheets { Mistake, Row, SuiteRow }
+import ./mistakes { refusal }
+import ./sheets { Row, SuiteRow }
 import ./spelling
 
 // Holds each suite's name as the list spells it, under that name's key.
@@ -23,14 +24,10 @@ fn SuiteList.of_rows(rows: [Row<SuiteRow>]) -> SuiteList {
 
   var spellings = Map<Text, Text>()
   for row in rows {
-    [name] = spelling.split_list(row.cells.suite) else fail Mistake {
-      place: row.place,
-      message: "name one suite in each row, not {row.cells.suite}",
-    }
-
+    name = sheets.only_suite(row.cells.suite) catch e { fail e.at(row.place) }
     key = spelling.key(name)
     if spellings.has(key) {
-      fail Mistake { place: row.place, message: "another row has the suite {name}" }
+      fail refusal("another row has the suite {name}").at(row.place)
     }
 
     spellings[key] = name
