@@ -7,13 +7,14 @@ import ./availability { Period }
 import ./days { Date, Day, Span }
 import ./firmness
 import ./mistakes { Refusal, refusal }
+import ./months { Months }
+import ./option_rows { NoticeMonths, OptionRow }
 import ./outlook { Outlook }
-import ./promises { Option, Promise, Right, SuiteId, TenantId, Window }
+import ./promises { Kind, Option, Promise, SuiteId, TenantId, Window }
 import ./python_calendar { MonthEnd }
-import ./sheets { LeaseRow, OptionRow, Row }
+import ./sheets { LeaseRow, Row }
 import ./spelling { Name }
 import ./suite_list { SuiteList }
-import ./months
 
 // The leases come first, and each option comes after all that it depends on.
 pub type Book {
@@ -277,61 +278,78 @@ fn Book.add_option(edit self, row: OptionRow, rule: MonthEnd) {
 
   under = copy @promises[@position_of(row.under)]
   depends_on = @dependencies(row)
-  for at in depends_on {
-    if @promises[at].tenant != under.tenant {
-      fail refusal("{@promises[at].id} belongs to another tenant")
-    }
-
-    if @promises[at].is_a_right() {
-      fail refusal("{@promises[at].id} is a first-offer right, so nothing can depend on it")
-    }
-  }
+  @check_can_depend_on(depends_on, under.tenant)
+  granted = if row.granted is some(date) { days.from_date(date) } else { under.granted }
 
   // Notice is counted back from the end of the term that's renewed, or from the new space's start.
-  (suites, first, notice_anchor) = match row.kind {
-    :renewal => {
-      if row.suites is not none or row.start is not none {
-        fail refusal("a renewal follows on from {under.id}, so leave suites and start blank")
-      }
-
-      next_day = Day.of(under.term.last + 1) else fail months.Problem.off_calendar
-      (under.suites, next_day, under.term.last)
+  (suites, term, option) = match row.form() {
+    :renewal(notice) => {
+      term = renewed_term(row, under)
+      window = notice_window(notice, under.term.last, rule)
+      (under.suites, term, option_with_notice(:renewal, row, depends_on, window, granted))
     }
-    :expansion | :right => {
-      subject = if row.kind == :expansion { "an expansion" } else { "a first-offer right" }
-      (some(cell), some(start)) =
-        (row.suites, row.start) else fail refusal("{subject} needs suites and start")
-      (@number_suites(cell), days.from_date(start), days.from_date(start))
+    :expansion(notice) => {
+      (suites, term) = @new_space(row, "an expansion")
+      window = notice_window(notice, term.first, rule)
+      (suites, term, option_with_notice(:expansion, row, depends_on, window, granted))
     }
-  }
-
-  term = option_term(row, first)
-  granted = if row.granted is some(date) { days.from_date(date) } else { under.granted }
-  option = if row.kind == :right {
-    first_offer_right(row, depends_on, term, granted)
-  } else {
-    option_with_notice(row, depends_on, notice_window(row, notice_anchor, rule), granted)
+    :right => {
+      (suites, term) = @new_space(row, "a first-offer right")
+      (suites, term, option_for_right(row, depends_on, term, granted))
+    }
   }
 
   @add(Promise { id: row.id, tenant: under.tenant, suites, term, granted, option })
 }
 
+fn Book.check_can_depend_on(self, depends_on: [Size], tenant: TenantId) {
+  for at in depends_on {
+    earlier = @promises[at]
+    if earlier.tenant != tenant { fail refusal("{earlier.id} belongs to another tenant") }
+    if earlier.is_a_right() {
+      fail refusal("{earlier.id} is a first-offer right, so nothing can depend on it")
+    }
+  }
+}
+
+fn renewed_term(row: OptionRow, under: Promise) -> Span {
+  claim if succeeds {
+    result.first == under.term.last + 1 and has_correct_end(result, row)
+  }
+
+  row.check_no_new_space(under.id)
+  first = Day.of(under.term.last + 1) else fail months.Problem.off_calendar
+  option_term(row, first)
+}
+
+fn Book.new_space(edit self, row: OptionRow, subject: Str) -> (List<SuiteId>, Span) {
+  claim if succeeds {
+    (row.suites is some(named) and @suites.are_listed(result.0, named))
+      and row.start == days.to_date(result.1.first)
+      and has_correct_end(result.1, row)
+  }
+
+  claim @extends(old self)
+
+  (cell, start) = row.new_space(subject)
+  suites = @number_suites(cell)
+  (suites, option_term(row, days.from_date(start)))
+}
+
 fn option_with_notice(
+  kind: Kind,
   row: OptionRow,
   take depends_on: List<Size>,
   window: Window,
   granted: Day,
 ) -> Option {
-  if row.reply_days is not none or row.free_days is not none {
-    fail refusal("reply_days and free_days are only for a first-offer right")
-  }
-
+  row.check_no_reply()
   if window.closes < granted {
     fail refusal("the window closes on {days.show(window.closes)}, before the option was granted")
   }
 
   Option {
-    kind: if row.kind == :renewal { :renewal } else { :expansion },
+    kind,
     window,
     depends_on,
     notice: notice_day(row, window, granted),
@@ -339,19 +357,13 @@ fn option_with_notice(
   }
 }
 
-fn first_offer_right(
+fn option_for_right(
   row: OptionRow,
   take depends_on: List<Size>,
   term: Span,
   granted: Day,
 ) -> Option {
-  if row.opens_months is not none or row.closes_months is not none or row.exercised is not none {
-    fail refusal(
-      "a first-offer right has no notice, so leave opens_months, closes_months and exercised blank"
-    )
-  }
-
-  reply_days = row.reply_days else fail refusal("a first-offer right needs reply_days")
+  right = row.right()
   if term.last < granted {
     fail refusal(
       "the term ends on {days.show(term.last)}, before the grant on {days.show(granted)}"
@@ -359,7 +371,7 @@ fn first_offer_right(
   }
 
   Option {
-    kind: :right(Right { reply_days, free_days: row.free_days }),
+    kind: :right(right),
     window: Window { opens: none, closes: term.last },
     depends_on,
     notice: none,
@@ -425,13 +437,14 @@ fn option_term(row: OptionRow, first: Day) -> Span {
   }
 }
 
-fn notice_window(row: OptionRow, anchor: Day, rule: MonthEnd) -> Window {
-  claim if succeeds { is_correct_window(result, row, anchor, rule) }
+fn notice_window(notice: NoticeMonths, anchor: Day, rule: MonthEnd) -> Window {
+  claim if succeeds {
+    is_correct_window(result, notice.opens, notice.closes, anchor, rule)
+  }
 
-  closes_months = row.closes_months else panic("only a right's row has no closes_months")
-  closes = months.before(anchor, closes_months, rule)
-  opens_months = row.opens_months else return Window { opens: none, closes }
-  if opens_months < closes_months {
+  closes = months.before(anchor, notice.closes, rule)
+  opens_months = notice.opens else return Window { opens: none, closes }
+  if opens_months < notice.closes {
     fail refusal("opens_months is less than closes_months, so the window would never open")
   }
 

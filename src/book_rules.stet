@@ -71,7 +71,7 @@ spec fn follows_from(promise: Promise, row: OptionRow, under: Promise, rule: Mon
   has_correct_window = if row.kind == :right {
     option.window.closes == promise.term.last and option.notice is none
   } else {
-    is_correct_window(option.window, row, anchor, rule)
+    is_correct_window(option.window, row.opens_months, row.closes_months, anchor, rule)
   }
 
   has_correct_grant = if row.granted is some(date) {
@@ -99,7 +99,7 @@ spec fn follows_its_grant(option: Option, granted: Day) -> Bool {
     and not (option.waiver is some(day) and day < granted)
 }
 
-spec fn is_correct_kind(kind: promises.Kind, row: OptionRow) -> Bool {
+spec fn is_correct_kind(kind: Kind, row: OptionRow) -> Bool {
   match kind {
     :renewal => row.kind == :renewal
     :expansion => row.kind == :expansion
@@ -113,10 +113,18 @@ spec fn has_correct_end(term: Span, row: OptionRow) -> Bool {
   row.end is none and months.is_term(term.first, term.last, length)
 }
 
-spec fn is_correct_window(window: Window, row: OptionRow, anchor: Day, rule: MonthEnd) -> Bool {
-  closes_months = row.closes_months else return false
-  if not months.is_before(window.closes, anchor, closes_months, rule) { return false }
-  count = row.opens_months else return window.opens is none
+spec fn is_correct_window(
+  window: Window,
+  opens_months: Months?,
+  closes_months: Months?,
+  anchor: Day,
+  rule: MonthEnd,
+) -> Bool {
+  if not (closes_months is some(due) and months.is_before(window.closes, anchor, due, rule)) {
+    return false
+  }
+
+  count = opens_months else return window.opens is none
   window.opens is some(opens) and months.is_before(opens, anchor, count, rule)
 }
 

@@ -3,56 +3,12 @@
 import csv
 import ./days { Date }
 import ./mistakes { Mistake, Place, Sheet, refusal }
-import ./months { Months }
-import ./promises { DayCount }
+import ./option_rows { OptionRow }
 import ./spelling { Name }
 import ./stray_quotes
 
 pub data LeaseRow { id: Name, tenant: Name, suites: Name, start: Date, end: Date, signed: Date }
 LeaseRow is csv.Csv
-
-pub table RowKind | word: Str {
-  renewal         | "renewal"
-  expansion       | "expansion"
-  right           | "first-offer"
-}
-
-RowKind is Shown {
-  fn text(self) -> Text { @word }
-}
-
-RowKind is FromText {
-  misfit = "must be one of the allowed values (renewal, expansion, first-offer)"
-
-  // This forgives less than `spelling.key`. A name that didn't match would silently be another
-  // suite or tenant, but a kind that doesn't is refused, with a list of the words to use.
-  fn read(text: Str) -> RowKind? {
-    word = spelling.fold_case(text)
-    RowKind.all.first_where(kind => kind.word == word)
-  }
-}
-
-pub data OptionRow {
-  id: Name,
-  kind: RowKind,
-  under: Name,
-  depends_on: Name?,
-  suites: Name?,
-  start: Date?,
-  months: Months?,
-  end: Date?,
-  opens_months: Months?,
-  closes_months: Months?,
-  granted: Date?,
-  exercised: Date?,
-  waived: Date?,
-  reply_days: DayCount?,
-  free_days: DayCount?,
-}
-  where kind == :right or closes_months is not none,
-    "closes_months: is empty, but must be a whole number"
-
-OptionRow is csv.Csv
 
 // These are the only columns that a file may omit.
 const optional_columns: [Str] = ["reply_days", "free_days"]

@@ -1,5 +1,6 @@
 import unicode
 import ./helpers { day, mistake_from, options_header, terms_header }
+import ./option_rows { RowKind }
 
 pub fn count_rows(sheet: Sheet, text: Str) -> Int {
   match sheet {
