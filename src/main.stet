@@ -48,6 +48,10 @@ data OfferedTerm {
 
 OfferedTerm is cli.Cli { from as "--from DATE", until as "--until DATE" }
 
+fn OfferedTerm.span(self) -> Span {
+  Span { first: days.from_date(@from), last: days.from_date(@until) }
+}
+
 Arguments is cli.Cli {
   as_of as "--as-of DATE", month_end as "--month-end", command as "COMMAND"
 }
@@ -134,37 +138,45 @@ fn answer_for(
     offers_to_holders,
   )
   report = Report.new(book, outlook)
-  (body, has_conflict) = match arguments.command {
-    :windows => (report.windows(), false)
-    :suites(suites) => (report.suites(suites.min_days), false)
+  body = match arguments.command {
+    :windows => Answer { text: report.windows(), has_conflict: false }
+    :suites(suites) => Answer { text: report.suites(suites.min_days), has_conflict: false }
     :clashes => {
       found = clashes.in_book(book, outlook)
-      (report.clashes(found), not found.is_empty())
+      Answer { text: report.clashes(found), has_conflict: not found.is_empty() }
     }
-    :offer(name, offer) => {
-      // A suite that no file names is more likely misspelled than free.
-      suite = book.find_suite(name) else {
-        nor_list = if book.suite_list is none { "" } else { ", and nor does the suite list" }
-        fail Failure { message: "no lease or option names suite {name}{nor_list}" }
-      }
-
-      span = Span { first: days.from_date(offer.from), last: days.from_date(offer.until) }
-      period = availability.check_offer(outlook, suite, span)
-      if period.verdict.allows_offer()
-          and outlook.today > today
-          and not availability.check_offer(
-            Outlook.new(book.promises, today, offers_to_holders),
-            suite,
-            span,
-          ).verdict.allows_offer() {
-        (report.offer_not_safe_today(suite, span), true)
-      } else {
-        (report.offer(suite, period), not period.verdict.allows_offer())
-      }
-    }
+    :offer(name, offer) => answer_offer(book, outlook, name, offer.span(), today)
   }
 
-  Answer { text: report.heading(arguments.month_end, today) + body, has_conflict }
+  Answer { ..body, text: report.heading(arguments.month_end, today) + body.text }
+}
+
+// A suite that no file names is more likely misspelled than free.
+fn offered_suite(book: Book, name: Str) -> SuiteId {
+  book.find_suite(name) else {
+    nor_list = if book.suite_list is none { "" } else { ", and nor does the suite list" }
+    fail Failure { message: "no lease or option names suite {name}{nor_list}" }
+  }
+}
+
+fn answer_offer(book: Book, outlook: Outlook, name: Str, span: Span, today: Day) -> Answer {
+  suite = offered_suite(book, name)
+  report = Report.new(book, outlook)
+  period = availability.check_offer(outlook, suite, span)
+  is_safe = period.verdict.allows_offer()
+  if is_safe and outlook.today > today and not is_safe_today(outlook, suite, span, today) {
+    return Answer { text: report.offer_not_safe_today(suite, span), has_conflict: true }
+  }
+
+  Answer { text: report.offer(suite, period), has_conflict: not is_safe }
+}
+
+// A forecast supposes that no more notice is given, so an option can have lapsed in it while its
+// tenant could still exercise it. Whoever sees an offer pass may make it at once, so an offer
+// that's safe in a forecast gets this second look, as of the real day.
+fn is_safe_today(forecast: Outlook, suite: SuiteId, span: Span, today: Day) -> Bool {
+  now = Outlook.new(forecast.promises, today, forecast.offers_to_holders)
+  availability.check_offer(now, suite, span).verdict.allows_offer()
 }
 
 fn main() -> u8 {
