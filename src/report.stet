@@ -4,7 +4,7 @@ import ./availability { Period }
 import ./book { Book }
 import ./clashes { Clash }
 import ./days { Day, Span }
-import ./outlook { Outlook }
+import ./outlook { Cause, Outlook }
 import ./promises { DayCount, Option, Promise, SuiteId }
 import ./python_calendar { MonthEnd }
 import ./suite_rows
@@ -14,67 +14,74 @@ pub type Report { book: read Book, outlook: read Outlook }
 
 pub fn Report.new(book: Book, outlook: Outlook) -> Report { Report { book, outlook } }
 
-// Says what the answers rest on, and warns of anything that could make a suite only look free.
+// Says what the answers rest on.
 pub fn Report.heading(self, rule: MonthEnd, real_today: Day) -> Text {
-  var text =
-    "As of {days.show(@outlook.today)}, by the {rule.name.replace("_", "-")} month-end rule.\n"
+  warnings = @warnings(real_today).map(warning => "Warning: {warning}\n").join("")
+  rule_name = rule.name.replace("_", "-")
+  "As of {days.show(@outlook.today)}, by the {rule_name} month-end rule.\n{warnings}\n"
+}
+
+// Lists whatever could make a suite only look free.
+fn Report.warnings(self, real_today: Day) -> List<Text> {
+  var warnings = List<Text>()
   if @outlook.today > real_today {
-    text.add("Warning: this is a forecast. It supposes that no more notice is given before then.\n")
+    warnings.push("this is a forecast. It supposes that no more notice is given before then.")
   }
 
   leased = Set.of(
     @outlook.promises.filter(promise => promise.option is none).flat_map(lease => lease.suites)
   )
   for at, promise in @outlook.promises {
-    option = promise.option else continue
-    if @outlook.standings[at] is :lapsed(:followed(earlier))
-        and outlook.notice_given(option, @outlook.today) is not none {
-      text.add(
-        "Warning: {promise.id} had notice, but lapsed with {@id(earlier)}. Is a notice missing?\n"
-      )
-    }
-
-    for suite in promise.suites {
-      if option.kind is :expansion | :right(_)
-          and @book.suite_list is none
-          and not leased.has(suite) {
-        text.add(
-          "Warning: {promise.id} is for suite {@book.suite_name(suite)}, which no lease names. Is it spelled right?\n"
-        )
-      }
-    }
+    if @missing_notice_warning(at) is some(warning) { warnings.push(warning) }
+    warnings += @misspelled_suite_warnings(promise, leased)
   }
 
-  text + "\n"
+  warnings
 }
 
-// Lists the options, in order of their deadlines, and then the rights.
+// A tenant that gave notice for one option has probably given it for the one before, too.
+fn Report.missing_notice_warning(self, at: Size) -> Text? {
+  :lapsed(:followed(earlier)) = @outlook.standings[at] else return none
+  option = try @outlook.promises[at].option
+  if outlook.notice_given(option, @outlook.today) is none { return none }
+  "{@id(at)} had notice, but lapsed with {@id(earlier)}. Is a notice missing?"
+}
+
+// A suite list would have refused a misspelled suite, and a renewal names none of its own.
+fn Report.misspelled_suite_warnings(self, promise: Promise, leased: Set<SuiteId>) -> List<Text> {
+  if @book.suite_list is not none or promise.option?.kind is none | some(:renewal) { return [] }
+  promise.suites
+    .filter(suite => not leased.has(suite))
+    .map(
+      suite => "{promise.id} is for suite {@book.suite_name(suite)}, which no lease names. Is it spelled right?"
+    )
+}
+
+// Lists the options, and then the rights.
 pub fn Report.windows(self) -> Text {
+  all = @rows_of_options() + @rows_of_rights()
+  if all.is_empty() { return "There are no options.\n" }
+  format_table(["Option", "Tenant", "Kind", "Suites", "Term", "Notice window", "Status"], all)
+}
+
+// Gives a row of `windows` for each option, in order of their deadlines.
+fn Report.rows_of_options(self) -> List<List<Text>> {
   var rows = List<(Day, List<Text>)>()
   for at, promise in @outlook.promises {
     option = promise.option else continue
     if promise.is_a_right() { continue }
-    suites = promise.suites.map(suite => copy @book.suite_name(suite)).join(", ")
-    rows.push(
-      (
-        option.window.closes,
-        [
-          promise.id,
-          @tenant(promise),
-          option.kind.text(),
-          suites,
-          promise.term.text(),
-          option.window.text(),
-          @status(at, option),
-        ],
-      )
+    row = @row_of_windows(
+      promise,
+      option,
+      promise.suites,
+      option.window.text(),
+      @status_of_option(at, option),
     )
+    rows.push((option.window.closes, row))
   }
 
   rows.sort()
-  all = rows.map(row => row.1) + @rows_of_rights()
-  if all.is_empty() { return "There are no options.\n" }
-  format_table(["Option", "Tenant", "Kind", "Suites", "Term", "Notice window", "Status"], all)
+  rows.map(row => row.1)
 }
 
 // Gives a row of `windows` for each right and suite, by id and then in the order of its cell.
@@ -84,15 +91,8 @@ fn Report.rows_of_rights(self) -> List<List<Text>> {
     option = promise.option else continue
     :right(right) = option.kind else continue
     for suite in promise.suites {
-      rows.push([
-        promise.id,
-        @tenant(promise),
-        option.kind.text(),
-        @book.suite_name(suite),
-        promise.term.text(),
-        "{right.reply_days}-day reply",
-        @status_of_right(at, suite),
-      ])
+      reply = "{right.reply_days}-day reply"
+      rows.push(@row_of_windows(promise, option, [suite], reply, @status_of_right(at, suite)))
     }
   }
 
@@ -100,12 +100,31 @@ fn Report.rows_of_rights(self) -> List<List<Text>> {
   rows
 }
 
+fn Report.row_of_windows(
+  self,
+  promise: Promise,
+  option: Option,
+  suites: [SuiteId],
+  take window: Text,
+  take status: Text,
+) -> List<Text> {
+  names = suites.map(suite => copy @book.suite_name(suite)).join(", ")
+  [promise.id, @tenant(promise), option.kind.text(), names, promise.term.text(), window, status]
+}
+
+// `when_out_of_time` is what to say if the window closed, which for a right is the end of its term.
+fn Report.lapse(self, cause: Cause, when_out_of_time: Str) -> Text {
+  match cause {
+    :waived(day) => "waived on {days.show(day)}"
+    :followed(earlier) => "lapsed with {@id(earlier)}"
+    :window_closed => when_out_of_time
+  }
+}
+
 fn Report.status_of_right(self, at: Size, suite: SuiteId) -> Text {
   match @outlook.standings[at] {
     :firm => panic("a right never has notice")
-    :lapsed(:waived(day)) => "waived on {days.show(day)}"
-    :lapsed(:followed(earlier)) => "lapsed with {@id(earlier)}"
-    :lapsed(:window_closed) => "expired"
+    :lapsed(cause) => @lapse(cause, when_out_of_time: "expired")
     :live(_) => match @outlook.stage(at, suite) {
       :waiting(through) => "waiting through {days.show(through)}"
       :cleared(through) => "cleared through {days.show(through)}"
@@ -115,13 +134,11 @@ fn Report.status_of_right(self, at: Size, suite: SuiteId) -> Text {
   }
 }
 
-fn Report.status(self, at: Size, option: Option) -> Text {
+fn Report.status_of_option(self, at: Size, option: Option) -> Text {
   notice = outlook.notice_given(option, @outlook.today)
   match @outlook.standings[at] {
     :firm => "exercised on {days.show(notice else panic("a firm option has had notice"))}"
-    :lapsed(:waived(day)) => "waived on {days.show(day)}"
-    :lapsed(:window_closed) => "lapsed with no notice"
-    :lapsed(:followed(earlier)) => "lapsed with {@id(earlier)}"
+    :lapsed(cause) => @lapse(cause, when_out_of_time: "lapsed with no notice")
     :live(_) => {
       var text: Text = if notice is some(day) {
         "live, notice given on {days.show(day)}"
