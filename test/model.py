@@ -87,13 +87,21 @@ class Promise:
     granted: date
     kind: str = "lease"
     opens: date = None
-    closes: date = None  # A lease has no window.
+    closes: date = None
     needs: list = field(default_factory=list)
     exercised: date = None
     waived: date = None
-    reply_days: int = None  # Only a right of first offer has this.
+    reply_days: int = None
     free_days: int = None
     offers: list = field(default_factory=list)  # Each is a suite, the day sent and any day declined.
+
+    @property
+    def is_option(self):
+        return self.kind in ("renewal", "expansion")
+
+    @property
+    def is_a_right(self):
+        return self.kind == "first-offer"
 
     def standing(self, today, known_until=None):
         """Only the decisions up to `known_until` count, so that it can look ahead with no more."""
@@ -103,7 +111,7 @@ class Promise:
         earlier = [each.standing(today, known_until) for each in self.needs]
         has_notice = self.exercised and self.exercised <= known_until
         is_waived = self.waived and self.waived <= known_until
-        if self.reply_days:
+        if self.is_a_right:
             return "lapsed" if is_waived or "lapsed" in earlier or today > self.last else "live"
         if is_waived or "lapsed" in earlier or (today > self.closes and not has_notice):
             return "lapsed"
@@ -135,9 +143,9 @@ class Promise:
         return covers and self.standing(today) != "lapsed" and self.stage(suite, today).name != "cleared for good"
 
     def yields_to(self, rival, suite, today):
-        if not self.reply_days:
+        if not self.is_a_right:
             return False
-        if rival.reply_days or rival.granted < self.granted:
+        if rival.is_a_right or rival.granted < self.granted:
             return True
         is_let_off = rival.granted <= self.stage(suite, today).cleared_through
         seen["a claim let off by a clearing" if is_let_off else "a right's clash"] += 1
@@ -152,10 +160,10 @@ class Promise:
     def holder(self, today):
         if self.kind == "lease":
             return f"{self.tenant} (lease {self.id})"
-        if self.reply_days:
+        if self.is_a_right:
             return f"{self.tenant} (first-offer right {self.id})"
-        right = f"exercised {self.kind}" if self.standing(today) == "firm" else f"{self.kind} option"
-        return f"{self.tenant} ({right} {self.id})"
+        description = f"exercised {self.kind}" if self.standing(today) == "firm" else f"{self.kind} option"
+        return f"{self.tenant} ({description} {self.id})"
 
     def waiver(self, today):
         return f"a waiver from {self.holder(today)}, live through {self.live_through(today)}"
@@ -358,7 +366,7 @@ def statuses_of_right(right, suite, today):
 
 
 def rights_among(claims):
-    return sorted((each for each in claims if each.reply_days), key=lambda each: (each.granted, each.id))
+    return sorted((each for each in claims if each.is_a_right), key=lambda each: (each.granted, each.id))
 
 
 def signing_date(claims, suite, today):
@@ -368,7 +376,7 @@ def signing_date(claims, suite, today):
 
 
 def check_windows(run, promises, today):
-    options = {each.id: each for each in promises if each.closes}
+    options = {each.id: each for each in promises if each.is_option}
     rows = table_rows(run("windows")[1])
     rows, last_rows = rows[: len(options)], rows[len(options) :]
     rights = [(p, suite) for p in sorted(rights_among(promises), key=lambda each: each.id) for suite in p.suites]
@@ -511,7 +519,7 @@ def check_offer(run, promises, today, rng, suite, near):
 
     # The most senior comes first. Claims that tie may come in any order.
     claims.sort(key=lambda each: (each.granted, listed.index(each.id)))
-    rights, others = rights_among(claims), [each for each in claims if not each.reply_days]
+    rights, others = rights_among(claims), [each for each in claims if not each.is_a_right]
     firm, live = ([each for each in others if each.standing(today) == standing] for standing in ("firm", "live"))
     deadlines = {each.live_through(today) for each in live}
     if firm:
@@ -593,7 +601,7 @@ def check_building(seed):
     rule = rng.choice(["last-day", "same-day"])
     year = END_YEARS[seed % len(END_YEARS)]
     promises, option_rows = write_building(rng, rule, year)
-    option = rng.choice([each for each in promises if each.closes])
+    option = rng.choice([each for each in promises if each.is_option])
     today = rng.choice([option.opens or date(year - 1, 1, 6), option.closes]) + DAY * rng.randint(-1, 1)
     files, suites = ["--terms", "terms.csv", "--options", "options.csv"], SUITES
     if seed % 2:
