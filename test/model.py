@@ -5,16 +5,19 @@ The model follows the words of SPEC.md and README.md a day at a time, and doesn'
 """
 import csv
 import functools
+import io
 import itertools
 import os
 import random
 import re
 import statistics
 import subprocess
+import tempfile
 from collections import Counter, namedtuple
 from concurrent.futures import ThreadPoolExecutor
 from dataclasses import dataclass, field, replace
 from datetime import date, timedelta
+from pathlib import Path
 
 DAY = timedelta(days=1)
 # A building's leases end in the past or far in the future, so that no case turns on the real date.
@@ -28,6 +31,7 @@ CASINGS = [str, str.upper, str.lower, lambda name: name.replace("i", "İ").upper
 TERMS = "id tenant suites start end signed".split()
 OPTIONS = "id kind under depends_on suites start months end opens_months closes_months granted exercised waived".split()
 OFFERS = "right suite sent declined".split()
+FLAGS = {"terms.csv": "--terms", "options.csv": "--options", "suites.csv": "--suite-list", "offers.csv": "--first-offers"}
 
 # A run fails unless its buildings had each of these, so that none can drop out unnoticed.
 CASES = [
@@ -268,14 +272,37 @@ def random_right(rng, name, promises, today):
     return right, row
 
 
-def write_rows(name, columns, rows):
-    with open(name, "w", newline="", encoding="utf-8") as file:
-        writer = csv.DictWriter(file, columns)
-        writer.writeheader()
-        writer.writerows(rows)
+def as_csv(columns, rows):
+    text = io.StringIO()
+    writer = csv.DictWriter(text, columns)
+    writer.writeheader()
+    writer.writerows(rows)
+    return text.getvalue()
 
 
-def write_building(rng, rule, year):
+@dataclass(frozen=True)
+class Building:
+    """The model's promises, and the files that say the same to the program. A change makes a new one."""
+
+    promises: list
+    suites: list
+    today: date
+    rule: str
+    option_rows: list
+    files: dict  # Each file's text, by its name.
+
+    def with_files(self, files):
+        return replace(self, files={**self.files, **files})
+
+    def with_lease(self, suite, first, last, signed):
+        """Lets the suite to a newcomer, whose lease is then the last promise."""
+        lease = Promise(f"L{len(self.promises)}", "Dune", [suite], first, last, signed)
+        terms = self.files["terms.csv"] + f"{lease.id},{lease.tenant},{suite},{first},{last},{signed}\n"
+        return replace(self, promises=[*self.promises, lease]).with_files({"terms.csv": terms})
+
+
+def random_building(rng, year, has_suite_list):
+    rule = rng.choice(["last-day", "same-day"])
     promises, leases, options = [], [], []
     for number, suite in enumerate(SUITES + rng.sample(SUITES, rng.randint(0, 2))):
         lease, row = random_lease(rng, f"L{number}", suite, year)
@@ -292,33 +319,66 @@ def write_building(rng, rule, year):
         promises.append(option)
         options.append(row)
 
-    for name, columns, rows in [("terms.csv", TERMS, leases), ("options.csv", OPTIONS, options)]:
-        rng.shuffle(rows)
-        write_rows(name, columns, rows)
-    return promises, options
+    rng.shuffle(leases)
+    rng.shuffle(options)
+    files = {"terms.csv": as_csv(TERMS, leases), "options.csv": as_csv(OPTIONS, options)}
+
+    # The reports are for a day at the edge of a window.
+    option = rng.choice([each for each in promises if each.is_option])
+    today = rng.choice([option.opens or date(year - 1, 1, 6), option.closes]) + DAY * rng.randint(-1, 1)
+    suites = [*SUITES, VACANT] if has_suite_list else SUITES
+    if has_suite_list:
+        files["suites.csv"] = as_csv(["suite"], [{"suite": spell(rng, each)} for each in rng.sample(suites, len(suites))])
+    return Building(promises, suites, today, rule, options, files)
 
 
-def write_rights(rng, promises, option_rows, today):
-    """Adds rights to the building's files, with offers that were sent around this day."""
+def with_random_rights(rng, building):
+    """Adds rights, with offers that were sent around the report's day, and leases that were signed around it."""
+    promises, today = building.promises, building.today
     rights, rows = zip(*(random_right(rng, f"R{number}", promises, today) for number in rng.sample(range(20), 6)))
     # Two have a twin that lasts a little longer, so that a short row can have just some of the rights above it.
     for number, (right, row) in enumerate(zip(rights[:2], rows), start=20):
         twin = replace(right, id=f"R{number}", last=right.last + 10 * DAY)
         rights, rows = (*rights, twin), (*rows, {**row, "id": twin.id, "end": twin.last})
-    write_rows("options.csv", [*OPTIONS, "reply_days", "free_days"], [*rows, *option_rows])
     offers = [[spell(rng, each.id), spell(rng, suite), *dates] for each in rights for suite, *dates in each.offers]
     rng.shuffle(offers)
-    write_rows("offers.csv", OFFERS, [dict(zip(OFFERS, cells)) for cells in offers])
-    return list(rights)
+
+    option_rows = [*rows, *building.option_rows]
+    building = replace(building, promises=[*promises, *rights], option_rows=option_rows).with_files({
+        "options.csv": as_csv([*OPTIONS, "reply_days", "free_days"], option_rows),
+        "offers.csv": as_csv(OFFERS, [dict(zip(OFFERS, cells)) for cells in offers]),
+    })
+    for suite in SUITES:
+        building = building.with_lease(suite, today, today + 100 * DAY, today + DAY * rng.randint(-8, 3))
+    return building
 
 
-def sign_lease(promises, suite, first, last, signed):
-    """Lets the suite to a newcomer."""
-    lease = Promise(f"L{len(promises)}", "Dune", [suite], first, last, signed)
-    promises.append(lease)
-    with open("terms.csv", "a", encoding="utf-8") as file:
-        print(lease.id, lease.tenant, suite, first, last, signed, sep=",", file=file)
-    return lease
+Offer = namedtuple("Offer", "suite as_typed span")
+
+
+def random_offer(rng, suite, near):
+    """Offers the suite for some days at an edge of the term of `near`."""
+    edge = rng.choice([near.first - DAY, near.first, near.last, near.last + DAY])
+    span = days(*sorted([edge, edge + DAY * rng.choice([-30, 0, 30, 200, 800])]))
+    return Offer(suite, spell(rng, suite), span)
+
+
+def run(building, *command):
+    """Runs the program on the building's files, in a folder of their own."""
+    arguments = [os.environ["PROGRAM"], *command]
+    with tempfile.TemporaryDirectory(dir=".") as folder:
+        for name, text in building.files.items():
+            Path(folder, name).write_bytes(text.encode())
+            arguments += [FLAGS[name], name]
+        arguments += ["--as-of", str(building.today), "--month-end", building.rule]
+        return subprocess.run(arguments, cwd=folder, capture_output=True, encoding="utf-8")
+
+
+def report(building, *command):
+    """Returns the exit code, and the report without its heading."""
+    done = run(building, *command)
+    assert done.stderr == "", done.stderr
+    return done.returncode, respell(done.stdout.split("\n\n", 1)[1])
 
 
 def ids(text):
@@ -375,9 +435,10 @@ def signing_date(claims, suite, today):
     return min(stage.through for stage in stages) if {stage.name for stage in stages} == {"cleared"} else None
 
 
-def check_windows(run, promises, today):
+def check_windows(building):
+    promises, today = building.promises, building.today
     options = {each.id: each for each in promises if each.is_option}
-    rows = table_rows(run("windows")[1])
+    rows = table_rows(report(building, "windows")[1])
     rows, last_rows = rows[: len(options)], rows[len(options) :]
     rights = [(p, suite) for p in sorted(rights_among(promises), key=lambda each: each.id) for suite in p.suites]
     for (*cells, status), (p, suite) in zip(last_rows, rights, strict=True):
@@ -405,17 +466,18 @@ def safe_to_offer(claimants, suite, today, through):
     return f"with waivers, or after {max(through[each.id] for each in claimants)} if no notice comes"
 
 
-def check_suites(run, promises, today, suites):
+def check_suites(building):
+    promises, today = building.promises, building.today
     horizon = max(today, *(each.last for each in promises)) + DAY
     through = {each.id: each.live_through(today) for each in promises if each.standing(today) == "live"}
-    rows = table_rows(run("suites")[1])
+    rows = table_rows(report(building, "suites")[1])
     printed, expected = [], []
     for suite, span, answer, holders in rows:
         last = horizon if span.endswith("onward") else date.fromisoformat(span[-10:])
         rights = [each.holder(today) for each in rights_among(promises) if each.id in ids(holders)]
         assert holders.endswith(", ".join(rights)), (holders, rights)
         printed += [(suite, day, answer, sorted(ids(holders))) for day in days(date.fromisoformat(span[:10]), last)]
-    for suite, day in itertools.product(suites, days(today, horizon)):
+    for suite, day in itertools.product(building.suites, days(today, horizon)):
         claimants = [each for each in promises if each.could_claim(suite, day, today)]
         expected.append((suite, day, safe_to_offer(claimants, suite, today, through), sorted(each.id for each in claimants)))
     for got, wanted in zip(sorted(printed), expected, strict=True):
@@ -427,7 +489,7 @@ def check_suites(run, promises, today, suites):
     # Rows with a date to sign by are rare, so each is also tried at the largest limit that can't join it.
     limits += sorted({length_of(span) for _, span, answer, _ in rows if "signed by" in answer})
     with ThreadPoolExecutor() as pool:  # Most of a run is spent waiting for it to start.
-        answers = pool.map(lambda min_days: run("suites", "--min-days", str(min_days)), limits)
+        answers = pool.map(lambda min_days: report(building, "suites", "--min-days", str(min_days)), limits)
     for min_days, (code, text) in zip(limits, answers):
         expected = join_short_rows(rows, min_days, promises, today, through)
         assert (code, table_rows(text)) == (0, expected), (min_days, text, expected)
@@ -470,8 +532,9 @@ def remedy(senior, junior, today):
     return f"Needs {live[0].waiver(today)}."
 
 
-def check_clashes(run, promises, today):
-    code, text = run("clashes")
+def check_clashes(building):
+    promises, today = building.promises, building.today
+    code, text = report(building, "clashes")
     printed = re.findall(r"Suite .*\n.*\n.*\n.*", text)
     expected = []  # Each clash has one wording, or two for a tie, which may be listed either way round.
     for suite, pair in itertools.product(SUITES, itertools.combinations(promises, 2)):
@@ -496,12 +559,11 @@ def check_clashes(run, promises, today):
     assert len(printed) == len(expected) and code == bool(expected), (printed, expected, code)
 
 
-def check_offer(run, promises, today, rng, suite, near):
-    """Offers the suite for some days at an edge of the term of `near`, and lets it if there's a date to sign by."""
-    edge = rng.choice([near.first - DAY, near.first, near.last, near.last + DAY])
-    span = days(*sorted([edge, edge + DAY * rng.choice([-30, 0, 30, 200, 800])]))
+def check_offer(building, offer):
+    """Returns the date to sign by, if the program gave one."""
+    promises, today, suite, span = building.promises, building.today, offer.suite, offer.span
     claims = [each for each in promises if any(each.could_claim(suite, day, today) for day in span)]
-    code, text = run("offer", spell(rng, suite), "--from", str(span[0]), "--until", str(span[-1]))
+    code, text = report(building, "offer", offer.as_typed, "--from", str(span[0]), "--until", str(span[-1]))
     real_day = date.today()
     sign_by = signing_date(claims, suite, today)
     is_safe = bool(not claims or sign_by)
@@ -512,7 +574,7 @@ def check_offer(run, promises, today, rng, suite, near):
         answer = f"not safe today, but would be on {today} if no notice comes."
         assert (code, text) == (1, f"Suite {suite}, {span[0]} to {span[-1]}: {answer}\n"), (code, text)
         seen["a forecast that isn't safe today"] += 1
-        return
+        return None
 
     listed = ids(text)
     assert sorted(listed) == sorted(each.id for each in claims) and code == (not is_safe), (text, claims, code)
@@ -543,22 +605,24 @@ def check_offer(run, promises, today, rng, suite, near):
     seen["a refused offer"] += bool(firm)
     seen["an offer with several deadlines"] += not firm and len(deadlines) > 1
     seen["an offer against several dates of grant"] += len({each.granted for each in live}) > 1
-
-    if sign_by:
-        lease = sign_lease(promises, suite, span[0], span[-1], sign_by)
-        clashes = run("clashes")[1].split("\n\n")
-        assert not any(lease.id in ids(clash) and "first-offer" in clash for clash in clashes), (lease, clashes)
+    return sign_by
 
 
-def check_another_waiver(run_program, promises, rows, rng):
+def check_no_right_clashes(building, lease):
+    clashes = report(building, "clashes")[1].split("\n\n")
+    assert not any(lease.id in ids(clash) and "first-offer" in clash for clash in clashes), (lease, clashes)
+
+
+def check_another_waiver(building, rng):
     """Gives a waiver to an option that's had notice, and sees whether its row is refused."""
-    noticed = [each for each in promises if each.exercised and not each.waived]
+    rows = building.option_rows
+    noticed = [each for each in building.promises if each.exercised and not each.waived]
     if not noticed:
         return
     option = rng.choice(noticed)
     day = day_near_a_notice(rng, option)
     at = [row["id"] for row in rows].index(option.id)
-    write_rows("options.csv", OPTIONS, [*rows[:at], {**rows[at], "waived": day}, *rows[at + 1 :]])
+    options = as_csv(OPTIONS, [*rows[:at], {**rows[at], "waived": day}, *rows[at + 1 :]])
 
     if day < option.granted:
         seen["a waiver before its grant"] += 1
@@ -571,23 +635,23 @@ def check_another_waiver(run_program, promises, rows, rng):
         message = f"the option is already firm on {day}, so no waiver can undo it"
     else:
         message = None
-    done = run_program("windows")
+    done = run(building.with_files({"options.csv": options}), "windows")
     expected = (2, f"clashfinder: options.csv:{at + 2}: {message}\n") if message else (0, "")
     assert (done.returncode, done.stderr) == expected, (done, expected)
 
 
-def check_another_renewal(run_program, promises, rows, rng):
+def check_another_renewal(building, rng):
     """Adds a renewal that depends on one of its tenant's others, and sees whether its row is refused."""
-    renewals = [each for each in promises if each.kind == "renewal"]
+    renewals = [each for each in building.promises if each.kind == "renewal"]
     if not renewals:
         return
     other = rng.choice(renewals)
-    under = rng.choice([each for each in promises if each.tenant == other.tenant])
+    under = rng.choice([each for each in building.promises if each.tenant == other.tenant])
     option = Promise("P99", under.tenant, under.suites, under.last + DAY, under.last + DAY, under.granted, "renewal")
     row = dict(id=option.id, kind=option.kind, under=under.id, depends_on=other.id, end=option.last, closes_months=0)
-    write_rows("options.csv", OPTIONS, [row, *rows])
+    options = as_csv(OPTIONS, [row, *building.option_rows])
 
-    done = run_program("windows")
+    done = run(building.with_files({"options.csv": options}), "windows")
     if belongs_under(option, other):
         seen["a renewal that belongs under another"] += 1
         assert done.returncode == 2 and re.fullmatch(rf"clashfinder: options.csv:2: .* belongs under {other.id}\n", done.stderr), done
@@ -598,45 +662,25 @@ def check_another_renewal(run_program, promises, rows, rng):
 
 def check_building(seed):
     rng = random.Random(seed)
-    rule = rng.choice(["last-day", "same-day"])
-    year = END_YEARS[seed % len(END_YEARS)]
-    promises, option_rows = write_building(rng, rule, year)
-    option = rng.choice([each for each in promises if each.is_option])
-    today = rng.choice([option.opens or date(year - 1, 1, 6), option.closes]) + DAY * rng.randint(-1, 1)
-    files, suites = ["--terms", "terms.csv", "--options", "options.csv"], SUITES
-    if seed % 2:
-        files, suites = [*files, "--suite-list", "suites.csv"], [*SUITES, VACANT]
-        write_rows("suites.csv", ["suite"], [{"suite": spell(rng, each)} for each in rng.sample(suites, len(suites))])
-
-    def run_program(*command):
-        arguments = [os.environ["PROGRAM"], *command, *files, "--as-of", str(today), "--month-end", rule]
-        return subprocess.run(arguments, capture_output=True, encoding="utf-8")
-
-    def run(*command):
-        """Returns the exit code, and the report without its heading."""
-        done = run_program(*command)
-        assert done.stderr == "", done.stderr
-        return done.returncode, respell(done.stdout.split("\n\n", 1)[1])
-
-    check_windows(run, promises, today)
-    check_suites(run, promises, today, suites)
-    check_clashes(run, promises, today)
+    building = random_building(rng, END_YEARS[seed % len(END_YEARS)], has_suite_list=seed % 2 == 1)
+    check_windows(building)
+    check_suites(building)
+    check_clashes(building)
     for _ in range(3):
-        check_offer(run, promises, today, rng, rng.choice(SUITES), rng.choice(promises))
-    check_another_waiver(run_program, promises, option_rows, rng)
-    check_another_renewal(run_program, promises, option_rows, rng)
+        check_offer(building, random_offer(rng, rng.choice(SUITES), near=rng.choice(building.promises)))
+    check_another_waiver(building, rng)
+    check_another_renewal(building, rng)
 
-    # The same building is tried again with rights, and with leases that were signed around their clearings.
-    rights = write_rights(rng, promises, option_rows, today)
-    promises += rights
-    files += ["--first-offers", "offers.csv"]
-    for suite in SUITES:
-        sign_lease(promises, suite, today, today + 100 * DAY, today + DAY * rng.randint(-8, 3))
-    check_windows(run, promises, today)
-    check_suites(run, promises, today, suites)
-    check_clashes(run, promises, today)
-    for right in rights[:3]:
-        check_offer(run, promises, today, rng, right.suites[0], right)
+    building = with_random_rights(rng, building)
+    check_windows(building)
+    check_suites(building)
+    check_clashes(building)
+    for right in [each for each in building.promises if each.is_a_right][:3]:
+        offer = random_offer(rng, right.suites[0], near=right)
+        if sign_by := check_offer(building, offer):
+            # The suite is let on the last day allowed, and stays let for the offers that follow.
+            building = building.with_lease(offer.suite, offer.span[0], offer.span[-1], signed=sign_by)
+            check_no_right_clashes(building, building.promises[-1])
 
 
 for seed in range(int(os.environ.get("BUILDINGS", 50))):
