@@ -149,11 +149,7 @@ class Promise:
     def yields_to(self, rival, suite, today):
         if not self.is_a_right:
             return False
-        if rival.is_a_right or rival.granted < self.granted:
-            return True
-        is_let_off = rival.granted <= self.stage(suite, today).cleared_through
-        seen["a claim let off by a clearing" if is_let_off else "a right's clash"] += 1
-        return is_let_off
+        return rival.is_a_right or rival.granted < self.granted or rival.granted <= self.stage(suite, today).cleared_through
 
     def progress(self, suite, today):
         stage = self.stage(suite, today)
@@ -397,7 +393,6 @@ def statuses(option, today):
     if option.standing(today) == "lapsed":
         causes = [f"lapsed with {each.id}" for each in option.needs if each.standing(today) == "lapsed"]
         if option.waived and option.waived <= today:
-            seen["a waiver after a notice"] += bool(has_notice)
             return [f"waived on {option.waived}"]
         return causes + ["lapsed with no notice"] * (today > option.closes and not has_notice)
 
@@ -406,7 +401,6 @@ def statuses(option, today):
     else:
         status = "live, not open yet" if option.opens and today < option.opens else "live, open now"
     awaited = dict.fromkeys(each.id for each in option.needs if each.standing(today) == "live")
-    seen["an option that needs two live ones"] += len(awaited) > 1
     return [f"{status}, needs {' and '.join(awaited)}" if awaited else status]
 
 
@@ -420,8 +414,6 @@ def statuses_of_right(right, suite, today):
         name, details = "expired", [""]
     else:
         name, details = stage.name, [f" through {stage.through}" if stage.name in ("waiting", "cleared") else ""]
-    seen[f"a right that's {name}"] += 1
-    seen["a clearing cut short"] += name == "waiting" and right.free_days == 30 and stage.cleared_through > date.min
     return [name + detail for detail in details]
 
 
@@ -444,11 +436,17 @@ def check_windows(building):
     for (*cells, status), (p, suite) in zip(last_rows, rights, strict=True):
         assert cells == [p.id, p.tenant, p.kind, suite, f"{p.first} to {p.last}", f"{p.reply_days}-day reply"], (cells, p)
         assert status in statuses_of_right(p, suite, today), (status, p)
+        name = re.sub(" (on|with|through) .*", "", status)
+        seen[f"a right that's {name}"] += 1
+        had_clearing = p.stage(suite, today).cleared_through > date.min
+        seen["a clearing cut short"] += name == "waiting" and p.free_days == 30 and had_clearing
     assert sorted(row[0] for row in rows) == sorted(options), (rows, options)
     for name, *cells, status in rows:
         p = options[name]
         assert cells == [p.tenant, p.kind, ", ".join(p.suites), f"{p.first} to {p.last}", f"{p.opens or 'up'} to {p.closes}"], (cells, p)
         assert status in statuses(p, today), (status, p)
+        seen["a waiver after a notice"] += status.startswith("waived") and bool(p.exercised)
+        seen["an option that needs two live ones"] += " and " in status
     deadlines = [options[row[0]].closes for row in rows]
     assert deadlines == sorted(deadlines), rows
 
@@ -521,41 +519,57 @@ def join_short_rows(rows, min_days, promises, today, through):
 
 
 def remedy(senior, junior, today):
+    """Returns the kind of clash, and what settles it."""
     live = [each for each in (senior, junior) if each.standing(today) == "live"]
     if not live:
-        seen["a clash of two firm claims"] += 1
-        return "Both are firm, so no waiver will do. One tenant has to give up the suite."
+        return "a clash of two firm claims", "Both are firm, so no waiver will do. One tenant has to give up the suite."
     if len(live) == 2 and senior.granted == junior.granted:
-        seen["a tie of two live options"] += 1
-        return f"Needs {senior.waiver(today)}, or {junior.waiver(today)}."
-    seen[f"a {'senior' if live[0] is senior else 'junior'} option's waiver"] += 1
-    return f"Needs {live[0].waiver(today)}."
+        return "a tie of two live options", f"Needs {senior.waiver(today)}, or {junior.waiver(today)}."
+    return f"a {'senior' if live[0] is senior else 'junior'} option's waiver", f"Needs {live[0].waiver(today)}."
+
+
+def overlaps(promises, suites, today):
+    """Yields each suite and pair of promises to two tenants that could both claim it, with the days."""
+    for suite, pair in itertools.product(suites, itertools.combinations(promises, 2)):
+        if not all(suite in each.suites for each in pair):
+            continue
+        shared = [day for day in days(today, pair[0].last) if all(each.could_claim(suite, day, today) for each in pair)]
+        if shared and pair[0].tenant != pair[1].tenant:
+            yield suite, pair, shared
+
+
+def clash_wordings(suite, pair, shared, today):
+    """Gives a clash's kind by its wording. A tie has two wordings, since it may be listed either way round."""
+    ranks = ["Tied:  ", "Tied:  "] if pair[0].granted == pair[1].granted else ["Senior:", "Junior:"]
+    wordings = {}
+    for senior, junior in itertools.permutations(pair):
+        if senior.granted <= junior.granted:
+            kind, settlement = remedy(senior, junior, today)
+            wordings[
+                f"Suite {suite} is promised twice, {shared[0]} to {shared[-1]}.\n"
+                f"  {ranks[0]} {senior.holder(today)}, granted {senior.granted}\n"
+                f"  {ranks[1]} {junior.holder(today)}, granted {junior.granted}\n"
+                f"  {settlement}"
+            ] = kind
+    return wordings
 
 
 def check_clashes(building):
     promises, today = building.promises, building.today
     code, text = report(building, "clashes")
     printed = re.findall(r"Suite .*\n.*\n.*\n.*", text)
-    expected = []  # Each clash has one wording, or two for a tie, which may be listed either way round.
-    for suite, pair in itertools.product(SUITES, itertools.combinations(promises, 2)):
-        if not all(suite in each.suites for each in pair):
-            continue
-        shared = [day for day in days(today, pair[0].last) if all(each.could_claim(suite, day, today) for each in pair)]
-        if shared and pair[0].tenant != pair[1].tenant:
-            if any(one.yields_to(other, suite, today) for one, other in itertools.permutations(pair)):
-                continue
-            ranks = ["Tied:  ", "Tied:  "] if pair[0].granted == pair[1].granted else ["Senior:", "Junior:"]
-            expected.append([
-                f"Suite {suite} is promised twice, {shared[0]} to {shared[-1]}.\n"
-                f"  {ranks[0]} {senior.holder(today)}, granted {senior.granted}\n"
-                f"  {ranks[1]} {junior.holder(today)}, granted {junior.granted}\n"
-                f"  {remedy(senior, junior, today)}"
-                for senior, junior in itertools.permutations(pair)
-                if senior.granted <= junior.granted
-            ])
+    expected = []
+    for suite, pair, shared in overlaps(promises, SUITES, today):
+        yields = any(one.yields_to(other, suite, today) for one, other in itertools.permutations(pair))
+        if not yields:
+            expected.append(clash_wordings(suite, pair, shared, today))
+        for right, rival in itertools.permutations(pair):
+            if right.is_a_right and not rival.is_a_right and right.granted <= rival.granted:
+                seen["a claim let off by a clearing" if yields else "a right's clash"] += 1
 
     for wordings in expected:
         assert sum(clash in wordings for clash in printed) == 1, (printed, wordings)
+        seen.update(wordings.values())
     assert len(printed) == len(expected) and code == bool(expected), (printed, expected, code)
 
 
