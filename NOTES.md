@@ -31,63 +31,57 @@
     - no notice or waiver is dated before its row's grant, and no right's term ends before it.
 
 ## Other rules that a user would notice
-- `last-day` is the default month-end rule. One rule applies to a whole run, not lease by lease.
-- Seniority goes by date of grant alone. Claims granted on the same day are reported as a tie.
-- An option that's had notice still lapses with one that it depends on. A notice that nobody recorded
-  is the likelier cause, so each report warns of it.
-- A notice outside its window is refused. If the landlord accepted it, replace the option's row with a
-  lease of the same id, so that the options that depend on it stay live. Those with a blank `granted`
-  then take their seniority from that lease's `signed`, and are refused if they have an earlier notice
-  or waiver. Fill in their `granted`.
-- A notice that's both before its grant and outside its window is reported as before its grant.
-- A late notice that's entered as a lease is firm on every day. So an option that depends on it, had
-  notice and was waived before the late notice came is refused as already firm. Erase its notice.
-- A renewal keeps only the suites of the row that it's under, and not space taken by expansion.
-- A notice or a waiver counts from its own date, so a report for an earlier day ignores it. Leases
-  and options count whenever they were signed or granted.
-- A waiver ends the option that day, along with those that depend on it, whatever notice comes later.
-  From then it gets no "Is a notice missing?" warning, though those that depend on it still can.
-- An option that's had notice stays live, and isn't firm, until all that it depends on is exercised.
-- Between two live options, a clash needs the senior's waiver, or in a tie either's. Against a lease
-  or an exercised option it needs the live option's, whichever is senior. No waiver settles two firm
-  claims.
-- A tenant never clashes with itself, and an overlap that's already past isn't reported.
-- An offer is taken to be to a newcomer, so it needs a waiver of every live option in its way.
-- A run reads one file of each kind. Giving any `--` option twice is refused.
+### The command line
+- A run reads one file of each kind, and has one month-end rule for all its leases. Giving any `--` option
+  twice is refused.
 - `offer` refuses a suite that no file names, since it may be misspelled.
+- `--min-days` goes after the word `suites`, as `--from` goes after `offer`. An N above 2^63 - 1 is refused.
+
+### Reading the files
+- Only one mistake in the files is reported at a time, with its file and line.
+- A heading that the program needs can't be repeated. Any other can.
+- Dates run from the year 1 to 9999. A term that ends on 9999-12-31 is shown as "onward".
 - Names and ids match whatever their case, and however many spaces of whatever kind come between their
   words. I, İ, ı and i are one letter, but other accents matter. Any dash is a hyphen, a curly quote is a
   straight one, even „ or ‚, and a full-width or raised letter or digit is the plain one. Characters that
   can't be seen are ignored, except that a tab, another control character or a mark of text direction
-  inside a name is refused. But "400" and "Suite 400" are different suites, as are "5A" and "5 A". A comma
-  separates a list as `;` does, so a suite's name can't have either.
+  inside a name is refused. But "5A" and "5 A" are different suites.
+- A comma separates a list as `;` does, so a suite's name can't have either.
 - A kind can be in Turkish capitals too, as in EXPANSİON. A heading can't.
-- Without a suite list, each report warns of an expansion or a right for a suite that no lease names.
-  With one, none does.
 - A suite list with no rows is still a list, so every lease is refused.
-- A report for a future day warns that it's a forecast, since options that are live today may have
-  lapsed in it. Only `offer` also looks at the real day, so `clashes` can exit with 0 in a forecast
-  while there's a clash today.
-- A waiver that's dated after the real day doesn't make an offer safe today.
+- For stray quotes, a line ends at LF or CR LF. A CR alone in a quoted cell doesn't end one.
+
+### Options
 - A window that closes before its option was granted is refused, as are options that depend on each
   other in a circle.
-- For stray quotes, a line ends at LF or CR LF. A CR alone in a quoted cell doesn't end one.
-- A heading that the program needs can't be repeated. Any other can.
-- Only one mistake in the files is reported at a time, with its file and line.
-- Dates run from the year 1 to 9999. A term that ends on 9999-12-31 is shown as "onward".
-- Suites are listed in the order that the terms file first names them, then those that only options
-  name, and then the rest of the suite list in its own order. Only those last take the list's spelling.
+- A notice outside its window is refused, and is reported as before its grant if it's that too.
+- If the landlord accepted a late notice, replace the option's row with a lease of the same id, so that the
+  options that depend on it stay live. Those with a blank `granted` then take their seniority from that
+  lease's `signed`, which can hide a right's clash, and are refused if they have an earlier notice or
+  waiver. Fill in their `granted`.
+- A late notice that's entered as a lease is firm on every day. So an option that depends on it, had
+  notice and was waived before the late notice came is refused as already firm. Erase its notice.
+- Unlike notices and waivers, leases and options count even in a report for a day before they were signed
+  or granted.
+- A waived option stays lapsed whatever notice comes later. From the waiver's day it gets no "Is a notice
+  missing?" warning, though those that depend on it still can.
+
+### Rights of first offer
 - A right's "live through" date is its term's last day, or that of a live option that it depends on, if
   that's sooner. A clearing's last day isn't cut short by either.
-- An offer isn't refused for coming after its right has lapsed.
-- A right clashes with a claim that was granted on the same day, as a tie.
-- An offer's row names one suite. It's refused if its deadline or its clearing would end after 9999.
+- An offer to a holder is refused if its deadline or its clearing would end after 9999.
+- It isn't refused for coming after its right has lapsed.
 - A repeat offer that's sent the day after an unanswered one's deadline leaves no clearing. So a lease that
   was signed in the meantime clashes until the repeat offer clears.
-- An options file with a `reply_days` column is refused unless it has a `free_days` column too, even if it
-  has no rights. One with `free_days` alone is accepted.
 - A report ignores a repeat offer that's sent after its day, so it shows the earlier clearing in full.
-- "Not safe today" is the whole answer. It lists no rights, and gives no "signed by" date.
+
+### The reports
+- `offer` doesn't know who the offer is for, so it asks for a waiver of every live option in its way.
+- "Not safe today" is the whole answer. It lists no rights, and gives no "signed by" date. A waiver that's
+  dated after the real day doesn't make an offer safe today.
+- Without a suite list, each report warns of an expansion or a right for a suite that no lease names.
+  With one, none does.
+- Suites are listed in the order that the terms file first names them, then those that only options
+  name, and then the rest of the suite list in its own order. Only those last take the list's spelling.
 - Ids are sorted as they're spelled, a character at a time, so R10 comes before R2, and both before r1.
 - For `--min-days`, an "onward" row is measured to 9999-12-31, so it's short if N is large enough.
-- `--min-days` goes after the word `suites`, as `--from` goes after `offer`. An N above 2^63 - 1 is refused.
